@@ -1,0 +1,86 @@
+// The calligrapher's hand: her letters and their spacing, measured in nib widths.
+import json { Json }
+import unicode
+import ./wording { Joint, Token }
+
+pub type NibWidths = Decimal(2)
+pub type Extent = NibWidths where 0.01 <= it <= 100
+pub type Gap = NibWidths where 0 <= it <= 100
+
+// The defaults are the usual proportions of italic.
+pub data Spacing {
+  ascender: Gap = 3,
+  x_height: Extent = 5,
+  descender: Gap = 3,
+  line_gap: Gap = 1,
+  letter_gap: Gap = 0.5,
+  word_gap: Extent = 3,
+}
+
+pub data Hand {
+  spacing: Spacing = Spacing {},
+  // Each key is one letter, along with any accents on it.
+  widths: Map<Text, Extent> = Map(),
+  // Whether a letter that she hasn't measured is given the width of a sample italic's.
+  borrows_sample: Bool = false,
+}
+
+pub Hand is Json
+
+// The width is in hundredths of a nib width.
+pub data Word { text: Text, joint: Joint, width: Size }
+
+// No width is known for these letters.
+pub data Unmeasured { letters: List<Text> }
+
+const sample_italic: [(Extent, Str)] = [
+  (1, ".,:;'’!"),
+  (1.5, "ijlI-()1"),
+  (2.5, "cefrstJ?\"“”/"),
+  (3, "abdghknopquvxyz023456789"),
+  (4, "BEFLPS–"),
+  (5, "mwACDGHKNOQRTUVXYZ&"),
+  (6.5, "MW"),
+]
+
+// The sample gives an accented letter the width of the plain one.
+fn sample_width(letter: Str) -> Extent? {
+  plain = try unicode.nfd(letter).char_list().first()
+  (try sample_italic.first_where(((_, letters)) => letters.contains("{plain}"))).0
+}
+
+pub fn Hand.width(self, letter: Str) -> Extent? {
+  if @widths.get(letter) is some(measured) { return measured }
+  if @borrows_sample { sample_width(letter) } else { none }
+}
+
+// Returns each different letter, in the order that they first appear.
+pub fn letters_in(tokens: [Token]) -> List<Text> {
+  var letters = Set<Text>()
+  for token in tokens {
+    for letter in unicode.graphemes(token.text) { letters.add(letter) }
+  }
+
+  letters.keys()
+}
+
+// Returns the letters whose widths come from the sample.
+pub fn Hand.borrowed(self, tokens: [Token]) -> List<Text> {
+  letters_in(tokens).filter(letter => not @widths.has(letter) and @width(letter) is not none)
+}
+
+pub fn Hand.measure(self, tokens: [Token]) -> List<Word> {
+  unmeasured = letters_in(tokens).filter(letter => @width(letter) is none)
+  if not unmeasured.is_empty() { fail Unmeasured { letters: unmeasured } }
+  tokens.map(token => Word { text: token.text, joint: token.joint, width: @word_width(token.text) })
+}
+
+fn Hand.word_width(self, text: Str) -> Size {
+  var total: Size = 0
+  for letter in unicode.graphemes(text) {
+    if total > 0 { total += @spacing.letter_gap.units }
+    total += (@width(letter) else panic("every letter was found to have a width")).units
+  }
+
+  total
+}

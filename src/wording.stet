@@ -1,0 +1,35 @@
+// Splits what the calligrapher typed into words.
+import unicode
+
+// What comes after a word, from the weakest mark to the strongest. A line may end at a space, has
+// to end at a new line, and never ends at a tie.
+pub type Joint = space | new_line | tie
+
+pub data Token { text: Text, joint: Joint }
+
+// Returns none for a character that's part of a word.
+table joint_of(char: Char) -> Joint? {
+  '~' or '\u{a0}' or '\u{2007}' or '\u{202f}' => :tie
+  '\n' or '\r' or '\u{2028}' or '\u{2029}'    => :new_line
+  else                                        => if char.is_space() { :space } else { none }
+}
+
+// Where several marks stand between two words, the strongest counts. Nothing follows the last word,
+// so its joint is always a new line.
+pub fn split(wording: Str) -> List<Token> {
+  var tokens = List<Token>(), is_in_word = false
+  for char in unicode.nfc(wording).chars {
+    mark = joint_of(char)
+    if mark is none and not is_in_word { tokens.push(Token { text: "", joint: :space }) }
+    is_in_word = mark is none
+
+    edit last = tokens.last() else continue
+    match mark {
+      none => last.text.push_char(char)
+      some(joint) => if Int(joint) > Int(last.joint) { last.joint = joint }
+    }
+  }
+
+  if edit tokens.last() is some(last) { last.joint = :new_line }
+  tokens
+}

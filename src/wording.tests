@@ -1,0 +1,39 @@
+// Writes each word, followed by a sign for its joint.
+fn signs(wording: Str) -> Text {
+  split(wording).map(token => token.text + sign(token.joint)).join("")
+}
+
+table sign(joint: Joint) -> Str {
+  :space    => "_"
+  :new_line => "/"
+  :tie      => "~"
+}
+
+expect signs("") == "" and signs(" ~\n ") == ""
+expect signs("  come   and\tdine ") == "come_and_dine/"
+expect signs("of Ann~Lee and") == "of_Ann~Lee_and/"
+expect signs("Ann\u{a0}Lee") == "Ann~Lee/"
+expect signs("one \r\n\r\n two") == "one/two/"
+
+test "a hyphen is part of its word" { expect signs("twenty-first") == "twenty-first/" }
+
+test "a tie holds through the spaces and new lines beside it" {
+  expect signs(each("Ann ~ Lee", "Ann~~Lee", "Ann~\nLee", "Ann\n~Lee", "~Ann~Lee~")) == "Ann~Lee/"
+}
+
+test "an accent is the same however it was typed" { expect split("Zoe\u{308}") == split("Zoë") }
+
+test "the words come back once and in order, with their joints" (joints: List<Joint>) {
+  var wording = "", expected = List<Token>()
+  for at, joint in joints {
+    wording.add("wörd{at}" + sign(joint).replace("_", " ").replace("/", "\n"))
+    expected.push(Token { text: "wörd{at}", joint })
+  }
+
+  expect split(wording + "end") == expected + [Token { text: "end", joint: :new_line }]
+}
+
+test "any text splits into its runs of letters" (wording: Text) {
+  spaced = unicode.nfc(wording).replace("~", " ")
+  expect split(wording).map(token => token.text) == unicode.words(spaced).map(word => "{word}")
+}
