@@ -1,0 +1,65 @@
+import ./hand { Hand }
+import ./model { Case }
+import ./pen { Nib }
+import ./shape { Outline, Side }
+import ./wording
+
+fn laid_out(outline: Outline, width: Side, height: Side, nib: Nib, text: Str) -> Layout {
+  sample = Hand { borrows_sample: true }
+  words = sample.measure(wording.split(text))
+  lay_out(Shape { outline, width, height }, Pen { nib, spacing: sample.spacing }, words)
+}
+
+fn Layout.texts(self) -> List<Text> { @lines.map(line => text_of(line.words)) }
+
+test "one line is centered" {
+  // Each "no" is 3 + 0.5 + 3 nib widths, and there are 3 between them. A line is 11 high.
+  [line] = laid_out(:oval, 100, 21, 1, "no~no").lines else panic("expected one line")
+  expect (line.top, line.start, line.length) == (50, 420, 160)
+}
+
+test "no words make no lines" {
+  empty = laid_out(each(Outline.all), 100, 60, 1, "")
+  expect empty.lines == [] and empty.overflow == []
+}
+
+test "a line that fits at its baseline, but not at its ascenders, overflows" {
+  // A diamond 22 high is half as wide at the top of a centered line as it is in the middle.
+  expect laid_out(:diamond, 32, 22, 1, "no~no").overflow == []
+  expect text_of(laid_out(:diamond, 31.9, 22, 1, "no~no").overflow) == "no no"
+}
+
+test "a name that's too long for any line overflows whole, with all that follows it" {
+  layout = laid_out(:arch, 40, 200, 1, "for Alexandra~Montgomery at noon")
+  expect layout.texts() == ["for"]
+  expect text_of(layout.overflow) == "Alexandra Montgomery at noon"
+}
+
+test "a new line is kept" {
+  expect laid_out(:oval, 200, 30, 1, "a\nb").texts() == ["a", "b"]
+}
+
+test "words that only fit low in an arch are moved down" {
+  // The name is 72 mm long, and a centered line has room for 65.
+  layout = laid_out(:arch, 90, 30, 1, "Alexandra~Montgomery")
+  expect layout.overflow == [] and layout.lines[0].top > (300 - 110) / 2
+}
+
+test "every line keeps the rules" (seed: u64) {
+  card = Case.draw(seed)
+  layout = lay_out(card.shape(), card.pen(), card.words)
+  expect layout.lines.flat_map(line => line.words) + layout.overflow == card.words
+  for row, line in layout.lines {
+    expect model.is_whole_line(line.words)
+    expect line.length == card.length(line.words)
+    expect card.has_box(line.top, line.start, line.length)
+    expect line.top == layout.lines[0].top + row * card.pitch()
+    expect card.width - line.length - 2 * line.start is 0 | 1
+  }
+}
+
+test "no word overflows that could have been fitted" (seed: u64) {
+  card = Case.draw(seed)
+  layout = lay_out(card.shape(), card.pen(), card.words)
+  expect card.words.size - layout.overflow.size == card.most_words()
+}

@@ -1,0 +1,78 @@
+// Says which words a line can hold, for one shape and one pen. Lengths are tenths of a millimeter.
+import ./hand { Word }
+import ./pen { Pen, just_holds, written_width }
+import ./shape { Shape }
+
+pub type Sheet {
+  pub readonly shape: Shape,
+  pub readonly pen: Pen,
+  pub readonly words: List<Word>,
+  // Where each word would start, and the last one end, on one endless line.
+  offsets: List<Int>,
+}
+  claim @offsets.size == @words.size + 1
+  claim every at, offset in @offsets {
+    offset == @words[..at].sum(word => word.width + @pen.spacing.word_gap.units)
+  }
+
+// Lines at the pen's pitch, of which the first is at `top`. Line i has the words from `breaks[i]`
+// up to `breaks[i + 1]`.
+pub data Block { top: Int, breaks: List<Size> } where breaks.size >= 1
+
+pub fn Block.line_count(self) -> Size { @breaks.size - 1 }
+pub fn Block.word_count(self) -> Size { @breaks[@breaks.size - 1] }
+
+pub fn Sheet.new(shape: Shape, pen: Pen, words: [Word]) -> Sheet {
+  claim result.shape == shape and result.pen == pen and result.words == words
+
+  var offsets: List<Int> = [0]
+  for at, word in words {
+    offsets.push(offsets[at] + word.width + pen.spacing.word_gap.units)
+  }
+
+  Sheet { shape, pen, words, offsets }
+}
+
+pub fn Sheet.length(self, first: Size, end: Size) -> Int {
+  require first <= end <= @words.size
+  claim just_holds(result, written_width(@words[first..end], @pen.spacing), @pen.nib)
+
+  @pen.tenths(@offsets[end] - @offsets[first] - @pen.spacing.word_gap.units)
+}
+
+pub fn Sheet.has_line_at(self, top: Int) -> Bool {
+  0 <= top <= @shape.height.units - @pen.line_height()
+}
+
+// Returns the longest line that fits at both the top and the bottom of its letters.
+pub fn Sheet.room(self, top: Int) -> Int {
+  require @has_line_at(top)
+
+  @shape.width.units - 2 * max(@shape.inset(top), @shape.inset(top + @pen.line_height()))
+}
+
+// Returns the height that this many lines leave, above and below them together.
+pub fn Sheet.spare_height(self, line_count: Size) -> Int {
+  @shape.height.units - (line_count - 1) * @pen.pitch() - @pen.line_height()
+}
+
+pub fn Sheet.can_end_at(self, end: Size) -> Bool {
+  require 1 <= end <= @words.size
+
+  @words[end - 1].joint is not :tie
+}
+
+// Returns the end of the longest run from `first` that's within `room` and doesn't pass a new line.
+// It may be at a tie.
+pub fn Sheet.reach(self, first: Size, room: Int) -> Size {
+  require first <= @words.size
+  claim first <= result <= @words.size
+
+  var end = first
+  while end < @words.size and @length(first, end + 1) <= room {
+    end += 1
+    if @words[end - 1].joint is :new_line { break }
+  }
+
+  end
+}
