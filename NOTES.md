@@ -2,7 +2,7 @@
 
 ## Open questions
 - **Should the words be centered from top to bottom?** The spec doesn't say. They're centered whenever they can be. If they only fit higher or lower, they're moved and the nib still counts as working, so that an overflow always means that there's no way to fit them.
-- **What does "most evenly" measure?** Here it's how closely the gap beside each line matches the gap above and below the block of lines, by the mean of the squared differences. So the margin is as alike as it can be all the way around.
+- **What does "most evenly" measure?** Here the words should form a smaller copy of the shape, as tall as their lines. The breaks chosen have the least mean square difference between each line's length and that copy's width. Aiming for the same margin all around was tried, and made lumpy diamonds.
 
 ## Rules that must always hold
 1. No line crosses the outline, at the top of its letters or at the bottom, when I rule it from the guide's numbers.

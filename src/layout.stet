@@ -1,4 +1,5 @@
 // Lays the words out in the shape, and says where each line goes.
+import ./even
 import ./hand { Word }
 import ./pen { Pen }
 import ./pour
@@ -12,7 +13,7 @@ pub data Layout { shape: Shape, pen: Pen, lines: List<Line>, overflow: List<Word
 
 pub fn lay_out(shape: Shape, pen: Pen, words: [Word]) -> Layout {
   sheet = Sheet(shape, pen, words)
-  block = pour.fullest_block(sheet)
+  block = even.most_even(sheet, pour.fullest_block(sheet))
   Layout { shape, pen, lines: lines_of(sheet, block), overflow: words[block.word_count()..] }
 }
 

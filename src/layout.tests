@@ -63,3 +63,35 @@ test "no word overflows that could have been fitted" (seed: u64) {
   layout = lay_out(card.shape(), card.pen(), card.words)
   expect card.words.size - layout.overflow.size == card.most_words()
 }
+
+test "the lines of a diamond grow to the middle and shrink again" {
+  // This diamond widens by one word from each line to the next.
+  layout = laid_out(:diamond, 38, 96, 1, "no ".repeat(9))
+  expect layout.lines.map(line => line.words.size) == [1, 2, 3, 2, 1]
+}
+
+test "the last line isn't left with whatever remains" {
+  // Each line has room for four.
+  layout = laid_out(:oval, 52, 36, 1, "no ".repeat(6))
+  expect layout.texts() == ["no no no", "no no no"]
+}
+
+test "the lines are centered if they can be, and no other breaks are more even" (seed: u64) {
+  card = Case.draw(seed)
+  lines = lay_out(card.shape(), card.pen(), card.words).lines
+  if lines.is_empty() { return }
+
+  (rooms, top) = (card.rooms(), lines[0].top)
+  unevenness = card.unevenness(lines.map(line => line.length))
+  for lengths in card.breakings(lines.flat_map(line => line.words)) {
+    centered_top = card.spare_height(lengths.size).floor_div(2)
+    if card.fits(rooms, lengths, centered_top) {
+      expect top == card.spare_height(lines.size) / 2
+      expect unevenness <= card.unevenness(lengths)
+    }
+
+    if lengths.size == lines.size and card.fits(rooms, lengths, top) {
+      expect unevenness <= card.unevenness(lengths)
+    }
+  }
+}

@@ -133,3 +133,23 @@ pub fn Case.most_words(self) -> Size {
 
   0
 }
+
+pub fn Case.spare_height(self, line_count: Int) -> Int {
+  @height - line_count * @line_height() - (line_count - 1) * (@pitch() - @line_height())
+}
+
+// The mean square of how far each line is from the width of a shrunken copy of the shape.
+pub fn Case.unevenness(self, lengths: [Int]) -> F64 {
+  var total = 0
+  for row, length in lengths {
+    y = (2 * row + 1) * @height / (2 * lengths.size)
+    var full_size = -1
+    for x in 0..=@width {
+      if @has_point(x, y) { full_size += 1 }
+    }
+
+    total += (length - full_size * lengths.size * @pitch() / @height).pow(2)
+  }
+
+  F64(total) / F64(lengths.size)
+}
