@@ -1,0 +1,46 @@
+import ./samples { invitation, two_letters }
+import ./shape { Outline, Shape }
+
+fn planned(card: Design) -> Plan {
+  :planned(plan) = make(card) else panic("there's no plan")
+  plan
+}
+
+test "the largest nib that works is recommended and used, in whatever order they're listed" {
+  plan = planned(Design { ..invitation(), nibs: [1, 2.5, 1.25, 0.5, 2] })
+  expect plan.trials.map(trial => trial.words_over > 0) == [false, true, false, false, true]
+  expect plan.largest == 1.25 and plan.layout.pen.nib == 1.25 and plan.layout.overflow == []
+}
+
+test "a chosen nib is used even if it overflows" {
+  plan = planned(Design { ..invitation(), chosen_nib: 2.5 })
+  expect plan.largest == 1.5 and plan.layout.pen.nib == 2.5 and plan.layout.overflow != []
+}
+
+test "if no nib works, the smallest shows the overflow" {
+  plan = planned(Design { ..invitation(), nibs: [3, 2, 2.5] })
+  expect plan.largest is none and plan.layout.pen.nib == 2
+  expect plan.layout.overflow.size == plan.trials[1].words_over > 0
+}
+
+test "if the shape is lower than one line, every word overflows" {
+  shape = Shape { outline: each(Outline.all), width: 500, height: 10 }
+  plan = planned(Design { ..two_letters("no no"), shape })
+  expect plan.layout.lines == [] and plan.layout.overflow.size == 2
+}
+
+test "it says what's missing when there's nothing to lay out" {
+  expect make(two_letters(" ~ ")) == :no_words
+  expect make(two_letters("not now")) == :unmeasured(["t", "w"])
+  expect make(Design { ..two_letters("no"), nibs: [] }) == :no_nibs
+}
+
+test "nibs stay in order, and removing the chosen one goes back to the largest that works" {
+  var card = Design { ..two_letters("no"), chosen_nib: 1 }
+  card.add_nib(1.5)
+  card.add_nib(2)
+  expect card.nibs == [1, 1.5, 2]
+
+  card.remove_nib(1)
+  expect card.nibs == [1.5, 2] and planned(card).layout.pen.nib == 2
+}
