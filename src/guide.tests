@@ -1,0 +1,50 @@
+import ./design { Design }
+import ./samples { invitation, two_letters }
+import ./shape { Shape }
+
+fn guide_for(card: Design) -> Text {
+  :planned(made) = plan.make(card) else panic("there's no plan")
+  text(made)
+}
+
+test "the guide gives each line's heights, start and length" {
+  shape = Shape { outline: :diamond, width: 60, height: 60 }
+  expect guide_for(Design { ..two_letters("no\nno~on\non"), shape }) == """
+    Ruling guide for the 1 mm nib
+    Shape: diamond, 60.0 mm wide and 60.0 mm high
+    Line height: 11.0 mm, with an x-height of 5.0 mm
+    Your largest nib that works is 1 mm.
+
+    All in mm. Measure Top, Waist, Base and Bottom down from the top of the box
+    around the shape, and Start from its left side.
+
+    Line   Top  Waist  Base  Bottom  Start  Length  Words
+       1  12.5   15.5  20.5    23.5   26.7     6.5  no
+       2  24.5   27.5  32.5    35.5   22.0    16.0  no on
+       3  36.5   39.5  44.5    47.5   26.7     6.5  on
+
+    """
+}
+
+test "the guide has every word, in its lines or in its overflow" {
+  card = Design { ..invitation(), chosen_nib: each(0.5, 1, 1.5, 2, 2.5, 50) }
+  lines = guide_for(card).lines()
+  table_start = lines.find_where(line => line.starts_with("Line  ")) else panic("no table")
+  ruled = lines[table_start + 1..].flat_map(line => line.words().list().split_off(7))
+  over =
+    lines.filter(line => line.starts_with("OVERFLOW")).filter_map(line => line.cut_text(": ").1)
+  expect (ruled + over).join(" ") == card.wording.replace("~", " ")
+}
+
+test "the guide warns of overflow and of sample widths" {
+  var card = two_letters("no nonsense")
+  card.shape = Shape { outline: :oval, width: 20, height: 20 }
+  card.hand.borrows_sample = true
+  expect guide_for(card).contains("""
+    None of your nibs takes all of the words.
+    OVERFLOW of 1 word with the 1 mm nib: nonsense
+    Sample widths, and not yours, were used for: s e
+    """)
+}
+
+expect verdict(plan.make(two_letters("not now"))) == "These letters need a width: t w"
