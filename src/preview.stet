@@ -1,8 +1,12 @@
-// Draws the shape to scale. A Braille character has two by four dots, which are about square.
+// Draws the shape and its lines to scale. A Braille character has two by four dots, which are about
+// square.
+import unicode
 import extra/tui { Frame, Style }
+import ./layout { Layout, Line, text_of }
 import ./shape { Shape }
 
 const outline_style = Style { color: :cyan }
+const line_style = Style { reverse: true }
 const blank_braille = 0x2800
 const dot_bits = [[0x01, 0x08], [0x02, 0x10], [0x04, 0x20], [0x40, 0x80]]
 
@@ -17,6 +21,9 @@ fn Viewport.new(shape: Shape, frame: Frame) -> Viewport {
   height = min(max_height, (max_width * shape.height.units).ceil_div(shape.width.units))
   Viewport { shape, left: (max_width - width) / 2, top: (max_height - height) / 2, width, height }
 }
+
+fn Viewport.dot_x(self, x: Int) -> Int { @left + x * @width / @shape.width.units }
+fn Viewport.dot_y(self, y: Int) -> Int { @top + y * @height / @shape.height.units }
 
 // Returns how many dots are left of the outline in this row of the viewport.
 fn Viewport.inset(self, row: Int) -> Int {
@@ -54,6 +61,44 @@ fn outline_dots(view: Viewport) -> Dots {
   dots
 }
 
-pub fn draw(edit frame: Frame, shape: Shape) {
+pub fn draw_outline(edit frame: Frame, shape: Shape) {
   outline_dots(Viewport(shape, frame)).paint(edit frame, outline_style)
+}
+
+// Shows each line's words if every line has a row of its own, and otherwise a stroke for each line.
+pub fn draw_layout(edit frame: Frame, laid: Layout) {
+  view = Viewport(laid.shape, frame)
+  var dots = outline_dots(view)
+  middles = laid.lines.map(line => view.dot_y(line.top + laid.pen.line_height() / 2))
+  has_own_rows = laid.lines.size == 1 or view.dot_y(laid.pen.pitch()) - view.dot_y(0) >= 4
+  if not has_own_rows {
+    for at, line in laid.lines {
+      for x in view.dot_x(line.start)..view.dot_x(line.start + line.length) {
+        dots.set(x, middles[at])
+      }
+    }
+  }
+
+  dots.paint(edit frame, outline_style)
+  if has_own_rows {
+    for at, line in laid.lines { draw_words(edit frame, view, line, middles[at] / 4) }
+  }
+}
+
+// The highlight has the line's true length. The terminal's letters aren't to scale, so they may be
+// shorter or longer than that, and they're cut if they'd reach the outline.
+fn draw_words(edit frame: Frame, view: Viewport, line: Line, row: Int) {
+  inset = max(view.inset(row * 4 - view.top), view.inset(row * 4 + 3 - view.top))
+  columns = max(1, (line.length * view.width / view.shape.width.units + 1) / 2)
+  words = unicode.truncate(text_of(line.words), max(columns, (view.width - 2 * inset) / 2 - 2))
+  padded = unicode.center(words, columns)
+  width = unicode.display_width(padded)
+  left = (frame.columns - width) / 2
+
+  var column = 0
+  for letter in unicode.graphemes(padded) {
+    is_on_line = 0 <= column - (width - columns) / 2 < columns
+    frame.put(left + column, row, letter, if is_on_line { line_style } else { Style {} })
+    column += unicode.display_width(letter)
+  }
 }
