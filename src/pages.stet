@@ -1,6 +1,7 @@
 // The pages of the editor, each with its own keys.
 import extra/term_ui as ui
 import ./app { App }
+import ./fields { Field }
 import ./guide
 import ./plan { Outcome }
 
@@ -23,11 +24,39 @@ pub fn wording(edit editor: App) {
 }
 
 pub fn shape(edit editor: App) {
-  ui.spacer()
+  field_list(edit editor, "In millimeters")
   hint("o oval   a arch   d diamond")
   if ui.is_pressed(:char('o')) { editor.change((edit card) => card.shape.outline = :oval) }
   if ui.is_pressed(:char('a')) { editor.change((edit card) => card.shape.outline = :arch) }
   if ui.is_pressed(:char('d')) { editor.change((edit card) => card.shape.outline = :diamond) }
+}
+
+pub fn spacing(edit editor: App) { field_list(edit editor, "In nib widths") }
+
+fn field_list(edit editor: App, unit: Str) {
+  hint(unit)
+  listed = editor.page_fields()
+  editor.selected = ui.list(editor.page.name, listed.size, editor.selected, at => {
+    field = listed[at]
+    ui.row(() => {
+      ui.label(fields.title(field), width: :fill)
+      ui.label(field_text(editor, at, field))
+    })
+  })
+
+  if ui.is_pressed(:enter) { editor.next_field() }
+  nudge_keys(edit editor)
+  hint("↑↓ choose   +/- adjust\nType a number, then Enter.")
+}
+
+fn field_text(editor: App, at: Size, field: Field) -> Text {
+  is_typing = at == editor.selected and not editor.entry.is_empty()
+  if is_typing { "{editor.entry}_" } else { fields.value(editor.card, field) }
+}
+
+fn nudge_keys(edit editor: App) {
+  if ui.is_pressed(:char('+')) { editor.nudge(1) }
+  if ui.is_pressed(:char('-')) { editor.nudge(-1) }
 }
 
 pub fn ruling_guide(outcome: Outcome) {

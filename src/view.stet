@@ -1,6 +1,6 @@
 // What the screen shows, and what each key does.
 import extra/term_ui as ui
-import extra/tui { Run, Style }
+import extra/tui { Event, Run, Style }
 import ./app { App, Page }
 import ./guide
 import ./pages
@@ -13,26 +13,50 @@ const caution = Style { color: :yellow }
 const page_width = 33
 
 pub fn show(edit editor: App) {
-  ui.intercept_keys(event => {
-    match event {
-      :key(:tab, :plain) => editor.turn_page(1)
-      :key(:tab, :shift) => editor.turn_page(-1)
-      else => return false
-    }
-
-    true
-  })
-
+  ui.intercept_keys(event => take_key(edit editor, event))
   page_titles(editor.page)
   match editor.page {
     :wording => beside_preview(edit editor, pages.wording)
     :shape => beside_preview(edit editor, pages.shape)
+    :spacing => beside_preview(edit editor, pages.spacing)
     :guide => ui.panel("", height: :fill, () => pages.ruling_guide(editor.outcome))
   }
 
   status(editor.outcome)
-  ui.label("Tab next page   Ctrl-Q quit", style: ui.theme().muted)
+  if editor.notice.is_empty() {
+    ui.label("Tab next page   Ctrl-Q quit", style: ui.theme().muted)
+  } else {
+    ui.label(editor.notice, style: Style { bold: true })
+  }
+
   if ui.is_pressed(:char('q'), mods: :ctrl) { ui.quit() }
+}
+
+// Handles the keys that come before a page's own. Returns false to pass one on.
+fn take_key(edit editor: App, event: Event) -> Bool {
+  editor.notice.clear()
+  is_typing = not editor.entry.is_empty()
+  match event {
+    :key(:char(digit), :plain) if digit is '0'..='9' | '.' and editor.field() is not none =>
+      editor.type_digit(digit)
+    // Otherwise "2,5" would store 2, and then 5.
+    :key(:char(','), :plain) if is_typing => editor.type_digit('.')
+    :paste(pasted) if editor.field() is not none => {
+      for char in pasted.trim().chars { editor.type_digit(char) }
+    }
+    :key(:backspace, _) if is_typing => editor.delete_digit()
+    :key(:escape, _) if is_typing => editor.cancel_entry()
+    // Any other key stores the number first, and does nothing more if that's refused.
+    else => return not editor.finish_entry() or turns_page(edit editor, event)
+  }
+
+  true
+}
+
+fn turns_page(edit editor: App, event: Event) -> Bool {
+  :key(:tab, mods) = event else return false
+  editor.turn_page(if mods.has_shift { -1 } else { 1 })
+  true
 }
 
 fn page_titles(current: Page) {

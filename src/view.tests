@@ -1,5 +1,7 @@
 import ./design { Design }
 import ./samples { invitation, two_letters }
+import ./hand
+import ./fields
 
 // The editor on a screen with no terminal.
 type Desk { editor: App, session: ui.Session }
@@ -49,4 +51,47 @@ test "a key chooses the shape" {
 test "the overflow is shown on every page" {
   var desk = Desk(Design { ..two_letters("no " + "n".repeat(40) + " on"), nibs: [2] })
   expect desk.turn_to(each(Page.all)).contains("OVERFLOW of 2 words with the 2 mm nib: nnnn")
+}
+
+test "the shape's size is typed, and the layout follows" {
+  var desk = Desk(invitation())
+  _ = desk.turn_to(:shape)
+  expect desk.press("20").contains("20_")
+  expect desk.press("5\x7f0\r150,5\r").contains("200 × 150.5 mm oval, 2 mm nib")
+  expect desk.press("++\x1b[A-").contains("199 × 152.5 mm")
+}
+
+test "a number is stored by leaving its field, and dropped by Escape" {
+  var desk = Desk(invitation())
+  _ = desk.turn_to(:shape)
+  _ = desk.press("7\x1b")
+  expect desk.press("\x1b[B80\t").contains("140 × 80 mm")
+  expect desk.editor.page == :spacing
+}
+
+test "a number that's out of range or too precise is refused, and changes nothing" {
+  var desk = Desk(invitation())
+  _ = desk.turn_to(:shape)
+  typed = each("0", "5000.1", "90.25", "1.2.3", ".", "99999999999999999999999")
+  expect desk.press("{typed}\r").contains("Width can't be {typed}. Use a number from 1 to 5000")
+  expect desk.editor.card == invitation() and desk.editor.selected == 0
+  expect not desk.press("\x1b[B").contains("can't be")
+}
+
+test "each spacing has its own field" {
+  var desk = Desk(invitation())
+  _ = desk.turn_to(:spacing)
+  _ = desk.press("1\r2\r3.5\r0\r.25\r6\r")
+  expect desk.editor.card.hand.spacing == hand.Spacing {
+    ascender: 1,
+    x_height: 2,
+    descender: 3.5,
+    line_gap: 0,
+    letter_gap: 0.25,
+    word_gap: 6,
+  }
+
+  shown = desk.editor.page_fields().map(field => fields.value(desk.editor.card, field))
+  expect shown == ["1", "2", "3.5", "0", "0.25", "6"]
+  expect desk.press("0\r").contains("Between words can't be 0.")
 }

@@ -1,0 +1,73 @@
+// The numbers of a design that can be typed, and the check on each as it comes in.
+import ./design { Design }
+import ./hand { Extent, Gap, NibWidths }
+import ./shape { Millimeters, Side }
+
+type Number = Decimal(2)
+
+pub type Field = width | height | ascender | x_height | descender | line_gap | letter_gap | word_gap
+
+pub table title(field: Field) -> Text {
+  :width      => "Width"
+  :height     => "Height"
+  :ascender   => "Ascender"
+  :x_height   => "x-height"
+  :descender  => "Descender"
+  :line_gap   => "Between lines"
+  :letter_gap => "Between letters"
+  :word_gap   => "Between words"
+}
+
+// The number wasn't accepted. `expected` completes the sentence "Use a number …".
+pub data Refused { expected: Text }
+
+pub fn value(card: Design, field: Field) -> Text {
+  spacing = card.hand.spacing
+  written = match field {
+    :width => card.shape.width.text()
+    :height => card.shape.height.text()
+    :ascender => spacing.ascender.text()
+    :x_height => spacing.x_height.text()
+    :descender => spacing.descender.text()
+    :line_gap => spacing.line_gap.text()
+    :letter_gap => spacing.letter_gap.text()
+    :word_gap => spacing.word_gap.text()
+  }
+
+  written.without_trailing_zeros()
+}
+
+// Returns the value that's some steps up or down, as if it had been typed.
+pub fn nudged(card: Design, field: Field, steps: Int) -> Text? {
+  step: Number = if field is :width | :height { 1 } else { 0.1 }
+  ((try Number.read(value(card, field))) + step * steps).text()
+}
+
+// A number that's too precise is refused, since rounding it could make a line seem to fit.
+pub fn set(edit card: Design, field: Field, typed: Str) {
+  match field {
+    :width => card.shape.width = read_side(typed)
+    :height => card.shape.height = read_side(typed)
+    :ascender => card.hand.spacing.ascender = read_gap(typed)
+    :x_height => card.hand.spacing.x_height = read_extent(typed)
+    :descender => card.hand.spacing.descender = read_gap(typed)
+    :line_gap => card.hand.spacing.line_gap = read_gap(typed)
+    :letter_gap => card.hand.spacing.letter_gap = read_gap(typed)
+    :word_gap => card.hand.spacing.word_gap = read_extent(typed)
+  }
+}
+
+fn read_side(typed: Str) -> Side {
+  if Millimeters.read(typed) is some(number) and Side.of(number) is some(side) { return side }
+  fail Refused { expected: "from 1 to 5000, to 1 decimal place" }
+}
+
+fn read_extent(typed: Str) -> Extent {
+  if NibWidths.read(typed) is some(number) and Extent.of(number) is some(extent) { return extent }
+  fail Refused { expected: "from 0.01 to 100, to 2 decimal places" }
+}
+
+fn read_gap(typed: Str) -> Gap {
+  if NibWidths.read(typed) is some(number) and Gap.of(number) is some(gap) { return gap }
+  fail Refused { expected: "from 0 to 100, to 2 decimal places" }
+}
