@@ -6,6 +6,7 @@ import ./plan { Outcome }
 pub table Page | title: Str {
   wording      | "Wording"
   shape        | "Shape"
+  letters      | "Letters"
   spacing      | "Spacing"
   guide        | "Guide"
 }
@@ -39,12 +40,13 @@ fn App.set_card(edit self, take card: Design) {
 
 pub fn App.turn_page(edit self, step: Int) {
   @page = Page.all[(Int(@page) + step).floor_mod(Page.all.size)]
-  @selected = 0
+  @selected = @next_unmeasured(0) else 0
 }
 
 pub fn App.page_fields(self) -> List<Field> {
   match @page {
     :shape => [:width, :height]
+    :letters => @card.alphabet().map(letter => Field.letter(letter))
     :spacing => [:ascender, :x_height, :descender, :line_gap, :letter_gap, :word_gap]
     :wording | :guide => []
   }
@@ -62,8 +64,41 @@ pub fn App.finish_entry(edit self) -> Bool {
   typed.is_empty() or @set_field(typed)
 }
 
+// The letters that the wording still needs come first, so that she can type one width after
+// another.
 pub fn App.next_field(edit self) {
-  if @selected + 1 < @page_fields().size { @selected += 1 }
+  @selected = @next_unmeasured(@selected + 1) else min(@selected + 1, @page_fields().size - 1)
+}
+
+// Finds a letter of the wording that she hasn't measured, starting at `from` and going around.
+fn App.next_unmeasured(self, from: Size) -> Size? {
+  (listed, used) = (@page_fields(), Set.of(@card.used_letters()))
+  for step in 0..listed.size {
+    at = (from + step) % listed.size
+    if listed[at] is :letter(letter) and used.has(letter) and not @card.hand.widths.has(letter) {
+      return at
+    }
+  }
+
+  none
+}
+
+pub fn App.go_to_letter(edit self, letter: Char) {
+  if @page_fields().find(:letter("{letter}")) is some(at) { @selected = at }
+}
+
+pub fn App.forget_width(edit self) {
+  some(:letter(letter)) = @field() else return
+  @change((edit card) => card.hand.widths.retain((other, _) => other != letter))
+}
+
+pub fn App.toggle_sample(edit self) {
+  @change((edit card) => card.hand.borrows_sample = not card.hand.borrows_sample)
+  @notice = if @card.hand.borrows_sample {
+    "Letters that you haven't measured now borrow their widths from a sample italic."
+  } else {
+    "Only your own widths are used now."
+  }
 }
 
 pub fn App.nudge(edit self, steps: Int) {

@@ -3,6 +3,9 @@ import json { Json }
 import ./hand { Hand }
 import ./pen { Nib }
 import ./shape { Shape }
+import ./wording
+
+const usual_letters = "abcdefghijklmnopqrstuvwxyzABCDEFGHIJKLMNOPQRSTUVWXYZ0123456789.,:;'&-!?"
 
 pub data Design {
   wording: Text = "",
@@ -14,6 +17,15 @@ pub data Design {
 }
 
 pub Design is Json
+
+pub fn Design.used_letters(self) -> List<Text> { hand.letters_in(wording.split(@wording)) }
+
+// Returns the usual letters, and then any others that she has used or measured.
+pub fn Design.alphabet(self) -> List<Text> {
+  var letters = Set.of(usual_letters.char_list().map(char => "{char}"))
+  letters.extend((@used_letters() + @hand.widths.keys()).sorted())
+  letters.keys()
+}
 
 // Keeps the nibs in order of size, with no two alike.
 pub fn Design.add_nib(edit self, nib: Nib) {

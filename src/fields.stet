@@ -5,22 +5,33 @@ import ./shape { Millimeters, Side }
 
 type Number = Decimal(2)
 
-pub type Field = width | height | ascender | x_height | descender | line_gap | letter_gap | word_gap
+pub type Field =
+  | width
+  | height
+  | ascender
+  | x_height
+  | descender
+  | line_gap
+  | letter_gap
+  | word_gap
+  | letter(Text)
 
 pub table title(field: Field) -> Text {
-  :width      => "Width"
-  :height     => "Height"
-  :ascender   => "Ascender"
-  :x_height   => "x-height"
-  :descender  => "Descender"
-  :line_gap   => "Between lines"
-  :letter_gap => "Between letters"
-  :word_gap   => "Between words"
+  :width          => "Width"
+  :height         => "Height"
+  :ascender       => "Ascender"
+  :x_height       => "x-height"
+  :descender      => "Descender"
+  :line_gap       => "Between lines"
+  :letter_gap     => "Between letters"
+  :word_gap       => "Between words"
+  :letter(letter) => "The width of {letter}"
 }
 
 // The number wasn't accepted. `expected` completes the sentence "Use a number …".
 pub data Refused { expected: Text }
 
+// Returns no text for a letter that has no width.
 pub fn value(card: Design, field: Field) -> Text {
   spacing = card.hand.spacing
   written = match field {
@@ -32,6 +43,7 @@ pub fn value(card: Design, field: Field) -> Text {
     :line_gap => spacing.line_gap.text()
     :letter_gap => spacing.letter_gap.text()
     :word_gap => spacing.word_gap.text()
+    :letter(letter) => (card.hand.width(letter) else return "").text()
   }
 
   written.without_trailing_zeros()
@@ -54,6 +66,7 @@ pub fn set(edit card: Design, field: Field, typed: Str) {
     :line_gap => card.hand.spacing.line_gap = read_gap(typed)
     :letter_gap => card.hand.spacing.letter_gap = read_gap(typed)
     :word_gap => card.hand.spacing.word_gap = read_extent(typed)
+    :letter(letter) => card.hand.widths[letter] = read_extent(typed)
   }
 }
 

@@ -1,5 +1,6 @@
 // The pages of the editor, each with its own keys.
 import extra/term_ui as ui
+import extra/tui { Style }
 import ./app { App }
 import ./fields { Field }
 import ./guide
@@ -29,6 +30,36 @@ pub fn shape(edit editor: App) {
   if ui.is_pressed(:char('o')) { editor.change((edit card) => card.shape.outline = :oval) }
   if ui.is_pressed(:char('a')) { editor.change((edit card) => card.shape.outline = :arch) }
   if ui.is_pressed(:char('d')) { editor.change((edit card) => card.shape.outline = :diamond) }
+}
+
+pub fn letters(edit editor: App) {
+  hint("Widths, in nib widths")
+  (alphabet, used) = (editor.card.alphabet(), Set.of(editor.card.used_letters()))
+  editor.selected = ui.grid("letters", alphabet.size, editor.selected, 4, at => {
+    letter = alphabet[at]
+    is_measured = editor.card.hand.widths.has(letter)
+    is_needed = used.has(letter) and not is_measured
+    width = field_text(editor, at, :letter(letter))
+    style = Style {
+      color: if is_needed { :yellow } else { :usual },
+      dim: not is_measured and not is_needed,
+    }
+
+    ui.label("{letter}{if is_needed { "?" } else { " " }}{width}", style: style)
+  })
+
+  if ui.is_pressed(:enter) { editor.next_field() }
+  if ui.is_pressed(:delete) { editor.forget_width() }
+  nudge_keys(edit editor)
+  ui.on_event(event => {
+    :key(:char(letter), :plain) = event else return false
+    editor.go_to_letter(letter)
+    true
+  })
+
+  hint(
+    "? marks what the wording needs\nPress a letter to go to it.\nType its width, then Enter.\n+/- adjust   Del forget"
+  )
 }
 
 pub fn spacing(edit editor: App) { field_list(edit editor, "In nib widths") }

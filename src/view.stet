@@ -18,17 +18,19 @@ pub fn show(edit editor: App) {
   match editor.page {
     :wording => beside_preview(edit editor, pages.wording)
     :shape => beside_preview(edit editor, pages.shape)
+    :letters => beside_preview(edit editor, pages.letters)
     :spacing => beside_preview(edit editor, pages.spacing)
     :guide => ui.panel("", height: :fill, () => pages.ruling_guide(editor.outcome))
   }
 
   status(editor.outcome)
   if editor.notice.is_empty() {
-    ui.label("Tab next page   Ctrl-Q quit", style: ui.theme().muted)
+    ui.label("Tab next page   Ctrl-T sample widths   Ctrl-Q quit", style: ui.theme().muted)
   } else {
     ui.label(editor.notice, style: Style { bold: true })
   }
 
+  if ui.is_pressed(:char('t'), mods: :ctrl) { editor.toggle_sample() }
   if ui.is_pressed(:char('q'), mods: :ctrl) { ui.quit() }
 }
 
@@ -93,7 +95,15 @@ fn preview_title(editor: App) -> Text {
 // Each message has one row, so that the preview keeps its size. The guide has them in full.
 fn status(outcome: Outcome) {
   ui.column(height: :fixed(3), () => {
-    :planned(made) = outcome else return ui.text(guide.verdict(outcome), style: caution)
+    :planned(made) = outcome else {
+      ui.label(guide.verdict(outcome), style: caution)
+      if outcome is :unmeasured(_) {
+        ui.label("Enter them on the Letters page, or press Ctrl-T to try sample widths.")
+      }
+
+      return
+    }
+
     ui.label(guide.verdict(outcome), style: if made.largest is none { bad } else { good })
     for warning in guide.warnings(made) {
       ui.label(warning, style: if made.layout.overflow.is_empty() { caution } else { bad })

@@ -66,7 +66,7 @@ test "a number is stored by leaving its field, and dropped by Escape" {
   _ = desk.turn_to(:shape)
   _ = desk.press("7\x1b")
   expect desk.press("\x1b[B80\t").contains("140 × 80 mm")
-  expect desk.editor.page == :spacing
+  expect desk.editor.page == :letters
 }
 
 test "a number that's out of range or too precise is refused, and changes nothing" {
@@ -94,4 +94,27 @@ test "each spacing has its own field" {
   shown = desk.editor.page_fields().map(field => fields.value(desk.editor.card, field))
   expect shown == ["1", "2", "3.5", "0", "0.25", "6"]
   expect desk.press("0\r").contains("Between words can't be 0.")
+}
+
+test "Enter goes through just the letters that the wording needs" {
+  var desk = Desk(two_letters("Zoë on 4"))
+  expect desk.turn_to(:letters).contains("These letters need a width: Z ë 4")
+  expect desk.press("5.5\r3\r2.75\r").contains("Your largest nib that works is 2 mm.")
+  expect desk.editor.card.hand.widths
+    == Map.of_pairs([("n", 3), ("o", 3), ("Z", 5.5), ("4", 3), ("ë", 2.75)])
+}
+
+test "a letter's key goes to its width, which can be typed, nudged and forgotten" {
+  var desk = Desk(two_letters("no"))
+  _ = desk.turn_to(:letters)
+  screen = desk.press("m5i1.5n++o\x1b[3~")
+  expect desk.editor.card.hand.widths == Map.of_pairs([("n", 3.2), ("m", 5), ("i", 1.5)])
+  expect screen.contains("m 5") and screen.contains("o?") and screen.contains("need a width: o")
+}
+
+test "Ctrl-T borrows sample widths, says so, and doesn't keep them as hers" {
+  var desk = Desk(two_letters("not"))
+  expect desk.press("\x14").contains("Sample widths, and not yours, were used for: t")
+  expect desk.press("\x14").contains("These letters need a width: t")
+  expect desk.editor.card == two_letters("not")
 }
