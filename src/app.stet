@@ -8,6 +8,7 @@ pub table Page | title: Str {
   shape        | "Shape"
   letters      | "Letters"
   spacing      | "Spacing"
+  nibs         | "Nibs"
   guide        | "Guide"
 }
 
@@ -48,11 +49,14 @@ pub fn App.page_fields(self) -> List<Field> {
     :shape => [:width, :height]
     :letters => @card.alphabet().map(letter => Field.letter(letter))
     :spacing => [:ascender, :x_height, :descender, :line_gap, :letter_gap, :word_gap]
-    :wording | :guide => []
+    :wording | :nibs | :guide => []
   }
 }
 
-pub fn App.field(self) -> Field? { @page_fields().get(@selected) }
+// Returns the field that a typed number goes to.
+pub fn App.field(self) -> Field? {
+  if @page is :nibs { :new_nib } else { @page_fields().get(@selected) }
+}
 
 pub fn App.type_digit(edit self, digit: Char) { @entry.push_char(digit) }
 pub fn App.delete_digit(edit self) { _ = @entry.pop() }
@@ -90,6 +94,17 @@ pub fn App.go_to_letter(edit self, letter: Char) {
 pub fn App.forget_width(edit self) {
   some(:letter(letter)) = @field() else return
   @change((edit card) => card.hand.widths.retain((other, _) => other != letter))
+}
+
+pub fn App.remove_nib(edit self) {
+  nib = @card.nibs.get(@selected) else return
+  @change((edit card) => card.remove_nib(nib))
+}
+
+// Choosing the same nib again goes back to the largest that works.
+pub fn App.choose_nib(edit self) {
+  nib = @card.nibs.get(@selected) else return
+  @change((edit card) => card.chosen_nib = if card.chosen_nib == nib { none } else { nib })
 }
 
 pub fn App.toggle_sample(edit self) {

@@ -1,6 +1,7 @@
 // The numbers of a design that can be typed, and the check on each as it comes in.
 import ./design { Design }
 import ./hand { Extent, Gap, NibWidths }
+import ./pen { Nib, NibSize }
 import ./shape { Millimeters, Side }
 
 type Number = Decimal(2)
@@ -15,6 +16,7 @@ pub type Field =
   | letter_gap
   | word_gap
   | letter(Text)
+  | new_nib
 
 pub table title(field: Field) -> Text {
   :width          => "Width"
@@ -26,12 +28,13 @@ pub table title(field: Field) -> Text {
   :letter_gap     => "Between letters"
   :word_gap       => "Between words"
   :letter(letter) => "The width of {letter}"
+  :new_nib        => "A nib"
 }
 
 // The number wasn't accepted. `expected` completes the sentence "Use a number …".
 pub data Refused { expected: Text }
 
-// Returns no text for a letter that has no width.
+// Returns no text for a new nib, or for a letter that has no width.
 pub fn value(card: Design, field: Field) -> Text {
   spacing = card.hand.spacing
   written = match field {
@@ -44,6 +47,7 @@ pub fn value(card: Design, field: Field) -> Text {
     :letter_gap => spacing.letter_gap.text()
     :word_gap => spacing.word_gap.text()
     :letter(letter) => (card.hand.width(letter) else return "").text()
+    :new_nib => return ""
   }
 
   written.without_trailing_zeros()
@@ -67,6 +71,7 @@ pub fn set(edit card: Design, field: Field, typed: Str) {
     :letter_gap => card.hand.spacing.letter_gap = read_gap(typed)
     :word_gap => card.hand.spacing.word_gap = read_extent(typed)
     :letter(letter) => card.hand.widths[letter] = read_extent(typed)
+    :new_nib => card.add_nib(read_nib(typed))
   }
 }
 
@@ -83,4 +88,9 @@ fn read_extent(typed: Str) -> Extent {
 fn read_gap(typed: Str) -> Gap {
   if NibWidths.read(typed) is some(number) and Gap.of(number) is some(gap) { return gap }
   fail Refused { expected: "from 0 to 100, to 2 decimal places" }
+}
+
+fn read_nib(typed: Str) -> Nib {
+  if NibSize.read(typed) is some(number) and Nib.of(number) is some(nib) { return nib }
+  fail Refused { expected: "from 0.01 to 100, to 2 decimal places" }
 }

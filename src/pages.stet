@@ -90,6 +90,27 @@ fn nudge_keys(edit editor: App) {
   if ui.is_pressed(:char('-')) { editor.nudge(-1) }
 }
 
+pub fn nibs(edit editor: App) {
+  listed = editor.card.nibs
+  editor.selected = ui.list("nibs", listed.size, editor.selected, at => {
+    nib = listed[at]
+    mark = if editor.card.chosen_nib == nib { "*" } else { " " }
+    ui.label("{mark}{guide.nib_name(nib).pad_start(8)}  {trial_text(editor.outcome, at)}")
+  })
+
+  if ui.is_pressed(:char(' ')) { editor.choose_nib() }
+  if ui.is_pressed(:delete) { editor.remove_nib() }
+  ui.label("Add a nib: {editor.entry}_ mm")
+  hint("Type its width, then Enter.\nSpace choose (*) or let go\nDel remove")
+}
+
+fn trial_text(outcome: Outcome, at: Size) -> Text {
+  :planned(made) = outcome else return ""
+  trial = made.trials[at]
+  if trial.words_over > 0 { return "{trial.words_over.with_noun("word", "words")} over" }
+  if made.largest == trial.nib { "largest that works" } else { "works" }
+}
+
 pub fn ruling_guide(outcome: Outcome) {
   :planned(made) = outcome else return hint("There's nothing to rule yet.")
   text = guide.text(made)

@@ -20,6 +20,7 @@ pub fn show(edit editor: App) {
     :shape => beside_preview(edit editor, pages.shape)
     :letters => beside_preview(edit editor, pages.letters)
     :spacing => beside_preview(edit editor, pages.spacing)
+    :nibs => beside_preview(edit editor, pages.nibs)
     :guide => ui.panel("", height: :fill, () => pages.ruling_guide(editor.outcome))
   }
 
@@ -89,7 +90,8 @@ fn preview_title(editor: App) -> Text {
   (width, height) = (shape.width.text(), shape.height.text())
   size = "{width.without_trailing_zeros()} × {height.without_trailing_zeros()} mm"
   :planned(made) = editor.outcome else return "{size} {shape.outline.name}"
-  "{size} {shape.outline.name}, {guide.nib_name(made.layout.pen.nib)} nib"
+  chosen = if editor.card.chosen_nib is none { "" } else { "chosen " }
+  "{size} {shape.outline.name}, {chosen}{guide.nib_name(made.layout.pen.nib)} nib"
 }
 
 // Each message has one row, so that the preview keeps its size. The guide has them in full.

@@ -1,7 +1,9 @@
+import random
 import ./design { Design }
 import ./samples { invitation, two_letters }
 import ./hand
 import ./fields
+import ./shape
 
 // The editor on a screen with no terminal.
 type Desk { editor: App, session: ui.Session }
@@ -117,4 +119,63 @@ test "Ctrl-T borrows sample widths, says so, and doesn't keep them as hers" {
   expect desk.press("\x14").contains("Sample widths, and not yours, were used for: t")
   expect desk.press("\x14").contains("These letters need a width: t")
   expect desk.editor.card == two_letters("not")
+}
+
+test "each nib says whether it works, and one can be added or removed" {
+  var desk = Desk(invitation())
+  screen = desk.turn_to(:nibs)
+  expect screen.contains("1 mm  works") and screen.contains("1.5 mm  largest that works")
+  expect screen.contains("2 mm  7 words over")
+  expect desk.press("1.6\r").contains("1.6 mm  largest that works")
+  expect desk.press("0\r").contains("A nib can't be 0.")
+  expect desk.press("\x1b[3~".repeat(8)).contains("There are no nibs to try.")
+  expect desk.press(" 1\r").contains("Your largest nib that works is 1 mm.")
+}
+
+test "Space lays the words out for one nib, and again goes back to the largest that works" {
+  var desk = Desk(invitation())
+  _ = desk.turn_to(:nibs)
+  screen = desk.press("\x1b[F ")
+  expect screen.contains("chosen 2.5 mm nib") and screen.contains("OVERFLOW")
+  expect desk.press(" ").contains("oval, 1.5 mm nib")
+}
+
+const any_keys: [Str] = [
+  "\t",
+  "\x1b[Z",
+  "\r",
+  "\x1b[A",
+  "\x1b[B",
+  "\x1b[C",
+  "\x1b[F",
+  "\x1b[3~",
+  "\x7f",
+  "\x1b",
+  "\x14",
+  "0",
+  "2",
+  "5",
+  ".",
+  ",",
+  "+",
+  "-",
+  " ",
+  "~",
+  "a",
+  "d",
+  "n",
+  "é",
+  "\x1b[200~1\n x\x1b[201~",
+]
+
+test "whatever is pressed, the screen is drawn and its plan is up to date" (seed: u64) {
+  var rng = random.new(seed)
+  card = Design {
+    ..two_letters("no on"),
+    shape: shape.Shape { outline: :oval, width: 30, height: 15 },
+  }
+
+  var desk = Desk(card, (rng.below(100), rng.below(30)))
+  for _ in 0..40 { _ = desk.press(any_keys[rng.below(any_keys.size)]) }
+  expect desk.editor.outcome == plan.make(desk.editor.card)
 }
