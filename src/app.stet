@@ -23,6 +23,8 @@ pub type App {
   pub readonly entry: Text = "",
   // A message that lasts until the next key.
   pub notice: Text = "",
+  // Why the design isn't saved, for as long as that lasts.
+  pub save_problem: Text = "",
 }
 
 pub fn App.new(card: Design) -> App { App { card, outcome: plan.make(card) } }

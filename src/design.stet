@@ -16,7 +16,7 @@ pub data Design {
   hand: Hand = Hand {},
 }
 
-pub Design is Json
+pub Design is Json { is_saved = true }
 
 pub fn Design.used_letters(self) -> List<Text> { hand.letters_in(wording.split(@wording)) }
 

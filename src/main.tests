@@ -1,37 +1,117 @@
-// These tests run the real main on a fake terminal. Time is simulated, so waiting takes no time.
-import sockets { FakeSignals }
-import system { FakeEnv, FakeLog, FakeStdin, FakeStdout }
-import unix { FakeTerminal }
+// These tests run the real main on a simulated machine.
+import json
+import tasks
+import extra/tui
+import server/scenarios {
+  HostProcess, becomes_true, main_host, read_file, start_command, write_file, run_command,
+}
+import ./samples { two_letters }
+import ./design
 
-with Env = FakeEnv.new(),
-  Log = FakeLog.new(),
-  Signals = FakeSignals.new(),
-  Stdin = FakeStdin { input: [], stays_open: true },
-  Stdout, Console = FakeStdout.new(),
-  Terminal = FakeTerminal.new()
+const quit = "\x11"
 
-test "Ctrl-Q quits, and the terminal is put back" {
-  // If the key were lost, the program would rightly keep running.
-  run_as_written()
-  Stdin.after(2s, "\x11")
-  expect main() == 0 and Terminal.mode is :normal
-  expect Stdout.out.contains("oval")
+fn screen(editor: HostProcess) -> Text {
+  var pane = tui.Pane.new(80, 24, 0)
+  _ = pane.push(editor.terminal_output().bytes)
+  pane.frame(0).text()
 }
 
-test "Ctrl-C isn't a success" {
-  run_as_written()
-  Stdin.after(1s, "\x03")
-  expect main() == 130
+// Types the keys, and waits for the screen to show the text.
+fn press(editor: HostProcess, keys: Str, expected: Str) {
+  editor.type_text(keys)
+  expect becomes_true(2s, () => screen(editor).contains(expected))
 }
 
-test "the terminal is put back after SIGTERM" {
-  run_as_written()  // If the signal were lost, the program would rightly keep running.
-  Signals.after(1s, :term)
-  _ = main()
-  expect Terminal.mode is :normal and Signals.exit_signal == :term
+fn open_editor(arguments: Str) -> HostProcess {
+  editor = start_command(arguments, has_terminal: true)
+  press(editor, "", "Ctrl-Q")
+  editor
 }
 
-test "it says so if there's no terminal" {
-  Terminal.attached = false
-  expect main() == 1 and Log.lines.any(line => line.contains("can't use the terminal"))
+fn saved_wording(path: Str) -> Text? {
+  json.decode_saved<design.Design>(try read_file(path)).wording
+}
+
+test "the design is saved however the editor ends, and is there next time" with scenarios {
+  scenarios.run(main, autostart: false, () => {
+    editor = open_editor("")
+    press(editor, "\x14Ann~Lee\td", "diamond")
+    match each("quit", "interrupt", "terminate", "hang up") {
+      "quit" => {
+        editor.type_text(quit)
+        expect editor.wait_for_exit(1s) == 0
+      }
+      "interrupt" => {
+        editor.type_text("\x03")
+        expect editor.wait_for_exit(1s) == 130
+      }
+      "terminate" => {
+        editor.signal(:term)
+        expect editor.wait_for_exit(1s) is not none
+      }
+      else => {
+        editor.signal(:hup)
+        expect editor.wait_for_exit(1s) is not none
+      }
+    }
+
+    reopened = screen(open_editor("card.json"))
+    expect reopened.contains("Ann~Lee") and reopened.contains("diamond, 2.5 mm nib")
+  })
+}
+
+test "changes are saved within a second, so a crash doesn't lose them" with scenarios {
+  scenarios.run(main, autostart: false, () => {
+    editor = open_editor("a.json")
+    editor.type_text("noon")
+    _ = tasks.sleep(1s)
+    editor.signal(:kill)
+    expect saved_wording("a.json") == "noon"
+  })
+}
+
+test "a file that isn't a design is left alone" with scenarios {
+  scenarios.run(main, autostart: false, () => {
+    contents = each("shopping list", "", `{"name": "other"}`, `{"nibs": [0]}`, `{"nibs": [1.234]}`)
+    write_file("a.json", contents)
+    ended = run_command("a.json")
+    expect ended.exit_code == 1 and ended.stderr.contains("can't read the design")
+    expect read_file("a.json") == contents
+  })
+}
+
+test "two editors on one file don't overwrite each other" with scenarios {
+  scenarios.run(main, autostart: false, () => {
+    write_file("a.json", design_file.to_json(two_letters("no ")))
+    editors = [open_editor("a.json"), open_editor("a.json")]
+    editors[0].type_text("first")
+    editors[1].type_text("second")
+    expect becomes_true(3s, () => editors.any(editor => screen(editor).contains("NOT SAVED")))
+
+    for editor in editors { editor.type_text(quit) }
+    (winner, loser) = if saved_wording("a.json") == "no first" { (0, 1) } else { (1, 0) }
+    wordings = ["no first", "no second"]
+    expect editors[winner].wait_for_exit(2s) == 0 and saved_wording("a.json") == wordings[winner]
+    expect editors[loser].wait_for_exit(2s) == 1
+    expect editors[loser].terminal_output().contains("\"wording\": \"{wordings[loser]}\"")
+  })
+}
+
+test "a full disk is shown until a save works again" with scenarios {
+  scenarios.run(main, autostart: false, () => {
+    editor = open_editor("a.json")
+    main_host().edit_disk((edit disk) => disk.free_bytes = 0)
+    press(editor, "noon", "NOT SAVED")
+    main_host().edit_disk((edit disk) => disk.free_bytes = 1 << 20)
+    expect becomes_true(2s, () => not screen(editor).contains("NOT SAVED"))
+    expect saved_wording("a.json") == "noon"
+  })
+}
+
+test "it says so if there's no terminal, and makes no file" with scenarios {
+  scenarios.run(main, autostart: false, () => {
+    ended = run_command("")
+    expect ended.exit_code == 1 and ended.stderr.contains("can't use the terminal")
+    expect read_file("card.json") is none
+  })
 }

@@ -25,12 +25,7 @@ pub fn show(edit editor: App) {
   }
 
   status(editor.outcome)
-  if editor.notice.is_empty() {
-    ui.label("Tab next page   Ctrl-T sample widths   Ctrl-Q quit", style: ui.theme().muted)
-  } else {
-    ui.label(editor.notice, style: Style { bold: true })
-  }
-
+  footer(editor)
   if ui.is_pressed(:char('t'), mods: :ctrl) { editor.toggle_sample() }
   if ui.is_pressed(:char('q'), mods: :ctrl) { ui.quit() }
 }
@@ -111,4 +106,13 @@ fn status(outcome: Outcome) {
       ui.label(warning, style: if made.layout.overflow.is_empty() { caution } else { bad })
     }
   })
+}
+
+fn footer(editor: App) {
+  if not editor.save_problem.is_empty() { ui.label(editor.save_problem, style: bad) }
+  if editor.notice.is_empty() {
+    ui.label("Tab next page   Ctrl-T sample widths   Ctrl-Q quit", style: ui.theme().muted)
+  } else {
+    ui.label(editor.notice, style: Style { bold: true })
+  }
 }

@@ -1,0 +1,50 @@
+// Keeps a design in a JSON file.
+import io
+import json
+import ./design { Design }
+
+// Another editor's save takes milliseconds, and the screen is frozen while this one waits for it.
+const max_wait = 1s
+
+pub type DesignFile {
+  // The design that was last read or saved.
+  pub readonly saved: Design,
+  // What the file may hold without anyone else having changed it. A save that fails may still have
+  // replaced the file, so there can be two.
+  own_versions: List<List<u8>>,
+  has_failed: Bool = false,
+}
+
+pub data ChangedElsewhere {}
+
+ChangedElsewhere is Shown {
+  fn text(self) -> LogLine { "another program has changed the file" }
+}
+
+// Returns none if there's no such file.
+pub fn load(path: Path) -> DesignFile? {
+  contents = io.read(path) catch io.Error { reason: :missing, .. } { return none }
+  DesignFile { saved: json.decode_saved<Design>(contents), own_versions: [contents] }
+}
+
+pub fn DesignFile.blank() -> DesignFile { DesignFile { saved: Design {}, own_versions: [] } }
+
+pub fn DesignFile.needs_saving(self, card: Design) -> Bool { card != @saved or @has_failed }
+
+pub fn DesignFile.save(edit self, path: Path, card: Design) {
+  contents = to_json(card).into_bytes()
+  @has_failed = true
+  io.update(path, wait: max_wait, f: found => {
+    if found is some(version) and not @own_versions.any(own => own == version) {
+      fail ChangedElsewhere {}
+    }
+
+    @own_versions.retain(own => found == own[..])
+    @own_versions.push(contents)
+    contents
+  })
+
+  (@saved, @own_versions, @has_failed) = (card, [contents], false)
+}
+
+pub fn to_json(card: Design) -> Text { json.pretty(json.encode(card)) + "\n" }

@@ -1,0 +1,25 @@
+import sim
+import system { FakeDisk }
+import ./samples { invitation, two_letters }
+
+with Fs, Disk, FileInfo, FileControl = FakeDisk.new()
+
+test "any design reads back as it was saved" (card: Design) {
+  var file = DesignFile.blank()
+  file.save("a.json", card)
+  expect load("a.json")?.saved == card
+}
+
+test "a failing disk leaves a whole design, and the next save still works" {
+  (first, second, third) = (two_letters("no"), invitation(), two_letters("on"))
+  var file = DesignFile.blank()
+  file.save("a.json", first)
+  simulate(() => {
+    file.save("a.json", second) catch _ {}
+  })
+
+  found = load("a.json")?.saved
+  expect found == second or (found == first and file.needs_saving(second))
+  file.save("a.json", third)
+  expect load("a.json")?.saved == third
+}
