@@ -1,27 +1,35 @@
-// wordshape [FILE]
+// wordshape [FILE] [--guide FILE] [--print]
 //
 // Fits wording into a shape, for a calligrapher. Her design is saved in FILE as it changes.
 import cli
 import io
 import screen_io { ScreenIo }
+import system
 import terminal
 import extra/term_ui as ui
 import ./app { App }
 import ./design_file { DesignFile }
+import ./guide
+import ./plan
 import ./view
 
 // Fits wording into an oval, an arch or a diamond, and gives a ruling guide for it.
 data Options {
-  file: cli.File?,  // where the design is kept (card.json if it's left out)
+  file: cli.File?,   // where the design is kept (card.json if it's left out)
+  guide: cli.File?,  // where Ctrl-G saves the ruling guide (ruling-guide.txt if it's left out)
+  print: Bool,       // print the ruling guide, and don't open the editor
 }
+  where not (print and guide is not none),
+    "--guide is only for the editor, and --print writes to standard output"
 
-Options is cli.Cli { file as "FILE" }
+Options is cli.Cli { file as "FILE", guide as "--guide FILE" }
 
 // How long the program has to finish after a signal such as SIGTERM.
 const time_to_stop = 5s
 const save_interval = 500ms
 
 type Failure { message: LogLine }
+type Paths { design: Path, guide: Path }
 type State { editor: App, file: DesignFile }
 
 // She can go on working after a failure, and the save is tried again.
@@ -34,14 +42,34 @@ fn autosave(path: Path, edit state: State) {
   }
 }
 
+// Returns what to tell her.
+fn save_guide(paths: Paths, editor: App) -> Text {
+  :planned(made) = editor.outcome else return "There's nothing to rule yet, so no guide was saved."
+  {
+    if io.is_same_file(paths.guide, paths.design) {
+      return "The guide wasn't saved, since it would replace the design."
+    }
+
+    io.save(paths.guide, guide.text(made))
+  } catch e {
+    return "The guide wasn't saved: {e}"
+  }
+
+  "Saved the ruling guide in {paths.guide.display()}"
+}
+
 // Takes over the terminal, runs the view until it ends, and then puts the terminal back.
-fn run_on_screen(path: Path, edit state: State) -> ui.Ending {
+fn run_on_screen(paths: Paths, edit state: State) -> ui.Ending {
   (ending, received) = terminal.full_screen(time_to_stop, screen => with ScreenIo = screen.io() {
     // With the mouse off, the terminal can select and copy the guide.
     options = ui.Options { uses_mouse: false }
     ui.run(edit state, options, (edit draft, edit provider) => with ui.View = edit provider {
       view.show(edit draft.editor)
-      autosave(path, edit draft)
+      if ui.is_pressed(:char('g'), mods: :ctrl) {
+        draft.editor.notice = save_guide(paths, draft.editor)
+      }
+
+      autosave(paths.design, edit draft)
     })
   })
 
@@ -63,23 +91,39 @@ fn load(path: Path) -> DesignFile? {
   design_file.load(path) catch e { fail Failure { message: "can't read the design: {e}" } }
 }
 
-fn edit_design(path: Path) -> u8 {
-  file = load(path) else DesignFile.blank()
+fn edit_design(paths: Paths) -> u8 {
+  file = load(paths.design) else DesignFile.blank()
   var state = State { editor: App(file.saved), file }
-  ending = run_on_screen(path, edit state) catch e {
-    save_on_exit(path, edit state)
+  ending = run_on_screen(paths, edit state) catch e {
+    save_on_exit(paths.design, edit state)
     fail Failure { message: "can't use the terminal: {e}" }
   }
 
-  save_on_exit(path, edit state)
+  save_on_exit(paths.design, edit state)
   match ending {
     :quit => 0
     :interrupted => 130  // as a shell reports Ctrl-C
   }
 }
 
+// Exits with 3 if the guide has an overflow, so that a script doesn't take it for a fit.
+fn print_guide(path: Path) -> u8 {
+  file = load(path) else fail Failure { message: "there's no design in {path}" }
+  outcome = plan.make(file.saved)
+  :planned(made) = outcome
+    else fail Failure { message: system.unquoted_line(guide.verdict(outcome)) }
+  io.write_stdout(guide.text(made)) catch e { fail Failure { message: "output was lost: {e}" } }
+  if made.layout.overflow.is_empty() { 0 } else { 3 }
+}
+
 fn main() -> u8 {
   options = cli.read<Options>("wordshape") catch e { return cli.report(e) }
-  path: Path = if options.file is some(file) { file.path() } else { "card.json" }
-  edit_design(path) catch failure { io.report(1, "wordshape: {failure.message}") }
+  paths = Paths {
+    design: if options.file is some(file) { file.path() } else { "card.json" },
+    guide: if options.guide is some(file) { file.path() } else { "ruling-guide.txt" },
+  }
+
+  (if options.print { print_guide(paths.design) } else { edit_design(paths) }) catch failure {
+    io.report(1, "wordshape: {failure.message}")
+  }
 }

@@ -115,3 +115,50 @@ test "it says so if there's no terminal, and makes no file" with scenarios {
     expect read_file("card.json") is none
   })
 }
+
+test "Ctrl-G saves the guide that --print prints" with scenarios {
+  scenarios.run(main, autostart: false, () => {
+    write_file("a.json", design_file.to_json(samples.invitation()))
+    printed = run_command("a.json --print")
+    expect printed.exit_code == 0 and printed.stdout.contains("  to their wedding\n")
+
+    (arguments, path) = each(("a.json", "ruling-guide.txt"), ("a.json --guide b.txt", "b.txt"))
+    press(open_editor(arguments), "\x07", "Saved the ruling guide in {path}")
+    expect read_file(path) == printed.stdout
+  })
+}
+
+test "Ctrl-G counts a number that's still being typed" with scenarios {
+  scenarios.run(main, autostart: false, () => {
+    press(open_editor(""), "\x14no\t75\x07", "Saved the ruling guide")
+    expect read_file("ruling-guide.txt") is some(text) and text.contains("75.0 mm wide")
+  })
+}
+
+test "no guide is saved without widths, or over the design" with scenarios {
+  scenarios.run(main, autostart: false, () => {
+    press(open_editor("b.json"), "no\x07", "no guide was saved")
+    expect read_file("ruling-guide.txt") is none
+
+    write_file("a.json", design_file.to_json(two_letters("no")))
+    press(open_editor("a.json --guide ./a.json"), "\x07", "it would replace the design")
+    expect saved_wording("a.json") == "no"
+  })
+}
+
+test "--print isn't a success unless every word has its place" with scenarios {
+  scenarios.run(main, autostart: false, () => {
+    write_file("long.json", design_file.to_json(two_letters("no".repeat(40))))
+    long = run_command("long.json --print")
+    expect long.exit_code == 3 and long.stdout.contains("OVERFLOW of 1 word")
+
+    write_file("new.json", design_file.to_json(two_letters("not")))
+    expect run_command("new.json --print") == scenarios.CommandResult {
+      exit_code: 1,
+      stderr: "wordshape: These letters need a width: t\n",
+    }
+
+    expect run_command("missing.json --print").exit_code == 1
+    expect run_command("long.json --print --guide b.txt").exit_code == 2
+  })
+}

@@ -111,7 +111,10 @@ fn status(outcome: Outcome) {
 fn footer(editor: App) {
   if not editor.save_problem.is_empty() { ui.label(editor.save_problem, style: bad) }
   if editor.notice.is_empty() {
-    ui.label("Tab next page   Ctrl-T sample widths   Ctrl-Q quit", style: ui.theme().muted)
+    ui.label(
+      "Tab next page   Ctrl-G save guide   Ctrl-T sample widths   Ctrl-Q quit",
+      style: ui.theme().muted,
+    )
   } else {
     ui.label(editor.notice, style: Style { bold: true })
   }
