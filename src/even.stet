@@ -15,30 +15,45 @@ type Candidate { block: Block, strain: Int }
 // it and all of the lines after it.
 type Step { end: Size, strain: Int }
 
-// Returns the most even centered block that has the same words as `poured`. If they can't be
-// centered, it evens out the lines of `poured` where they are.
-pub fn most_even(sheet: Sheet, poured: Block) -> Block {
-  word_count = poured.word_count()
-  if word_count == 0 { return poured }
-  if best_centered(sheet, word_count) is some(centered) { return centered.block }
-
-  moved = best_breaks(sheet, Rules(sheet, poured.top, poured.line_count()), word_count)
-  (moved else panic("the words were poured into these same lines")).block
-}
-
-fn best_centered(sheet: Sheet, word_count: Size) -> Candidate? {
+// Returns the most even centered block of the first `word_count` words, if they can be centered.
+pub fn centered(sheet: Sheet, word_count: Size) -> Block? {
   var best: Candidate? = none
-  for line_count in 1..=word_count {
-    spare_height = sheet.spare_height(line_count)
-    if spare_height < 0 { break }
+  for (bound, line_count) in promising_line_counts(sheet, word_count) {
+    if best is some(rival) and rival.strain <= bound * rival.block.line_count() { break }
 
-    rules = Rules(sheet, spare_height / 2, line_count)
-    candidate = best_breaks(sheet, rules, word_count) else continue
+    candidate = best_breaks(sheet, Rules.centered(sheet, line_count), word_count) else continue
     if best is some(rival) and not candidate.is_more_even_than(rival) { continue }
     best = candidate
   }
 
-  best
+  best?.block
+}
+
+// Evens out the lines of a block without moving them.
+pub fn in_place(sheet: Sheet, poured: Block) -> Block {
+  if poured.line_count() == 0 { return poured }
+  evened = best_breaks(sheet, Rules(sheet, poured.top, poured.line_count()), poured.word_count())
+  (evened else panic("the words were poured into these same lines")).block
+}
+
+// Returns each number of lines that might hold the words, after a bound that its strain per line
+// can't be below, with the lowest bound first. The lines' total length hardly depends on where they
+// break, so the best that they could do is to share its difference from the ideal equally.
+fn promising_line_counts(sheet: Sheet, word_count: Size) -> List<(Int, Size)> {
+  var found = List<(Int, Size)>()
+  for line_count in 1..=word_count {
+    if sheet.spare_height(line_count) < 0 { break }
+
+    rules = Rules.centered(sheet, line_count)
+    total = sheet.total_length(word_count, line_count)
+    if total > rules.rooms.sum() { continue }
+
+    // Rounding each line up adds less than one to its share.
+    share = max(0, (total - rules.ideals.sum()).abs() / line_count - 1)
+    found.push((share * share, line_count))
+  }
+
+  found.sorted()
 }
 
 fn Candidate.is_more_even_than(self, other: Candidate) -> Bool {
@@ -51,6 +66,10 @@ fn Rules.new(sheet: Sheet, top: Int, line_count: Size) -> Rules {
     rooms: List.filled_by(line_count, row => sheet.room(top + row * sheet.pen.pitch())),
     ideals: List.filled_by(line_count, row => ideal_length(sheet, row, line_count)),
   }
+}
+
+fn Rules.centered(sheet: Sheet, line_count: Size) -> Rules {
+  Rules(sheet, sheet.spare_height(line_count) / 2, line_count)
 }
 
 // Returns the width of the shrunken shape at the middle of this line.

@@ -13,7 +13,8 @@ pub data Layout { shape: Shape, pen: Pen, lines: List<Line>, overflow: List<Word
 
 pub fn lay_out(shape: Shape, pen: Pen, words: [Word]) -> Layout {
   sheet = Sheet(shape, pen, words)
-  block = even.most_even(sheet, pour.fullest_block(sheet))
+  block = even.centered(sheet, pour.most_words(sheet))
+    else even.in_place(sheet, pour.fullest_block(sheet))
   Layout { shape, pen, lines: lines_of(sheet, block), overflow: words[block.word_count()..] }
 }
 

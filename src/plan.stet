@@ -41,7 +41,7 @@ pub fn make(card: Design) -> Outcome {
 
 fn words_over(card: Design, nib: Nib, words: [Word]) -> Size {
   trial = Sheet(card.shape, Pen { nib, spacing: card.hand.spacing }, words)
-  words.size - pour.fullest_block(trial).word_count()
+  words.size - pour.most_words(trial)
 }
 
 fn largest_working(trials: [Trial]) -> Nib? {

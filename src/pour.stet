@@ -1,10 +1,21 @@
 // Finds how many of the words a shape can take.
 import ./sheet { Block, Sheet }
 
-// Returns a block with as many of the words as can be fitted, as near the center as it finds one.
+// Returns the most words that can be fitted, counting from the first.
 //
 // Filling each line in turn can get stuck where the shape widens, at a long word that a later line
 // could have held. But then the same lines also fit lower down, so trying every top misses nothing.
+pub fn most_words(sheet: Sheet) -> Size {
+  var most: Size = 0
+  for top in 0..sheet.shape.height.units {
+    most = max(most, pour_from(sheet, top).word_count())
+    if most == sheet.words.size { break }
+  }
+
+  most
+}
+
+// Returns a block with that many words, as near the center as pouring them gets.
 pub fn fullest_block(sheet: Sheet) -> Block {
   var best = Block { top: 0, breaks: [0] }
   for top in 0..sheet.shape.height.units {

@@ -40,6 +40,11 @@ pub fn Sheet.length(self, first: Size, end: Size) -> Int {
   @pen.tenths(@offsets[end] - @offsets[first] - @pen.spacing.word_gap.units)
 }
 
+// Returns the length of this many lines together, before each is rounded up.
+pub fn Sheet.total_length(self, word_count: Size, line_count: Size) -> Int {
+  @pen.tenths(@offsets[word_count] - line_count * @pen.spacing.word_gap.units)
+}
+
 pub fn Sheet.has_line_at(self, top: Int) -> Bool {
   0 <= top <= @shape.height.units - @pen.line_height()
 }
