@@ -14,11 +14,19 @@ table joint_of(char: Char) -> Joint? {
   else                                        => if char.is_space() { :space } else { none }
 }
 
+// These come along in pasted text, and take no ink. A soft hyphen isn't a place to break.
+fn is_invisible(char: Char) -> Bool {
+  is_mark = char is '\u{ad}' | '\u{200b}' | '\u{200e}' | '\u{200f}' | '\u{2060}' | '\u{feff}'
+  is_mark or (char.is_unsafe_to_print() and not char.is_space())
+}
+
 // Where several marks stand between two words, the strongest counts. Nothing follows the last word,
 // so its joint is always a new line.
 pub fn split(wording: Str) -> List<Token> {
   var tokens = List<Token>(), is_in_word = false
   for char in unicode.nfc(wording).chars {
+    if is_invisible(char) { continue }
+
     mark = joint_of(char)
     if mark is none and not is_in_word { tokens.push(Token { text: "", joint: :space }) }
     is_in_word = mark is none

@@ -21,6 +21,10 @@ test "a tie holds through the spaces and new lines beside it" {
   expect signs(each("Ann ~ Lee", "Ann~~Lee", "Ann~\nLee", "Ann\n~Lee", "~Ann~Lee~")) == "Ann~Lee/"
 }
 
+test "invisible marks and control characters are left out, and don't split a word" {
+  expect signs("\u{feff}cere\u{ad}mony \u{200b} at\x1b noon\u{202e}") == "ceremony_at_noon/"
+}
+
 test "an accent is the same however it was typed" { expect split("Zoe\u{308}") == split("Zoë") }
 
 test "the words come back once and in order, with their joints" (joints: List<Joint>) {
@@ -34,6 +38,7 @@ test "the words come back once and in order, with their joints" (joints: List<Jo
 }
 
 test "any text splits into its runs of letters" (wording: Text) {
-  spaced = unicode.nfc(wording).replace("~", " ")
+  visible = unicode.nfc(wording).char_list().filter(char => not is_invisible(char))
+  spaced = visible.map(char => "{char}").join("").replace("~", " ")
   expect split(wording).map(token => token.text) == unicode.words(spaced).map(word => "{word}")
 }
