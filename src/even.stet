@@ -4,7 +4,7 @@
 // line's
 // *strain* is the square of how far its length is from that copy's width, and the most even block
 // has the least strain per line.
-import ./sheet { Block, Sheet }
+import ./sheet { Block, Sheet, can_hold, has_room, is_sound }
 
 // Where a block's lines are, before any words are put on them.
 type Rules { top: Int, rooms: List<Int>, ideals: List<Int> }
@@ -17,6 +17,9 @@ type Step { end: Size, strain: Int }
 
 // Returns the most even centered block of the first `word_count` words, if they can be centered.
 pub fn centered(sheet: Sheet, word_count: Size) -> Block? {
+  require word_count <= sheet.words.size
+  claim if result is some(block) { is_sound(sheet, block) and block.word_count() == word_count }
+
   var best: Candidate? = none
   for (bound, line_count) in promising_line_counts(sheet, word_count) {
     if best is some(rival) and rival.strain <= bound * rival.block.line_count() { break }
@@ -31,6 +34,9 @@ pub fn centered(sheet: Sheet, word_count: Size) -> Block? {
 
 // Evens out the lines of a block without moving them.
 pub fn in_place(sheet: Sheet, poured: Block) -> Block {
+  proved require is_sound(sheet, poured)
+  claim is_sound(sheet, result) and result.word_count() == poured.word_count()
+
   if poured.line_count() == 0 { return poured }
   evened = best_breaks(sheet, Rules(sheet, poured.top, poured.line_count()), poured.word_count())
   (evened else panic("the words were poured into these same lines")).block
@@ -60,7 +66,13 @@ fn Candidate.is_more_even_than(self, other: Candidate) -> Bool {
   @strain * other.block.line_count() < other.strain * @block.line_count()
 }
 
+spec fn is_measured(sheet: Sheet, rules: Rules) -> Bool {
+  every row, room in rules.rooms { has_room(sheet, rules.top + row * sheet.pen.pitch(), room) }
+}
+
 fn Rules.new(sheet: Sheet, top: Int, line_count: Size) -> Rules {
+  claim is_measured(sheet, result)
+
   Rules {
     top,
     rooms: List.filled_by(line_count, row => sheet.room(top + row * sheet.pen.pitch())),
@@ -79,21 +91,48 @@ fn ideal_length(sheet: Sheet, row: Size, line_count: Size) -> Int {
   full_size * line_count * sheet.pen.pitch() / height
 }
 
+// Whether each of these steps makes a line that fits, and leads to one of the next line's.
+spec fn are_safe(sheet: Sheet, top: Int, steps: [Step?], later: [Step?]) -> Bool {
+  every first, entry in steps {
+    if entry is some(step) {
+      can_hold(sheet, top, first, step.end)
+        and step.end < later.size
+        and later[step.end] is not none
+    }
+  }
+}
+
 // Puts the first `word_count` words on these lines with the least strain, leaving no line empty.
 fn best_breaks(sheet: Sheet, rules: Rules, word_count: Size) -> Candidate? {
+  require word_count <= sheet.words.size
+  proved require is_measured(sheet, rules)
+  claim if result is some(found) {
+    is_sound(sheet, found.block) and found.block.word_count() == word_count
+  }
+
   // `steps[row][first]` is none if the words from `first` can't fill the lines from `row`.
   line_count = rules.rooms.size
   var steps = List.filled(line_count + 1, List.filled<Step?>(word_count + 1, none))
   steps[line_count][word_count] = Step { end: word_count, strain: 0 }
+  spec finish = steps[line_count]
   for row in reverse 0..line_count {
-    for first in 0..word_count {
-      steps[row][first] = best_step(sheet, rules, row, first, steps[row + 1])
+    invariant steps.size == line_count + 1 and steps[line_count] == finish
+    invariant every done in row..line_count {
+      are_safe(sheet, rules.top + done * sheet.pen.pitch(), steps[done], steps[done + 1])
     }
+
+    steps[row] = best_steps(sheet, rules, row, steps[row + 1])
   }
 
   strain = (try steps[0][0]).strain
   var breaks: List<Size> = [0]
   for row in 0..line_count {
+    invariant breaks.size == row + 1 and breaks[0] == 0
+    invariant breaks[row] < steps[row].size and steps[row][breaks[row]] is not none
+    invariant every done in 0..row {
+      can_hold(sheet, rules.top + done * sheet.pen.pitch(), breaks[done], breaks[done + 1])
+    }
+
     step = steps[row][breaks[row]] else panic("a step only leads to one that can be finished")
     breaks.push(step.end)
   }
@@ -101,7 +140,23 @@ fn best_breaks(sheet: Sheet, rules: Rules, word_count: Size) -> Candidate? {
   Candidate { block: Block { top: rules.top, breaks }, strain }
 }
 
+fn best_steps(sheet: Sheet, rules: Rules, row: Size, later: [Step?]) -> List<Step?> {
+  require row < rules.rooms.size
+  proved require is_measured(sheet, rules)
+  claim are_safe(sheet, rules.top + row * sheet.pen.pitch(), result, later)
+
+  List.filled_by(later.size, first => best_step(sheet, rules, row, first, later))
+}
+
 fn best_step(sheet: Sheet, rules: Rules, row: Size, first: Size, later: [Step?]) -> Step? {
+  require row < rules.rooms.size, first <= sheet.words.size
+  proved require is_measured(sheet, rules)
+  claim if result is some(step) {
+    can_hold(sheet, rules.top + row * sheet.pen.pitch(), first, step.end)
+      and step.end < later.size
+      and later[step.end] is not none
+  }
+
   var best: Step? = none
   for end in first + 1..min(sheet.reach(first, rules.rooms[row]) + 1, later.size) {
     rest = later[end] else continue

@@ -11,21 +11,13 @@ pub data Pen { nib: Nib, spacing: Spacing }
 // Hundredths of a nib width times hundredths of a millimeter make this many to a tenth.
 const per_tenth = 1000
 
-// Whether `tenths` is the shortest length that holds this many hundredths of a nib width.
-pub spec fn just_holds(tenths: Int, hundredths: Int, nib: Nib) -> Bool {
-  (tenths - 1) * 1000 < hundredths * nib.units <= tenths * 1000
+// The length of some words on one line, with a space between each two.
+pub spec fn length_of(words: [Word], writer: Pen) -> Int {
+  gap = writer.spacing.word_gap.units
+  ((words.sum(word => word.width + gap) - gap) * writer.nib.units).ceil_div(1000)
 }
 
-// The width of some words on one line, in hundredths of a nib width.
-pub spec fn written_width(words: [Word], spacing: Spacing) -> Int {
-  words.sum(word => word.width + spacing.word_gap.units) - spacing.word_gap.units
-}
-
-pub fn Pen.tenths(self, hundredths: Int) -> Int {
-  claim just_holds(result, hundredths, @nib)
-
-  (hundredths * @nib.units).ceil_div(per_tenth)
-}
+pub fn Pen.tenths(self, hundredths: Int) -> Int { (hundredths * @nib.units).ceil_div(per_tenth) }
 
 pub fn Pen.ascender(self) -> Int { @tenths(@spacing.ascender.units) }
 pub fn Pen.x_height(self) -> Int { @tenths(@spacing.x_height.units) }

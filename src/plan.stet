@@ -3,8 +3,6 @@ import ./design { Design }
 import ./hand { Word }
 import ./layout { Layout }
 import ./pen { Nib, Pen }
-import ./pour
-import ./sheet { Sheet }
 import ./wording
 
 pub data Trial { nib: Nib, words_over: Size }
@@ -40,8 +38,7 @@ pub fn make(card: Design) -> Outcome {
 }
 
 fn words_over(card: Design, nib: Nib, words: [Word]) -> Size {
-  trial = Sheet(card.shape, Pen { nib, spacing: card.hand.spacing }, words)
-  words.size - pour.most_words(trial)
+  layout.words_over(card.shape, Pen { nib, spacing: card.hand.spacing }, words)
 }
 
 fn largest_working(trials: [Trial]) -> Nib? {

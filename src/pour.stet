@@ -1,11 +1,13 @@
 // Finds how many of the words a shape can take.
-import ./sheet { Block, Sheet }
+import ./sheet { Block, Sheet, is_sound }
 
 // Returns the most words that can be fitted, counting from the first.
 //
 // Filling each line in turn can get stuck where the shape widens, at a long word that a later line
 // could have held. But then the same lines also fit lower down, so trying every top misses nothing.
 pub fn most_words(sheet: Sheet) -> Size {
+  claim result <= sheet.words.size
+
   var most: Size = 0
   for top in 0..sheet.shape.height.units {
     most = max(most, pour_from(sheet, top).word_count())
@@ -16,25 +18,34 @@ pub fn most_words(sheet: Sheet) -> Size {
 }
 
 // Returns a block with that many words, as near the center as pouring them gets.
-pub fn fullest_block(sheet: Sheet) -> Block {
-  var best = Block { top: 0, breaks: [0] }
+pub fn nearest_center(sheet: Sheet, word_count: Size) -> Block {
+  claim is_sound(sheet, result) and result.word_count() == word_count
+
+  var best: Block? = none
   for top in 0..sheet.shape.height.units {
     block = pour_from(sheet, top)
-    if rank(sheet, block) > rank(sheet, best) { best = block }
+    if block.word_count() != word_count { continue }
+    if best is some(rival) and off_center(sheet, rival) <= off_center(sheet, block) { continue }
+    best = block
   }
 
-  best
+  best else panic("the count came from pouring at one of these tops")
 }
 
-fn rank(sheet: Sheet, block: Block) -> (Size, Int) {
-  off_center = (2 * block.top - sheet.spare_height(block.line_count())).abs()
-  (block.word_count(), -off_center)
+fn off_center(sheet: Sheet, block: Block) -> Int {
+  (2 * block.top - sheet.spare_height(block.line_count())).abs()
 }
 
 // Fills one line after another, until one can take nothing.
 fn pour_from(sheet: Sheet, top: Int) -> Block {
+  claim is_sound(sheet, result)
+
   var breaks: List<Size> = [0], first: Size = 0, line_top = top
   while sheet.has_line_at(line_top) {
+    invariant breaks.size >= 1 and first == breaks[breaks.size - 1]
+    invariant line_top == top + (breaks.size - 1) * sheet.pen.pitch()
+    invariant is_sound(sheet, Block { top, breaks })
+
     var end = sheet.reach(first, sheet.room(line_top))
     while end > first and not sheet.can_end_at(end) { end -= 1 }
     if end == first { break }

@@ -1,7 +1,7 @@
 // Says which words a line can hold, for one shape and one pen. Lengths are tenths of a millimeter.
 import ./hand { Word }
-import ./pen { Pen, just_holds, written_width }
-import ./shape { Shape }
+import ./pen { Pen, length_of }
+import ./shape { Shape, has_point }
 
 pub type Sheet {
   pub readonly shape: Shape,
@@ -22,6 +22,40 @@ pub data Block { top: Int, breaks: List<Size> } where breaks.size >= 1
 pub fn Block.line_count(self) -> Size { @breaks.size - 1 }
 pub fn Block.word_count(self) -> Size { @breaks[@breaks.size - 1] }
 
+// Whether both ends of a line are in the shape, at both the top and the bottom of its letters.
+pub spec fn is_inside(outline: Shape, writer: Pen, top: Int, start: Int, length: Int) -> Bool {
+  bottom = top + writer.line_height()
+  has_point(outline, start, top)
+    and has_point(outline, start + length, top)
+    and has_point(outline, start, bottom)
+    and has_point(outline, start + length, bottom)
+}
+
+pub spec fn has_room(sheet: Sheet, top: Int, room: Int) -> Bool {
+  every length: Int {
+    if 0 <= length <= room {
+      is_inside(sheet.shape, sheet.pen, top, (sheet.shape.width.units - length) / 2, length)
+    }
+  }
+}
+
+// Whether the words from `first` up to `end` can be the line at `top`.
+pub spec fn can_hold(sheet: Sheet, top: Int, first: Int, end: Int) -> Bool {
+  if not 0 <= first < end <= sheet.words.size { return false }
+  length = length_of(sheet.words[first..end], sheet.pen)
+  is_inside(sheet.shape, sheet.pen, top, (sheet.shape.width.units - length) / 2, length)
+    and sheet.words[end - 1].joint is not :tie
+    and every at in first..end - 1 { sheet.words[at].joint is not :new_line }
+}
+
+pub spec fn is_sound(sheet: Sheet, block: Block) -> Bool {
+  block.breaks[0] == 0
+    and block.word_count() <= sheet.words.size
+    and every row in 0..block.line_count() {
+      can_hold(sheet, block.top + row * sheet.pen.pitch(), block.breaks[row], block.breaks[row + 1])
+    }
+}
+
 pub fn Sheet.new(shape: Shape, pen: Pen, words: [Word]) -> Sheet {
   claim result.shape == shape and result.pen == pen and result.words == words
 
@@ -35,7 +69,8 @@ pub fn Sheet.new(shape: Shape, pen: Pen, words: [Word]) -> Sheet {
 
 pub fn Sheet.length(self, first: Size, end: Size) -> Int {
   require first <= end <= @words.size
-  claim just_holds(result, written_width(@words[first..end], @pen.spacing), @pen.nib)
+  claim result == length_of(@words[first..end], @pen)
+  claim if first < end { result >= 0 }
 
   @pen.tenths(@offsets[end] - @offsets[first] - @pen.spacing.word_gap.units)
 }
@@ -52,6 +87,7 @@ pub fn Sheet.has_line_at(self, top: Int) -> Bool {
 // Returns the longest line that fits at both the top and the bottom of its letters.
 pub fn Sheet.room(self, top: Int) -> Int {
   require @has_line_at(top)
+  claim has_room(self, top, result)
 
   @shape.width.units - 2 * max(@shape.inset(top), @shape.inset(top + @pen.line_height()))
 }
@@ -72,6 +108,8 @@ pub fn Sheet.can_end_at(self, end: Size) -> Bool {
 pub fn Sheet.reach(self, first: Size, room: Int) -> Size {
   require first <= @words.size
   claim first <= result <= @words.size
+  claim every end in first + 1..=result { 0 <= length_of(@words[first..end], @pen) <= room }
+  claim every at in first..result - 1 { @words[at].joint is not :new_line }
 
   var end = first
   while end < @words.size and @length(first, end + 1) <= room {
