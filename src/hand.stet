@@ -50,6 +50,9 @@ fn sample_width(letter: Str) -> Extent? {
 }
 
 pub fn Hand.width(self, letter: Str) -> Extent? {
+  // Her own width always wins, and no other is used unless she asks for the sample.
+  claim if @widths.has(letter) or not @borrows_sample { result == @widths.get(letter) }
+
   if @widths.get(letter) is some(measured) { return measured }
   if @borrows_sample { sample_width(letter) } else { none }
 }
@@ -69,7 +72,15 @@ pub fn Hand.borrowed(self, tokens: [Token]) -> List<Text> {
   letters_in(tokens).filter(letter => not @widths.has(letter) and @width(letter) is not none)
 }
 
+pub spec fn are_same_words(words: [Word], tokens: [Token]) -> Bool {
+  words.size == tokens.size and every at, word in words {
+    word.text == tokens[at].text and word.joint == tokens[at].joint
+  }
+}
+
 pub fn Hand.measure(self, tokens: [Token]) -> List<Word> {
+  claim if succeeds { are_same_words(result, tokens) }
+
   unmeasured = letters_in(tokens).filter(letter => @width(letter) is none)
   if not unmeasured.is_empty() { fail Unmeasured { letters: unmeasured } }
   tokens.map(token => Word { text: token.text, joint: token.joint, width: @word_width(token.text) })
