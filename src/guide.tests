@@ -1,4 +1,5 @@
 import ./design { Design }
+import ./model { Case }
 import ./samples { invitation, two_letters }
 import ./shape { Shape }
 
@@ -48,3 +49,23 @@ test "the guide warns of overflow and of sample widths" {
 }
 
 expect verdict(plan.make(two_letters("not now"))) == "These letters need a width: t w"
+
+test "a line that's ruled from the printed numbers fits the shape and its words" (seed: u64) {
+  card = Case.draw(seed)
+  laid = layout.lay_out(card.shape(), card.pen(), card.words)
+  var next_word = 0
+  for row in line_table(laid).lines()[1..] {
+    cells = row.words().list()
+    [top, _, _, bottom, start, length] = cells[1..7].map(
+      cell => cell.replace(".", "").to_int() else -1
+    ) else panic("a row has six lengths")
+    words = card.words[next_word..next_word + cells.size - 7]
+    next_word += words.size
+
+    expect cells[7..].join(" ") == words.map(word => word.text).join(" ")
+    expect bottom - top == card.line_height() and length == card.length(words)
+    expect card.has_box(top, start, length)
+  }
+
+  expect next_word + laid.overflow.size == card.words.size
+}

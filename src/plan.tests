@@ -44,3 +44,20 @@ test "nibs stay in order, and removing the chosen one goes back to the largest t
   card.remove_nib(1)
   expect card.nibs == [1.5, 2] and planned(card).layout.pen.nib == 2
 }
+
+test "the extremes of every size can be planned" {
+  var card = two_letters("no on~no\nnoon o n")
+  card.shape = Shape { outline: each(Outline.all), width: each(1, 5000), height: each(1, 5000) }
+  card.nibs = [0.01, 100]
+  card.chosen_nib = each(0.01, 100)
+  card.hand.widths["n"] = each(0.01, 100)
+  card.hand.spacing = hand.Spacing {
+    ascender: 0,
+    x_height: each(0.01, 100),
+    descender: 0,
+    line_gap: each(0, 100),
+  }
+
+  laid = planned(card).layout
+  expect laid.lines.sum(line => line.words.size) + laid.overflow.size == 6
+}
