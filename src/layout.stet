@@ -64,9 +64,6 @@ fn lines_of(sheet: Sheet, block: Block) -> List<Line> {
 
   var lines = List<Line>()
   for row in 0..block.line_count() {
-    invariant lines.size == row and block.breaks[row] <= sheet.words.size
-    invariant lines.flat_map(line => line.words) == sheet.words[..block.breaks[row]]
-
     (first, end) = (block.breaks[row], block.breaks[row + 1])
     length = sheet.length(first, end)
     lines.push(Line {

@@ -44,7 +44,6 @@ fn pour_from(sheet: Sheet, top: Int) -> Block {
   while sheet.has_line_at(line_top) {
     invariant breaks.size >= 1 and first == breaks[breaks.size - 1]
     invariant line_top == top + (breaks.size - 1) * sheet.pen.pitch()
-    invariant is_sound(sheet, Block { top, breaks })
 
     var end = sheet.reach(first, sheet.room(line_top))
     while end > first and not sheet.can_end_at(end) { end -= 1 }

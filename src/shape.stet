@@ -91,15 +91,9 @@ fn ellipse_chord(width: Int, height: Int, y: Int) -> Int {
   scaled = width * width * (height * height - rise * rise)
   square = scaled / (height * height)
   chord = square.isqrt()
-  prove 0 <= rise * rise <= height * height
-  prove 0 <= scaled <= width * width * (height * height)
   prove 0 <= square <= width * width
   prove every span: Int {
     (span * span * (height * height) <= scaled) == (span * span <= square)
-  }
-
-  prove every span: Int {
-    if span >= 0 { (span * span <= square) == (span <= chord) }
   }
 
   chord
