@@ -125,12 +125,12 @@ pub fn App.nudge(edit self, steps: Int) {
 
 fn App.set_field(edit self, typed: Str) -> Bool {
   field = @field() else panic("numbers are only typed into a field")
-  var changed = copy @card
+  var changed = @card
   fields.set(edit changed, field, typed) catch refused {
     @notice = "{fields.title(field)} can't be {typed}. Use a number {refused.expected}."
     return false
   }
 
-  @change((edit card) => card = copy changed)
+  @set_card(changed)
   true
 }

@@ -1,9 +1,8 @@
 // Chooses the line breaks that follow the outline most evenly.
 //
 // The words should form a copy of the shape, shrunk to the height that their lines take up. A
-// line's
-// *strain* is the square of how far its length is from that copy's width, and the most even block
-// has the least strain per line.
+// line's *strain* is the square of how far its length is from that copy's width, and the most even
+// block has the least strain per line.
 import ./sheet { Block, Sheet, can_hold, has_room, is_sound }
 
 // Where a block's lines are, before any words are put on them.
