@@ -11,3 +11,20 @@
 4. A line is never ruled shorter than my letters need, and a width that I haven't measured is never guessed without telling me.
 5. The nib that's recommended takes all of the words, and none of my larger nibs does.
 6. My measurements and wording aren't lost, and a file that can't be read is never overwritten.
+
+## Other rules
+- The outline is the limit of the ink, and a line may touch it. For a margin, enter a smaller shape.
+- An arch is a half circle on straight sides. One that's lower than half its width is half an oval.
+- Every line is given the full height from ascender to descender, whichever letters it has. Capitals and flourishes have to stay within that.
+- Lines are evenly spaced, and centered from side to side. Each height and length is rounded up to 0.1 mm before it's fitted.
+- A no-break space ties words as `~` does, and a tie is as wide as a space. A tie wins over a new line beside it. Blank lines count as one new line.
+- A hyphen is part of its word, and never a place to break. Soft hyphens, zero-width spaces and control characters are ignored.
+- An accented letter has its own width. While any letter of the wording has no width, there's no layout and no guide.
+- The overflow is the end of the wording, from the first word or tied group that can't be fitted.
+- If no nib works and none is chosen, the smallest is laid out, with its overflow.
+- So that the arithmetic is exact, a shape's sides are 1 to 5,000 mm, to one decimal place. Nibs (in mm) and the hand's sizes (in nib widths) go up to 100, to two places. A more precise number is refused, and not rounded.
+- A number that's being typed is stored by any key but Escape and Backspace. A comma in it is a decimal point.
+- The preview is to scale, but its letters aren't. A line's highlight has its true length, and its words may be cut short with an ellipsis. In a small window, lines are drawn as strokes.
+- With no file named, the design is kept in card.json. It's saved within a second of a change, and on leaving. If another program has changed the file, it's left alone. A design that can't be saved on leaving is printed instead.
+- Ctrl-G replaces the guide's file without asking, unless that's the design.
+- The exit code is 1 for a failure, 2 for a wrong command line, 3 if `--print` gave a guide with an overflow, and 130 after Ctrl-C.
