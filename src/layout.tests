@@ -46,7 +46,7 @@ test "words that only fit low in an arch are moved down" {
 }
 
 test "every line keeps the rules" (seed: u64) {
-  card = Case.draw(seed)
+  card = each(Case.draw(seed), Case.draw_large(seed))
   layout = lay_out(card.shape(), card.pen(), card.words)
   expect layout.lines.flat_map(line => line.words) + layout.overflow == card.words
   for row, line in layout.lines {
@@ -62,6 +62,12 @@ test "no word overflows that could have been fitted" (seed: u64) {
   card = Case.draw(seed)
   layout = lay_out(card.shape(), card.pen(), card.words)
   expect card.words.size - layout.overflow.size == card.most_words()
+}
+
+test "on a card of a real size, no word overflows that could have been fitted" (seed: u64) {
+  card = Case.draw_large(seed)
+  layout = lay_out(card.shape(), card.pen(), card.words)
+  expect card.words.size - layout.overflow.size == card.most_words_by_table()
 }
 
 test "the lines of a diamond grow to the middle and shrink again" {
@@ -92,6 +98,23 @@ test "the lines are centered if they can be, and no other breaks are more even" 
 
     if lengths.size == lines.size and card.fits(rooms, lengths, top) {
       expect unevenness <= card.unevenness(lengths)
+    }
+  }
+}
+
+test "on a card of a real size, the lines are as centered and even as they can be" (seed: u64) {
+  card = Case.draw_large(seed)
+  lines = lay_out(card.shape(), card.pen(), card.words).lines
+  if lines.is_empty() { return }
+
+  (rooms, top, words) = (card.rooms(), lines[0].top, lines.flat_map(line => line.words))
+  unevenness = card.unevenness(lines.map(line => line.length))
+  expect card.least_unevenness(rooms, words, top, lines.size) == unevenness
+  for line_count in 1..=words.size {
+    centered_top = card.spare_height(line_count).floor_div(2)
+    if card.least_unevenness(rooms, words, centered_top, line_count) is some(least) {
+      expect top == card.spare_height(lines.size) / 2
+      expect unevenness <= least
     }
   }
 }

@@ -1,40 +1,60 @@
 // A slow, plain account of the spec, for tests to compare with. It calls none of the program's
-// functions, and tries every way to break the words at every height.
+// functions, and tries every line at every height.
 import random
 import ./hand { Spacing, Word }
 import ./pen { Pen }
 import ./shape { Outline, Shape }
 import ./wording { Joint }
 
-// A card that's small enough to search in full. Its sides are in tenths of a millimeter, and its
-// other sizes in hundredths.
+// A card, a nib and some words. Its sides are in tenths of a millimeter, and its other sizes in
+// hundredths.
 pub data Case {
   outline: Outline,
   width: Int,
   height: Int,
   nib: Int,
   ascender: Int,
+  x_height: Int,
+  descender: Int,
   line_gap: Int,
+  word_gap: Int,
   words: List<Word>,
 }
 
-// Draws each size evenly, since generated values would mostly be too small to hold two lines.
+// Returns a card that's small enough to list every way to break its words. Each size is drawn
+// evenly, since generated values would mostly be too small to hold two lines.
 pub fn Case.draw(seed: u64) -> Case {
   var rng = random.new(seed)
-  joints: [Joint] = [:space, :space, :space, :space, :tie, :new_line]
-  words = List.filled_by(rng.below(8), at => {
-    Word { text: "w{at}", joint: joints[rng.below(joints.size)], width: 50 + rng.below(3000) }
-  })
-
+  words = List.filled_by(rng.below(8), at => draw_word(edit rng, at))
   Case {
     outline: Outline.all[rng.below(3)],
     width: 10 + rng.below(110),
     height: 10 + rng.below(110),
     nib: 5 + rng.below(12),
     ascender: rng.below(400),
+    x_height: 1 + rng.below(800),
+    descender: rng.below(400),
     line_gap: rng.below(200),
+    word_gap: 1 + rng.below(600),
     words,
   }
+}
+
+// Returns a card of a real size, with up to 60 words.
+pub fn Case.draw_large(seed: u64) -> Case {
+  var rng = random.stream(seed, 1)
+  Case {
+    ..Case.draw(seed),
+    width: rng.between(400, 3000),
+    height: rng.between(400, 3000),
+    nib: rng.between(40, 200),
+    words: List.filled_by(rng.between(8, 60), at => draw_word(edit rng, at)),
+  }
+}
+
+fn draw_word(edit rng: random.Rng, at: Size) -> Word {
+  joint = if rng.below(3) > 0 { Joint.space } else if rng.below(2) == 0 { :tie } else { :new_line }
+  Word { text: "w{at}", joint, width: 50 + rng.below(3000) }
 }
 
 pub fn Case.shape(self) -> Shape {
@@ -48,52 +68,63 @@ pub fn Case.shape(self) -> Shape {
 pub fn Case.pen(self) -> Pen {
   spacing = Spacing {
     ascender: hand.NibWidths.units(@ascender),
-    descender: 2,
+    x_height: hand.NibWidths.units(@x_height),
+    descender: hand.NibWidths.units(@descender),
     line_gap: hand.NibWidths.units(@line_gap),
+    word_gap: hand.NibWidths.units(@word_gap),
   }
 
   Pen { nib: pen.NibSize.units(@nib), spacing }
 }
 
-fn Case.tenths(self, hundredths: Int) -> Int { (hundredths * @nib + 999) / 1000 }
+pub fn Case.tenths(self, hundredths: Int) -> Int { (hundredths * @nib + 999) / 1000 }
 
-pub fn Case.line_height(self) -> Int { @tenths(@ascender) + @tenths(500) + @tenths(200) }
+pub fn Case.line_height(self) -> Int {
+  @tenths(@ascender) + @tenths(@x_height) + @tenths(@descender)
+}
+
 pub fn Case.pitch(self) -> Int { @line_height() + @tenths(@line_gap) }
 
 pub fn Case.length(self, words: [Word]) -> Int {
-  @tenths(words.sum(word => word.width) + 300 * (words.size - 1))
+  @tenths(words.sum(word => word.width) + @word_gap * (words.size - 1))
 }
 
-// This uses floats and radii, to be unlike the program. The allowance is far below the least
-// distance by which a point of such a small grid can miss the outline.
+// This measures from the sides of the box and not from its center, to be unlike the program.
 fn Case.has_point(self, x: Int, y: Int) -> Bool {
   if not (0 <= x <= @width and 0 <= y <= @height) { return false }
-  (half_width, half_height) = (F64(@width) / 2.0, F64(@height) / 2.0)
-  across = (F64(x) - half_width) / half_width
-  down = (F64(y) - half_height) / half_height
-  rise = min(half_width, F64(@height))
-  reach = match @outline {
-    :oval => across * across + down * down
-    :diamond => across.abs() + down.abs()
-    :arch => if F64(y) >= rise { 0.0 } else { across * across + (1.0 - F64(y) / rise).powi(2) }
+  curve_height = min(@width, 2 * @height)
+  match @outline {
+    :oval => is_in_oval(x, y, @width, @height)
+    :diamond =>
+      2 * (min(x, @width - x) * @height + min(y, @height - y) * @width) >= @width * @height
+    :arch => 2 * y >= curve_height or is_in_oval(x, y, @width, curve_height)
   }
+}
 
-  reach <= 1.0 + 1e-12
+fn is_in_oval(x: Int, y: Int, width: Int, height: Int) -> Bool {
+  across = x * (width - x) * height.pow(2)
+  down = y * (height - y) * width.pow(2)
+  4 * (across + down) >= (width * height).pow(2)
 }
 
 pub fn Case.has_box(self, top: Int, start: Int, length: Int) -> Bool {
   [start, start + length].all(x => @has_point(x, top) and @has_point(x, top + @line_height()))
 }
 
+// Returns the length of the longest centered span whose start passes a test, or -1.
+fn Case.longest(self, passes: fn(Int) -> Bool) -> Int {
+  var low = 0, high = @width / 2 + 1
+  while low < high {
+    start = (low + high) / 2
+    if passes(start) { high = start } else { low = start + 1 }
+  }
+
+  if low > @width / 2 { -1 } else { @width - 2 * low }
+}
+
 // The longest line that fits at each top, or -1.
 pub fn Case.rooms(self) -> List<Int> {
-  List.filled_by(@height + 1, top => {
-    for start in 0..=@width / 2 {
-      if @has_box(top, start, @width - 2 * start) { return @width - 2 * start }
-    }
-
-    -1
-  })
+  List.filled_by(@height + 1, top => @longest(start => @has_box(top, start, @width - 2 * start)))
 }
 
 pub fn is_whole_line(words: [Word]) -> Bool {
@@ -134,22 +165,74 @@ pub fn Case.most_words(self) -> Size {
   0
 }
 
+// For each word, lists the end and the length of every line that could start with it.
+fn Case.possible_lines(self, words: [Word]) -> List<List<(Size, Int)>> {
+  List.filled_by(words.size, first => {
+    var found = List<(Size, Int)>()
+    for end in first + 1..=words.size {
+      length = @length(words[first..end])
+      if length <= @width and is_whole_line(words[first..end]) { found.push((end, length)) }
+    }
+
+    found
+  })
+}
+
+// Gives what `most_words` does, on a card that's too large to list its breakings.
+pub fn Case.most_words_by_table(self) -> Size {
+  (rooms, lines, pitch) = (@rooms(), @possible_lines(@words), @pitch())
+
+  // `reached[top][first]` is how far the words from `first` can get, on the lines from `top`.
+  var reached = List.filled(@height + pitch + 1, List.filled_by(@words.size + 1, first => first))
+  for top in reverse 0..=@height {
+    for first, choices in lines {
+      for (end, length) in choices {
+        if length > rooms[top] { continue }
+        reached[top][first] = max(reached[top][first], reached[top + pitch][end])
+      }
+    }
+  }
+
+  reached.map(row => row[0]).max() else 0
+}
+
 pub fn Case.spare_height(self, line_count: Int) -> Int {
   @height - line_count * @line_height() - (line_count - 1) * (@pitch() - @line_height())
 }
 
-// The mean square of how far each line is from the width of a shrunken copy of the shape.
+// The width of a shrunken copy of the shape, at the middle of one of its lines.
+fn Case.ideal(self, row: Int, line_count: Int) -> Int {
+  y = (2 * row + 1) * @height / (2 * line_count)
+  @longest(start => @has_point(start, y)) * line_count * @pitch() / @height
+}
+
+// The mean square of how far each line is from that width.
 pub fn Case.unevenness(self, lengths: [Int]) -> F64 {
   var total = 0
-  for row, length in lengths {
-    y = (2 * row + 1) * @height / (2 * lengths.size)
-    var full_size = -1
-    for x in 0..=@width {
-      if @has_point(x, y) { full_size += 1 }
+  for row, length in lengths { total += (length - @ideal(row, lengths.size)).pow(2) }
+  F64(total) / F64(lengths.size)
+}
+
+// Returns the least unevenness of these words on that many lines from `top`, if they fit there.
+pub fn Case.least_unevenness(self, rooms: [Int], words: [Word], top: Int, line_count: Int) -> F64? {
+  lines = @possible_lines(words)
+
+  // The least sum of squares for each number of words that the lines so far can take.
+  var totals = Map.of_pairs([(0, 0)])
+  for row in 0..line_count {
+    room = try rooms.get(top + row * @pitch())
+    ideal = @ideal(row, line_count)
+    var next = Map<Int, Int>()
+    for first, total in totals {
+      if first == words.size { continue }
+      for (end, length) in lines[first] {
+        sum = total + (length - ideal).pow(2)
+        if length <= room { next[end] = min(sum, next.get(end) else sum) }
+      }
     }
 
-    total += (length - full_size * lengths.size * @pitch() / @height).pow(2)
+    totals = next
   }
 
-  F64(total) / F64(lengths.size)
+  F64(try totals.get(words.size)) / F64(line_count)
 }
