@@ -5,6 +5,7 @@ import extra/tui
 import server/scenarios {
   HostProcess, becomes_true, main_host, read_file, start_command, write_file, run_command,
 }
+import ./jobs { Job }
 import ./samples { two_letters }
 import ./design
 
@@ -160,5 +161,28 @@ test "--print isn't a success unless every word has its place" with scenarios {
 
     expect run_command("missing.json --print").exit_code == 1
     expect run_command("long.json --print --guide b.txt").exit_code == 2
+  })
+}
+
+test "the printed guide is right for the wording and widths in a file" (seed: u64) with scenarios {
+  job = Job.draw(seed)
+  scenarios.run(main, autostart: false, () => {
+    write_file("a.json", job.json())
+    printed = run_command("a.json --print")
+    expect printed.exit_code == if job.check_guide(printed.stdout) { 0 } else { 3 }
+  })
+}
+
+test "the saved guide is right for all that was typed, and so is the next day's" with scenarios {
+  job = Job.draw(u64(each(0..6)))
+  scenarios.run(main, autostart: false, () => {
+    editor = open_editor("a.json")
+    press(editor, job.keys() + "\x07", "Saved the ruling guide")
+    editor.type_text(quit)
+    expect editor.wait_for_exit(1s) == 0
+
+    saved = read_file("ruling-guide.txt") else panic("no guide was saved")
+    _ = job.check_guide(saved)
+    expect run_command("a.json --print").stdout == saved
   })
 }
