@@ -1,13 +1,20 @@
 // The ruling guide, and the sentences that sum up a plan.
 import unicode
-import ./layout { Layout, text_of }
-import ./pen { Nib }
+import ./layout { Layout, Line, text_of }
+import ./pen { Nib, is_just_enough, length_of }
 import ./plan { Outcome, Plan }
-import ./shape { Millimeters }
+import ./shape { Millimeters, has_point }
 
 const headings: List<Text> = ["Line", "Top", "Waist", "Base", "Bottom", "Start", "Length", "Words"]
 
-fn millimeters(tenths: Int) -> Text { Millimeters.units(tenths).text() }
+// The tenths of a millimeter that she reads in a cell.
+spec fn reading(cell: Str) -> Int { Millimeters.read(cell)?.units else -1 }
+
+fn millimeters(tenths: Int) -> Text {
+  claim reading(result) == tenths
+
+  Millimeters.units(tenths).text()
+}
 
 pub fn nib_name(nib: Nib) -> Text { "{nib.text().without_trailing_zeros()} mm" }
 
@@ -63,13 +70,41 @@ pub fn text(made: Plan) -> Text {
 }
 
 fn line_table(laid: Layout) -> Text {
-  var rows: List<List<Text>> = [headings]
-  for at, line in laid.lines {
-    waist = line.top + laid.pen.ascender()
-    base = waist + laid.pen.x_height()
-    lengths = [line.top, waist, base, line.top + laid.pen.line_height(), line.start, line.length]
-    rows.push(["{at + 1}"] + lengths.map(millimeters) + [text_of(line.words)])
+  unicode.format_table([headings] + rows(laid), List.filled(headings.size - 1, unicode.Align.right))
+}
+
+// Whether a row's cells, in the order of the headings, are right for this line.
+spec fn is_ruling(cells: [Text], laid: Layout, line: Line) -> Bool {
+  if cells.size != 8 { return false }
+  (top, waist, base) = (reading(cells[1]), reading(cells[2]), reading(cells[3]))
+  (bottom, start, length) = (reading(cells[4]), reading(cells[5]), reading(cells[6]))
+  (nib, spacing) = (laid.pen.nib, laid.pen.spacing)
+
+  is_placed = top == line.top and start == line.start
+  has_room_for_letters = is_just_enough(waist - top, spacing.ascender, nib)
+    and is_just_enough(base - waist, spacing.x_height, nib)
+    and is_just_enough(bottom - base, spacing.descender, nib)
+    and length == length_of(line.words, laid.pen)
+  is_in_shape = has_point(laid.shape, start, top)
+    and has_point(laid.shape, start + length, top)
+    and has_point(laid.shape, start, bottom)
+    and has_point(laid.shape, start + length, bottom)
+  is_placed and has_room_for_letters and is_in_shape
+}
+
+fn rows(laid: Layout) -> List<List<Text>> {
+  claim result.size == laid.lines.size
+  claim every at, line in laid.lines {
+    is_ruling(result[at], laid, line) and result[at][7] == text_of(line.words)
   }
 
-  unicode.format_table(rows, List.filled(headings.size - 1, unicode.Align.right))
+  List.filled_by(laid.lines.size, at => row(laid, at))
+}
+
+fn row(laid: Layout, at: Size) -> List<Text> {
+  line = laid.lines[at]
+  waist = line.top + laid.pen.ascender()
+  base = waist + laid.pen.x_height()
+  lengths = [line.top, waist, base, line.top + laid.pen.line_height(), line.start, line.length]
+  ["{at + 1}"] + lengths.map(millimeters) + [text_of(line.words)]
 }

@@ -1,6 +1,6 @@
 // A hand written with one nib. This turns nib widths into tenths of a millimeter, always rounding
 // up, so that the letters never need more room than they were given.
-import ./hand { Spacing, Word }
+import ./hand { NibWidths, Spacing, Word }
 
 // The width of a nib, in millimeters.
 pub type NibSize = Decimal(2)
@@ -17,17 +17,38 @@ pub spec fn length_of(words: [Word], writer: Pen) -> Int {
   ((words.sum(word => word.width + gap) - gap) * writer.nib.units).ceil_div(1000)
 }
 
+// Whether a height has room for this many nib widths, with less than a tenth to spare.
+pub spec fn is_just_enough(height: Int, size: NibWidths, nib: Nib) -> Bool {
+  0 <= height * 1000 - size.units * nib.units < 1000
+}
+
 pub fn Pen.tenths(self, hundredths: Int) -> Int { (hundredths * @nib.units).ceil_div(per_tenth) }
 
-pub fn Pen.ascender(self) -> Int { @tenths(@spacing.ascender.units) }
-pub fn Pen.x_height(self) -> Int { @tenths(@spacing.x_height.units) }
-pub fn Pen.descender(self) -> Int { @tenths(@spacing.descender.units) }
+pub fn Pen.ascender(self) -> Int {
+  claim is_just_enough(result, @spacing.ascender, @nib)
+
+  @tenths(@spacing.ascender.units)
+}
+
+pub fn Pen.x_height(self) -> Int {
+  claim is_just_enough(result, @spacing.x_height, @nib)
+
+  @tenths(@spacing.x_height.units)
+}
+
+pub fn Pen.descender(self) -> Int {
+  claim is_just_enough(result, @spacing.descender, @nib)
+
+  @tenths(@spacing.descender.units)
+}
 
 // From the top of the ascenders to the bottom of the descenders.
 pub fn Pen.line_height(self) -> Int {
   claim result >= 1
-  claim result * 1000
-    >= (@spacing.ascender + @spacing.x_height + @spacing.descender).units * @nib.units
+
+  // Each of the three parts is rounded up, by less than a tenth.
+  spec needed = (@spacing.ascender + @spacing.x_height + @spacing.descender).units * @nib.units
+  claim needed <= result * 1000 < needed + 3000
 
   @ascender() + @x_height() + @descender()
 }
@@ -35,6 +56,7 @@ pub fn Pen.line_height(self) -> Int {
 // From the top of one line to the top of the next.
 pub fn Pen.pitch(self) -> Int {
   claim result >= @line_height()
+  claim is_just_enough(result - @line_height(), @spacing.line_gap, @nib)
 
   @line_height() + @tenths(@spacing.line_gap.units)
 }
