@@ -57,11 +57,42 @@ pub fn Hand.width(self, letter: Str) -> Extent? {
   if @borrows_sample { sample_width(letter) } else { none }
 }
 
+// A letter is what a person sees as one, along with any accents on it.
+pub fn letters_of(text: Str) -> List<Str> {
+  claim result.flat_map(letter => letter.bytes) == text.bytes
+
+  var letters = List<Str>(), unread = unicode.graphemes(text)
+  while not unread.rest.is_empty() {
+    invariant letters.flat_map(letter => letter.bytes) + unread.rest.bytes == text.bytes
+
+    letter = unread.next() else panic("any text begins with a letter")
+    letters.push(letter)
+  }
+
+  letters
+}
+
+pub spec fn uses_letter(tokens: [Token], letter: Str) -> Bool {
+  any token in tokens { letters_of(token.text).has(letter) }
+}
+
 // Returns each different letter, in the order that they first appear.
 pub fn letters_in(tokens: [Token]) -> List<Text> {
+  claim every letter: Text { result.has(letter) == uses_letter(tokens, letter) }
+
   var letters = Set<Text>()
-  for token in tokens {
-    for letter in unicode.graphemes(token.text) { letters.add(letter) }
+  for at, token in tokens {
+    invariant every letter: Text { letters.has(letter) == uses_letter(tokens[..at], letter) }
+
+    spec before = letters
+    found = letters_of(token.text)
+    for done, letter in found {
+      invariant every other: Text {
+        letters.has(other) == (before.has(other) or found[..done].has(other))
+      }
+
+      letters.add(letter)
+    }
   }
 
   letters.keys()
@@ -69,6 +100,11 @@ pub fn letters_in(tokens: [Token]) -> List<Text> {
 
 // Returns the letters whose widths come from the sample.
 pub fn Hand.borrowed(self, tokens: [Token]) -> List<Text> {
+  claim every letter: Text {
+    result.has(letter)
+      == (uses_letter(tokens, letter) and not @widths.has(letter) and @width(letter) is not none)
+  }
+
   letters_in(tokens).filter(letter => not @widths.has(letter) and @width(letter) is not none)
 }
 
@@ -78,8 +114,21 @@ pub spec fn are_same_words(words: [Word], tokens: [Token]) -> Bool {
   }
 }
 
+// The width of these letters side by side, with her gap between each two.
+pub spec fn width_of(letters: [Str], writer: Hand) -> Int {
+  gaps = max(letters.size - 1, 0) * writer.spacing.letter_gap.units
+  letters.sum(letter => writer.width(letter)?.units else 0) + gaps
+}
+
 pub fn Hand.measure(self, tokens: [Token]) -> List<Word> {
   claim if succeeds { are_same_words(result, tokens) }
+  claim if succeeds {
+    every word in result { word.width == width_of(letters_of(word.text), self) }
+  }
+
+  claim succeeds == every token in tokens {
+    every letter in letters_of(token.text) { @width(letter) is not none }
+  }
 
   unmeasured = letters_in(tokens).filter(letter => @width(letter) is none)
   if not unmeasured.is_empty() { fail Unmeasured { letters: unmeasured } }
@@ -87,9 +136,14 @@ pub fn Hand.measure(self, tokens: [Token]) -> List<Word> {
 }
 
 fn Hand.word_width(self, text: Str) -> Size {
+  claim result == width_of(letters_of(text), self)
+
   var total: Size = 0
-  for letter in unicode.graphemes(text) {
-    if total > 0 { total += @spacing.letter_gap.units }
+  letters = letters_of(text)
+  for at, letter in letters {
+    invariant total == width_of(letters[..at], self)
+
+    if at > 0 { total += @spacing.letter_gap.units }
     total += (@width(letter) else panic("every letter was found to have a width")).units
   }
 
