@@ -1,5 +1,9 @@
 // Finds how many of the words a shape can take.
-import ./sheet { Block, Sheet, is_sound }
+part proofs/pour
+
+import ./pen { length_of }
+import ./shape
+import ./sheet { Block, Sheet, can_hold, is_most_that_fit, is_sound, takes_length }
 
 // Returns the most words that can be fitted, counting from the first.
 //
@@ -7,11 +11,25 @@ import ./sheet { Block, Sheet, is_sound }
 // could have held. But then the same lines also fit lower down, so trying every top misses nothing.
 pub fn most_words(sheet: Sheet) -> Size {
   claim result <= sheet.words.size
+  claim is_most_that_fit(result, sheet.shape, sheet.pen, sheet.words)
 
   var most: Size = 0
+  spec var best = Block { top: 0, breaks: [0] }
   for top in 0..sheet.shape.height.units {
-    most = max(most, pour_from(sheet, top).word_count())
-    if most == sheet.words.size { break }
+    invariant is_sound(sheet, best) and best.word_count() == most
+    invariant every tried in 0..top { stops_by(sheet, tried, most) }
+
+    block = pour_from(sheet, top)
+    spec best = if block.word_count() > most { block } else { best }
+    most = max(most, block.word_count())
+    if most == sheet.words.size { return most }
+  }
+
+  prove every block: Block {
+    if is_sound(sheet, block) { block.word_count() <= most }
+  } by {
+    pouring_keeps_up(sheet, block, block.line_count())
+    skipping_gains_nothing(sheet, most, block.top, block.line_count())
   }
 
   most
@@ -39,14 +57,15 @@ fn off_center(sheet: Sheet, block: Block) -> Int {
 // Fills one line after another, until one can take nothing.
 fn pour_from(sheet: Sheet, top: Int) -> Block {
   claim is_sound(sheet, result)
+  claim stops_by(sheet, top, result.word_count())
 
   var breaks: List<Size> = [0], first: Size = 0, line_top = top
   while sheet.has_line_at(line_top) {
     invariant breaks.size >= 1 and first == breaks[breaks.size - 1]
     invariant line_top == top + (breaks.size - 1) * sheet.pen.pitch()
+    invariant first == poured(sheet, top, breaks.size - 1)
 
-    var end = sheet.reach(first, sheet.room(line_top))
-    while end > first and not sheet.can_end_at(end) { end -= 1 }
+    end = fill_line(sheet, line_top, first)
     if end == first { break }
 
     breaks.push(end)
@@ -54,5 +73,32 @@ fn pour_from(sheet: Sheet, top: Int) -> Block {
     line_top += sheet.pen.pitch()
   }
 
+  prove line_end(sheet, line_top, first) == first
+  prove is_stuck(sheet, top, breaks.size - 1)
   Block { top, breaks }
+}
+
+// Returns the end of the longest line that can start with this word, or `first` if there's none.
+fn fill_line(sheet: Sheet, top: Int, first: Size) -> Size {
+  require sheet.has_line_at(top), first <= sheet.words.size
+  claim result == line_end(sheet, top, first)
+
+  room = sheet.room(top)
+  var end = sheet.reach(first, room)
+  spec reach = end
+  prove every later in reach + 1..=sheet.words.size { not can_hold(sheet, top, first, later) } by {
+    part_is_shorter(sheet, first, first, reach + 1, later)
+    length = length_of(sheet.words[first..later], sheet.pen)
+    prove if takes_length(sheet.shape, sheet.pen, top, length) { length <= room }
+  }
+
+  while end > first and not sheet.can_end_at(end) {
+    invariant first <= end <= reach
+    invariant every later in end + 1..=sheet.words.size { not can_hold(sheet, top, first, later) }
+
+    end -= 1
+  }
+
+  prove end == first or can_hold(sheet, top, first, end)
+  end
 }

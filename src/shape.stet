@@ -14,7 +14,8 @@ pub data Shape { outline: Outline, width: Side, height: Side }
 pub Shape is Json
 
 pub spec fn has_point(shape: Shape, x: Int, y: Int) -> Bool {
-  0 <= y <= shape.height.units and has_span(shape, (2 * x - shape.width.units).abs(), y)
+  is_in_box = 0 <= x <= shape.width.units and 0 <= y <= shape.height.units
+  is_in_box and has_span(shape, (2 * x - shape.width.units).abs(), y)
 }
 
 // The textbook equation of each outline, for a centered span at height y. Lengths are measured
@@ -33,6 +34,30 @@ spec fn has_span(shape: Shape, span: Int, y: Int) -> Bool {
 // (x / a)² + (y / b)² <= 1, multiplied out.
 spec fn in_ellipse(x: Int, y: Int, a: Int, b: Int) -> Bool {
   x * x * (b * b) + y * y * (a * a) <= a * a * (b * b)
+}
+
+// No shape has a waist: it holds all that's directly between two of its points.
+pub proof fn has_no_waist(shape: Shape, x: Int, upper: Int, y: Int, lower: Int) {
+  require upper <= y <= lower, has_point(shape, x, upper), has_point(shape, x, lower)
+  claim has_point(shape, x, y)
+
+  w = shape.width.units
+  h = shape.height.units
+  curve = min(w, 2 * h)
+  span = (2 * x - w).abs()
+  nearer_the_middle(span, h - 2 * y, h - 2 * upper, w, h)
+  nearer_the_middle(span, h - 2 * y, h - 2 * lower, w, h)
+  nearer_the_middle(span, curve - 2 * y, curve - 2 * upper, w, curve)
+  within_width(span, curve - 2 * upper, w, curve)
+}
+
+proof fn nearer_the_middle(x: Int, near: Int, far: Int, a: Int, b: Int) {
+  claim if near.abs() <= far.abs() and in_ellipse(x, far, a, b) { in_ellipse(x, near, a, b) }
+}
+
+proof fn within_width(x: Int, y: Int, a: Int, b: Int) {
+  require a >= 1, b >= 1
+  claim if in_ellipse(x, y, a, b) { x <= a }
 }
 
 // Returns the distance from each side of the box to the outline at height y. It's more than half

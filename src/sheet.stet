@@ -31,29 +31,66 @@ pub spec fn is_inside(outline: Shape, writer: Pen, top: Int, start: Int, length:
     and has_point(outline, start + length, bottom)
 }
 
+// Whether a line of this length is in the shape when it's centered from side to side.
+pub spec fn takes_length(outline: Shape, writer: Pen, top: Int, length: Int) -> Bool {
+  is_inside(outline, writer, top, (outline.width.units - length) / 2, length)
+}
+
+// Whether `room` is the length of the longest line that fits at `top`.
 pub spec fn has_room(sheet: Sheet, top: Int, room: Int) -> Bool {
   every length: Int {
-    if 0 <= length <= room {
-      is_inside(sheet.shape, sheet.pen, top, (sheet.shape.width.units - length) / 2, length)
+    if length >= 0 {
+      takes_length(sheet.shape, sheet.pen, top, length) == (length <= room)
     }
   }
 }
 
 // Whether the words from `first` up to `end` can be the line at `top`.
+pub spec fn is_line(
+  outline: Shape,
+  writer: Pen,
+  words: [Word],
+  top: Int,
+  first: Int,
+  end: Int,
+) -> Bool {
+  0 <= first < end <= words.size
+    and takes_length(outline, writer, top, length_of(words[first..end], writer))
+    and words[end - 1].joint is not :tie
+    and every at in first..end - 1 { words[at].joint is not :new_line }
+}
+
+// Whether the block is a way to write these words in the shape, or some of them from the first.
+pub spec fn is_arrangement(outline: Shape, writer: Pen, words: [Word], block: Block) -> Bool {
+  block.breaks[0] == 0 and block.word_count() <= words.size and every row in 0..block.line_count() {
+    is_line(
+      outline,
+      writer,
+      words,
+      block.top + row * writer.pitch(),
+      block.breaks[row],
+      block.breaks[row + 1],
+    )
+  }
+}
+
+// Whether some arrangement takes `count` words, and no other takes more, whatever its height and
+// its breaks. This is what a layout is judged by, so it doesn't depend on how the program searches.
+pub spec fn is_most_that_fit(count: Int, outline: Shape, writer: Pen, words: [Word]) -> Bool {
+  (any block: Block {
+    is_arrangement(outline, writer, words, block) and block.word_count() == count
+  })
+    and every block: Block {
+      if is_arrangement(outline, writer, words, block) { block.word_count() <= count }
+    }
+}
+
 pub spec fn can_hold(sheet: Sheet, top: Int, first: Int, end: Int) -> Bool {
-  if not 0 <= first < end <= sheet.words.size { return false }
-  length = length_of(sheet.words[first..end], sheet.pen)
-  is_inside(sheet.shape, sheet.pen, top, (sheet.shape.width.units - length) / 2, length)
-    and sheet.words[end - 1].joint is not :tie
-    and every at in first..end - 1 { sheet.words[at].joint is not :new_line }
+  is_line(sheet.shape, sheet.pen, sheet.words, top, first, end)
 }
 
 pub spec fn is_sound(sheet: Sheet, block: Block) -> Bool {
-  block.breaks[0] == 0
-    and block.word_count() <= sheet.words.size
-    and every row in 0..block.line_count() {
-      can_hold(sheet, block.top + row * sheet.pen.pitch(), block.breaks[row], block.breaks[row + 1])
-    }
+  is_arrangement(sheet.shape, sheet.pen, sheet.words, block)
 }
 
 pub fn Sheet.new(shape: Shape, pen: Pen, words: [Word]) -> Sheet {
@@ -110,6 +147,9 @@ pub fn Sheet.reach(self, first: Size, room: Int) -> Size {
   claim first <= result <= @words.size
   claim every end in first + 1..=result { 0 <= length_of(@words[first..end], @pen) <= room }
   claim every at in first..result - 1 { @words[at].joint is not :new_line }
+  claim result == @words.size
+    or length_of(@words[first..result + 1], @pen) > room
+    or (result > first and @words[result - 1].joint is :new_line)
 
   var end = first
   while end < @words.size and @length(first, end + 1) <= room {
