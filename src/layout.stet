@@ -4,7 +4,7 @@ import ./hand { Word }
 import ./pen { Pen, length_of }
 import ./pour
 import ./shape { Shape }
-import ./sheet { Block, Sheet, is_inside, is_sound }
+import ./sheet { Block, Sheet, is_inside, is_most_that_fit, is_sound }
 
 // Lengths are tenths of a millimeter, from the top left corner of the shape's box.
 pub data Line { words: List<Word>, top: Int, start: Int, length: Int }
@@ -36,6 +36,8 @@ pub spec fn all_words(laid: Layout) -> [Word] {
 
 // Returns how many words would overflow, which is much quicker than laying them out.
 pub fn words_over(shape: Shape, pen: Pen, words: [Word]) -> Size {
+  claim is_most_that_fit(words.size - result, shape, pen, words)
+
   words.size - pour.most_words(Sheet(shape, pen, words))
 }
 
@@ -43,7 +45,9 @@ pub fn lay_out(shape: Shape, pen: Pen, words: [Word]) -> Layout {
   // Every word appears once and in order, in a line or else in the overflow.
   claim all_words(result) == words
   claim result.shape == shape and result.pen == pen
-  claim result.overflow.size == words_over(shape, pen, words)
+
+  // No word overflows that could have been fitted.
+  claim is_most_that_fit(words.size - result.overflow.size, shape, pen, words)
 
   sheet = Sheet(shape, pen, words)
   word_count = pour.most_words(sheet)
