@@ -20,12 +20,66 @@ fn is_invisible(char: Char) -> Bool {
   is_mark or (char.is_unsafe_to_print() and not char.is_space())
 }
 
+fn visible_chars(wording: Str) -> List<Char> {
+  unicode.nfc(wording).char_list().filter(char => not is_invisible(char))
+}
+
+spec fn is_ink(chars: [Char], at: Int) -> Bool {
+  0 <= at < chars.size and joint_of(chars[at]) is none
+}
+
+// How many words begin before `end`. A word is a run of ink with no mark in it.
+spec fn words_before(chars: [Char], end: Int) -> Int {
+  claim result >= 0
+
+  if end <= 0 { return 0 }
+  words_before(chars, end - 1)
+    + if is_ink(chars, end - 1) and not is_ink(chars, end - 2) { 1 } else { 0 }
+}
+
+// The ink of a word, as far as `end`. The first word is number 1.
+spec fn spelling(chars: [Char], end: Int, number: Int) -> [Char] {
+  claim if number > words_before(chars, end) { result.size == 0 }
+
+  if end <= 0 { return [] }
+  is_part = is_ink(chars, end - 1) and words_before(chars, end) == number
+  spelling(chars, end - 1, number) + if is_part { [chars[end - 1]] } else { [] }
+}
+
+// Whether this mark stands between a word and the next, as far as `end`.
+spec fn is_marked(chars: [Char], end: Int, number: Int, mark: Joint) -> Bool {
+  claim if number > words_before(chars, end) { not result }
+
+  if not 0 < end <= chars.size { return false }
+  is_marked(chars, end - 1, number, mark)
+    or (joint_of(chars[end - 1]) == mark and words_before(chars, end) == number)
+}
+
+spec fn is_spelled(token: Token, chars: [Char], end: Int, number: Int) -> Bool {
+  token.text.bytes == spelling(chars, end, number).flat_map(char => "{char}".bytes)
+}
+
+spec fn is_joined(token: Token, chars: [Char], end: Int, number: Int) -> Bool {
+  is_tied = is_marked(chars, end, number, :tie)
+  (token.joint is :tie) == is_tied
+    and (token.joint is :new_line) == (is_marked(chars, end, number, :new_line) and not is_tied)
+}
+
 // Where several marks stand between two words, the strongest counts. Nothing follows the last word,
 // so its joint is always a new line.
 pub fn split(wording: Str) -> List<Token> {
+  spec typed = visible_chars(wording)
+  claim result.size == words_before(typed, typed.size)
+  claim every at, token in result { is_spelled(token, typed, typed.size, at + 1) }
+  claim every at in 0..result.size - 1 { is_joined(result[at], typed, typed.size, at + 1) }
+  claim if result.last() is some(last) { last.joint is :new_line }
+
+  chars = visible_chars(wording)
   var tokens = List<Token>(), is_in_word = false
-  for char in unicode.nfc(wording).chars {
-    if is_invisible(char) { continue }
+  for done, char in chars {
+    invariant tokens.size == words_before(chars, done) and is_in_word == is_ink(chars, done - 1)
+    invariant every at, token in tokens { is_spelled(token, chars, done, at + 1) }
+    invariant every at, token in tokens { is_joined(token, chars, done, at + 1) }
 
     mark = joint_of(char)
     if mark is none and not is_in_word { tokens.push(Token { text: "", joint: :space }) }
