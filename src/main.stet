@@ -33,12 +33,15 @@ type Paths { design: Path, guide: Path }
 type State { editor: App, file: DesignFile }
 
 // She can go on working after a failure, and the save is tried again.
+fn save_changes(path: Path, edit state: State) {
+  if not state.file.needs_saving(state.editor.card) { return }
+  state.editor.save_problem.clear()
+  state.file.save(path, state.editor.card) catch e { state.editor.save_problem = "NOT SAVED: {e}" }
+}
+
 fn autosave(path: Path, edit state: State) {
   if state.file.needs_saving(state.editor.card) and ui.every("save", save_interval) {
-    state.editor.save_problem.clear()
-    state.file.save(path, state.editor.card) catch e {
-      state.editor.save_problem = "NOT SAVED: {e}"
-    }
+    save_changes(path, edit state)
   }
 }
 
@@ -66,6 +69,8 @@ fn run_on_screen(paths: Paths, edit state: State) -> ui.Ending {
     ui.run(edit state, options, (edit draft, edit provider) => with ui.View = edit provider {
       view.show(edit draft.editor)
       if ui.is_pressed(:char('g'), mods: :ctrl) {
+        // A new design needs its file first, or the guide couldn't tell that it has the same path.
+        save_changes(paths.design, edit draft)
         draft.editor.notice = save_guide(paths, draft.editor)
       }
 

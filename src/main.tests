@@ -147,6 +147,15 @@ test "no guide is saved without widths, or over the design" with scenarios {
   })
 }
 
+test "a guide doesn't take the place of a design that hasn't been saved yet" with scenarios {
+  scenarios.run(main, autostart: false, () => {
+    editor = open_editor(each("a.json --guide ./a.json", "a.json --guide a.json"))
+    press(editor, "\x14noon\x07", "it would replace the design")
+    editor.type_text(quit)
+    expect editor.wait_for_exit(1s) == 0 and saved_wording("a.json") == "noon"
+  })
+}
+
 test "--print isn't a success unless every word has its place" with scenarios {
   scenarios.run(main, autostart: false, () => {
     write_file("long.json", design_file.to_json(two_letters("no".repeat(40))))
