@@ -14,7 +14,7 @@ pub table Page | title: Str {
 
 pub type App {
   pub readonly card: Design,
-  // Always the plan for `card`. It's kept because the view runs several times for each key.
+  // This is kept because the view runs several times for each key.
   pub readonly outcome: Outcome,
   pub readonly page: Page = :wording,
   // A row of the current page.
@@ -26,6 +26,8 @@ pub type App {
   // Why the design isn't saved, for as long as that lasts.
   pub save_problem: Text = "",
 }
+  // What she sees and saves as the guide is never the plan of an earlier design.
+  claim @outcome == plan.make(@card)
 
 pub fn App.new(card: Design) -> App { App { card, outcome: plan.make(card) } }
 

@@ -23,6 +23,9 @@ ChangedElsewhere is Shown {
 
 // Returns none if there's no such file.
 pub fn load(path: Path) -> DesignFile? {
+  // A file that can't be read is never taken for a missing one, which a save would replace.
+  claim if succeeds and result is none { io.read failed io.Error { reason: :missing, .. } }
+
   contents = io.read(path) catch io.Error { reason: :missing, .. } { return none }
   DesignFile { saved: json.decode_saved<Design>(contents), own_versions: [contents] }
 }
@@ -32,6 +35,11 @@ pub fn DesignFile.blank() -> DesignFile { DesignFile { saved: Design {}, own_ver
 pub fn DesignFile.needs_saving(self, card: Design) -> Bool { card != @saved or @has_failed }
 
 pub fn DesignFile.save(edit self, path: Path, card: Design) {
+  // `io.update` replaces the whole file or none of it.
+  claim never uses files except [io.update]
+  claim if succeeds { io.update returned _ and not @needs_saving(card) }
+  claim if fails { @needs_saving(card) }
+
   contents = to_json(card).into_bytes()
   @has_failed = true
   io.update(path, wait: max_wait, f: found => {

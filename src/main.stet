@@ -24,6 +24,11 @@ data Options {
 
 Options is cli.Cli { file as "FILE", guide as "--guide FILE" }
 
+// No file is written but the design and the guide, and neither unless the design could be read.
+claim never uses files except [files.read, DesignFile.save, save_guide]
+claim before DesignFile.save(_, _, _) { design_file.load returned _ }
+claim before save_guide(_, _) { design_file.load returned _ }
+
 // How long the program has to finish after a signal such as SIGTERM.
 const time_to_stop = 5s
 const save_interval = 500ms
@@ -47,6 +52,15 @@ fn autosave(path: Path, edit state: State) {
 
 // Returns what to tell her.
 fn save_guide(paths: Paths, editor: App) -> Text {
+  claim never uses files except [files.read, io.save]
+  claim before io.save(path, contents, _) {
+    path == paths.guide and editor.outcome is :planned(made) and contents == guide.text(made).bytes
+  }
+
+  claim before io.save(path, _, _) {
+    last io.is_same_file(path, other) returned false and other == paths.design
+  }
+
   :planned(made) = editor.outcome else return "There's nothing to rule yet, so no guide was saved."
   {
     if io.is_same_file(paths.guide, paths.design) {
@@ -113,6 +127,17 @@ fn edit_design(paths: Paths) -> u8 {
 
 // Exits with 3 if the guide has an overflow, so that a script doesn't take it for a fit.
 fn print_guide(path: Path) -> u8 {
+  claim never uses files except [files.read]
+  claim if succeeds {
+    any load(from) returned found {
+      from == path
+        and found is some(file)
+        and plan.make(file.saved) is :planned(made)
+        and io.printed() == guide.text(made).bytes
+        and (result == 0) == made.layout.overflow.is_empty()
+    }
+  }
+
   file = load(path) else fail Failure { message: "there's no design in {path}" }
   outcome = plan.make(file.saved)
   :planned(made) = outcome

@@ -81,6 +81,18 @@ test "a file that isn't a design is left alone" with scenarios {
   })
 }
 
+test "a file that's spoiled while the editor is open is left alone" with scenarios {
+  scenarios.run(main, autostart: false, () => {
+    if each(true, false) { write_file("a.json", design_file.to_json(two_letters(""))) }
+    editor = open_editor("a.json")
+    write_file("a.json", "shopping list")
+    press(editor, "noon", "NOT SAVED")
+    editor.type_text(quit)
+    expect editor.wait_for_exit(2s) == 1 and read_file("a.json") == "shopping list"
+    expect editor.terminal_output().contains("\"wording\": \"noon\"")
+  })
+}
+
 test "two editors on one file don't overwrite each other" with scenarios {
   scenarios.run(main, autostart: false, () => {
     write_file("a.json", design_file.to_json(two_letters("no ")))
@@ -126,6 +138,17 @@ test "Ctrl-G saves the guide that --print prints" with scenarios {
     (arguments, path) = each(("a.json", "ruling-guide.txt"), ("a.json --guide b.txt", "b.txt"))
     press(open_editor(arguments), "\x07", "Saved the ruling guide in {path}")
     expect read_file(path) == printed.stdout
+  })
+}
+
+test "Ctrl-G says so if the guide can't be saved, and keeps the last one" with scenarios {
+  scenarios.run(main, autostart: false, () => {
+    write_file("a.json", design_file.to_json(two_letters("no")))
+    write_file("ruling-guide.txt", "the last guide")
+    editor = open_editor("a.json")
+    main_host().edit_disk((edit disk) => disk.free_bytes = 0)
+    press(editor, "\x07", "The guide wasn't saved")
+    expect read_file("ruling-guide.txt") == "the last guide"
   })
 }
 

@@ -4,6 +4,7 @@ import ./samples { invitation, two_letters }
 import ./hand
 import ./fields
 import ./shape
+import ./wording
 
 // The editor on a screen with no terminal.
 type Desk { editor: App, session: ui.Session }
@@ -178,4 +179,37 @@ test "whatever is pressed, the screen is drawn and its plan is up to date" (seed
   var desk = Desk(card, (rng.below(100), rng.below(30)))
   for _ in 0..40 { _ = desk.press(any_keys[rng.below(any_keys.size)]) }
   expect desk.editor.outcome == plan.make(desk.editor.card)
+}
+
+test "showing a wording doesn't change it" (text: Text) {
+  var desk = Desk(two_letters(text))
+  _ = desk.press("\x1b[D\t\x1b[Z")
+  expect desk.editor.card.wording == text
+}
+
+test "pasted wording keeps its words, its ties and its new lines" {
+  mark = each(
+    " ",
+    "\t",
+    "\n",
+    "\r",
+    "\r\n",
+    "\x0b",
+    "\x0c",
+    "\u{85}",
+    "\u{2028}",
+    "\u{2029}",
+    "\u{2009}",
+    "~",
+    "\u{a0}",
+    "\u{2007}",
+    "\u{202f}",
+    "\u{ad}",
+    "\u{200b}",
+    "\u{200d}",
+  )
+  pasted = "no{mark}on"
+  var desk = Desk(two_letters(""))
+  _ = desk.press("\x1b[200~{pasted}\x1b[201~")
+  expect wording.split(desk.editor.card.wording) == wording.split(pasted)
 }
