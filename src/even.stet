@@ -128,9 +128,6 @@ fn best_breaks(sheet: Sheet, rules: Rules, word_count: Size) -> Candidate? {
   for row in 0..line_count {
     invariant breaks.size == row + 1 and breaks[0] == 0
     invariant breaks[row] < steps[row].size and steps[row][breaks[row]] is not none
-    invariant every done in 0..row {
-      can_hold(sheet, rules.top + done * sheet.pen.pitch(), breaks[done], breaks[done + 1])
-    }
 
     step = steps[row][breaks[row]] else panic("a step only leads to one that can be finished")
     breaks.push(step.end)

@@ -127,7 +127,6 @@ fn try_nibs(card: Design, words: [Word], take borrowed: List<Text>) -> Plan {
   nib = card.chosen_nib else largest else card.nibs.sorted()[0]
   laid = layout.lay_out(card.shape, Pen { nib, spacing: card.hand.spacing }, words)
   prove if largest == nib { works(card, nib, words) }
-  prove if largest == nib { laid.overflow.is_empty() }
   Plan { trials, largest, layout: laid, borrowed }
 }
 

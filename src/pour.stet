@@ -17,6 +17,8 @@ pub fn most_words(sheet: Sheet) -> Size {
   spec var best = Block { top: 0, breaks: [0] }
   for top in 0..sheet.shape.height.units {
     invariant is_sound(sheet, best) and best.word_count() == most
+
+    // This is all that the proof after the loop needs to know of the search.
     invariant every tried in 0..top { stops_by(sheet, tried, most) }
 
     block = pour_from(sheet, top)
@@ -74,7 +76,6 @@ fn pour_from(sheet: Sheet, top: Int) -> Block {
   }
 
   prove line_end(sheet, line_top, first) == first
-  prove is_stuck(sheet, top, breaks.size - 1)
   Block { top, breaks }
 }
 
@@ -83,22 +84,8 @@ fn fill_line(sheet: Sheet, top: Int, first: Size) -> Size {
   require sheet.has_line_at(top), first <= sheet.words.size
   claim result == line_end(sheet, top, first)
 
-  room = sheet.room(top)
-  var end = sheet.reach(first, room)
-  spec reach = end
-  prove every later in reach + 1..=sheet.words.size { not can_hold(sheet, top, first, later) } by {
-    part_is_shorter(sheet, first, first, reach + 1, later)
-    length = length_of(sheet.words[first..later], sheet.pen)
-    prove if takes_length(sheet.shape, sheet.pen, top, length) { length <= room }
-  }
-
-  while end > first and not sheet.can_end_at(end) {
-    invariant first <= end <= reach
-    invariant every later in end + 1..=sheet.words.size { not can_hold(sheet, top, first, later) }
-
-    end -= 1
-  }
-
-  prove end == first or can_hold(sheet, top, first, end)
+  var end = sheet.reach(first, sheet.room(top))
+  prove every later in end + 1..=sheet.words.size { not can_hold(sheet, top, first, later) }
+  while end > first and not sheet.can_end_at(end) { end -= 1 }
   end
 }

@@ -43,21 +43,17 @@ pub proof fn has_no_waist(shape: Shape, x: Int, upper: Int, y: Int, lower: Int) 
 
   w = shape.width.units
   h = shape.height.units
-  curve = min(w, 2 * h)
   span = (2 * x - w).abs()
+
+  // In an oval, one of the two points is at least as far from the middle as this one.
   nearer_the_middle(span, h - 2 * y, h - 2 * upper, w, h)
+
+  // If it isn't the upper, it's the lower.
   nearer_the_middle(span, h - 2 * y, h - 2 * lower, w, h)
-  nearer_the_middle(span, curve - 2 * y, curve - 2 * upper, w, curve)
-  within_width(span, curve - 2 * upper, w, curve)
 }
 
 proof fn nearer_the_middle(x: Int, near: Int, far: Int, a: Int, b: Int) {
   claim if near.abs() <= far.abs() and in_ellipse(x, far, a, b) { in_ellipse(x, near, a, b) }
-}
-
-proof fn within_width(x: Int, y: Int, a: Int, b: Int) {
-  require a >= 1, b >= 1
-  claim if in_ellipse(x, y, a, b) { x <= a }
 }
 
 // Returns the distance from each side of the box to the outline at height y. It's more than half

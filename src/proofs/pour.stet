@@ -47,18 +47,6 @@ spec fn stops_by(sheet: Sheet, top: Int, count: Int) -> Bool {
   }
 }
 
-proof fn part_is_shorter(sheet: Sheet, first: Int, part_first: Int, part_end: Int, end: Int) {
-  require 0 <= first <= part_first < part_end <= end <= sheet.words.size
-  claim 0
-    <= length_of(sheet.words[part_first..part_end], sheet.pen)
-    <= length_of(sheet.words[first..end], sheet.pen)
-
-  gap = sheet.pen.spacing.word_gap.units
-  prove gap
-    <= sheet.words[part_first..part_end].sum(word => word.width + gap)
-    <= sheet.words[first..end].sum(word => word.width + gap)
-}
-
 proof fn shorter_fits(sheet: Sheet, top: Int, short: Int, long: Int) {
   require 0 <= short <= long, takes_length(sheet.shape, sheet.pen, top, long)
   claim takes_length(sheet.shape, sheet.pen, top, short)
@@ -76,6 +64,8 @@ proof fn fits_between(sheet: Sheet, length: Int, upper: Int, top: Int, lower: In
   shape.has_no_waist(sheet.shape, start, upper, top, lower)
   shape.has_no_waist(sheet.shape, start + length, upper, top, lower)
   shape.has_no_waist(sheet.shape, start, upper + height, top + height, lower + height)
+
+  // This is the last of the line's four corners.
   shape.has_no_waist(sheet.shape, start + length, upper + height, top + height, lower + height)
 }
 
@@ -85,17 +75,16 @@ proof fn head_start(sheet: Sheet, top: Int, first: Int, end: Int, later: Int) {
   claim end <= line_end(sheet, top, later)
 
   if later < end {
-    part_is_shorter(sheet, first, later, end, end)
     shorter_fits(
       sheet,
       top,
       length_of(sheet.words[later..end], sheet.pen),
       length_of(sheet.words[first..end], sheet.pen),
     )
-    prove can_hold(sheet, top, later, end)
   }
 }
 
+// Line for line, pouring is never behind another arrangement with the same top.
 proof fn pouring_keeps_up(sheet: Sheet, block: Block, rows: Int) {
   require is_sound(sheet, block), 0 <= rows <= block.line_count()
   claim block.breaks[rows] <= poured(sheet, block.top, rows)
@@ -121,7 +110,7 @@ proof fn more_rows_take_more(sheet: Sheet, top: Int, few: Int, many: Int) {
   if few < many { more_rows_take_more(sheet, top, few, many - 1) }
 }
 
-// Whether any line above `limit` would still fit if it were moved down to the next.
+// Whether a line of this length is too long at `limit`, but fits further down.
 spec fn widens_until(sheet: Sheet, limit: Int, length: Int, lower: Int) -> Bool {
   length >= 0
     and limit <= lower
@@ -129,6 +118,7 @@ spec fn widens_until(sheet: Sheet, limit: Int, length: Int, lower: Int) -> Bool 
     and not takes_length(sheet.shape, sheet.pen, limit, length)
 }
 
+// Where the shape is still widening, moving all of the lines down by one loses no words.
 proof fn lower_takes_more(sheet: Sheet, top: Int, rows: Int, limit: Int, length: Int, lower: Int) {
   require widens_until(sheet, limit, length, lower), top + rows * sheet.pen.pitch() <= limit
   claim poured(sheet, top, rows) <= poured(sheet, top + sheet.pen.pitch(), rows)
@@ -140,11 +130,12 @@ proof fn lower_takes_more(sheet: Sheet, top: Int, rows: Int, limit: Int, length:
     (first, end) = (poured(sheet, top, rows - 1), poured(sheet, top, rows))
     if end > first {
       own = length_of(sheet.words[first..end], sheet.pen)
-      part_is_shorter(sheet, first, first, end, end)
       if own >= length {
+        // This can't happen, since `length` would then fit at the limit.
         shorter_fits(sheet, line_top, length, own)
         fits_between(sheet, length, line_top, limit, lower)
       } else {
+        // The line fits where it is and at `lower`, and so on the next line too.
         shorter_fits(sheet, lower, own, length)
         fits_between(sheet, own, line_top, line_top + pitch, lower)
       }
@@ -167,7 +158,6 @@ proof fn blank_line_closes(sheet: Sheet, top: Int, blank: Int, rows: Int) {
     (first, end) = (poured(sheet, top, rows - 1), poured(sheet, top, rows))
     lower_first = poured(sheet, top + pitch, rows - 2)
     if first == poured(sheet, top, blank) and end > first {
-      part_is_shorter(sheet, first, first, end, end)
       prove not can_hold(sheet, top + blank * pitch, first, end)
       lower_takes_more(
         sheet,
@@ -191,8 +181,6 @@ proof fn skipping_gains_nothing(sheet: Sheet, most: Int, top: Int, rows: Int) {
   if rows > 0 {
     skipping_gains_nothing(sheet, most, top + sheet.pen.pitch(), rows - 1)
 
-    prove if not 0 <= top < sheet.shape.height.units { is_stuck(sheet, top, 0) }
-    prove stops_by(sheet, top, most)
     prove every blank: Int {
       if is_stuck(sheet, top, blank) and poured(sheet, top, blank) <= most {
         poured(sheet, top, rows) <= most
