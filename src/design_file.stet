@@ -26,6 +26,13 @@ pub fn load(path: Path) -> DesignFile? {
   // A file that can't be read is never taken for a missing one, which a save would replace.
   claim if succeeds and result is none { io.read failed io.Error { reason: :missing, .. } }
 
+  // Nor is it taken for a design.
+  claim if succeeds and result is some(file) {
+    any io.read(from, _) returned contents {
+      from == path and json.decode_saved<Design>(contents) == file.saved
+    }
+  }
+
   contents = io.read(path) catch io.Error { reason: :missing, .. } { return none }
   DesignFile { saved: json.decode_saved<Design>(contents), own_versions: [contents] }
 }
