@@ -26,5 +26,5 @@
 - A number that's being typed is stored by any key but Escape and Backspace. A comma in it is a decimal point.
 - The preview is to scale, but its letters aren't. A line's highlight has its true length, and its words may be cut short with an ellipsis. In a small window, lines are drawn as strokes.
 - With no file named, the design is kept in card.json. It's saved within a second of a change, and on leaving. If another program has changed the file, it's left alone. A design that can't be saved on leaving is printed instead.
-- Ctrl-G replaces the guide's file without asking, unless that's the design.
+- Ctrl-G saves any changes to the design first. It replaces the guide's file without asking, unless that's the design.
 - The exit code is 1 for a failure, 2 for a wrong command line, 3 if `--print` gave a guide with an overflow, and 130 after Ctrl-C.

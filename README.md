@@ -31,18 +31,33 @@ Tab and Shift-Tab turn the pages. Ctrl-G saves the guide in ruling-guide.txt, or
 To change a number, type it and press Enter, or nudge it with `+` and `-`. Escape drops what you've typed. To use the same hand on another card, copy the file.
 
 ## What's proved
-For every layout that the program makes:
+From the design to the plan, for any wording, shape, hand and nibs:
+- The words are just the runs of ink in the wording, in order. Two are tied just where there's a tie between them.
+- A word is as wide as its letters and your gap between each two. A letter that you've measured has your width. Any other has none unless you turn on the sample, and then it's on the list of borrowed letters.
+- There's a layout whenever there are some words, a nib and a width for every letter.
 - Both ends of every line are inside the shape, at the top of its ascenders and the bottom of its descenders, and no two lines overlap.
 - Each line's length is its words' widths and the spaces between them, rounded up to 0.1 mm.
 - No line ends at a tie or runs past a forced new line, and lines hold only whole words.
-- The lines, followed by the overflow, are exactly the words that the wording was split into, once and in order.
-- The recommended nib is the largest of yours for which the layout has no overflow.
-- A letter that you've measured has your width, and no other letter has one unless you turn on the sample.
+- The lines, followed by the overflow, are exactly the words, once and in order.
+- No other breaks, at any height, would take more of the words. The same is true of each nib's count of words over.
+- The recommended nib takes all of the words, and no larger one of yours could. If there's none, no nib of yours could. It's the one that's laid out, unless you choose another.
+
+Of the guide and the files:
+- Read as numbers, the cells of each row put the line's four corners inside the shape, and give it its length. Top, Waist, Base and Bottom are apart by your ascender, x-height and descender, each rounded up to 0.1 mm.
+- The editor's plan is always that of its current design. Ctrl-G writes no guide but that plan's, and only after finding that its file isn't the design's.
+- `--print` writes no file. It prints the guide for the design that it read, and exits with 0 only if nothing overflows.
+- Nothing is saved until a design has been read or found to be missing, and a file that can't be read counts as neither. A design whose save failed is still counted as unsaved.
+
+### Where the proofs stop
+- They're about calls that finish. That the program doesn't crash or hang is only tested, up to the extremes of every size and 10,000 words.
+- "No other breaks" means centered lines at your line spacing, placed to 0.1 mm, with each height and length rounded up.
+- Which characters are ties, spaces, new lines or invisible is taken as given, as are the sample's widths. So are the Unicode library's joining of accents and its idea of one letter, though it's proved that a word's letters make up all of it.
+- They end at the table's cells and at the list of borrowed letters, and don't cover the text around them.
 
 ## What's only tested
-- That words overflow only when there's no way to fit them, and that the breaks are the most even. Both are compared with a search of every arrangement on small cards.
-- Splitting the typed text into words and ties, and adding up the letters of a word.
-- The printed guide and its warnings, the preview and the keys.
-- Saving, including on a failing disk and with two editors on one file.
+- That the breaks are the most even, and the lines centered and evenly spaced. They're compared with every arrangement on small cards, and with a plain search on cards of up to 300 mm and 60 words.
+- The guide's columns, its headings and its sentences, including the warnings of overflow and of sample widths. Drawn jobs go through the whole program, from a file and from the keys, and their guides are checked against a model. Sample widths only have examples.
+- The keys, the preview and the rest of the screen.
+- That the design is saved in time, to the file that it came from, and reads back the same, and that a file which another program has changed is left alone. That includes a failing disk and two editors on one file.
 
 The range of each number is checked as it's typed or read from the file.
