@@ -115,6 +115,32 @@ test "a letter's key goes to its width, which can be typed, nudged and forgotten
   expect screen.contains("m 5") and screen.contains("o?") and screen.contains("need a width: o")
 }
 
+test "a letter that isn't on the page yet gets its own width" {
+  var desk = Desk(two_letters("no"))
+  _ = desk.turn_to(:letters)
+  screen = desk.press("n4é1.5\r")
+  expect desk.editor.card.hand.widths == Map.of_pairs([("n", 4), ("o", 3), ("é", 1.5)])
+  expect screen.contains("é 1.5")
+}
+
+test "a letter's key goes to it even if the number before it is refused" {
+  var desk = Desk(two_letters("no"))
+  _ = desk.turn_to(:letters)
+  expect desk.press("n2.125o").contains("The width of n can't be 2.125.")
+  _ = desk.press("1\r")
+  expect desk.editor.card.hand.widths == Map.of_pairs([("n", 3), ("o", 1)])
+}
+
+test "a width that's forgotten can be typed again, even if the wording doesn't use its letter" {
+  var card = two_letters("no")
+  card.hand.widths["é"] = 2
+  card.hand.widths["ü"] = 4
+  var desk = Desk(card)
+  _ = desk.turn_to(:letters)
+  _ = desk.press("é\x1b[3~1\r")
+  expect desk.editor.card.hand.widths == Map.of_pairs([("n", 3), ("o", 3), ("é", 1), ("ü", 4)])
+}
+
 test "Ctrl-T borrows sample widths, says so, and doesn't keep them as hers" {
   var desk = Desk(two_letters("not"))
   expect desk.press("\x14").contains("Sample widths, and not yours, were used for: t")
