@@ -141,6 +141,48 @@ test "a width that's forgotten can be typed again, even if the wording doesn't u
   expect desk.editor.card.hand.widths == Map.of_pairs([("n", 3), ("o", 3), ("é", 1), ("ü", 4)])
 }
 
+// Each key, and the letter that it makes in a wording. The Greek key is another code for its
+// letter.
+const letter_keys: [(Str, Str)] = [
+  ("n", "n"),
+  ("W", "W"),
+  ("?", "?"),
+  ("ë", "ë"),
+  ("é", "é"),
+  ("ß", "ß"),
+  ("’", "’"),
+  ("(", "("),
+  ("\u{1f71}", "\u{3ac}"),
+  ("福", "福"),
+]
+
+test "only the letter whose key was pressed last has its width changed" (seed: u64) {
+  var rng = random.new(seed), desk = Desk(two_letters("no ë"))
+  var expected = copy desk.editor.card.hand.widths
+  _ = desk.turn_to(:letters)
+  for _ in 0..12 {
+    (key, letter) = letter_keys[rng.below(letter_keys.size)]
+    var keys = "{key}"
+    if rng.below(3) == 0 {
+      keys.add("\x1b[3~")
+      expected.retain((other, _) => other != letter)
+    }
+
+    if rng.below(4) == 0 {
+      keys.add("2.125")
+    } else {
+      width = hand.NibWidths.units(rng.between(1, 900))
+      keys.add(width.text())
+      expected[letter] = width
+    }
+
+    _ = desk.press(if rng.below(2) == 0 { keys } else { keys + "\r" })
+  }
+
+  _ = desk.press("\r")
+  expect desk.editor.card.hand.widths == expected
+}
+
 test "Ctrl-T borrows sample widths, says so, and doesn't keep them as hers" {
   var desk = Desk(two_letters("not"))
   expect desk.press("\x14").contains("Sample widths, and not yours, were used for: t")
