@@ -23,7 +23,7 @@ Tab and Shift-Tab turn the pages. Ctrl-G saves the guide in ruling-guide.txt, or
 |-|-|
 | Wording | Type or paste it. `~` ties two words together, and Enter forces a new line. |
 | Shape | `o`, `a` or `d` chooses the shape. Its width and height are in millimeters. |
-| Letters | Enter each letter's width in nib widths. Enter goes to the next one that the wording needs. A letter's own key goes to it, or use the arrows, as you must for digits and `.` `+` `-`. Delete forgets a width. |
+| Letters | Enter each letter's width in nib widths. Enter goes to the next one that the wording needs. A letter's own key goes to it, and adds it if it isn't listed. Or use the arrows, as you must for digits and `.` `+` `-`. Delete forgets a width. |
 | Spacing | The x-height, ascenders, descenders and gaps, in nib widths. They start as italic's. |
 | Nibs | See how each fares. Type a width in millimeters to add one, and Delete removes one. Space lays the words out for that nib, in place of the largest that works. |
 | Guide | The ruling guide, with any overflow in full. |

@@ -1,7 +1,9 @@
 // The state of the editor, and what the user can do to it.
 import ./design { Design }
 import ./fields { Field }
+import ./hand
 import ./plan { Outcome }
+import ./wording
 
 pub table Page | title: Str {
   wording      | "Wording"
@@ -17,6 +19,9 @@ pub type App {
   // This is kept because the view runs several times for each key.
   pub readonly outcome: Outcome,
   pub readonly page: Page = :wording,
+  // The rows of the Letters page. None is removed or moved while that's open, so that `selected`
+  // stays on its letter.
+  pub readonly letters: List<Text> = [],
   // A row of the current page.
   pub selected: Size = 0,
   // A number that's being typed into the selected field.
@@ -45,13 +50,14 @@ fn App.set_card(edit self, take card: Design) {
 
 pub fn App.turn_page(edit self, step: Int) {
   @page = Page.all[(Int(@page) + step).floor_mod(Page.all.size)]
+  if @page is :letters { @letters = @card.alphabet() }
   @selected = @next_unmeasured(0) else 0
 }
 
 pub fn App.page_fields(self) -> List<Field> {
   match @page {
     :shape => [:width, :height]
-    :letters => @card.alphabet().map(letter => Field.letter(letter))
+    :letters => @letters.map(letter => Field.letter(letter))
     :spacing => [:ascender, :x_height, :descender, :line_gap, :letter_gap, :word_gap]
     :wording | :nibs | :guide => []
   }
@@ -91,8 +97,11 @@ fn App.next_unmeasured(self, from: Size) -> Size? {
   none
 }
 
-pub fn App.go_to_letter(edit self, letter: Char) {
-  if @page_fields().find(:letter("{letter}")) is some(at) { @selected = at }
+// Goes to the letter that this key makes in a wording, if any, and lists it if it's new.
+pub fn App.go_to_letter(edit self, key: Char) {
+  [letter] = hand.letters_in(wording.split("{key}")) else return
+  @letters.push_unique(letter)
+  @selected = @letters.find(letter) else panic("it was just listed")
 }
 
 pub fn App.forget_width(edit self) {

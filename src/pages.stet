@@ -34,7 +34,7 @@ pub fn shape(edit editor: App) {
 
 pub fn letters(edit editor: App) {
   hint("Widths, in nib widths")
-  (alphabet, used) = (editor.card.alphabet(), Set.of(editor.card.used_letters()))
+  (alphabet, used) = (editor.letters, Set.of(editor.card.used_letters()))
   editor.selected = ui.grid("letters", alphabet.size, editor.selected, 4, at => {
     letter = alphabet[at]
     is_measured = editor.card.hand.widths.has(letter)
@@ -51,12 +51,6 @@ pub fn letters(edit editor: App) {
   if ui.is_pressed(:enter) { editor.next_field() }
   if ui.is_pressed(:delete) { editor.forget_width() }
   nudge_keys(edit editor)
-  ui.on_event(event => {
-    :key(:char(letter), :plain) = event else return false
-    editor.go_to_letter(letter)
-    true
-  })
-
   hint(
     "? marks what the wording needs\nPress a letter to go to it.\nType its width, then Enter.\n+/- adjust   Del forget"
   )

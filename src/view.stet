@@ -44,6 +44,11 @@ fn take_key(edit editor: App, event: Event) -> Bool {
     }
     :key(:backspace, _) if is_typing => editor.delete_digit()
     :key(:escape, _) if is_typing => editor.cancel_entry()
+    // This goes on after a refused number too, or the next width would be stored in its place.
+    :key(:char(key), :plain) if editor.page is :letters and key is not '+' | '-' => {
+      _ = editor.finish_entry()
+      editor.go_to_letter(key)
+    }
     // Any other key stores the number first, and does nothing more if that's refused.
     else => return not editor.finish_entry() or turns_page(edit editor, event)
   }
