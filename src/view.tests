@@ -81,6 +81,28 @@ test "a number that's out of range or too precise is refused, and changes nothin
   expect not desk.press("\x1b[B").contains("can't be")
 }
 
+test "a comma is a decimal point, at the start of a number and in a paste too" {
+  var desk = Desk(invitation())
+  _ = desk.turn_to(:spacing)
+  _ = desk.press(each(",5", "\x1b[200~0,5\x1b[201~") + "\r")
+  expect desk.editor.card.hand.spacing.ascender == 0.5
+}
+
+test "a fraction, a unit or a second number is refused whole" {
+  (page, typed) = each(
+    (Page.letters, "2 1/2"),
+    (Page.letters, "2½"),
+    (Page.spacing, "1/2"),
+    (Page.shape, "150x90"),
+    (Page.shape, "14 cm"),
+    (Page.nibs, "1.6 mm"),
+  )
+  var desk = Desk(invitation())
+  _ = desk.turn_to(page)
+  screen = desk.press("{typed}\r")
+  expect desk.editor.card == invitation() and screen.contains("can't be {typed}.")
+}
+
 test "each spacing has its own field" {
   var desk = Desk(invitation())
   _ = desk.turn_to(:spacing)
