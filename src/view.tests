@@ -103,6 +103,24 @@ test "a fraction, a unit or a second number is refused whole" {
   expect desk.editor.card == invitation() and screen.contains("can't be {typed}.")
 }
 
+const number_parts: [Str] = ["0", "1", "2", "5", ".", ",", " ", "/", "½", "x", "mm", "'"]
+
+test "what's typed or pasted into a field is read as one number, or refused" (seed: u64) {
+  var rng = random.new(seed), desk = Desk(two_letters("no"))
+  _ = desk.turn_to([Page.shape, :letters, :spacing, :nibs][rng.below(4)])
+  field = desk.editor.field() else panic("each of these pages has a field")
+
+  // On the Letters page, the last three parts and a comma at the start are letters' keys.
+  (first_count, count) = if field is :letter(_) { (5, 9) } else { (6, 12) }
+  var typed = "{number_parts[rng.below(first_count)]}"
+  for _ in 0..rng.below(4) { typed.add(number_parts[rng.below(count)]) }
+
+  var expected = copy desk.editor.card, is_refused = false
+  fields.set(edit expected, field, typed.trim().replace(",", ".")) catch _ { is_refused = true }
+  screen = desk.press(each("{typed}\r", "\x1b[200~{typed}\x1b[201~\r"))
+  expect desk.editor.card == expected and screen.contains("can't be") == is_refused
+}
+
 test "each spacing has its own field" {
   var desk = Desk(invitation())
   _ = desk.turn_to(:spacing)
