@@ -23,7 +23,8 @@
 - The overflow is the end of the wording, from the first word or tied group that can't be fitted.
 - If no nib works and none is chosen, the smallest is laid out, with its overflow.
 - So that the arithmetic is exact, a shape's sides are 1 to 5,000 mm, to one decimal place. Nibs (in mm) and the hand's sizes (in nib widths) go up to 100, to two places. A more precise number is refused, and not rounded.
-- A number that's being typed is stored by any key but Escape and Backspace. A comma in it is a decimal point.
+- A number that's being typed is stored by Enter, or by any other key that has a job on that page, apart from Escape and Backspace. Any other character is part of it, as a space, a slash and a fraction always are, so "2 1/2" and "14 cm" are refused.
+- A comma in a number is a decimal point, so "1,500" is 1.5. On the Letters page a number can't begin with one, since that key goes to the comma's own width.
 - A number that's refused changes nothing, and you stay on its field to try again. But a letter's key always goes to its letter.
 - The preview is to scale, but its letters aren't. A line's highlight has its true length, and its words may be cut short with an ellipsis. In a small window, lines are drawn as strokes.
 - With no file named, the design is kept in card.json. It's saved within a second of a change, and on leaving. If another program has changed the file, it's left alone. A design that can't be saved on leaving is printed instead.

@@ -68,14 +68,17 @@ pub fn App.field(self) -> Field? {
   if @page is :nibs { :new_nib } else { @page_fields().get(@selected) }
 }
 
-pub fn App.type_digit(edit self, digit: Char) { @entry.push_char(digit) }
-pub fn App.delete_digit(edit self) { _ = @entry.pop() }
+pub fn App.type_char(edit self, char: Char) {
+  @entry.push_char(if char == ',' { '.' } else { char })
+}
+
+pub fn App.delete_char(edit self) { _ = @entry.pop() }
 pub fn App.cancel_entry(edit self) { @entry.clear() }
 
 // Stores the number that's being typed, if there is one. Returns false if it's refused.
 pub fn App.finish_entry(edit self) -> Bool {
   typed = replace(edit @entry, "")
-  typed.is_empty() or @set_field(typed)
+  typed.is_empty() or @set_field(typed.trim())
 }
 
 // The letters that the wording still needs come first, so that she can type one width after

@@ -35,14 +35,13 @@ fn take_key(edit editor: App, event: Event) -> Bool {
   editor.notice.clear()
   is_typing = not editor.entry.is_empty()
   match event {
-    :key(:char(digit), :plain) if digit is '0'..='9' | '.' and editor.field() is not none =>
-      editor.type_digit(digit)
-    // Otherwise "2,5" would store 2, and then 5.
-    :key(:char(','), :plain) if is_typing => editor.type_digit('.')
+    :key(:char(key), :plain)
+      if editor.field() is not none and is_in_number(editor.page, is_typing, key) =>
+        editor.type_char(key)
     :paste(pasted) if editor.field() is not none => {
-      for char in pasted.trim().chars { editor.type_digit(char) }
+      for char in pasted.trim().chars { editor.type_char(char) }
     }
-    :key(:backspace, _) if is_typing => editor.delete_digit()
+    :key(:backspace, _) if is_typing => editor.delete_char()
     :key(:escape, _) if is_typing => editor.cancel_entry()
     // This goes on after a refused number too, or the next width would be stored in its place.
     :key(:char(key), :plain) if editor.page is :letters and key is not '+' | '-' => {
@@ -54,6 +53,20 @@ fn take_key(edit editor: App, event: Event) -> Bool {
   }
 
   true
+}
+
+// Once a number has begun, a key with no other job is part of it. So "2 1/2" is refused whole, and
+// isn't stored as 2, then 1 and then 2.
+table is_in_number(page: Page, is_typing: Bool, key: Char) -> Bool {
+  _                  | _     | '0'..='9' or '.'                     => true
+  :letters           | false | ','                                  => false
+  _                  | _     | ','                                  => true
+  _                  | false | _                                    => false
+  :letters           | true  | ' ' or '/' or '¼'..='¾' or '⅐'..='⅞' => true
+  :letters           | true  | _                                    => false
+  :shape or :spacing | true  | '+' or '-'                           => false
+  :shape             | true  | 'o' or 'a' or 'd'                    => false
+  _                  | true  | _                                    => true
 }
 
 fn turns_page(edit editor: App, event: Event) -> Bool {

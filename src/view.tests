@@ -121,6 +121,14 @@ test "what's typed or pasted into a field is read as one number, or refused" (se
   expect desk.editor.card == expected and screen.contains("can't be") == is_refused
 }
 
+test "a page's own key stores the number before it, and does its job" {
+  var desk = Desk(invitation())
+  _ = desk.turn_to(:shape)
+  expect desk.press("90d80+").contains("81 × 100 mm diamond")
+  _ = desk.press("\t,1 n3 ?2-")
+  expect desk.editor.card.hand.widths == Map.of_pairs([(",", 1), ("n", 3), ("?", 1.9)])
+}
+
 test "each spacing has its own field" {
   var desk = Desk(invitation())
   _ = desk.turn_to(:spacing)
