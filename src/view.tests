@@ -249,6 +249,13 @@ test "each nib says whether it works, and one can be added or removed" {
   expect desk.press(" 1\r").contains("Your largest nib that works is 1 mm.")
 }
 
+test "Delete removes the highlighted nib, even while a smaller one is being typed" {
+  var desk = Desk(two_letters("no"))
+  _ = desk.turn_to(:nibs)
+  _ = desk.press("\x1b[B0.6\x1b[3~")
+  expect desk.editor.card.nibs == [0.6, 1]
+}
+
 test "Space lays the words out for one nib, and again goes back to the largest that works" {
   var desk = Desk(invitation())
   _ = desk.turn_to(:nibs)
