@@ -256,6 +256,19 @@ test "Delete removes the highlighted nib, even while a smaller one is being type
   expect desk.editor.card.nibs == [0.6, 1]
 }
 
+test "adding nibs never moves the highlight to another one" (seed: u64) {
+  // A file may list its nibs in any order.
+  var rng = random.new(seed), card = Design { nibs: [0.5, 1, 1.5, 2] }
+  rng.shuffle(edit card.nibs)
+  row = rng.below(card.nibs.size)
+  var desk = Desk(card)
+  _ = desk.turn_to(:nibs)
+  _ = desk.press("\x1b[B".repeat(row))
+  for _ in 0..rng.below(4) { _ = desk.press("{rng.below(3)}.{rng.below(10)}\r") }
+  _ = desk.press(" ")
+  expect desk.editor.card.chosen_nib == card.nibs[row]
+}
+
 test "Space lays the words out for one nib, and again goes back to the largest that works" {
   var desk = Desk(invitation())
   _ = desk.turn_to(:nibs)
