@@ -145,6 +145,11 @@ fn App.set_field(edit self, typed: Str) -> Bool {
     return false
   }
 
+  // A new nib may move the highlighted one to another row.
+  if field is :new_nib and @card.nibs.get(@selected) is some(nib) {
+    @selected = changed.nibs.find(nib) else panic("adding a nib removes none")
+  }
+
   @set_card(changed)
   true
 }
