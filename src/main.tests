@@ -29,6 +29,14 @@ fn open_editor(arguments: Str) -> HostProcess {
   editor
 }
 
+// Types keys that go back to the shell. A simulated program runs on when it's suspended, so this
+// kills it before an autosave is due.
+fn leave_by(editor: HostProcess, keys: Str) {
+  editor.type_text(keys)
+  _ = tasks.sleep(100ms)
+  editor.signal(:kill)
+}
+
 fn saved_wording(path: Str) -> Text? {
   json.decode_saved<design.Design>(try read_file(path)).wording
 }
@@ -68,6 +76,14 @@ test "changes are saved within a second, so a crash doesn't lose them" with scen
     _ = tasks.sleep(1s)
     editor.signal(:kill)
     expect saved_wording("a.json") == "noon"
+  })
+}
+
+test "the design is saved before Ctrl-Z suspends the editor" with scenarios {
+  scenarios.run(main, autostart: false, () => {
+    write_file("a.json", design_file.to_json(two_letters("no")))
+    leave_by(open_editor("a.json"), "\t75\x1a")
+    expect run_command("a.json --print").stdout.contains("75.0 mm wide")
   })
 }
 
