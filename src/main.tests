@@ -87,6 +87,17 @@ test "the design is saved before Ctrl-Z suspends the editor" with scenarios {
   })
 }
 
+test "no control key gives the terminal back while a change is unsaved" with scenarios {
+  leaves_screen = "\x1b[?1049l"
+  scenarios.run(main, autostart: false, () => {
+    original = design_file.to_json(two_letters("no"))
+    write_file("a.json", original)
+    editor = open_editor("a.json")
+    leave_by(editor, each("\td", "\t\tn4") + "{Char(u8(each(1..=26)))}")
+    if editor.terminal_output().contains(leaves_screen) { expect read_file("a.json") != original }
+  })
+}
+
 test "a file that isn't a design is left alone" with scenarios {
   scenarios.run(main, autostart: false, () => {
     contents = each("shopping list", "", `{"name": "other"}`, `{"nibs": [0]}`, `{"nibs": [1.234]}`)
