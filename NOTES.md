@@ -27,6 +27,6 @@
 - A comma in a number is a decimal point, so "1,500" is 1.5. On the Letters page a number can't begin with one, since that key goes to the comma's own width.
 - A number that's refused changes nothing, and you stay on its field to try again. But a letter's key always goes to its letter.
 - The preview is to scale, but its letters aren't. A line's highlight has its true length, and its words may be cut short with an ellipsis. In a small window, lines are drawn as strokes.
-- With no file named, the design is kept in card.json. It's saved within a second of a change, and on leaving. If another program has changed the file, it's left alone. A design that can't be saved on leaving is printed instead.
+- With no file named, the design is kept in card.json. It's saved within a second of a change, on leaving, and before Ctrl-Z suspends the editor. If another program has changed the file, it's left alone. A design that can't be saved on leaving is printed instead.
 - Ctrl-G saves any changes to the design first. It replaces the guide's file without asking, unless that's the design.
 - The exit code is 1 for a failure, 2 for a wrong command line, 3 if `--print` gave a guide with an overflow, and 130 after Ctrl-C.

@@ -48,6 +48,12 @@ fn autosave(path: Path, edit state: State) {
   if state.file.needs_saving(state.editor.card) and ui.every("save", save_interval) {
     save_changes(path, edit state)
   }
+
+  // No timer runs while the editor is suspended. The key is passed on, for `ui.run` to do that.
+  ui.intercept_keys(event => {
+    if event is :key(:char('z'), :ctrl) { save_changes(path, edit state) }
+    false
+  })
 }
 
 // Returns what to tell her.
