@@ -6,7 +6,13 @@
 import ./sheet { Block, Sheet, can_hold, has_room, is_sound }
 
 // Where a block's lines are, before any words are put on them.
-type Rules { top: Int, rooms: List<Int>, ideals: List<Int> }
+type Rules {
+  top: Int,
+  rooms: List<Int>,
+  ideals: List<Int>,
+  // However they break, the first n lines take at most `most_taken[n]` words.
+  most_taken: List<Size>,
+}
 
 type Candidate { block: Block, strain: Int }
 
@@ -50,10 +56,10 @@ fn promising_line_counts(sheet: Sheet, word_count: Size) -> List<(Int, Size)> {
     if sheet.spare_height(line_count) < 0 { break }
 
     rules = Rules.centered(sheet, line_count)
-    total = sheet.total_length(word_count, line_count)
-    if total > rules.rooms.sum() { continue }
+    if rules.most_taken[line_count] < word_count { continue }
 
     // Rounding each line up adds less than one to its share.
+    total = sheet.total_length(word_count, line_count)
     share = max(0, (total - rules.ideals.sum()).abs() / line_count - 1)
     found.push((share * share, line_count))
   }
@@ -72,11 +78,11 @@ spec fn is_measured(sheet: Sheet, rules: Rules) -> Bool {
 fn Rules.new(sheet: Sheet, top: Int, line_count: Size) -> Rules {
   claim is_measured(sheet, result)
 
-  Rules {
-    top,
-    rooms: List.filled_by(line_count, row => sheet.room(top + row * sheet.pen.pitch())),
-    ideals: List.filled_by(line_count, row => ideal_length(sheet, row, line_count)),
-  }
+  rooms = List.filled_by(line_count, row => sheet.room(top + row * sheet.pen.pitch()))
+  ideals = List.filled_by(line_count, row => ideal_length(sheet, row, line_count))
+  var most_taken: List<Size> = [0]
+  for row, room in rooms { most_taken.push(sheet.reach(most_taken[row], room)) }
+  Rules { top, rooms, ideals, most_taken }
 }
 
 fn Rules.centered(sheet: Sheet, line_count: Size) -> Rules {
@@ -141,7 +147,20 @@ fn best_steps(sheet: Sheet, rules: Rules, row: Size, later: [Step?]) -> List<Ste
   proved require is_measured(sheet, rules)
   claim are_safe(sheet, rules.top + row * sheet.pen.pitch(), result, later)
 
-  List.filled_by(later.size, first => best_step(sheet, rules, row, first, later))
+  (low, high) = (earliest_start(sheet, rules.rooms[row], later), rules.most_taken[row])
+  List.filled_by(later.size, first => if low <= first <= high {
+    best_step(sheet, rules, row, first, later)
+  } else {
+    none
+  })
+}
+
+// A line that starts before this word can't reach any of the next line's steps.
+fn earliest_start(sheet: Sheet, room: Int, later: [Step?]) -> Size {
+  nearest = later.find_where(step => step is not none) else return later.size
+  var first = nearest
+  while first > 0 and sheet.reach(first - 1, room) >= nearest { first -= 1 }
+  first
 }
 
 fn best_step(sheet: Sheet, rules: Rules, row: Size, first: Size, later: [Step?]) -> Step? {
