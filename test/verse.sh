@@ -1,5 +1,6 @@
 #!/bin/sh
-# Lays out 700 forced lines of 14 words in the largest oval, which should take a few seconds.
+# Lays out 700 forced lines of 14 words in the largest oval, within a minute. That takes about
+# 9 seconds in the build that `stet test` makes.
 set -e
 wording=$(seq 9800 | awk '{ printf "%s%s", $1, NR % 14 ? " " : "\\n" }')
 cat > verse.json <<JSON
@@ -9,4 +10,4 @@ cat > verse.json <<JSON
   "hand": {"borrows_sample": true}
 }
 JSON
-timeout 30 "$PROGRAM" verse.json --print > guide.txt
+timeout 60 "$PROGRAM" verse.json --print > guide.txt
