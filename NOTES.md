@@ -3,6 +3,9 @@
 ## Open questions
 - **Should the words be centered from top to bottom?** The spec doesn't say. They're centered whenever they can be. If they only fit higher or lower, they're moved and the nib still counts as working, so that an overflow always means that there's no way to fit them.
 - **What does "most evenly" measure?** Here the words should form a smaller copy of the shape, as tall as their lines. The breaks chosen have the least mean square difference between each line's length and that copy's width. Aiming for the same margin all around was tried, and made lumpy diamonds.
+- **Should leaving check that the file still holds the design?** It saves only if you've changed something since the last save. So if the file was deleted or replaced in the meantime, the editor's copy is gone without a word, and Ctrl-G can write the guide to a deleted design's path. It could save or print the design again, but that would bring back a file that you meant to delete.
+- **Should Ctrl-G ask before it replaces a file that isn't a guide?** It doesn't, so `--guide other-card.json` destroys that other design.
+- **Should a refusal stay on the screen until it's put right?** It goes at the next key. If you type "a2.125b3" without looking up, a keeps the width that it had.
 
 ## Rules that must always hold
 1. No line crosses the outline, at the top of its letters or at the bottom, when I rule it from the guide's numbers.
@@ -26,6 +29,7 @@
 - A number that's being typed is stored by Enter, or by any other key that has a job on that page, apart from Escape and Backspace. Any other character is part of it, as a space, a slash and a fraction always are, so "2 1/2" and "14 cm" are refused.
 - A comma in a number is a decimal point, so "1,500" is 1.5. On the Letters page a number can't begin with one, since that key goes to the comma's own width.
 - A number that's refused changes nothing, and you stay on its field to try again. But a letter's key always goes to its letter.
+- The words are laid out again at every change. That takes seconds once there are thousands of them, and can take half a minute or more near 10,000 words in a shape of several meters.
 - The preview is to scale, but its letters aren't. A line's highlight has its true length, and its words may be cut short with an ellipsis. In a small window, lines are drawn as strokes.
 - With no file named, the design is kept in card.json. It's saved within a second of a change, on leaving, and before Ctrl-Z suspends the editor. If another program has changed the file, it's left alone. A design that can't be saved on leaving is printed instead.
 - Ctrl-G saves any changes to the design first. It replaces the guide's file without asking, unless that's the design.

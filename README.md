@@ -49,10 +49,11 @@ Of the guide and the files:
 - Nothing is saved until a design has been read or found to be missing, and a file that can't be read counts as neither. A design whose save failed is still counted as unsaved.
 
 ### Where the proofs stop
-- They're about calls that finish. That the program doesn't crash or hang is only tested, up to the extremes of every size and 10,000 words.
+- They're about calls that finish. That the program doesn't crash or hang is only tested: at the extremes of every size with a few words, and on 10,000 words with the usual nibs.
 - "No other breaks" means centered lines at your line spacing, placed to 0.1 mm, with each height and length rounded up.
 - Which characters are ties, spaces, new lines or invisible is taken as given, as are the sample's widths. So are the Unicode library's joining of accents and its idea of one letter, though it's proved that a word's letters make up all of it.
-- They end at the table's cells and at the list of borrowed letters, and don't cover the text around them.
+- They begin at the design, so they can't tell whether it has the numbers that you meant to type.
+- They end at the table's measurements and at the list of borrowed letters. Writing out each line's words is only tested, as is the rest of the guide's text.
 
 ## What's only tested
 - That the breaks are the most even, and the lines centered and evenly spaced. They're compared with every arrangement on small cards, and with a plain search on cards of up to 300 mm and 60 words.
