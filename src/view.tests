@@ -129,6 +129,24 @@ test "a page's own key stores the number before it, and does its job" {
   expect desk.editor.card.hand.widths == Map.of_pairs([(",", 1), ("n", 3), ("?", 1.9)])
 }
 
+test "a hyphen's width doesn't replace that of the letter before it" {
+  var desk = Desk(Design { wording: "m-m" })
+  _ = desk.turn_to(:letters)
+  screen = desk.press("m5-1.5\r")
+  expect desk.editor.card.hand.widths == Map.of_pairs([("m", 5)])
+  expect screen.contains("The width of m can't be -1.5.")
+  expect screen.contains("Arrows reach digits and . + -")
+}
+
+test "a signed spacing is refused, and a sign by itself nudges" {
+  var desk = Desk(invitation())
+  _ = desk.turn_to(:spacing)
+  screen = desk.press("\x1b[B".repeat(4) + "-0.2\r")
+  expect desk.editor.card == invitation() and screen.contains("Between letters can't be -0.2.")
+  expect not desk.press("--").contains("can't be")
+  expect desk.editor.card.hand.spacing.letter_gap == 0.3
+}
+
 test "each spacing has its own field" {
   var desk = Desk(invitation())
   _ = desk.turn_to(:spacing)
