@@ -147,6 +147,35 @@ test "a signed spacing is refused, and a sign by itself nudges" {
   expect desk.editor.card.hand.spacing.letter_gap == 0.3
 }
 
+// These leave a field as it is, typed, nudged, refused or at either end of its range.
+const keys_before_sign: [Str] = ["", "5", "4\r", "+", "--", "7+", "3.125", "0.05", "1", "100", "-2"]
+const numbers_after_sign: [Str] = ["0", "2", "1.5", ".5", "1,5", "3.125", "\x1b[200~2\x1b[201~"]
+
+test "a signed number leaves the design as if it had never been typed" (seed: u64) {
+  // The Letters page opens at t, whose width is borrowed or missing.
+  var rng = random.new(seed), card = two_letters("not")
+  card.hand.borrows_sample = rng.below(2) == 0
+  page = each(Page.shape, :letters, :spacing)
+  to_field: Str = if page is :letters { "n" } else { "\x1b[B" }
+  earlier = to_field.repeat(rng.below(3)) + keys_before_sign[rng.below(keys_before_sign.size)]
+  sign = each("+", "-")
+  number = numbers_after_sign[rng.below(numbers_after_sign.size)]
+
+  var desk = Desk(card), unsigned = Desk(card)
+  _ = desk.turn_to(page)
+  _ = unsigned.turn_to(page)
+  screen = desk.press("{earlier}{sign}{number}\r")
+  _ = unsigned.press("{earlier}\r")
+  expect desk.editor.card == unsigned.editor.card and screen.contains("can't be {sign}")
+}
+
+test "a nudge is kept, and the next number has no sign, once another key has come between" {
+  var desk = Desk(two_letters("no"))
+  _ = desk.turn_to(:letters)
+  _ = desk.press("n-" + each("o", "\x1b[C", "\r") + "2\r")
+  expect desk.editor.card.hand.widths == Map.of_pairs([("n", 2.9), ("o", 2)])
+}
+
 test "each spacing has its own field" {
   var desk = Desk(invitation())
   _ = desk.turn_to(:spacing)
