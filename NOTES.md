@@ -28,6 +28,7 @@
 - So that the arithmetic is exact, a shape's sides are 1 to 5,000 mm, to one decimal place. Nibs (in mm) and the hand's sizes (in nib widths) go up to 100, to two places. A more precise number is refused, and not rounded.
 - A number that's being typed is stored by Enter, or by any other key that has a job on that page, apart from Escape and Backspace. Any other character is part of it, as a space, a slash and a fraction always are, so "2 1/2" and "14 cm" are refused.
 - A comma in a number is a decimal point, so "1,500" is 1.5. On the Letters page a number can't begin with one, since that key goes to the comma's own width.
+- On Shape, Letters and Spacing, a number that's typed or pasted straight after `+` or `-`, or pasted with one, is a signed number. It's refused whole, and the field goes back to what it was before that last sign as soon as the number begins.
 - A number that's refused changes nothing, and you stay on its field to try again. But a letter's key always goes to its letter.
 - The words are laid out again at every change. That takes seconds once there are thousands of them, and can take half a minute or more near 10,000 words in a shape of several meters.
 - The preview is to scale, but its letters aren't. A line's highlight has its true length, and its words may be cut short with an ellipsis. In a small window, lines are drawn as strokes.

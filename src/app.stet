@@ -5,14 +5,17 @@ import ./hand
 import ./plan { Outcome }
 import ./wording
 
-pub table Page | title: Str {
-  wording      | "Wording"
-  shape        | "Shape"
-  letters      | "Letters"
-  spacing      | "Spacing"
-  nibs         | "Nibs"
-  guide        | "Guide"
+pub table Page | title: Str | has_nudges: Bool {
+  wording      | "Wording"  | false
+  shape        | "Shape"    | true
+  letters      | "Letters"  | true
+  spacing      | "Spacing"  | true
+  nibs         | "Nibs"     | false
+  guide        | "Guide"    | false
 }
+
+// A + or - that may turn out to begin a number, and what to go back to if it does.
+type Sign { key: Char, card: Design }
 
 pub type App {
   pub readonly card: Design,
@@ -26,6 +29,8 @@ pub type App {
   pub selected: Size = 0,
   // A number that's being typed into the selected field.
   pub readonly entry: Text = "",
+  // The last key, if that was a + or -.
+  sign: Sign? = none,
   // A message that lasts until the next key.
   pub notice: Text = "",
   // Why the design isn't saved, for as long as that lasts.
@@ -69,6 +74,12 @@ pub fn App.field(self) -> Field? {
 }
 
 pub fn App.type_char(edit self, char: Char) {
+  // A + or - just before a number is its sign, so that nudge is taken back.
+  if @sign.take() is some(sign) {
+    @set_card(sign.card)
+    @entry.push_char(sign.key)
+  }
+
   @entry.push_char(if char == ',' { '.' } else { char })
 }
 
@@ -132,7 +143,18 @@ pub fn App.toggle_sample(edit self) {
   }
 }
 
-pub fn App.nudge(edit self, steps: Int) {
+// Stores the number that's being typed, and nudges the field unless that's refused.
+pub fn App.press_sign(edit self, key: Char) {
+  is_accepted = @finish_entry()
+  @sign = Sign { key, card: @card }
+  if is_accepted {
+    @nudge(if key == '+' { 1 } else { -1 })
+  }
+}
+
+pub fn App.forget_sign(edit self) { @sign = none }
+
+fn App.nudge(edit self, steps: Int) {
   field = @field() else return
   if fields.nudged(@card, field, steps) is some(number) { _ = @set_field(number) }
 }

@@ -75,18 +75,35 @@ pub fn set(edit card: Design, field: Field, typed: Str) {
   }
 }
 
+// Where + and - nudge, "+2" could mean 2 or 2 more.
+fn refuse_sign(typed: Str) {
+  if typed.get(0) is some('+' | '-') { fail Refused { expected: "with no sign" } }
+}
+
 fn read_side(typed: Str) -> Side {
-  if Millimeters.read(typed) is some(number) and Side.of(number) is some(side) { return side }
+  if Millimeters.read(typed) is some(number) and Side.of(number) is some(side) {
+    refuse_sign(typed)
+    return side
+  }
+
   fail Refused { expected: "from 1 to 5000, to 1 decimal place" }
 }
 
 fn read_extent(typed: Str) -> Extent {
-  if NibWidths.read(typed) is some(number) and Extent.of(number) is some(extent) { return extent }
+  if NibWidths.read(typed) is some(number) and Extent.of(number) is some(extent) {
+    refuse_sign(typed)
+    return extent
+  }
+
   fail Refused { expected: "from 0.01 to 100, to 2 decimal places" }
 }
 
 fn read_gap(typed: Str) -> Gap {
-  if NibWidths.read(typed) is some(number) and Gap.of(number) is some(gap) { return gap }
+  if NibWidths.read(typed) is some(number) and Gap.of(number) is some(gap) {
+    refuse_sign(typed)
+    return gap
+  }
+
   fail Refused { expected: "from 0 to 100, to 2 decimal places" }
 }
 

@@ -50,10 +50,13 @@ pub fn letters(edit editor: App) {
 
   if ui.is_pressed(:enter) { editor.next_field() }
   if ui.is_pressed(:delete) { editor.forget_width() }
-  nudge_keys(edit editor)
-  hint(
-    "? marks what the wording needs\nPress a letter to go to it.\nType its width, then Enter.\n+/- adjust   Del forget"
-  )
+  hint("""
+    ? marks what the wording needs
+    Press a letter to go to it.
+    Arrows reach digits and . + -
+    Type its width, then Enter.
+    +/- adjust   Del forget
+    """)
 }
 
 pub fn spacing(edit editor: App) { field_list(edit editor, "In nib widths") }
@@ -70,18 +73,12 @@ fn field_list(edit editor: App, unit: Str) {
   })
 
   if ui.is_pressed(:enter) { editor.next_field() }
-  nudge_keys(edit editor)
   hint("↑↓ choose   +/- adjust\nType a number, then Enter.")
 }
 
 fn field_text(editor: App, at: Size, field: Field) -> Text {
   is_typing = at == editor.selected and not editor.entry.is_empty()
   if is_typing { "{editor.entry}_" } else { fields.value(editor.card, field) }
-}
-
-fn nudge_keys(edit editor: App) {
-  if ui.is_pressed(:char('+')) { editor.nudge(1) }
-  if ui.is_pressed(:char('-')) { editor.nudge(-1) }
 }
 
 pub fn nibs(edit editor: App) {

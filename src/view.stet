@@ -33,6 +33,17 @@ pub fn show(edit editor: App) {
 // Handles the keys that come before a page's own. Returns false to pass one on.
 fn take_key(edit editor: App, event: Event) -> Bool {
   editor.notice.clear()
+  if event is :key(:char(key), :plain) and key is '+' | '-' and editor.page.has_nudges {
+    editor.press_sign(key)
+    return true
+  }
+
+  is_taken = take_other_key(edit editor, event)
+  editor.forget_sign()
+  is_taken
+}
+
+fn take_other_key(edit editor: App, event: Event) -> Bool {
   is_typing = not editor.entry.is_empty()
   match event {
     :key(:char(key), :plain)
@@ -44,7 +55,7 @@ fn take_key(edit editor: App, event: Event) -> Bool {
     :key(:backspace, _) if is_typing => editor.delete_char()
     :key(:escape, _) if is_typing => editor.cancel_entry()
     // This goes on after a refused number too, or the next width would be stored in its place.
-    :key(:char(key), :plain) if editor.page is :letters and key is not '+' | '-' => {
+    :key(:char(key), :plain) if editor.page is :letters => {
       _ = editor.finish_entry()
       editor.go_to_letter(key)
     }
@@ -58,15 +69,14 @@ fn take_key(edit editor: App, event: Event) -> Bool {
 // Once a number has begun, a key with no other job is part of it. So "2 1/2" is refused whole, and
 // isn't stored as 2, then 1 and then 2.
 table is_in_number(page: Page, is_typing: Bool, key: Char) -> Bool {
-  _                  | _     | '0'..='9' or '.'                     => true
-  :letters           | false | ','                                  => false
-  _                  | _     | ','                                  => true
-  _                  | false | _                                    => false
-  :letters           | true  | ' ' or '/' or '¼'..='¾' or '⅐'..='⅞' => true
-  :letters           | true  | _                                    => false
-  :shape or :spacing | true  | '+' or '-'                           => false
-  :shape             | true  | 'o' or 'a' or 'd'                    => false
-  _                  | true  | _                                    => true
+  _        | _     | '0'..='9' or '.'                     => true
+  :letters | false | ','                                  => false
+  _        | _     | ','                                  => true
+  _        | false | _                                    => false
+  :letters | true  | ' ' or '/' or '¼'..='¾' or '⅐'..='⅞' => true
+  :letters | true  | _                                    => false
+  :shape   | true  | 'o' or 'a' or 'd'                    => false
+  _        | true  | _                                    => true
 }
 
 fn turns_page(edit editor: App, event: Event) -> Bool {
