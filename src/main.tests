@@ -37,6 +37,11 @@ fn leave_by(editor: HostProcess, keys: Str) {
   editor.signal(:kill)
 }
 
+fn delete_file(path: Str) {
+  main_host().edit_disk((edit disk) => disk.files.retain((name, _) => name != path))
+  expect read_file(path) is none
+}
+
 fn saved_wording(path: Str) -> Text? {
   json.decode_saved<design.Design>(try read_file(path)).wording
 }
@@ -203,6 +208,26 @@ test "a guide doesn't take the place of a design that hasn't been saved yet" wit
     press(editor, "\x14noon\x07", "it would replace the design")
     editor.type_text(quit)
     expect editor.wait_for_exit(1s) == 0 and saved_wording("a.json") == "noon"
+  })
+}
+
+test "Ctrl-G leaves another design, or any other file that isn't a guide, alone" with scenarios {
+  scenarios.run(main, autostart: false, () => {
+    contents = each(design_file.to_json(samples.invitation()), "shopping list")
+    write_file("a.json", design_file.to_json(two_letters("no")))
+    write_file("other.json", contents)
+    press(open_editor("a.json --guide other.json"), "\x07", "The guide wasn't saved")
+    expect read_file("other.json") == contents
+  })
+}
+
+test "a guide doesn't take the place of a design that has been deleted" with scenarios {
+  scenarios.run(main, autostart: false, () => {
+    write_file("card.json", design_file.to_json(two_letters("no")))
+    editor = open_editor("card.json --guide ./card.json")
+    delete_file("card.json")
+    press(editor, "\x07", "The guide wasn't saved, since it would replace the design.")
+    expect read_file("card.json") is none
   })
 }
 
