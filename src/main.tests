@@ -1,5 +1,7 @@
 // These tests run the real main on a simulated machine.
+import file_details
 import json
+import system { FakeDisk }
 import tasks
 import extra/tui
 import server/scenarios {
@@ -229,6 +231,52 @@ test "a guide doesn't take the place of a design that has been deleted" with sce
     press(editor, "\x07", "The guide wasn't saved, since it would replace the design.")
     expect read_file("card.json") is none
   })
+}
+
+// Saves a guide as Ctrl-G does. Returns whether she's told that it was saved.
+fn saves_guide(design_path: Path, guide_path: Path) -> Bool {
+  told = save_guide(Paths { design: design_path, guide: guide_path }, App(two_letters("no")))
+  expect told.starts_with("Saved the ruling guide") or told.starts_with("The guide wasn't saved")
+  told.starts_with("Saved")
+}
+
+test "a guide replaces a file just if that's empty or begins as a guide does" (rest: List<u8>)
+    with Fs, Disk, FileInfo, FileControl = FakeDisk.new() {
+  opening = "Ruling guide for the "
+  contents =
+    concat([each("", " ", " {opening}", opening[..20], opening.lower_ascii(), opening), rest])
+  io.save("b.txt", contents)
+  if contents.is_empty() or contents.starts_with(opening) {
+    expect saves_guide("a.json", "b.txt") and io.read("b.txt").ends_with("  no\n")
+  } else {
+    expect not saves_guide("a.json", "b.txt") and io.read("b.txt") == contents
+  }
+}
+
+test "a guide doesn't replace a file that can't be read"
+    with Fs, Disk, FileInfo, FileControl = FakeDisk.new() {
+  io.save("b.txt", "shopping list")
+  file_details.chmod("b.txt", 0o200)
+  expect not saves_guide("a.json", "b.txt") and Fs.files.get("b.txt") == "shopping list".bytes
+}
+
+fn name_of_design() -> Path {
+  each("a.json", "./a.json", "/here/a.json", "sub/../a.json", "same/a.json", "link", "second-link")
+}
+
+test "no guide is written at the design's path, by any name and whatever is there"
+    with Fs, Disk, FileInfo, FileControl = FakeDisk.new() {
+  io.make_folders("sub")
+  file_details.make_symlink(".", "same")
+  file_details.make_symlink("a.json", "link")
+  file_details.make_symlink("link", "second-link")
+  contents: Str? = each(none, "", "Ruling guide for the 1 mm nib")
+  if contents is some(text) { io.save("a.json", text) }
+
+  design_path = name_of_design()
+  expect not saves_guide(design_path, name_of_design())
+  expect Fs.files.get("a.json")?.utf8() == contents
+  expect saves_guide(design_path, "a.json.txt") and saves_guide(design_path, "sub/a.json")
 }
 
 test "--print isn't a success unless every word has its place" with scenarios {
