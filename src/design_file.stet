@@ -4,7 +4,7 @@ import json
 import ./design { Design }
 
 // Another editor's save takes milliseconds, and the screen is frozen while this one waits for it.
-const max_wait = 1s
+pub const max_wait = 1s
 
 pub type DesignFile {
   // The design that was last read or saved.

@@ -5,6 +5,9 @@ import ./pen { Nib, is_just_enough, length_of }
 import ./plan { Outcome, Plan }
 import ./shape { Millimeters, has_point }
 
+// An older guide's file is known by these first words.
+pub const opening = "Ruling guide for the "
+
 const headings: List<Text> = ["Line", "Top", "Waist", "Base", "Bottom", "Start", "Length", "Words"]
 
 // The tenths of a millimeter that she reads in a cell.
@@ -53,7 +56,7 @@ pub fn text(made: Plan) -> Text {
   (card, writer) = (made.layout.shape, made.layout.pen)
   (line_height, x_height) = (millimeters(writer.line_height()), millimeters(writer.x_height()))
   summary: List<Text> = [
-    "Ruling guide for the {nib_name(writer.nib)} nib",
+    "{opening}{nib_name(writer.nib)} nib",
     "Shape: {card.outline.name}, {card.width} mm wide and {card.height} mm high",
     "Line height: {line_height} mm, with an x-height of {x_height} mm",
     nib_verdict(made),

@@ -10,6 +10,7 @@ import extra/term_ui as ui
 import ./app { App }
 import ./design_file { DesignFile }
 import ./guide
+import ./guide_file
 import ./plan
 import ./view
 
@@ -58,22 +59,22 @@ fn autosave(path: Path, edit state: State) {
 
 // Returns what to tell her.
 fn save_guide(paths: Paths, editor: App) -> Text {
-  claim never uses files except [files.read, io.save]
-  claim before io.save(path, contents, _) {
-    path == paths.guide and editor.outcome is :planned(made) and contents == guide.text(made).bytes
+  claim never uses files except [files.read, guide_file.save]
+  claim before guide_file.save(path, text) {
+    path == paths.guide and editor.outcome is :planned(made) and text == guide.text(made)
   }
 
-  claim before io.save(path, _, _) {
-    last io.is_same_file(path, other) returned false and other == paths.design
+  claim before guide_file.save(path, _) {
+    last guide_file.is_same_place(path, other) returned false and other == paths.design
   }
 
   :planned(made) = editor.outcome else return "There's nothing to rule yet, so no guide was saved."
   {
-    if io.is_same_file(paths.guide, paths.design) {
+    if guide_file.is_same_place(paths.guide, paths.design) {
       return "The guide wasn't saved, since it would replace the design."
     }
 
-    io.save(paths.guide, guide.text(made))
+    guide_file.save(paths.guide, guide.text(made))
   } catch e {
     return "The guide wasn't saved: {e}"
   }

@@ -170,6 +170,8 @@ test "Ctrl-G saves the guide that --print prints" with scenarios {
     expect printed.exit_code == 0 and printed.stdout.contains("  to their wedding\n")
 
     (arguments, path) = each(("a.json", "ruling-guide.txt"), ("a.json --guide b.txt", "b.txt"))
+    earlier: Str? = each(none, "", "Ruling guide for the last card")
+    if earlier is some(contents) { write_file(path, contents) }
     press(open_editor(arguments), "\x07", "Saved the ruling guide in {path}")
     expect read_file(path) == printed.stdout
   })
@@ -178,11 +180,22 @@ test "Ctrl-G saves the guide that --print prints" with scenarios {
 test "Ctrl-G says so if the guide can't be saved, and keeps the last one" with scenarios {
   scenarios.run(main, autostart: false, () => {
     write_file("a.json", design_file.to_json(two_letters("no")))
-    write_file("ruling-guide.txt", "the last guide")
+    write_file("ruling-guide.txt", "Ruling guide for the last card")
     editor = open_editor("a.json")
     main_host().edit_disk((edit disk) => disk.free_bytes = 0)
     press(editor, "\x07", "The guide wasn't saved")
-    expect read_file("ruling-guide.txt") == "the last guide"
+    expect read_file("ruling-guide.txt") == "Ruling guide for the last card"
+  })
+}
+
+test "the reason that a guide wasn't saved isn't cut off by a long path" with scenarios {
+  scenarios.run(main, autostart: false, () => {
+    write_file("a.json", design_file.to_json(two_letters("no")))
+    press(
+      open_editor("a.json --guide {"cards/".repeat(12)}b.txt"),
+      "\x07",
+      "no such file or folder",
+    )
   })
 }
 

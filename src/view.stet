@@ -144,6 +144,6 @@ fn footer(editor: App) {
       style: ui.theme().muted,
     )
   } else {
-    ui.label(editor.notice, style: Style { bold: true })
+    ui.text(editor.notice, style: Style { bold: true })
   }
 }
