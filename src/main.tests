@@ -127,6 +127,35 @@ test "a file that's spoiled while the editor is open is left alone" with scenari
   })
 }
 
+// Opens a.json, adds an x to its wording, and waits until that's saved.
+fn edit_and_save() -> HostProcess {
+  write_file("a.json", design_file.to_json(two_letters("no")))
+  editor = open_editor("a.json")
+  editor.type_text("x")
+  _ = tasks.sleep(1s)
+  expect saved_wording("a.json") == "nox"
+  editor
+}
+
+test "a changed design is written again on leaving, if its file has been deleted" with scenarios {
+  scenarios.run(main, autostart: false, () => {
+    editor = edit_and_save()
+    delete_file("a.json")
+    editor.type_text(quit)
+    expect editor.wait_for_exit(2s) == 0 and saved_wording("a.json") == "nox"
+  })
+}
+
+test "a changed design is printed on leaving, if its file has been replaced" with scenarios {
+  scenarios.run(main, autostart: false, () => {
+    editor = edit_and_save()
+    write_file("a.json", `{}`)
+    editor.type_text(quit)
+    expect editor.wait_for_exit(2s) == 1 and read_file("a.json") == `{}`
+    expect editor.terminal_output().contains(`"wording": "nox"`)
+  })
+}
+
 test "two editors on one file don't overwrite each other" with scenarios {
   scenarios.run(main, autostart: false, () => {
     write_file("a.json", design_file.to_json(two_letters("no ")))
