@@ -156,6 +156,87 @@ test "a changed design is printed on leaving, if its file has been replaced" wit
   })
 }
 
+type Exit = ctrl_q | ctrl_c | terminate | hang_up | end_of_input
+
+// What another program does to the design's file.
+type Mishap = untouched | reformatted | deleted | emptied | replaced | reverted | unreadable
+
+fn befall(mishap: Mishap, original: Str) {
+  contents = read_file("a.json") else panic("there's no design yet")
+  match mishap {
+    :untouched => {}
+    :reformatted => write_file("a.json", contents.replace("\n", ""))
+    :deleted => delete_file("a.json")
+    :emptied => write_file("a.json", "")
+    :replaced => write_file("a.json", `{}`)
+    :reverted => write_file("a.json", original)
+    :unreadable => main_host().edit_disk((edit disk) => disk.denied = ["a.json"])
+  }
+}
+
+// Returns the exit code.
+fn leave(editor: HostProcess, exit: Exit) -> Int {
+  match exit {
+    :ctrl_q => editor.type_text(quit)
+    :ctrl_c => editor.type_text("\x03")
+    :terminate => editor.signal(:term)
+    :hang_up => editor.signal(:hup)
+    :end_of_input => editor.close_input()
+  }
+
+  editor.wait_for_exit(2s) else panic("the editor didn't end")
+}
+
+test "a changed design is in its file or printed, whatever befell that and however she leaves"
+    with scenarios {
+  scenarios.run(main, autostart: false, () => {
+    (editor, mishap, exit) = (edit_and_save(), each(Mishap.all), each(Exit.all))
+    befall(mishap, design_file.to_json(two_letters("no")))
+    found = read_file("a.json")
+    code = leave(editor, exit)
+
+    is_in_file = mishap is :untouched | :reformatted | :deleted
+    changed = design_file.to_json(two_letters("nox"))
+    expect read_file("a.json") == (found else changed)
+    expect editor.terminal_output().replace("\r", "").contains(changed) != is_in_file
+    if exit is :ctrl_q {
+      expect code == if is_in_file { 0 } else { 1 }
+    }
+
+    if exit is :ctrl_c {
+      expect code == if is_in_file { 130 } else { 1 }
+    }
+  })
+}
+
+test "leaving writes and prints nothing if the design was never changed" with scenarios {
+  scenarios.run(main, autostart: false, () => {
+    original = design_file.to_json(two_letters("no"))
+    write_file("a.json", original)
+    editor = open_editor("a.json")
+
+    // It's an oval already, and the numbers are refused.
+    editor.type_text(each("", "\to0\r-5\r"))
+    _ = tasks.sleep(1s)
+    befall(each(Mishap.all), original)
+    found = read_file("a.json")
+    expect leave(editor, :ctrl_q) == 0 and read_file("a.json") == found
+    expect not editor.terminal_output().contains(`"wording"`)
+  })
+}
+
+test "any change counts on leaving, even one that she has undone" with scenarios {
+  scenarios.run(main, autostart: false, () => {
+    original = design_file.to_json(two_letters("no"))
+    write_file("a.json", original)
+    editor = open_editor("a.json")
+    editor.type_text(each("x\x7f", "\x14\x14", "\tdo", "\t+-", "\tdo-5\r", "\t\t\t\t  "))
+    _ = tasks.sleep(1s)
+    delete_file("a.json")
+    expect leave(editor, :ctrl_q) == 0 and read_file("a.json") == original
+  })
+}
+
 test "two editors on one file don't overwrite each other" with scenarios {
   scenarios.run(main, autostart: false, () => {
     write_file("a.json", design_file.to_json(two_letters("no ")))
