@@ -3,7 +3,6 @@
 ## Open questions
 - **Should the words be centered from top to bottom?** The spec doesn't say. They're centered whenever they can be. If they only fit higher or lower, they're moved and the nib still counts as working, so that an overflow always means that there's no way to fit them.
 - **What does "most evenly" measure?** Here the words should form a smaller copy of the shape, as tall as their lines. The breaks chosen have the least mean square difference between each line's length and that copy's width. Aiming for the same margin all around was tried, and made lumpy diamonds.
-- **Should leaving check that the file still holds the design?** It saves only if you've changed something since the last save. So if the file was deleted or replaced in the meantime, the editor's copy is gone without a word. It could save or print the design again, but that would bring back a file that you meant to delete.
 - **Should a refusal stay on the screen until it's put right?** It goes at the next key. If you type "a2.125b3" without looking up, a keeps the width that it had.
 
 ## Rules that must always hold
@@ -13,7 +12,7 @@
 4. A line is never ruled shorter than my letters need, and a width that I haven't measured is never guessed without telling me.
 5. The nib that's recommended takes all of the words, and none of my larger nibs does.
 6. My measurements and wording aren't lost, and a file that can't be read is never overwritten.
-7. Saving a guide never destroys anything but an older guide.
+7. Saving a guide never destroys anything but an older guide, and leaving never silently loses a design that I've changed.
 
 ## Other rules
 - The outline is the limit of the ink, and a line may touch it. For a margin, enter a smaller shape.
@@ -33,5 +32,6 @@
 - The words are laid out again at every change. That takes seconds once there are thousands of them, and can take half a minute or more near 10,000 words in a shape of several meters.
 - The preview is to scale, but its letters aren't. A line's highlight has its true length, and its words may be cut short with an ellipsis. In a small window, lines are drawn as strokes.
 - With no file named, the design is kept in card.json. It's saved within a second of a change, on leaving, and before Ctrl-Z suspends the editor. If another program has changed the file, it's left alone. A design that can't be saved on leaving is printed instead.
+- If you've changed the design since opening it, even if you changed it back, every way of leaving checks that the file still holds it, however its JSON is laid out. A missing file is written again. Any other is left alone, and the design is printed, as after a failed save. Ctrl-Z isn't leaving, and a refused number isn't a change.
 - Ctrl-G saves any changes to the design first. It writes only where there's no file, an empty one, or one that begins "Ruling guide for the ", and never at the design's path, by any name or link, even if that file is gone. Otherwise, or if the file can't be read or is a pipe or a device, it says why the guide wasn't saved.
 - The exit code is 1 for a failure, 2 for a wrong command line, 3 if `--print` gave a guide with an overflow, and 130 after Ctrl-C.

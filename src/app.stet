@@ -15,10 +15,13 @@ pub table Page | title: Str | has_nudges: Bool {
 }
 
 // A + or - that may turn out to begin a number, and what to go back to if it does.
-type Sign { key: Char, card: Design }
+type Sign { key: Char, card: Design, has_changed: Bool }
 
 pub type App {
   pub readonly card: Design,
+  // Whether she has changed the design since opening it, even if she then changed it back.
+  pub readonly has_changed: Bool = false,
+  opened: ProofOnly<Design>,
   // This is kept because the view runs several times for each key.
   pub readonly outcome: Outcome,
   pub readonly page: Page = :wording,
@@ -38,8 +41,13 @@ pub type App {
 }
   // What she sees and saves as the guide is never the plan of an earlier design.
   claim @outcome == plan.make(@card)
+  // No change goes uncounted.
+  claim @has_changed or @card == @opened
+  claim if @sign is some(sign) { sign.has_changed or sign.card == @opened }
 
-pub fn App.new(card: Design) -> App { App { card, outcome: plan.make(card) } }
+pub fn App.new(card: Design) -> App {
+  App { card, opened: proof_only(card), outcome: plan.make(card) }
+}
 
 pub fn App.change(edit self, apply: fn(edit Design)) {
   var changed = copy @card
@@ -51,6 +59,7 @@ fn App.set_card(edit self, take card: Design) {
   if card == @card { return }
   @outcome = plan.make(card)
   @card = card
+  @has_changed = true
 }
 
 pub fn App.turn_page(edit self, step: Int) {
@@ -77,6 +86,7 @@ pub fn App.type_char(edit self, char: Char) {
   // A + or - just before a number is its sign, so that nudge is taken back.
   if @sign.take() is some(sign) {
     @set_card(sign.card)
+    @has_changed = sign.has_changed
     @entry.push_char(sign.key)
   }
 
@@ -146,7 +156,7 @@ pub fn App.toggle_sample(edit self) {
 // Stores the number that's being typed, and nudges the field unless that's refused.
 pub fn App.press_sign(edit self, key: Char) {
   is_accepted = @finish_entry()
-  @sign = Sign { key, card: @card }
+  @sign = Sign { key, card: @card, has_changed: @has_changed }
   if is_accepted {
     @nudge(if key == '+' { 1 } else { -1 })
   }

@@ -37,6 +37,16 @@ pub fn load(path: Path) -> DesignFile? {
   DesignFile { saved: json.decode_saved<Design>(contents), own_versions: [contents] }
 }
 
+// Whether the file can be read, and has just this design.
+pub fn holds(path: Path, card: Design) -> Bool {
+  claim if result {
+    any load(from) returned found { from == path and found?.saved == card }
+  }
+
+  // Reading a pipe could wait forever.
+  (io.stat(path)?.kind is some(:file) and load(path)?.saved == card) catch _ { false }
+}
+
 pub fn DesignFile.blank() -> DesignFile { DesignFile { saved: Design {}, own_versions: [] } }
 
 pub fn DesignFile.needs_saving(self, card: Design) -> Bool { card != @saved or @has_failed }

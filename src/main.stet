@@ -105,8 +105,21 @@ fn run_on_screen(paths: Paths, edit state: State) -> ui.Ending {
 }
 
 fn save_on_exit(path: Path, edit state: State) {
+  // A design that she has changed is found in its file, or else saved there, or else printed.
+  spec editor = old state.editor
+  claim if editor.has_changed and succeeds {
+    (any design_file.holds(from, held) returned true { from == path and held == editor.card })
+      or any DesignFile.save(_, to, saved) returned _ { to == path and saved == editor.card }
+  }
+
+  claim if fails {
+    Console.print(design_file.to_json(editor.card).trim_end()) called
+  }
+
   card = state.editor.card
-  if not state.file.needs_saving(card) { return }
+  is_at_risk = state.file.needs_saving(card)
+    or (state.editor.has_changed and not design_file.holds(path, card))
+  if not is_at_risk { return }
   state.file.save(path, card) catch e {
     Console.print(design_file.to_json(card).trim_end())
     fail Failure { message: "can't save the design, so it's printed above: {e}" }
@@ -118,6 +131,9 @@ fn load(path: Path) -> DesignFile? {
 }
 
 fn edit_design(paths: Paths) -> u8 {
+  claim after run_on_screen returned _ { save_on_exit called }
+  claim after run_on_screen failed _ { save_on_exit called }
+
   file = load(paths.design) else DesignFile.blank()
   var state = State { editor: App(file.saved), file }
   ending = run_on_screen(paths, edit state) catch e {
