@@ -278,6 +278,25 @@ test "only the letter whose key was pressed last has its width changed" (seed: u
   expect desk.editor.card.hand.widths == expected
 }
 
+test "a refusal stays on every page, until it's put right or dismissed" {
+  var card = two_letters("no")
+  card.hand.widths["a"] = 2
+  var desk = Desk(card)
+  _ = desk.turn_to(:letters)
+  expect desk.press("a3.125b3\r").contains("The width of a can't be 3.125.")
+  expect desk.editor.card.hand.widths == Map.of_pairs([("n", 3), ("o", 3), ("a", 2), ("b", 3)])
+  for _ in Page.all {
+    expect desk.press("\t").contains("The width of a can't be 3.125.")
+  }
+
+  both = desk.press("c0\r")
+  expect both.contains("The width of c can't be 0.") and both.contains("The width of a")
+  one = desk.press("c2\r")
+  expect one.contains("The width of a can't be 3.125.") and not one.contains("The width of c")
+  _ = desk.turn_to(each(Page.all))
+  expect not desk.press("\x1b").contains("The width of")
+}
+
 test "Ctrl-T borrows sample widths, says so, and doesn't keep them as hers" {
   var desk = Desk(two_letters("not"))
   expect desk.press("\x14").contains("Sample widths, and not yours, were used for: t")
