@@ -297,6 +297,83 @@ test "a refusal stays on every page, until it's put right or dismissed" {
   expect not desk.press("\x1b").contains("The width of")
 }
 
+// Some fields, each with its name in a refusal, its page and the keys that go to it there.
+const some_fields: [(Str, Page, Str)] = [
+  ("Width", :shape, "\x1b[H"),
+  ("Height", :shape, "\x1b[F"),
+  ("The width of n", :letters, "n"),
+  ("The width of o", :letters, "o"),
+  ("Between words", :spacing, "\x1b[F"),
+  ("A nib", :nibs, ""),
+]
+
+// Returns what's below the panels, as one line.
+fn messages(screen: Str) -> Text {
+  (screen.split_text("╯").last() else panic("there's always a part")).words().list().join(" ")
+}
+
+test "the screen names just the fields whose refusals haven't been dealt with" (seed: u64) {
+  var rng = random.new(seed), desk = Desk(two_letters(""), (120, 24))
+  var standing = List<(Str, Str)>()
+  for _ in 0..12 {
+    (name, page, keys) = some_fields[rng.below(some_fields.size)]
+    _ = desk.turn_to(page)
+    _ = desk.press(keys)
+    card = copy desk.editor.card
+
+    // The last choice of each list has a sign, which the Nibs page has no use for.
+    choice = rng.below(if page is :nibs { 2 } else { 3 })
+    step = rng.below(8)
+    match step {
+      0..=3 => {
+        typed = ["0", "3.125", "+2"][choice]
+        _ = desk.press("{typed}\r")
+        standing.retain(((other, _)) => other != name)
+        standing.push((name, typed))
+      }
+      4 => _ = desk.press(["7\x1b", "7\x7f", "+7\x1b"][choice])
+      5 => {
+        _ = desk.press("\x1b")
+        standing.clear()
+      }
+      else => {
+        _ = desk.press(["3\r", "4.5\r", "+"][choice])
+        standing.retain(((other, _)) => other != name)
+      }
+    }
+
+    if step <= 5 { expect desk.editor.card == card }
+    shown = messages(desk.turn_to(Page.all[rng.below(Page.all.size)]))
+    for (field, _, _) in some_fields {
+      expect shown.count(field) == standing.count(((other, _)) => other == field)
+    }
+
+    if standing.last() is some((field, typed)) {
+      expect shown.contains("{field} can't be {typed}.")
+    }
+  }
+}
+
+test "the latest refusal is shown in full, and the others are named or else counted" {
+  var desk = Desk(two_letters("no"), (each(40, 60, 80, 200), 24))
+  others = "abcdefghijkl"[..each(0, 1, 2, 4, 5, 12)].char_list()
+  _ = desk.turn_to(:letters)
+  shown = messages(desk.press(others.map(letter => "{letter}0").join("") + "z3.125\r"))
+  expect shown.contains("z can't be 3.125. Use a number from 0.01 to 100, to 2 decimal places.")
+
+  unnamed = others.count(letter => not shown.contains("The width of {letter}"))
+  expect if unnamed == 0 { not shown.contains("more") } else { shown.contains(" {unnamed} more") }
+}
+
+test "refusals and other messages don't hide each other, even after a long paste" {
+  var desk = Desk(two_letters("not " + "n".repeat(90)))
+  _ = desk.turn_to(:shape)
+  shown = messages(desk.press("0\r\x1b[B\x1b[200~{"no\n".repeat(999)}\x1b[201~\r\x14"))
+  for part in ["OVERFLOW", "Height can't be no", "1 decimal place.", "Width", "now borrow"] {
+    expect shown.contains(part)
+  }
+}
+
 test "Ctrl-T borrows sample widths, says so, and doesn't keep them as hers" {
   var desk = Desk(two_letters("not"))
   expect desk.press("\x14").contains("Sample widths, and not yours, were used for: t")
