@@ -3,7 +3,6 @@
 ## Open questions
 - **Should the words be centered from top to bottom?** The spec doesn't say. They're centered whenever they can be. If they only fit higher or lower, they're moved and the nib still counts as working, so that an overflow always means that there's no way to fit them.
 - **What does "most evenly" measure?** Here the words should form a smaller copy of the shape, as tall as their lines. The breaks chosen have the least mean square difference between each line's length and that copy's width. Aiming for the same margin all around was tried, and made lumpy diamonds.
-- **Should a refusal stay on the screen until it's put right?** It goes at the next key. If you type "a2.125b3" without looking up, a keeps the width that it had.
 
 ## Rules that must always hold
 1. No line crosses the outline, at the top of its letters or at the bottom, when I rule it from the guide's numbers.
@@ -13,6 +12,7 @@
 5. The nib that's recommended takes all of the words, and none of my larger nibs does.
 6. My measurements and wording aren't lost, and a file that can't be read is never overwritten.
 7. Saving a guide never destroys anything but an older guide, and leaving never silently loses a design that I've changed.
+8. A number that's refused changes nothing, and I'm told until I put it right or dismiss it.
 
 ## Other rules
 - The outline is the limit of the ink, and a line may touch it. For a margin, enter a smaller shape.
@@ -29,6 +29,8 @@
 - A comma in a number is a decimal point, so "1,500" is 1.5. On the Letters page a number can't begin with one, since that key goes to the comma's own width.
 - On Shape, Letters and Spacing, a number that's typed or pasted straight after `+` or `-`, or pasted with one, is a signed number. It's refused whole, and the field goes back to what it was before that last sign as soon as the number begins.
 - A number that's refused changes nothing, and you stay on its field to try again. But a letter's key always goes to its letter.
+- A refusal, even of a nudge past the end of a range, stays on every page until its own field takes a number, typed or nudged. Escape dismisses them all if no number is half typed. They aren't saved.
+- The latest refusal is shown in full, though what you typed is cut if that alone is wider than the screen. The other fields are named in one row, and those that don't fit are counted.
 - The words are laid out again at every change. That takes seconds once there are thousands of them, and can take half a minute or more near 10,000 words in a shape of several meters.
 - The preview is to scale, but its letters aren't. A line's highlight has its true length, and its words may be cut short with an ellipsis. In a small window, lines are drawn as strokes.
 - With no file named, the design is kept in card.json. It's saved within a second of a change, on leaving, and before Ctrl-Z suspends the editor. If another program has changed the file, it's left alone. A design that can't be saved on leaving is printed instead.

@@ -3,6 +3,7 @@ import ./design { Design }
 import ./fields { Field }
 import ./hand
 import ./plan { Outcome }
+import ./refusal { Refusal }
 import ./wording
 
 pub table Page | title: Str | has_nudges: Bool {
@@ -15,7 +16,7 @@ pub table Page | title: Str | has_nudges: Bool {
 }
 
 // A + or - that may turn out to begin a number, and what to go back to if it does.
-type Sign { key: Char, card: Design, has_changed: Bool }
+type Sign { key: Char, card: Design, has_changed: Bool, refusals: List<Refusal> }
 
 pub type App {
   pub readonly card: Design,
@@ -34,6 +35,8 @@ pub type App {
   pub readonly entry: Text = "",
   // The last key, if that was a + or -.
   sign: Sign? = none,
+  // Each field's refusal, until it takes a number or she dismisses them. The latest is last.
+  pub readonly refusals: List<Refusal> = [],
   // A message that lasts until the next key.
   pub notice: Text = "",
   // Why the design isn't saved, for as long as that lasts.
@@ -87,6 +90,7 @@ pub fn App.type_char(edit self, char: Char) {
   if @sign.take() is some(sign) {
     @set_card(sign.card)
     @has_changed = sign.has_changed
+    @refusals = sign.refusals
     @entry.push_char(sign.key)
   }
 
@@ -95,6 +99,7 @@ pub fn App.type_char(edit self, char: Char) {
 
 pub fn App.delete_char(edit self) { _ = @entry.pop() }
 pub fn App.cancel_entry(edit self) { @entry.clear() }
+pub fn App.dismiss_refusals(edit self) { @refusals.clear() }
 
 // Stores the number that's being typed, if there is one. Returns false if it's refused.
 pub fn App.finish_entry(edit self) -> Bool {
@@ -156,7 +161,7 @@ pub fn App.toggle_sample(edit self) {
 // Stores the number that's being typed, and nudges the field unless that's refused.
 pub fn App.press_sign(edit self, key: Char) {
   is_accepted = @finish_entry()
-  @sign = Sign { key, card: @card, has_changed: @has_changed }
+  @sign = Sign { key, card: @card, has_changed: @has_changed, refusals: @refusals }
   if is_accepted {
     @nudge(if key == '+' { 1 } else { -1 })
   }
@@ -170,10 +175,24 @@ fn App.nudge(edit self, steps: Int) {
 }
 
 fn App.set_field(edit self, typed: Str) -> Bool {
+  // A number that's refused changes nothing, and becomes the latest refusal.
+  claim if not result {
+    identical(@card, old @card)
+      and @refusals.last() is some(latest)
+      and (old self).field() == latest.field
+      and latest.typed == typed
+  }
+
+  // No other field's refusal goes.
+  claim every earlier in old @refusals {
+    (old self).field() == earlier.field or @refusals.has(earlier)
+  }
+
   field = @field() else panic("numbers are only typed into a field")
+  @refusals.retain(earlier => earlier.field != field)
   var changed = @card
   fields.set(edit changed, field, typed) catch refused {
-    @notice = "{fields.title(field)} can't be {typed}. Use a number {refused.expected}."
+    @refusals.push(Refusal { field, typed, expected: refused.expected })
     return false
   }
 

@@ -6,6 +6,7 @@ import ./guide
 import ./pages
 import ./plan { Outcome }
 import ./preview
+import ./refusal { Refusal }
 
 const good = Style { color: :green, bold: true }
 const bad = Style { color: :red, bold: true }
@@ -25,6 +26,7 @@ pub fn show(edit editor: App) {
   }
 
   status(editor.outcome)
+  show_refusals(editor.refusals)
   footer(editor)
   if ui.is_pressed(:char('t'), mods: :ctrl) { editor.toggle_sample() }
   if ui.is_pressed(:char('q'), mods: :ctrl) { ui.quit() }
@@ -54,6 +56,7 @@ fn take_other_key(edit editor: App, event: Event) -> Bool {
     }
     :key(:backspace, _) if is_typing => editor.delete_char()
     :key(:escape, _) if is_typing => editor.cancel_entry()
+    :key(:escape, _) => editor.dismiss_refusals()
     // This goes on after a refused number too, or the next width would be stored in its place.
     :key(:char(key), :plain) if editor.page is :letters => {
       _ = editor.finish_entry()
@@ -133,6 +136,15 @@ fn status(outcome: Outcome) {
     for warning in guide.warnings(made) {
       ui.label(warning, style: if made.layout.overflow.is_empty() { caution } else { bad })
     }
+  })
+}
+
+fn show_refusals(refusals: [Refusal]) {
+  [.., latest] = refusals else return
+  earlier = refusals[..refusals.size - 1]
+  ui.with_size(height: :fit, (columns, _) => {
+    ui.text(latest.sentence(columns), style: bad)
+    if not earlier.is_empty() { ui.label(refusal.summary(earlier, columns), style: bad) }
   })
 }
 

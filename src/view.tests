@@ -78,7 +78,8 @@ test "a number that's out of range or too precise is refused, and changes nothin
   typed = each("0", "5000.1", "90.25", "1.2.3", ".", "99999999999999999999999")
   expect desk.press("{typed}\r").contains("Width can't be {typed}. Use a number from 1 to 5000")
   expect desk.editor.card == invitation() and desk.editor.selected == 0
-  expect not desk.press("\x1b[B").contains("can't be")
+  expect desk.press("\x1b[B").contains("Width can't be {typed}.")
+  expect not desk.press("\x1b").contains("can't be")
 }
 
 test "a comma is a decimal point, at the start of a number and in a paste too" {
