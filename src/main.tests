@@ -419,6 +419,21 @@ test "--print isn't a success unless every word has its place" with scenarios {
   })
 }
 
+test "a zero-width joiner or non-joiner doesn't change the guide" with scenarios {
+  scenarios.run(main, autostart: false, () => {
+    var card = design.Design { wording: "Auflage" }
+    for letter in "Auflage".chars { card.hand.widths["{letter}"] = 3 }
+    write_file("plain.json", design_file.to_json(card))
+    card.wording = each("Auf\u{200c}lage", "Auf\u{200d}lage")
+    write_file("pasted.json", design_file.to_json(card))
+
+    printed = run_command("pasted.json --print")
+    expect printed == run_command("plain.json --print")
+    expect printed.stdout.starts_with("Ruling guide for the 2.5 mm nib\n")
+    expect printed.stdout.ends_with(" 60.0  Auflage\n")
+  })
+}
+
 test "the printed guide is right for the wording and widths in a file" (seed: u64) with scenarios {
   job = Job.draw(seed)
   scenarios.run(main, autostart: false, () => {
