@@ -35,6 +35,25 @@ test "it says what's missing when there's nothing to lay out" {
   expect make(Design { ..two_letters("no"), nibs: [] }) == :no_nibs
 }
 
+test "a zero-width mark changes nothing, wherever it is in the wording" {
+  var card = two_letters("no~o\u{308}n n\non")
+  card.hand.widths["ö"] = 4
+  mark = each(
+    '\u{200c}',
+    '\u{200d}',
+    '\u{200b}',
+    '\u{200e}',
+    '\u{200f}',
+    '\u{2060}',
+    '\u{feff}',
+    '\u{ad}',
+  )
+  var chars = card.wording.char_list()
+  chars.insert(each(0..=chars.size), mark)
+  expect make(Design { ..card, wording: chars.map(char => "{char}").join("") })
+    == :planned(planned(card))
+}
+
 test "nibs stay in order, and removing the chosen one goes back to the largest that works" {
   var card = Design { ..two_letters("no"), chosen_nib: 1 }
   card.add_nib(1.5)
