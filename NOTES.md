@@ -20,7 +20,7 @@
 - Every line is given the full height from ascender to descender, whichever letters it has. Capitals and flourishes have to stay within that.
 - Lines are evenly spaced, and centered from side to side. Each height and length is rounded up to 0.1 mm before it's fitted.
 - A no-break space ties words as `~` does, and a tie is as wide as a space. A tie wins over a new line beside it. Blank lines count as one new line.
-- A hyphen is part of its word, and never a place to break. Soft hyphens, zero-width spaces and control characters are ignored.
+- A hyphen is part of its word, and never a place to break. Soft hyphens, zero-width spaces, joiners and non-joiners, and control characters are ignored.
 - An accented letter has its own width. While any letter of the wording has no width, there's no layout and no guide.
 - The overflow is the end of the wording, from the first word or tied group that can't be fitted.
 - If no nib works and none is chosen, the smallest is laid out, with its overflow.

@@ -16,12 +16,18 @@ table joint_of(char: Char) -> Joint? {
 
 // These come along in pasted text, and take no ink. A soft hyphen isn't a place to break.
 fn is_invisible(char: Char) -> Bool {
-  is_mark = char is '\u{ad}' | '\u{200b}' | '\u{200e}' | '\u{200f}' | '\u{2060}' | '\u{feff}'
+  is_mark = char is '\u{ad}' | '\u{200b}'..='\u{200f}' | '\u{2060}' | '\u{feff}'
   is_mark or (char.is_unsafe_to_print() and not char.is_space())
 }
 
+// The invisible ones go first, or one could keep an accent from being joined to its letter.
 fn visible_chars(wording: Str) -> List<Char> {
-  unicode.nfc(wording).char_list().filter(char => not is_invisible(char))
+  var visible = ""
+  for char in wording.chars {
+    if not is_invisible(char) { visible.push_char(char) }
+  }
+
+  unicode.nfc(visible).char_list()
 }
 
 spec fn is_ink(chars: [Char], at: Int) -> Bool {

@@ -38,7 +38,7 @@ test "the words come back once and in order, with their joints" (joints: List<Jo
 }
 
 test "any text splits into its runs of letters" (wording: Text) {
-  visible = unicode.nfc(wording).char_list().filter(char => not is_invisible(char))
-  spaced = visible.map(char => "{char}").join("").replace("~", " ")
+  visible = wording.char_list().filter(char => not is_invisible(char))
+  spaced = unicode.nfc(visible.map(char => "{char}").join("")).replace("~", " ")
   expect split(wording).map(token => token.text) == unicode.words(spaced).map(word => "{word}")
 }
