@@ -1,8 +1,9 @@
 # Notes
 
 ## Open questions
-- **Should the words be centered from top to bottom?** The spec doesn't say. They're centered whenever they can be. If they only fit higher or lower, they're moved and the nib still counts as working, so that an overflow always means that there's no way to fit them.
-- **What does "most evenly" measure?** Here the words should form a smaller copy of the shape, as tall as their lines. The breaks chosen have the least mean square difference between each line's length and that copy's width. Aiming for the same margin all around was tried, and made lumpy diamonds.
+- **Where should a design go if it can't be saved and the terminal has been closed?** It's printed, as on any way of leaving, but then there's nowhere to see it. Keeping it would take a second file, which the program may not write today.
+- **Should the Nibs page refuse a signed number too?** `+` and `-` do nothing there, so typing "-0.6" adds a 0.6 mm nib.
+- **Should variation selectors be ignored, as joiners are?** One such as U+FE0F can change how a character is drawn, so it makes a letter of its own, whose width you're asked for.
 
 ## Rules that must always hold
 1. No line crosses the outline, at the top of its letters or at the bottom, when I rule it from the guide's numbers.
@@ -13,12 +14,16 @@
 6. My measurements and wording aren't lost, and a file that can't be read is never overwritten.
 7. Saving a guide never destroys anything but an older guide, and leaving never silently loses a design that I've changed.
 8. A number that's refused changes nothing, and I'm told until I put it right or dismiss it.
+9. Words that sit 1 mm or more off center never reach the guide without a warning.
 
 ## Other rules
 - The outline is the limit of the ink, and a line may touch it. For a margin, enter a smaller shape.
 - An arch is a half circle on straight sides. One that's lower than half its width is half an oval.
 - Every line is given the full height from ascender to descender, whichever letters it has. Capitals and flourishes have to stay within that.
 - Lines are evenly spaced, and centered from side to side. Each height and length is rounded up to 0.1 mm before it's fitted.
+- The words are centered from top to bottom whenever they can be. If they only fit higher or lower, they're moved, and the nib still counts as working.
+- How far they're off center is half the difference between the space above the first line's Top and the space below the last line's Bottom, in the shape's box, rounded down to 0.1 mm. From 1.0 mm up, the guide and the screen say so on a line after the other warnings. The exit code is the same.
+- "Most evenly" means that the words form a smaller copy of the shape, as tall as their lines. The breaks chosen have the least mean square difference between each line's length and that copy's width.
 - A no-break space ties words as `~` does, and a tie is as wide as a space. A tie wins over a new line beside it. Blank lines count as one new line.
 - A hyphen is part of its word, and never a place to break. Soft hyphens, zero-width spaces, joiners and non-joiners, and control characters are ignored.
 - An accented letter has its own width. While any letter of the wording has no width, there's no layout and no guide.
