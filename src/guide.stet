@@ -8,6 +8,7 @@ import ./shape { Millimeters, has_point }
 // An older guide's file is known by these first words.
 pub const opening = "Ruling guide for the "
 
+const min_off_center: Millimeters = 1
 const headings: List<Text> = ["Line", "Top", "Waist", "Base", "Bottom", "Start", "Length", "Words"]
 
 // The tenths of a millimeter that she reads in a cell.
@@ -35,8 +36,37 @@ fn nib_verdict(made: Plan) -> Text {
   "Your largest nib that works is {nib_name(largest)}."
 }
 
+// How far the lines are below the center of the shape's box, in tenths of a millimeter and rounded
+// toward 0. It's negative if they're above it.
+fn below_center(laid: Layout) -> Int {
+  claim if laid.lines.is_empty() { result == 0 }
+  claim if laid.lines.first() is some(first) and laid.lines.last() is some(last) {
+    twice = first.top + (last.top + laid.pen.line_height()) - laid.shape.height.units
+    if twice >= 0 { 0 <= twice - 2 * result <= 1 } else { 0 <= 2 * result - twice <= 1 }
+  }
+
+  first = laid.lines.first() else return 0
+  last = laid.lines[laid.lines.size - 1]
+  space_below = laid.shape.height.units - last.top - laid.pen.line_height()
+  (first.top - space_below) / 2
+}
+
+fn off_center_warning(below: Int) -> Text {
+  side = if below > 0 { "below" } else { "above" }
+  "To fit, the words are {millimeters(below.abs())} mm {side} center."
+}
+
 // Returns what she has to know before she inks.
 pub fn warnings(made: Plan) -> List<Text> {
+  // Words that sit 1 mm or more off center always get the last warning, and it displaces no other.
+  spec is_off_center = below_center(made.layout).abs() >= 10
+  claim if is_off_center {
+    result.last() == off_center_warning(below_center(made.layout))
+  }
+
+  claim result.size
+    == [made.layout.overflow.size > 0, made.borrowed.size > 0, is_off_center].count(is_so => is_so)
+
   var found = List<Text>()
   overflow = made.layout.overflow
   if not overflow.is_empty() {
@@ -49,6 +79,8 @@ pub fn warnings(made: Plan) -> List<Text> {
     found.push("Sample widths, and not yours, were used for: {made.borrowed.join(" ")}")
   }
 
+  below = below_center(made.layout)
+  if below.abs() >= min_off_center.units { found.push(off_center_warning(below)) }
   found
 }
 

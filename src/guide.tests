@@ -1,6 +1,6 @@
 import ./design { Design }
 import ./model { Case }
-import ./samples { invitation, two_letters }
+import ./samples { invitation, tight_diamond, two_letters }
 import ./shape { Shape }
 
 fn guide_for(card: Design) -> Text {
@@ -46,6 +46,41 @@ test "the guide warns of overflow and of sample widths" {
     OVERFLOW of 1 word with the 1 mm nib: nonsense
     Sample widths, and not yours, were used for: s e
     """)
+}
+
+test "the guide says how far the words are off center, from 1 mm up" {
+  (card, top, bottom, fifth_line) = each(
+    (tight_diamond("aaaaaaaaaa\nb"), "42.3", "65.3", "To fit, the words are 3.8 mm below center."),
+    (tight_diamond("b\naaaaaaaaaa"), "34.7", "57.7", "To fit, the words are 3.8 mm above center."),
+    (
+      tight_diamond("aaaaaaaaaa\nb", 7.45),
+      "39.5",
+      "62.5",
+      "To fit, the words are 1.0 mm below center.",
+    ),
+    (tight_diamond("aaaaaaaaaa\nb", 7.43), "39.4", "62.4", ""),
+  )
+  lines = guide_for(card).lines()
+  [.., first, last] = lines else panic("there are two rows")
+  expect first.words().get(1) == top and last.words().get(4) == bottom
+  expect lines[4] == fifth_line
+}
+
+test "words that are 0.95 mm off center, either way, get no warning" {
+  // The long line is 78.8 mm, and so has to stay 39.5 mm from each point of the diamond.
+  (wording, top, bottom) =
+    each(("aaaaaaaaaa\nb", "39.5", "62.5"), ("b\naaaaaaaaaa", "37.6", "60.6"))
+  var card = tight_diamond(wording, 7.43)
+  card.shape.height = 100.1
+  lines = guide_for(card).lines()
+  [.., first, last] = lines else panic("there are two rows")
+  expect first.words().get(1) == top and last.words().get(4) == bottom
+  expect lines[4] == ""
+}
+
+test "with no lines, nothing is off center" {
+  printed = guide_for(tight_diamond("a".repeat(20)))
+  expect printed.contains("OVERFLOW") and not printed.contains("center")
 }
 
 expect verdict(plan.make(two_letters("not now"))) == "These letters need a width: t w"

@@ -116,9 +116,20 @@ pub fn Job.check_guide(self, guide: Str) -> Bool {
   }
 
   [heading, _, table] = guide.split_text("\n\n").list() else panic("a guide has three parts")
+  if off_center(card, table) is some(warning) { summary.push(warning) }
   expect heading == summary.join("\n")
   check_table(card, words[..ruled], table)
   largest is not none
+}
+
+// Returns the warning that the table's own numbers call for, if any.
+fn off_center(card: Case, table: Str) -> Text? {
+  rows = table.lines()[1..].map(line => line.words().list())
+  above = read_tenths((try rows.first())[1])
+  below = card.height - read_tenths((try rows.last())[4])
+  distance = (max(above, below) - min(above, below)) / 2
+  if distance < 10 { return none }
+  "To fit, the words are {tenths(distance)} mm {if above > below { "below" } else { "above" }} center."
 }
 
 fn check_table(card: Case, words: [Word], table: Str) {

@@ -419,6 +419,15 @@ test "--print isn't a success unless every word has its place" with scenarios {
   })
 }
 
+test "words that are off center are still a success for --print" with scenarios {
+  scenarios.run(main, autostart: false, () => {
+    write_file("a.json", design_file.to_json(samples.tight_diamond("aaaaaaaaaa\nb")))
+    printed = run_command("a.json --print")
+    expect printed.exit_code == 0
+    expect printed.stdout.lines()[4] == "To fit, the words are 3.8 mm below center."
+  })
+}
+
 test "a zero-width joiner or non-joiner doesn't change the guide" with scenarios {
   scenarios.run(main, autostart: false, () => {
     var card = design.Design { wording: "Auflage" }

@@ -120,9 +120,11 @@ fn preview_title(editor: App) -> Text {
   "{size} {shape.outline.name}, {chosen}{guide.nib_name(made.layout.pen.nib)} nib"
 }
 
-// Each message has one row, so that the preview keeps its size. The guide has them in full.
+// Each message has one row, so that the preview keeps its size unless there are more than three.
+// The guide has them in full.
 fn status(outcome: Outcome) {
-  ui.column(height: :fixed(3), () => {
+  warnings = if outcome is :planned(made) { guide.warnings(made) } else { List<Text>() }
+  ui.column(height: :fixed(max(3, 1 + warnings.size)), () => {
     :planned(made) = outcome else {
       ui.label(guide.verdict(outcome), style: caution)
       if outcome is :unmeasured(_) {
@@ -133,7 +135,7 @@ fn status(outcome: Outcome) {
     }
 
     ui.label(guide.verdict(outcome), style: if made.largest is none { bad } else { good })
-    for warning in guide.warnings(made) {
+    for warning in warnings {
       ui.label(warning, style: if made.layout.overflow.is_empty() { caution } else { bad })
     }
   })

@@ -56,6 +56,20 @@ test "the overflow is shown on every page" {
   expect desk.turn_to(each(Page.all)).contains("OVERFLOW of 2 words with the 2 mm nib: nnnn")
 }
 
+test "words that are off center are shown on every page, after the other warnings" {
+  var desk = Desk(samples.tight_diamond("aaaaaaaaaa\nb"))
+  sentence = "To fit, the words are 3.8 mm below center."
+  expect desk.press("").contains("Your largest nib that works is 1 mm.\n{sentence}\n")
+
+  _ = desk.press("\x14\r{"m".repeat(20)}")
+  expect desk.turn_to(each(Page.all)).contains("""
+    None of your nibs takes all of the words.
+    OVERFLOW of 1 word with the 1 mm nib: {"m".repeat(20)}
+    Sample widths, and not yours, were used for: m
+    {sentence}
+    """)
+}
+
 test "the shape's size is typed, and the layout follows" {
   var desk = Desk(invitation())
   _ = desk.turn_to(:shape)
