@@ -41,4 +41,4 @@
 - With no file named, the design is kept in card.json. It's saved within a second of a change, on leaving, and before Ctrl-Z suspends the editor. If another program has changed the file, it's left alone. A design that can't be saved on leaving is printed instead.
 - If you've changed the design since opening it, even if you changed it back, every way of leaving checks that the file still holds it, however its JSON is laid out. A missing file is written again. Any other is left alone, and the design is printed, as after a failed save. Ctrl-Z isn't leaving, and a refused number isn't a change.
 - Ctrl-G saves any changes to the design first. It writes only where there's no file, an empty one, or one that begins "Ruling guide for the ", and never at the design's path, by any name or link, even if that file is gone. Otherwise, or if the file can't be read or is a pipe or a device, it says why the guide wasn't saved.
-- The exit code is 1 for a failure, 2 for a wrong command line, 3 if `--print` gave a guide with an overflow, and 130 after Ctrl-C.
+- The exit code is 1 for a failure, 2 for a wrong command line, 3 if `--print` gave a guide with an overflow, and 130 after Ctrl-C. After a signal it's that signal's, even if the design had to be printed.
