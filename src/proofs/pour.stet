@@ -63,6 +63,8 @@ proof fn fits_between(sheet: Sheet, length: Int, upper: Int, top: Int, lower: In
   (start, height) = ((sheet.shape.width.units - length) / 2, sheet.pen.line_height())
   shape.has_no_waist(sheet.shape, start, upper, top, lower)
   shape.has_no_waist(sheet.shape, start + length, upper, top, lower)
+
+  // The same goes for the bottom of the letters.
   shape.has_no_waist(sheet.shape, start, upper + height, top + height, lower + height)
 
   // This is the last of the line's four corners.
@@ -158,6 +160,7 @@ proof fn blank_line_closes(sheet: Sheet, top: Int, blank: Int, rows: Int) {
     (first, end) = (poured(sheet, top, rows - 1), poured(sheet, top, rows))
     lower_first = poured(sheet, top + pitch, rows - 2)
     if first == poured(sheet, top, blank) and end > first {
+      // The blank line couldn't hold the words that this lower one does.
       prove not can_hold(sheet, top + blank * pitch, first, end)
       lower_takes_more(
         sheet,
