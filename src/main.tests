@@ -356,6 +356,26 @@ test "a guide doesn't take the place of a design that has been deleted" with sce
   })
 }
 
+test "one editor's guide and another's new design don't destroy each other" with scenarios {
+  scenarios.run(main, autostart: false, () => {
+    write_file("a.json", design_file.to_json(two_letters("no")))
+    (ruler, writer) = (open_editor("a.json --guide b.json"), open_editor("b.json"))
+    is_guide_first = each(true, false)
+    if is_guide_first { ruler.type_text("\x07") }
+    writer.type_text("x{quit}")
+    _ = tasks.sleep(each(0ms, 1ms, 100ms))
+    if not is_guide_first { ruler.type_text("\x07") }
+
+    if writer.wait_for_exit(3s) == 0 {
+      press(ruler, "", "The guide wasn't saved")
+      expect saved_wording("b.json") == "x"
+    } else {
+      press(ruler, "", "Saved the ruling guide")
+      expect writer.exit_code() == 1 and writer.terminal_output().contains(`"wording": "x"`)
+    }
+  })
+}
+
 // Saves a guide as Ctrl-G does. Returns whether she's told that it was saved.
 fn saves_guide(design_path: Path, guide_path: Path) -> Bool {
   told = save_guide(Paths { design: design_path, guide: guide_path }, App(two_letters("no")))
