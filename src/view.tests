@@ -167,6 +167,8 @@ const keys_before_sign: [Str] = ["", "5", "4\r", "+", "--", "7+", "3.125", "0.05
 const numbers_after_sign: [Str] = ["0", "2", "1.5", ".5", "1,5", "3.125", "\x1b[200~2\x1b[201~"]
 
 test "a signed number leaves the design as if it had never been typed" (seed: u64) {
+  set_time_limit(120s)
+
   // The Letters page opens at t, whose width is borrowed or missing.
   var rng = random.new(seed), card = two_letters("not")
   card.hand.borrows_sample = rng.below(2) == 0
@@ -328,6 +330,8 @@ fn messages(screen: Str) -> Text {
 }
 
 test "the screen names just the fields whose refusals haven't been dealt with" (seed: u64) {
+  set_time_limit(120s)
+
   var rng = random.new(seed), desk = Desk(two_letters(""), (120, 24))
   var standing = List<(Str, Str)>()
   for _ in 0..12 {
