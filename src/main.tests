@@ -360,11 +360,11 @@ test "one editor's guide and another's new design don't destroy each other" with
   scenarios.run(main, autostart: false, () => {
     write_file("a.json", design_file.to_json(two_letters("no")))
     (ruler, writer) = (open_editor("a.json --guide b.json"), open_editor("b.json"))
-    is_guide_first = each(true, false)
-    if is_guide_first { ruler.type_text("\x07") }
-    writer.type_text("x{quit}")
-    _ = tasks.sleep(each(0ms, 1ms, 100ms))
-    if not is_guide_first { ruler.type_text("\x07") }
+    (is_guide_first, lead) = (each(true, false), each(0ms, 1ms, 100ms, 1s))
+    for is_guide in [is_guide_first, not is_guide_first] {
+      if is_guide { ruler.type_text("\x07") } else { writer.type_text("x{quit}") }
+      _ = tasks.sleep(lead)
+    }
 
     if writer.wait_for_exit(3s) == 0 {
       press(ruler, "", "The guide wasn't saved")
