@@ -158,6 +158,10 @@ pub fn App.toggle_sample(edit self) {
   }
 }
 
+// Whether a + or - could be the sign of the next number. Nibs has nothing to nudge, so there it's
+// just part of any number that has begun.
+pub fn App.takes_sign(self) -> Bool { @page.has_nudges or (@page is :nibs and @entry.is_empty()) }
+
 // Stores the number that's being typed, and nudges the field unless that's refused.
 pub fn App.press_sign(edit self, key: Char) {
   is_accepted = @finish_entry()

@@ -75,7 +75,7 @@ pub fn set(edit card: Design, field: Field, typed: Str) {
   }
 }
 
-// Where + and - nudge, "+2" could mean 2 or 2 more.
+// Since + and - nudge, "+2" could mean 2 or 2 more.
 fn refuse_sign(typed: Str) {
   if typed.get(0) is some('+' | '-') { fail Refused { expected: "with no sign" } }
 }
@@ -108,6 +108,10 @@ fn read_gap(typed: Str) -> Gap {
 }
 
 fn read_nib(typed: Str) -> Nib {
-  if NibSize.read(typed) is some(number) and Nib.of(number) is some(nib) { return nib }
+  if NibSize.read(typed) is some(number) and Nib.of(number) is some(nib) {
+    refuse_sign(typed)
+    return nib
+  }
+
   fail Refused { expected: "from 0.01 to 100, to 2 decimal places" }
 }

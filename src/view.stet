@@ -35,7 +35,7 @@ pub fn show(edit editor: App) {
 // Handles the keys that come before a page's own. Returns false to pass one on.
 fn take_key(edit editor: App, event: Event) -> Bool {
   editor.notice.clear()
-  if event is :key(:char(key), :plain) and key is '+' | '-' and editor.page.has_nudges {
+  if event is :key(:char(key), :plain) and key is '+' | '-' and editor.takes_sign() {
     editor.press_sign(key)
     return true
   }

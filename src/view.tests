@@ -340,9 +340,9 @@ test "the screen names just the fields whose refusals haven't been dealt with" (
     _ = desk.press(keys)
     card = copy desk.editor.card
 
-    // The last choice of each list has a sign, which the Nibs page has no use for.
-    choice = rng.below(if page is :nibs { 2 } else { 3 })
+    // The last choice of each list has a sign, though the Nibs page has nothing to nudge.
     step = rng.below(8)
+    choice = rng.below(if page is :nibs and step > 5 { 2 } else { 3 })
     match step {
       0..=3 => {
         typed = ["0", "3.125", "+2"][choice]
@@ -409,6 +409,21 @@ test "each nib says whether it works, and one can be added or removed" {
   expect desk.press("0\r").contains("A nib can't be 0.")
   expect desk.press("\x1b[3~".repeat(8)).contains("There are no nibs to try.")
   expect desk.press(" 1\r").contains("Your largest nib that works is 1 mm.")
+}
+
+test "a signed nib is refused, and adds no nib" {
+  var desk = Desk(invitation())
+  _ = desk.turn_to(:nibs)
+  typed = each("-0.6", "+0.6", "-.6", "3-4")
+  screen = desk.press(each("{typed}\r", "\x1b[200~{typed}\x1b[201~\r"))
+  expect desk.editor.card == invitation() and screen.contains("A nib can't be {typed}.")
+}
+
+test "on Nibs, a sign by itself does nothing" {
+  var desk = Desk(two_letters("no"))
+  _ = desk.turn_to(:nibs)
+  expect not desk.press("- +\x1b[B3\r").contains("can't be")
+  expect desk.editor.card.chosen_nib == 1 and desk.editor.card.nibs == [1, 2, 3]
 }
 
 test "Delete removes the highlighted nib, even while a smaller one is being typed" {
