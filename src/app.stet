@@ -75,7 +75,7 @@ pub fn App.page_fields(self) -> List<Field> {
   match @page {
     :shape => [:width, :height]
     :letters => @letters.map(letter => Field.letter(letter))
-    :spacing => [:ascender, :x_height, :descender, :line_gap, :letter_gap, :word_gap]
+    :spacing => [:ascender, :x_height, :descender, :line_gap, :letter_gap, :word_gap, :large_times]
     :wording | :nibs | :guide => []
   }
 }

@@ -10,6 +10,12 @@ test "any design reads back as it was saved" (card: Design) {
   expect load("a.json")?.saved == card
 }
 
+test "a design from before there were large lines has them at 1.5 times" {
+  io.save("a.json", `{"hand": {"spacing": {"word_gap": 2}}}`)
+  file = load("a.json") else panic("it was just saved")
+  expect file.saved.hand.spacing.large_times == 1.5 and file.saved.hand.spacing.word_gap == 2
+}
+
 test "a failing disk leaves a whole design, and the next save still works" {
   (first, second, third) = (two_letters("no"), invitation(), two_letters("on"))
   var file = DesignFile.blank()

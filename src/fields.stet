@@ -1,6 +1,6 @@
 // The numbers of a design that can be typed, and the check on each as it comes in.
 import ./design { Design }
-import ./hand { Extent, Gap, NibWidths }
+import ./hand { Enlargement, Extent, Gap, NibWidths, Ratio }
 import ./pen { Nib, NibSize }
 import ./shape { Millimeters, Side }
 
@@ -15,6 +15,7 @@ pub type Field =
   | line_gap
   | letter_gap
   | word_gap
+  | large_times
   | letter(Text)
   | new_nib
 
@@ -27,6 +28,7 @@ pub table title(field: Field) -> Text {
   :line_gap       => "Between lines"
   :letter_gap     => "Between letters"
   :word_gap       => "Between words"
+  :large_times    => "Large lines, times"
   :letter(letter) => "The width of {letter}"
   :new_nib        => "A nib"
 }
@@ -46,6 +48,7 @@ pub fn value(card: Design, field: Field) -> Text {
     :line_gap => spacing.line_gap.text()
     :letter_gap => spacing.letter_gap.text()
     :word_gap => spacing.word_gap.text()
+    :large_times => spacing.large_times.text()
     :letter(letter) => (card.hand.width(letter) else return "").text()
     :new_nib => return ""
   }
@@ -70,6 +73,7 @@ pub fn set(edit card: Design, field: Field, typed: Str) {
     :line_gap => card.hand.spacing.line_gap = read_gap(typed)
     :letter_gap => card.hand.spacing.letter_gap = read_gap(typed)
     :word_gap => card.hand.spacing.word_gap = read_extent(typed)
+    :large_times => card.hand.spacing.large_times = read_enlargement(typed)
     :letter(letter) => card.hand.widths[letter] = read_extent(typed)
     :new_nib => card.add_nib(read_nib(typed))
   }
@@ -105,6 +109,15 @@ fn read_gap(typed: Str) -> Gap {
   }
 
   fail Refused { expected: "from 0 to 100, to 2 decimal places" }
+}
+
+fn read_enlargement(typed: Str) -> Enlargement {
+  if Ratio.read(typed) is some(number) and Enlargement.of(number) is some(times) {
+    refuse_sign(typed)
+    return times
+  }
+
+  fail Refused { expected: "from 1 to 10, to 2 decimal places" }
 }
 
 fn read_nib(typed: Str) -> Nib {

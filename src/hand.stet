@@ -6,6 +6,8 @@ import ./wording { Joint, Token }
 pub type NibWidths = Decimal(2)
 pub type Extent = NibWidths where 0.01 <= it <= 100
 pub type Gap = NibWidths where 0 <= it <= 100
+pub type Ratio = Decimal(2)
+pub type Enlargement = Ratio where 1 <= it <= 10
 
 // The defaults are the usual proportions of italic.
 pub data Spacing {
@@ -15,6 +17,8 @@ pub data Spacing {
   line_gap: Gap = 1,
   letter_gap: Gap = 0.5,
   word_gap: Extent = 3,
+  // The nib for large lines is at least this many times as wide as the ordinary one.
+  large_times: Enlargement = 1.5,
 }
 
 pub data Hand {

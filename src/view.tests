@@ -196,7 +196,7 @@ test "a nudge is kept, and the next number has no sign, once another key has com
 test "each spacing has its own field" {
   var desk = Desk(invitation())
   _ = desk.turn_to(:spacing)
-  _ = desk.press("1\r2\r3.5\r0\r.25\r6\r")
+  _ = desk.press("1\r2\r3.5\r0\r.25\r6\r1.75\r")
   expect desk.editor.card.hand.spacing == hand.Spacing {
     ascender: 1,
     x_height: 2,
@@ -204,11 +204,26 @@ test "each spacing has its own field" {
     line_gap: 0,
     letter_gap: 0.25,
     word_gap: 6,
+    large_times: 1.75,
   }
 
   shown = desk.editor.page_fields().map(field => fields.value(desk.editor.card, field))
-  expect shown == ["1", "2", "3.5", "0", "0.25", "6"]
-  expect desk.press("0\r").contains("Between words can't be 0.")
+  expect shown == ["1", "2", "3.5", "0", "0.25", "6", "1.75"]
+  expect desk.press("\x1b[A0\r").contains("Between words can't be 0.")
+}
+
+test "large lines are from 1 to 10 times as wide, typed or nudged" {
+  var desk = Desk(invitation())
+  _ = desk.turn_to(:spacing)
+  typed = each("0.99", "10.01", "1.505", "+2")
+  expect messages(desk.press("\x1b[F{typed}\r"))
+    .contains("Large lines, times can't be {typed}. Use a number")
+  expect desk.editor.card == invitation()
+
+  _ = desk.press("+")
+  expect desk.editor.card.hand.spacing.large_times == 1.6
+  expect not desk.press("10\r1\r").contains("can't be")
+  expect desk.press("-").contains("can't be 0.9") and desk.editor.card.hand.spacing.large_times == 1
 }
 
 test "Enter goes through just the letters that the wording needs" {
@@ -320,7 +335,8 @@ const some_fields: [(Str, Page, Str)] = [
   ("Height", :shape, "\x1b[F"),
   ("The width of n", :letters, "n"),
   ("The width of o", :letters, "o"),
-  ("Between words", :spacing, "\x1b[F"),
+  ("Between words", :spacing, "\x1b[F\x1b[A"),
+  ("Large lines, times", :spacing, "\x1b[F"),
   ("A nib", :nibs, ""),
 ]
 
