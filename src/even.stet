@@ -3,7 +3,7 @@
 // The words should form a copy of the shape, shrunk to the height that their lines take up. A
 // line's *strain* is the square of how far its length is from that copy's width, and the most even
 // block has the least strain per line.
-import ./sheet { Block, Sheet, can_hold, has_room, is_sound }
+import ./sheet { Block, Sheet, Span, can_hold, has_room, is_sound }
 
 // Where a block's lines are, before any words are put on them.
 type Rules {
@@ -27,7 +27,7 @@ pub fn centered(sheet: Sheet, word_count: Size) -> Block? {
 
   var best: Candidate? = none
   for (bound, line_count) in promising_line_counts(sheet, word_count) {
-    if best is some(rival) and rival.strain <= bound * rival.block.line_count() { break }
+    if best is some(rival) and rival.strain <= bound * rival.block.spans.size { break }
 
     candidate = best_breaks(sheet, Rules.centered(sheet, line_count), word_count) else continue
     if best is some(rival) and not candidate.is_more_even_than(rival) { continue }
@@ -42,8 +42,8 @@ pub fn in_place(sheet: Sheet, poured: Block) -> Block {
   proved require is_sound(sheet, poured)
   claim is_sound(sheet, result) and result.word_count() == poured.word_count()
 
-  if poured.line_count() == 0 { return poured }
-  evened = best_breaks(sheet, Rules(sheet, poured.top, poured.line_count()), poured.word_count())
+  first = poured.spans.first() else return poured
+  evened = best_breaks(sheet, Rules(sheet, first.top, poured.spans.size), poured.word_count())
   (evened else panic("the words were poured into these same lines")).block
 }
 
@@ -68,7 +68,7 @@ fn promising_line_counts(sheet: Sheet, word_count: Size) -> List<(Int, Size)> {
 }
 
 fn Candidate.is_more_even_than(self, other: Candidate) -> Bool {
-  @strain * other.block.line_count() < other.strain * @block.line_count()
+  @strain * other.block.spans.size < other.strain * @block.spans.size
 }
 
 spec fn is_measured(sheet: Sheet, rules: Rules) -> Bool {
@@ -130,16 +130,17 @@ fn best_breaks(sheet: Sheet, rules: Rules, word_count: Size) -> Candidate? {
   }
 
   strain = (try steps[0][0]).strain
-  var breaks: List<Size> = [0]
+  var spans = List<Span>(), first: Size = 0
   for row in 0..line_count {
-    invariant breaks.size == row + 1 and breaks[0] == 0
-    invariant breaks[row] < steps[row].size and steps[row][breaks[row]] is not none
+    invariant spans.size == row and first == Block { spans }.word_count()
+    invariant first < steps[row].size and steps[row][first] is not none
 
-    step = steps[row][breaks[row]] else panic("a step only leads to one that can be finished")
-    breaks.push(step.end)
+    step = steps[row][first] else panic("a step only leads to one that can be finished")
+    spans.push(Span { top: rules.top + row * sheet.pen.pitch(), first, end: step.end })
+    first = step.end
   }
 
-  Candidate { block: Block { top: rules.top, breaks }, strain }
+  Candidate { block: Block { spans }, strain }
 }
 
 fn best_steps(sheet: Sheet, rules: Rules, row: Size, later: [Step?]) -> List<Step?> {

@@ -60,19 +60,18 @@ fn lines_of(sheet: Sheet, block: Block) -> List<Line> {
   proved require is_sound(sheet, block)
   claim result.flat_map(line => line.words) == sheet.words[..block.word_count()]
   claim every row, line in result {
-    line.top == block.top + row * sheet.pen.pitch()
+    line.top == block.spans[row].top
       and is_inside(sheet.shape, sheet.pen, line.top, line.start, line.length)
       and line.length == length_of(line.words, sheet.pen)
       and is_whole(line.words)
   }
 
   var lines = List<Line>()
-  for row in 0..block.line_count() {
-    (first, end) = (block.breaks[row], block.breaks[row + 1])
-    length = sheet.length(first, end)
+  for span in block.spans {
+    length = sheet.length(span.first, span.end)
     lines.push(Line {
-      words: sheet.words[first..end],
-      top: block.top + row * sheet.pen.pitch(),
+      words: sheet.words[span.first..span.end],
+      top: span.top,
       start: (sheet.shape.width.units - length) / 2,
       length,
     })

@@ -2,8 +2,8 @@
 part proofs/pour
 
 import ./pen { length_of }
-import ./shape
-import ./sheet { Block, Sheet, can_hold, is_most_that_fit, is_sound, takes_length }
+import ./shape { widest_at }
+import ./sheet { Block, Sheet, Span, can_hold, is_most_that_fit, is_sound, takes_length }
 
 // Returns the most words that can be fitted, counting from the first.
 //
@@ -14,12 +14,12 @@ pub fn most_words(sheet: Sheet) -> Size {
   claim is_most_that_fit(result, sheet.shape, sheet.pen, sheet.words)
 
   var most: Size = 0
-  spec var best = Block { top: 0, breaks: [0] }
+  spec var best = Block { spans: [] }
   for top in 0..sheet.shape.height.units {
     invariant is_sound(sheet, best) and best.word_count() == most
 
     // This is all that the proof after the loop needs to know of the search.
-    invariant every tried in 0..top { stops_by(sheet, tried, most) }
+    invariant every tried in 0..top { poured(sheet, tried, 0) <= most }
 
     block = pour_from(sheet, top)
     spec best = if block.word_count() > most { block } else { best }
@@ -30,8 +30,10 @@ pub fn most_words(sheet: Sheet) -> Size {
   prove every block: Block {
     if is_sound(sheet, block) { block.word_count() <= most }
   } by {
-    pouring_keeps_up(sheet, block, block.line_count())
-    skipping_gains_nothing(sheet, most, block.top, block.line_count())
+    if block.spans.first() is some(span) {
+      pouring_keeps_up(sheet, block, 0)
+      space_gains_nothing(sheet, most, span.top)
+    }
   }
 
   most
@@ -53,30 +55,32 @@ pub fn nearest_center(sheet: Sheet, word_count: Size) -> Block {
 }
 
 fn off_center(sheet: Sheet, block: Block) -> Int {
-  (2 * block.top - sheet.spare_height(block.line_count())).abs()
+  first = block.spans.first() else return 0
+  last = block.spans[block.spans.size - 1]
+  (first.top + last.top + sheet.pen.line_height() - sheet.shape.height.units).abs()
 }
 
 // Fills one line after another, until one can take nothing.
 fn pour_from(sheet: Sheet, top: Int) -> Block {
   claim is_sound(sheet, result)
-  claim stops_by(sheet, top, result.word_count())
+  claim result.word_count() == poured(sheet, top, 0)
 
-  var breaks: List<Size> = [0], first: Size = 0, line_top = top
+  var spans = List<Span>(), first: Size = 0, line_top = top
   while sheet.has_line_at(line_top) {
-    invariant breaks.size >= 1 and first == breaks[breaks.size - 1]
-    invariant line_top == top + (breaks.size - 1) * sheet.pen.pitch()
-    invariant first == poured(sheet, top, breaks.size - 1)
+    invariant is_sound(sheet, Block { spans }) and first == Block { spans }.word_count()
+    invariant if spans.last() is some(last) { line_top == last.top + sheet.pen.pitch() }
+    invariant poured(sheet, line_top, first) == poured(sheet, top, 0)
 
     end = fill_line(sheet, line_top, first)
     if end == first { break }
 
-    breaks.push(end)
+    spans.push(Span { top: line_top, first, end })
     first = end
     line_top += sheet.pen.pitch()
   }
 
   prove line_end(sheet, line_top, first) == first
-  Block { top, breaks }
+  Block { spans }
 }
 
 // Returns the end of the longest line that can start with this word, or `first` if there's none.

@@ -36,20 +36,23 @@ spec fn in_ellipse(x: Int, y: Int, a: Int, b: Int) -> Bool {
   x * x * (b * b) + y * y * (a * a) <= a * a * (b * b)
 }
 
-// No shape has a waist: it holds all that's directly between two of its points.
-pub proof fn has_no_waist(shape: Shape, x: Int, upper: Int, y: Int, lower: Int) {
-  require upper <= y <= lower, has_point(shape, x, upper), has_point(shape, x, lower)
-  claim has_point(shape, x, y)
+// How far down the shape it stops widening. An arch never narrows again.
+pub spec fn widest_at(shape: Shape) -> Int {
+  if shape.outline is :arch { shape.height.units } else { shape.height.units / 2 }
+}
+
+// From any point of a shape, a step up or down toward its widest part stays inside it.
+pub proof fn narrows_outward(shape: Shape, x: Int, y: Int) {
+  require has_point(shape, x, y)
+  claim if y < widest_at(shape) { has_point(shape, x, y + 1) }
+  claim if y > widest_at(shape) { has_point(shape, x, y - 1) }
 
   w = shape.width.units
   h = shape.height.units
   span = (2 * x - w).abs()
-
-  // In an oval, one of the two points is at least as far from the middle as this one.
-  nearer_the_middle(span, h - 2 * y, h - 2 * upper, w, h)
-
-  // If it isn't the upper, it's the lower.
-  nearer_the_middle(span, h - 2 * y, h - 2 * lower, w, h)
+  nearer = if y < widest_at(shape) { y + 1 } else { y - 1 }
+  curve = if shape.outline is :arch { min(w, 2 * h) } else { h }
+  nearer_the_middle(span, curve - 2 * nearer, curve - 2 * y, w, curve)
 }
 
 proof fn nearer_the_middle(x: Int, near: Int, far: Int, a: Int, b: Int) {

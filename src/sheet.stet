@@ -15,12 +15,11 @@ pub type Sheet {
     offset == @words[..at].sum(word => word.width + @pen.spacing.word_gap.units)
   }
 
-// Lines at the pen's pitch, of which the first is at `top`. Line i has the words from `breaks[i]`
-// up to `breaks[i + 1]`.
-pub data Block { top: Int, breaks: List<Size> } where breaks.size >= 1
+// A line at `top`, with the words from `first` up to `end`.
+pub data Span { top: Int, first: Size, end: Size }
+pub data Block { spans: List<Span> }
 
-pub fn Block.line_count(self) -> Size { @breaks.size - 1 }
-pub fn Block.word_count(self) -> Size { @breaks[@breaks.size - 1] }
+pub fn Block.word_count(self) -> Size { @spans.last()?.end else 0 }
 
 // Whether both ends of a line are in the shape, at both the top and the bottom of its letters.
 pub spec fn is_inside(outline: Shape, writer: Pen, top: Int, start: Int, length: Int) -> Bool {
@@ -62,16 +61,15 @@ pub spec fn is_line(
 
 // Whether the block is a way to write these words in the shape, or some of them from the first.
 pub spec fn is_arrangement(outline: Shape, writer: Pen, words: [Word], block: Block) -> Bool {
-  block.breaks[0] == 0 and block.word_count() <= words.size and every row in 0..block.line_count() {
-    is_line(
-      outline,
-      writer,
-      words,
-      block.top + row * writer.pitch(),
-      block.breaks[row],
-      block.breaks[row + 1],
-    )
+  every row, span in block.spans {
+    is_line(outline, writer, words, span.top, span.first, span.end)
+      and if row == 0 { span.first == 0 } else { is_next(writer, block.spans[row - 1], span) }
   }
+}
+
+// Whether one line carries on from another, with just her gap between them.
+spec fn is_next(writer: Pen, upper: Span, lower: Span) -> Bool {
+  lower.first == upper.end and lower.top == upper.top + writer.pitch()
 }
 
 // Whether some arrangement takes `count` words, and no other takes more, whatever its height and
