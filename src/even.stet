@@ -3,13 +3,15 @@
 // The words should form a copy of the shape, shrunk to the height that their lines take up. A
 // line's *strain* is the square of how far its length is from that copy's width, and the most even
 // block has the least strain per line.
+import ./ideal { Ideal }
 import ./sheet { Block, Sheet, Span, can_hold, has_room, is_sound }
+import ./wording { Scale }
+
+type Rule { top: Int, scale: Scale, room: Int, ideal: Int }
 
 // Where a block's lines are, before any words are put on them.
 type Rules {
-  top: Int,
-  rooms: List<Int>,
-  ideals: List<Int>,
+  lines: List<Rule>,
   // However they break, the first n lines take at most `most_taken[n]` words.
   most_taken: List<Size>,
 }
@@ -24,6 +26,8 @@ type Step { end: Size, strain: Int }
 pub fn centered(sheet: Sheet, word_count: Size) -> Block? {
   require word_count <= sheet.words.size
   claim if result is some(block) { is_sound(sheet, block) and block.word_count() == word_count }
+
+  if sheet.words[..word_count].any(word => word.scale != sheet.words[0].scale) { return none }
 
   var best: Candidate? = none
   for (bound, line_count) in promising_line_counts(sheet, word_count) {
@@ -43,7 +47,8 @@ pub fn in_place(sheet: Sheet, poured: Block) -> Block {
   claim is_sound(sheet, result) and result.word_count() == poured.word_count()
 
   first = poured.spans.first() else return poured
-  evened = best_breaks(sheet, Rules(sheet, first.top, poured.spans.size), poured.word_count())
+  scales = poured.spans.map(span => sheet.words[span.first].scale)
+  evened = best_breaks(sheet, Rules(sheet, first.top, scales), poured.word_count())
   (evened else panic("the words were poured into these same lines")).block
 }
 
@@ -53,14 +58,14 @@ pub fn in_place(sheet: Sheet, poured: Block) -> Block {
 fn promising_line_counts(sheet: Sheet, word_count: Size) -> List<(Int, Size)> {
   var found = List<(Int, Size)>()
   for line_count in 1..=word_count {
-    if sheet.spare_height(line_count) < 0 { break }
+    if spare_height(sheet, line_count) < 0 { break }
 
     rules = Rules.centered(sheet, line_count)
     if rules.most_taken[line_count] < word_count { continue }
 
     // Rounding each line up adds less than one to its share.
     total = sheet.total_length(word_count, line_count)
-    share = max(0, (total - rules.ideals.sum()).abs() / line_count - 1)
+    share = max(0, (total - rules.lines.sum(line => line.ideal)).abs() / line_count - 1)
     found.push((share * share, line_count))
   }
 
@@ -71,36 +76,58 @@ fn Candidate.is_more_even_than(self, other: Candidate) -> Bool {
   @strain * other.block.spans.size < other.strain * @block.spans.size
 }
 
-spec fn is_measured(sheet: Sheet, rules: Rules) -> Bool {
-  every row, room in rules.rooms { has_room(sheet, rules.top + row * sheet.pen.pitch(), room) }
+spec fn is_measured(sheet: Sheet, lines: [Rule]) -> Bool {
+  every row, line in lines {
+    has_room(sheet, line.scale, line.top, line.room)
+      and if row > 0 {
+        line.top == lines[row - 1].top + sheet.pens.pitch(lines[row - 1].scale, line.scale)
+      }
+  }
 }
 
-fn Rules.new(sheet: Sheet, top: Int, line_count: Size) -> Rules {
-  claim is_measured(sheet, result)
+// Rules one line of each of these scales, from `top` down.
+fn Rules.new(sheet: Sheet, top: Int, scales: [Scale]) -> Rules {
+  require scales.size >= 1
+  claim is_measured(sheet, result.lines)
 
-  rooms = List.filled_by(line_count, row => sheet.room(top + row * sheet.pen.pitch()))
-  ideals = List.filled_by(line_count, row => ideal_length(sheet, row, line_count))
+  (pens, last) = (sheet.pens, scales.size - 1)
+  var tops: List<Int> = [top]
+  for row in 0..last {
+    tops.push(tops[row] + pens.pitch(scales[row], scales[row + 1]))
+  }
+
+  height = tops[last] + pens.pen(scales[last]).line_height() - top
+  ideal = Ideal(sheet.shape, pens, top, height, (scales[0], scales[last]))
+  lines = List.filled_by(scales.size, row => Rule {
+    top: tops[row],
+    scale: scales[row],
+    room: sheet.room(scales[row], tops[row]),
+    ideal: ideal.length(tops[row], pens.pen(scales[row]).line_height()),
+  })
+
   var most_taken: List<Size> = [0]
-  for row, room in rooms { most_taken.push(sheet.reach(most_taken[row], room)) }
-  Rules { top, rooms, ideals, most_taken }
+  for row, line in lines { most_taken.push(sheet.reach(most_taken[row], line.room)) }
+  Rules { lines, most_taken }
 }
 
 fn Rules.centered(sheet: Sheet, line_count: Size) -> Rules {
-  Rules(sheet, sheet.spare_height(line_count) / 2, line_count)
+  Rules(sheet, spare_height(sheet, line_count) / 2, List.filled(line_count, sheet.words[0].scale))
 }
 
-// Returns the width of the shrunken shape at the middle of this line.
-fn ideal_length(sheet: Sheet, row: Size, line_count: Size) -> Int {
-  (width, height) = (sheet.shape.width.units, sheet.shape.height.units)
-  full_size = width - 2 * sheet.shape.inset((2 * row + 1) * height / (2 * line_count))
-  full_size * line_count * sheet.pen.pitch() / height
+// Returns the height that this many lines of one scale leave, above and below them together.
+fn spare_height(sheet: Sheet, line_count: Size) -> Int {
+  writer = sheet.pen_at(0)
+  sheet.shape.height.units
+    - line_count * writer.line_height()
+    - (line_count - 1) * writer.line_gap()
 }
 
 // Whether each of these steps makes a line that fits, and leads to one of the next line's.
-spec fn are_safe(sheet: Sheet, top: Int, steps: [Step?], later: [Step?]) -> Bool {
+spec fn are_safe(sheet: Sheet, line: Rule, steps: [Step?], later: [Step?]) -> Bool {
   every first, entry in steps {
     if entry is some(step) {
-      can_hold(sheet, top, first, step.end)
+      can_hold(sheet, line.top, first, step.end)
+        and sheet.words[first].scale == line.scale
         and step.end < later.size
         and later[step.end] is not none
     }
@@ -110,20 +137,20 @@ spec fn are_safe(sheet: Sheet, top: Int, steps: [Step?], later: [Step?]) -> Bool
 // Puts the first `word_count` words on these lines with the least strain, leaving no line empty.
 fn best_breaks(sheet: Sheet, rules: Rules, word_count: Size) -> Candidate? {
   require word_count <= sheet.words.size
-  proved require is_measured(sheet, rules)
+  proved require is_measured(sheet, rules.lines)
   claim if result is some(found) {
     is_sound(sheet, found.block) and found.block.word_count() == word_count
   }
 
   // `steps[row][first]` is none if the words from `first` can't fill the lines from `row`.
-  line_count = rules.rooms.size
+  line_count = rules.lines.size
   var steps = List.filled(line_count + 1, List.filled<Step?>(word_count + 1, none))
   steps[line_count][word_count] = Step { end: word_count, strain: 0 }
   spec finish = steps[line_count]
   for row in reverse 0..line_count {
     invariant steps.size == line_count + 1 and steps[line_count] == finish
     invariant every done in row..line_count {
-      are_safe(sheet, rules.top + done * sheet.pen.pitch(), steps[done], steps[done + 1])
+      are_safe(sheet, rules.lines[done], steps[done], steps[done + 1])
     }
 
     steps[row] = best_steps(sheet, rules, row, steps[row + 1])
@@ -136,7 +163,7 @@ fn best_breaks(sheet: Sheet, rules: Rules, word_count: Size) -> Candidate? {
     invariant first < steps[row].size and steps[row][first] is not none
 
     step = steps[row][first] else panic("a step only leads to one that can be finished")
-    spans.push(Span { top: rules.top + row * sheet.pen.pitch(), first, end: step.end })
+    spans.push(Span { top: rules.lines[row].top, first, end: step.end })
     first = step.end
   }
 
@@ -144,11 +171,11 @@ fn best_breaks(sheet: Sheet, rules: Rules, word_count: Size) -> Candidate? {
 }
 
 fn best_steps(sheet: Sheet, rules: Rules, row: Size, later: [Step?]) -> List<Step?> {
-  require row < rules.rooms.size
-  proved require is_measured(sheet, rules)
-  claim are_safe(sheet, rules.top + row * sheet.pen.pitch(), result, later)
+  require row < rules.lines.size
+  proved require is_measured(sheet, rules.lines)
+  claim are_safe(sheet, rules.lines[row], result, later)
 
-  (low, high) = (earliest_start(sheet, rules.rooms[row], later), rules.most_taken[row])
+  (low, high) = (earliest_start(sheet, rules.lines[row].room, later), rules.most_taken[row])
   List.filled_by(later.size, first => if low <= first <= high {
     best_step(sheet, rules, row, first, later)
   } else {
@@ -165,20 +192,24 @@ fn earliest_start(sheet: Sheet, room: Int, later: [Step?]) -> Size {
 }
 
 fn best_step(sheet: Sheet, rules: Rules, row: Size, first: Size, later: [Step?]) -> Step? {
-  require row < rules.rooms.size, first <= sheet.words.size
-  proved require is_measured(sheet, rules)
+  require row < rules.lines.size, first <= sheet.words.size
+  proved require is_measured(sheet, rules.lines)
   claim if result is some(step) {
-    can_hold(sheet, rules.top + row * sheet.pen.pitch(), first, step.end)
+    can_hold(sheet, rules.lines[row].top, first, step.end)
+      and sheet.words[first].scale == rules.lines[row].scale
       and step.end < later.size
       and later[step.end] is not none
   }
 
+  line = rules.lines[row]
+  if sheet.words.get(first)?.scale != line.scale { return none }
+
   var best: Step? = none
-  for end in first + 1..min(sheet.reach(first, rules.rooms[row]) + 1, later.size) {
+  for end in first + 1..min(sheet.reach(first, line.room) + 1, later.size) {
     rest = later[end] else continue
     if not sheet.can_end_at(end) { continue }
 
-    difference = sheet.length(first, end) - rules.ideals[row]
+    difference = sheet.length(first, end) - line.ideal
     strain = difference * difference + rest.strain
     if best is some(rival) and rival.strain <= strain { continue }
     best = Step { end, strain }

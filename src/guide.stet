@@ -1,7 +1,7 @@
 // The ruling guide, and the sentences that sum up a plan.
 import unicode
 import ./layout { Layout, Line, text_of }
-import ./pen { Nib, is_just_enough, length_of }
+import ./pen { Nib, Pen, is_just_enough, length_of }
 import ./plan { Outcome, Plan }
 import ./shape { Millimeters, has_point }
 
@@ -41,13 +41,14 @@ fn nib_verdict(made: Plan) -> Text {
 fn below_center(laid: Layout) -> Int {
   claim if laid.lines.is_empty() { result == 0 }
   claim if laid.lines.first() is some(first) and laid.lines.last() is some(last) {
-    twice = first.top + (last.top + laid.pen.line_height()) - laid.shape.height.units
+    twice =
+      first.top + (last.top + laid.pens.pen(last.scale).line_height()) - laid.shape.height.units
     if twice >= 0 { 0 <= twice - 2 * result <= 1 } else { 0 <= 2 * result - twice <= 1 }
   }
 
   first = laid.lines.first() else return 0
   last = laid.lines[laid.lines.size - 1]
-  space_below = laid.shape.height.units - last.top - laid.pen.line_height()
+  space_below = laid.shape.height.units - last.top - laid.pens.pen(last.scale).line_height()
   (first.top - space_below) / 2
 }
 
@@ -71,7 +72,7 @@ pub fn warnings(made: Plan) -> List<Text> {
   overflow = made.layout.overflow
   if not overflow.is_empty() {
     count = overflow.size.with_noun("word", "words")
-    nib = nib_name(made.layout.pen.nib)
+    nib = nib_name(made.layout.pens.nib)
     found.push("OVERFLOW of {count} with the {nib} nib: {text_of(overflow)}")
   }
 
@@ -85,7 +86,7 @@ pub fn warnings(made: Plan) -> List<Text> {
 }
 
 pub fn text(made: Plan) -> Text {
-  (card, writer) = (made.layout.shape, made.layout.pen)
+  (card, writer) = (made.layout.shape, made.layout.pens.pen(:ordinary))
   (line_height, x_height) = (millimeters(writer.line_height()), millimeters(writer.x_height()))
   summary: List<Text> = [
     "{opening}{nib_name(writer.nib)} nib",
@@ -113,13 +114,14 @@ spec fn is_ruling(cells: [Text], laid: Layout, line: Line) -> Bool {
   if cells.size != 8 { return false }
   (top, waist, base) = (reading(cells[1]), reading(cells[2]), reading(cells[3]))
   (bottom, start, length) = (reading(cells[4]), reading(cells[5]), reading(cells[6]))
-  (nib, spacing) = (laid.pen.nib, laid.pen.spacing)
+  nib = if line.scale is :large { laid.pens.partner } else { laid.pens.nib }
+  spacing = laid.pens.spacing
 
   is_placed = top == line.top and start == line.start
   has_room_for_letters = is_just_enough(waist - top, spacing.ascender, nib)
     and is_just_enough(base - waist, spacing.x_height, nib)
     and is_just_enough(bottom - base, spacing.descender, nib)
-    and length == length_of(line.words, laid.pen)
+    and length == length_of(line.words, Pen { nib, spacing })
   is_in_shape = has_point(laid.shape, start, top)
     and has_point(laid.shape, start + length, top)
     and has_point(laid.shape, start, bottom)
@@ -138,8 +140,9 @@ fn rows(laid: Layout) -> List<List<Text>> {
 
 fn row(laid: Layout, at: Size) -> List<Text> {
   line = laid.lines[at]
-  waist = line.top + laid.pen.ascender()
-  base = waist + laid.pen.x_height()
-  lengths = [line.top, waist, base, line.top + laid.pen.line_height(), line.start, line.length]
+  writer = laid.pens.pen(line.scale)
+  waist = line.top + writer.ascender()
+  base = waist + writer.x_height()
+  lengths = [line.top, waist, base, line.top + writer.line_height(), line.start, line.length]
   ["{at + 1}"] + lengths.map(millimeters) + [text_of(line.words)]
 }

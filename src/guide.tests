@@ -87,7 +87,7 @@ expect verdict(plan.make(two_letters("not now"))) == "These letters need a width
 
 test "a line that's ruled from the printed numbers fits the shape and its words" (seed: u64) {
   card = Case.draw(seed)
-  laid = layout.lay_out(card.shape(), card.pen(), card.words)
+  laid = layout.lay_out(card.shape(), card.pens(), card.words)
   var next_word = 0
   for row in line_table(laid).lines()[1..] {
     cells = row.words().list()

@@ -1,7 +1,7 @@
 // The calligrapher's hand: her letters and their spacing, measured in nib widths.
 import json { Json }
 import unicode
-import ./wording { Joint, Token }
+import ./wording { Joint, Scale, Token }
 
 pub type NibWidths = Decimal(2)
 pub type Extent = NibWidths where 0.01 <= it <= 100
@@ -32,7 +32,14 @@ pub data Hand {
 pub Hand is Json
 
 // The width is in hundredths of a nib width.
-pub data Word { text: Text, joint: Joint, width: Size }
+pub data Word { text: Text, joint: Joint, scale: Scale = :ordinary, width: Size }
+
+// Whether each paragraph is all of one scale.
+pub spec fn are_paragraphs(words: [Word]) -> Bool {
+  every at in 1..words.size {
+    words[at].scale == words[at - 1].scale or words[at - 1].joint is :new_line
+  }
+}
 
 // No width is known for these letters.
 pub data Unmeasured { letters: List<Text> }

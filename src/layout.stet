@@ -1,28 +1,45 @@
 // Lays the words out in the shape, and says where each line goes.
 import ./even
-import ./hand { Word }
-import ./pen { Pen, length_of }
+import ./hand { Word, are_paragraphs }
+import ./pen { Pens, length_of }
 import ./pour
 import ./shape { Shape }
-import ./sheet { Block, Sheet, is_inside, is_most_that_fit, is_sound }
+import ./sheet { Block, Sheet, has_one_scale, is_inside, is_most_that_fit, is_sound }
+import ./wording { Scale }
 
 // Lengths are tenths of a millimeter, from the top left corner of the shape's box.
-pub data Line { words: List<Word>, top: Int, start: Int, length: Int }
+pub data Line { words: List<Word>, scale: Scale, top: Int, start: Int, length: Int }
 
 pub type Layout {
   pub readonly shape: Shape,
-  pub readonly pen: Pen,
+  pub readonly pens: Pens,
   pub readonly lines: List<Line>,
   pub readonly overflow: List<Word>,
 }
-  // Every line fits the shape at both the top and the bottom of its letters.
-  claim every line in @lines { is_inside(@shape, @pen, line.top, line.start, line.length) }
+  // Every word is on a line of its own scale, and so no line mixes the two nibs.
+  claim every line in @lines {
+    every word in line.words { word.scale == line.scale }
+  }
+  // Every line fits the shape at both the top and the bottom of its own letters.
+  claim every line in @lines {
+    is_inside(@shape, @pens.pen(line.scale), line.top, line.start, line.length)
+  }
   // Every line is as long as its words need.
-  claim every line in @lines { line.length == length_of(line.words, @pen) }
+  claim every line in @lines { line.length == length_of(line.words, @pens.pen(line.scale)) }
   // No line ends at a tie, and nor does the part that's ruled. No line runs on past a new line.
   claim every line in @lines { is_whole(line.words) }
   // Each line is below the one before, and their letters can't collide.
-  claim every at in 1..@lines.size { @lines[at].top >= @lines[at - 1].top + @pen.line_height() }
+  claim every at in 1..@lines.size {
+    @lines[at].top >= @lines[at - 1].top + @pens.pen(@lines[at - 1].scale).line_height()
+  }
+  claim is_one_block(@lines, @pens)
+
+// Whether the gap between each two lines is hers, in the larger of their nibs.
+spec fn is_one_block(lines: [Line], pens: Pens) -> Bool {
+  every at in 1..lines.size {
+    lines[at].top == lines[at - 1].top + pens.pitch(lines[at - 1].scale, lines[at].scale)
+  }
+}
 
 spec fn is_whole(words: [Word]) -> Bool {
   words.size >= 1
@@ -35,25 +52,28 @@ pub spec fn all_words(laid: Layout) -> [Word] {
 }
 
 // Returns how many words would overflow, which is much quicker than laying them out.
-pub fn words_over(shape: Shape, pen: Pen, words: [Word]) -> Size {
-  claim is_most_that_fit(words.size - result, shape, pen, words)
+pub fn words_over(shape: Shape, pens: Pens, words: [Word]) -> Size {
+  proved require are_paragraphs(words)
+  claim is_most_that_fit(words.size - result, shape, pens, words)
 
-  words.size - pour.most_words(Sheet(shape, pen, words))
+  words.size - pour.most_words(Sheet(shape, pens, words))
 }
 
-pub fn lay_out(shape: Shape, pen: Pen, words: [Word]) -> Layout {
+pub fn lay_out(shape: Shape, pens: Pens, words: [Word]) -> Layout {
+  proved require are_paragraphs(words)
+
   // Every word appears once and in order, in a line or else in the overflow.
   claim all_words(result) == words
-  claim result.shape == shape and result.pen == pen
+  claim result.shape == shape and result.pens == pens
 
   // No word overflows that could have been fitted.
-  claim is_most_that_fit(words.size - result.overflow.size, shape, pen, words)
+  claim is_most_that_fit(words.size - result.overflow.size, shape, pens, words)
 
-  sheet = Sheet(shape, pen, words)
+  sheet = Sheet(shape, pens, words)
   word_count = pour.most_words(sheet)
   block = even.centered(sheet, word_count)
     else even.in_place(sheet, pour.nearest_center(sheet, word_count))
-  Layout { shape, pen, lines: lines_of(sheet, block), overflow: words[word_count..] }
+  Layout { shape, pens, lines: lines_of(sheet, block), overflow: words[word_count..] }
 }
 
 fn lines_of(sheet: Sheet, block: Block) -> List<Line> {
@@ -61,16 +81,21 @@ fn lines_of(sheet: Sheet, block: Block) -> List<Line> {
   claim result.flat_map(line => line.words) == sheet.words[..block.word_count()]
   claim every row, line in result {
     line.top == block.spans[row].top
-      and is_inside(sheet.shape, sheet.pen, line.top, line.start, line.length)
-      and line.length == length_of(line.words, sheet.pen)
+      and line.scale == sheet.words[block.spans[row].first].scale
+      and line.scale == sheet.words[block.spans[row].end - 1].scale
+      and (every word in line.words { word.scale == line.scale })
+      and is_inside(sheet.shape, sheet.pens.pen(line.scale), line.top, line.start, line.length)
+      and line.length == length_of(line.words, sheet.pens.pen(line.scale))
       and is_whole(line.words)
   }
 
   var lines = List<Line>()
   for span in block.spans {
+    proof has_one_scale(sheet, span.top, span.first, span.end)
     length = sheet.length(span.first, span.end)
     lines.push(Line {
       words: sheet.words[span.first..span.end],
+      scale: sheet.words[span.first].scale,
       top: span.top,
       start: (sheet.shape.width.units - length) / 2,
       length,

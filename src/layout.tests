@@ -2,12 +2,16 @@ import ./hand { Hand }
 import ./model { Case }
 import ./pen { Nib }
 import ./shape { Outline, Side }
-import ./wording
+import ./two_nibs { Ruled, TwoNibs }
 
 fn laid_out(outline: Outline, width: Side, height: Side, nib: Nib, text: Str) -> Layout {
   sample = Hand { borrows_sample: true }
   words = sample.measure(wording.split(text))
-  lay_out(Shape { outline, width, height }, Pen { nib, spacing: sample.spacing }, words)
+  lay_out(
+    Shape { outline, width, height },
+    Pens { nib, partner: nib, spacing: sample.spacing },
+    words,
+  )
 }
 
 fn Layout.texts(self) -> List<Text> { @lines.map(line => text_of(line.words)) }
@@ -47,7 +51,7 @@ test "words that only fit low in an arch are moved down" {
 
 test "every line keeps the rules" (seed: u64) {
   card = each(Case.draw(seed), Case.draw_large(seed))
-  layout = lay_out(card.shape(), card.pen(), card.words)
+  layout = lay_out(card.shape(), card.pens(), card.words)
   expect layout.lines.flat_map(line => line.words) + layout.overflow == card.words
   for row, line in layout.lines {
     expect model.is_whole_line(line.words)
@@ -60,13 +64,13 @@ test "every line keeps the rules" (seed: u64) {
 
 test "no word overflows that could have been fitted" (seed: u64) {
   card = Case.draw(seed)
-  layout = lay_out(card.shape(), card.pen(), card.words)
+  layout = lay_out(card.shape(), card.pens(), card.words)
   expect card.words.size - layout.overflow.size == card.most_words()
 }
 
 test "on a card of a real size, no word overflows that could have been fitted" (seed: u64) {
   card = Case.draw_large(seed)
-  layout = lay_out(card.shape(), card.pen(), card.words)
+  layout = lay_out(card.shape(), card.pens(), card.words)
   expect card.words.size - layout.overflow.size == card.most_words_by_table()
 }
 
@@ -84,7 +88,7 @@ test "the last line isn't left with whatever remains" {
 
 test "the lines are centered if they can be, and no other breaks are more even" (seed: u64) {
   card = Case.draw(seed)
-  lines = lay_out(card.shape(), card.pen(), card.words).lines
+  lines = lay_out(card.shape(), card.pens(), card.words).lines
   if lines.is_empty() { return }
 
   (rooms, top) = (card.rooms(), lines[0].top)
@@ -104,7 +108,7 @@ test "the lines are centered if they can be, and no other breaks are more even" 
 
 test "on a card of a real size, the lines are as centered and even as they can be" (seed: u64) {
   card = Case.draw_large(seed)
-  lines = lay_out(card.shape(), card.pen(), card.words).lines
+  lines = lay_out(card.shape(), card.pens(), card.words).lines
   if lines.is_empty() { return }
 
   (rooms, top, words) = (card.rooms(), lines[0].top, lines.flat_map(line => line.words))
@@ -117,4 +121,38 @@ test "on a card of a real size, the lines are as centered and even as they can b
       expect unevenness <= least
     }
   }
+}
+
+fn lay_out_both(both: TwoNibs) -> Layout {
+  lay_out(both.card.shape(), both.pens(), both.card.words)
+}
+
+// Returns the model's account of lines with these words.
+fn ruled(both: TwoNibs, lines: [Line]) -> List<Ruled> {
+  var found = List<Ruled>()
+  for line in lines { found.push(both.line_below(found.last(), line.words)) }
+  found
+}
+
+test "with two nibs, every line keeps the rules" (seed: u64) {
+  both = TwoNibs.draw(each(Case.draw(seed), Case.draw_large(seed)), seed)
+  layout = lay_out_both(both)
+  expect layout.lines.flat_map(line => line.words) + layout.overflow == both.card.words
+  for row, expected in ruled(both, layout.lines) {
+    line = layout.lines[row]
+    expect model.is_whole_line(line.words) and line.words.all(word => word.scale == line.scale)
+    expect line.length == expected.length and line.top == layout.lines[0].top + expected.top
+    expect both.at(line.scale).has_box(line.top, line.start, line.length)
+    expect both.card.width - line.length - 2 * line.start is 0 | 1
+  }
+}
+
+test "with two nibs, no word overflows that could have been fitted" (seed: u64) {
+  small = TwoNibs.draw(Case.draw(seed), seed)
+  expect small.card.words.size - lay_out_both(small).overflow.size == small.most_words()
+}
+
+test "with two nibs on a card of a real size, no word overflows needlessly" (seed: u64) {
+  large = TwoNibs.draw(Case.draw_large(seed), seed)
+  expect large.card.words.size - lay_out_both(large).overflow.size == large.most_words_by_table()
 }

@@ -2,7 +2,7 @@
 // functions, and tries every line at every height.
 import random
 import ./hand { Spacing, Word }
-import ./pen { Pen }
+import ./pen { Pens }
 import ./shape { Outline, Shape }
 import ./wording { Joint }
 
@@ -65,7 +65,7 @@ pub fn Case.shape(self) -> Shape {
   }
 }
 
-pub fn Case.pen(self) -> Pen {
+pub fn Case.pens(self) -> Pens {
   spacing = Spacing {
     ascender: hand.NibWidths.units(@ascender),
     x_height: hand.NibWidths.units(@x_height),
@@ -74,7 +74,8 @@ pub fn Case.pen(self) -> Pen {
     word_gap: hand.NibWidths.units(@word_gap),
   }
 
-  Pen { nib: pen.NibSize.units(@nib), spacing }
+  nib = pen.NibSize.units(@nib)
+  Pens { nib, partner: nib, spacing }
 }
 
 pub fn Case.tenths(self, hundredths: Int) -> Int { (hundredths * @nib + 999) / 1000 }

@@ -1,12 +1,16 @@
 // A hand written with one nib. This turns nib widths into tenths of a millimeter, always rounding
 // up, so that the letters never need more room than they were given.
 import ./hand { NibWidths, Spacing, Word }
+import ./wording { Scale }
 
 // The width of a nib, in millimeters.
 pub type NibSize = Decimal(2)
 pub type Nib = NibSize where 0.01 <= it <= 100
 
 pub data Pen { nib: Nib, spacing: Spacing }
+
+// A card's ordinary nib, and the one for its large lines.
+pub data Pens { nib: Nib, partner: Nib, spacing: Spacing }
 
 // Hundredths of a nib width times hundredths of a millimeter make this many to a tenth.
 const per_tenth = 1000
@@ -53,10 +57,20 @@ pub fn Pen.line_height(self) -> Int {
   @ascender() + @x_height() + @descender()
 }
 
-// From the top of one line to the top of the next.
-pub fn Pen.pitch(self) -> Int {
-  claim result >= @line_height()
-  claim is_just_enough(result - @line_height(), @spacing.line_gap, @nib)
+pub fn Pen.line_gap(self) -> Int { @tenths(@spacing.line_gap.units) }
 
-  @line_height() + @tenths(@spacing.line_gap.units)
+pub fn Pens.pen(self, scale: Scale) -> Pen {
+  claim result.spacing == @spacing
+  claim if scale is :large { result.nib == @partner } else { result.nib == @nib }
+
+  Pen { nib: if scale is :large { @partner } else { @nib }, spacing: @spacing }
+}
+
+// From the top of one line to the top of the next.
+pub fn Pens.pitch(self, upper: Scale, lower: Scale) -> Int {
+  spec gap = result - @pen(upper).line_height()
+  claim gap >= 0
+  claim is_just_enough(gap, @spacing.line_gap, max(@pen(upper).nib, @pen(lower).nib))
+
+  @pen(upper).line_height() + max(@pen(upper).line_gap(), @pen(lower).line_gap())
 }

@@ -2,7 +2,7 @@
 import ./design { Design }
 import ./hand { Word, are_same_words, letters_of, uses_letter, width_of }
 import ./layout { Layout, all_words }
-import ./pen { Nib, Pen }
+import ./pen { Nib, Pens }
 import ./sheet { Block, is_arrangement, is_most_that_fit }
 import ./wording
 
@@ -19,12 +19,15 @@ pub data Plan {
 
 pub type Outcome = no_words | unmeasured(List<Text>) | no_nibs | planned(Plan)
 
-spec fn pen_of(card: Design, nib: Nib) -> Pen { Pen { nib, spacing: card.hand.spacing } }
+spec fn pens_of(card: Design, nib: Nib) -> Pens {
+  Pens { nib, partner: nib, spacing: card.hand.spacing }
+}
 
 // Whether there's any way at all to write these words in her shape with this nib.
 spec fn works(card: Design, nib: Nib, words: [Word]) -> Bool {
   any block: Block {
-    is_arrangement(card.shape, pen_of(card, nib), words, block) and block.word_count() == words.size
+    is_arrangement(card.shape, pens_of(card, nib), words, block)
+      and block.word_count() == words.size
   }
 }
 
@@ -45,7 +48,7 @@ spec fn are_fair(trials: [Trial], card: Design, words: [Word]) -> Bool {
       and is_most_that_fit(
         words.size - trial.words_over,
         card.shape,
-        pen_of(card, trial.nib),
+        pens_of(card, trial.nib),
         words,
       )
   }
@@ -63,7 +66,7 @@ pub fn make(card: Design) -> Outcome {
   // The layout is of her shape, and has just the words that she typed, with their ties.
   claim if result is :planned(made) {
     made.layout.shape == card.shape
-      and made.layout.pen.spacing == card.hand.spacing
+      and made.layout.pens.spacing == card.hand.spacing
       and are_same_words(all_words(made.layout), typed)
   }
 
@@ -88,9 +91,9 @@ pub fn make(card: Design) -> Outcome {
   // It's laid out for the nib that she chose, or else the recommended one, or else her smallest.
   claim if result is :planned(made) {
     match (card.chosen_nib else made.largest) {
-      some(nib) => made.layout.pen.nib == nib
-      none => card.nibs.has(made.layout.pen.nib)
-        and every nib in card.nibs { made.layout.pen.nib <= nib }
+      some(nib) => made.layout.pens.nib == nib
+      none => card.nibs.has(made.layout.pens.nib)
+        and every nib in card.nibs { made.layout.pens.nib <= nib }
     }
   }
 
@@ -99,12 +102,12 @@ pub fn make(card: Design) -> Outcome {
     is_most_that_fit(
       typed.size - made.layout.overflow.size,
       card.shape,
-      made.layout.pen,
+      made.layout.pens,
       all_words(made.layout),
     )
   }
 
-  claim if result is :planned(made) and made.largest == made.layout.pen.nib {
+  claim if result is :planned(made) and made.largest == made.layout.pens.nib {
     made.layout.overflow.is_empty()
   }
 
@@ -120,12 +123,12 @@ pub fn make(card: Design) -> Outcome {
 fn try_nibs(card: Design, words: [Word], take borrowed: List<Text>) -> Plan {
   require not card.nibs.is_empty()
   claim is_best_nib(result.largest, card, words)
-  claim if result.largest == result.layout.pen.nib { result.layout.overflow.is_empty() }
+  claim if result.largest == result.layout.pens.nib { result.layout.overflow.is_empty() }
 
   trials = trials_of(card, words)
   largest = largest_working(trials)
   nib = card.chosen_nib else largest else card.nibs.sorted()[0]
-  laid = layout.lay_out(card.shape, Pen { nib, spacing: card.hand.spacing }, words)
+  laid = layout.lay_out(card.shape, Pens { nib, partner: nib, spacing: card.hand.spacing }, words)
   prove if largest == nib { works(card, nib, words) }
   Plan { trials, largest, layout: laid, borrowed }
 }
@@ -135,7 +138,7 @@ fn trials_of(card: Design, words: [Word]) -> List<Trial> {
 
   var trials = List<Trial>()
   for nib in card.nibs {
-    writer = Pen { nib, spacing: card.hand.spacing }
+    writer = Pens { nib, partner: nib, spacing: card.hand.spacing }
     trials.push(Trial { nib, words_over: layout.words_over(card.shape, writer, words) })
   }
 

@@ -9,17 +9,17 @@ fn planned(card: Design) -> Plan {
 test "the largest nib that works is recommended and used, in whatever order they're listed" {
   plan = planned(Design { ..invitation(), nibs: [1, 2.5, 1.25, 0.5, 2] })
   expect plan.trials.map(trial => trial.words_over > 0) == [false, true, false, false, true]
-  expect plan.largest == 1.25 and plan.layout.pen.nib == 1.25 and plan.layout.overflow == []
+  expect plan.largest == 1.25 and plan.layout.pens.nib == 1.25 and plan.layout.overflow == []
 }
 
 test "a chosen nib is used even if it overflows" {
   plan = planned(Design { ..invitation(), chosen_nib: 2.5 })
-  expect plan.largest == 1.5 and plan.layout.pen.nib == 2.5 and plan.layout.overflow != []
+  expect plan.largest == 1.5 and plan.layout.pens.nib == 2.5 and plan.layout.overflow != []
 }
 
 test "if no nib works, the smallest shows the overflow" {
   plan = planned(Design { ..invitation(), nibs: [3, 2, 2.5] })
-  expect plan.largest is none and plan.layout.pen.nib == 2
+  expect plan.largest is none and plan.layout.pens.nib == 2
   expect plan.layout.overflow.size == plan.trials[1].words_over > 0
 }
 
@@ -61,7 +61,7 @@ test "nibs stay in order, and removing the chosen one goes back to the largest t
   expect card.nibs == [1, 1.5, 2]
 
   card.remove_nib(1)
-  expect card.nibs == [1.5, 2] and planned(card).layout.pen.nib == 2
+  expect card.nibs == [1.5, 2] and planned(card).layout.pens.nib == 2
 }
 
 test "the extremes of every size can be planned" {

@@ -3,7 +3,11 @@ part proofs/pour
 
 import ./pen { length_of }
 import ./shape { widest_at }
-import ./sheet { Block, Sheet, Span, can_hold, is_most_that_fit, is_sound, takes_length }
+import ./sheet {
+  Block, Sheet, Span, can_hold, has_one_scale, is_most_that_fit, is_sound, pitch_at, scale_at,
+  takes_length,
+}
+import ./wording { Scale }
 
 // Returns the most words that can be fitted, counting from the first.
 //
@@ -11,7 +15,7 @@ import ./sheet { Block, Sheet, Span, can_hold, is_most_that_fit, is_sound, takes
 // could have held. But then the same lines also fit lower down, so trying every top misses nothing.
 pub fn most_words(sheet: Sheet) -> Size {
   claim result <= sheet.words.size
-  claim is_most_that_fit(result, sheet.shape, sheet.pen, sheet.words)
+  claim is_most_that_fit(result, sheet.shape, sheet.pens, sheet.words)
 
   var most: Size = 0
   spec var best = Block { spans: [] }
@@ -57,7 +61,7 @@ pub fn nearest_center(sheet: Sheet, word_count: Size) -> Block {
 fn off_center(sheet: Sheet, block: Block) -> Int {
   first = block.spans.first() else return 0
   last = block.spans[block.spans.size - 1]
-  (first.top + last.top + sheet.pen.line_height() - sheet.shape.height.units).abs()
+  (first.top + last.top + sheet.pen_at(last.first).line_height() - sheet.shape.height.units).abs()
 }
 
 // Fills one line after another, until one can take nothing.
@@ -66,9 +70,9 @@ fn pour_from(sheet: Sheet, top: Int) -> Block {
   claim result.word_count() == poured(sheet, top, 0)
 
   var spans = List<Span>(), first: Size = 0, line_top = top
-  while sheet.has_line_at(line_top) {
+  while first < sheet.words.size {
     invariant is_sound(sheet, Block { spans }) and first == Block { spans }.word_count()
-    invariant if spans.last() is some(last) { line_top == last.top + sheet.pen.pitch() }
+    invariant if spans.last() is some(last) { line_top == last.top + sheet.pitch(first) }
     invariant poured(sheet, line_top, first) == poured(sheet, top, 0)
 
     end = fill_line(sheet, line_top, first)
@@ -76,7 +80,7 @@ fn pour_from(sheet: Sheet, top: Int) -> Block {
 
     spans.push(Span { top: line_top, first, end })
     first = end
-    line_top += sheet.pen.pitch()
+    line_top += sheet.pitch(end)
   }
 
   prove line_end(sheet, line_top, first) == first
@@ -85,10 +89,13 @@ fn pour_from(sheet: Sheet, top: Int) -> Block {
 
 // Returns the end of the longest line that can start with this word, or `first` if there's none.
 fn fill_line(sheet: Sheet, top: Int, first: Size) -> Size {
-  require sheet.has_line_at(top), first <= sheet.words.size
+  require first < sheet.words.size
   claim result == line_end(sheet, top, first)
 
-  var end = sheet.reach(first, sheet.room(top))
+  scale = sheet.words[first].scale
+  if not sheet.has_line_at(scale, top) { return first }
+
+  var end = sheet.reach(first, sheet.room(scale, top))
   prove every later in end + 1..=sheet.words.size { not can_hold(sheet, top, first, later) }
   while end > first and not sheet.can_end_at(end) { end -= 1 }
   end

@@ -69,20 +69,30 @@ pub fn draw_outline(edit frame: Frame, shape: Shape) {
 pub fn draw_layout(edit frame: Frame, laid: Layout) {
   view = Viewport(laid.shape, frame)
   var dots = outline_dots(view)
-  middles = laid.lines.map(line => view.dot_y(line.top + laid.pen.line_height() / 2))
-  has_own_rows = laid.lines.size == 1 or view.dot_y(laid.pen.pitch()) - view.dot_y(0) >= 4
+  middles = laid.lines.map(line => line.top + laid.pens.pen(line.scale).line_height() / 2)
+  has_own_rows = are_rows_apart(view, middles)
   if not has_own_rows {
     for at, line in laid.lines {
       for x in view.dot_x(line.start)..view.dot_x(line.start + line.length) {
-        dots.set(x, middles[at])
+        dots.set(x, view.dot_y(middles[at]))
       }
     }
   }
 
   dots.paint(edit frame, outline_style)
   if has_own_rows {
-    for at, line in laid.lines { draw_words(edit frame, view, line, middles[at] / 4) }
+    for at, line in laid.lines {
+      draw_words(edit frame, view, line, view.dot_y(middles[at]) / 4)
+    }
   }
+}
+
+fn are_rows_apart(view: Viewport, middles: [Int]) -> Bool {
+  for at in 1..middles.size {
+    if view.dot_y(middles[at] - middles[at - 1]) - view.dot_y(0) < 4 { return false }
+  }
+
+  true
 }
 
 // The highlight has the line's true length. The terminal's letters aren't to scale, so they may be

@@ -1,18 +1,20 @@
-// Says which words a line can hold, for one shape and one pen. Lengths are tenths of a millimeter.
-import ./hand { Word }
-import ./pen { Pen, length_of }
+// Says which words a line can hold, for one shape and its pens. Lengths are tenths of a millimeter.
+import ./hand { Word, are_paragraphs }
+import ./pen { Pen, Pens, length_of }
 import ./shape { Shape, has_point }
+import ./wording { Scale }
 
 pub type Sheet {
   pub readonly shape: Shape,
-  pub readonly pen: Pen,
+  pub readonly pens: Pens,
   pub readonly words: List<Word>,
   // Where each word would start, and the last one end, on one endless line.
   offsets: List<Int>,
 }
+  claim are_paragraphs(@words)
   claim @offsets.size == @words.size + 1
   claim every at, offset in @offsets {
-    offset == @words[..at].sum(word => word.width + @pen.spacing.word_gap.units)
+    offset == @words[..at].sum(word => word.width + @pens.spacing.word_gap.units)
   }
 
 // A line at `top`, with the words from `first` up to `end`.
@@ -36,10 +38,10 @@ pub spec fn takes_length(outline: Shape, writer: Pen, top: Int, length: Int) -> 
 }
 
 // Whether `room` is the length of the longest line that fits at `top`.
-pub spec fn has_room(sheet: Sheet, top: Int, room: Int) -> Bool {
+pub spec fn has_room(sheet: Sheet, scale: Scale, top: Int, room: Int) -> Bool {
   every length: Int {
     if length >= 0 {
-      takes_length(sheet.shape, sheet.pen, top, length) == (length <= room)
+      takes_length(sheet.shape, sheet.pens.pen(scale), top, length) == (length <= room)
     }
   }
 }
@@ -47,89 +49,122 @@ pub spec fn has_room(sheet: Sheet, top: Int, room: Int) -> Bool {
 // Whether the words from `first` up to `end` can be the line at `top`.
 pub spec fn is_line(
   outline: Shape,
-  writer: Pen,
+  pens: Pens,
   words: [Word],
   top: Int,
   first: Int,
   end: Int,
 ) -> Bool {
-  0 <= first < end <= words.size
-    and takes_length(outline, writer, top, length_of(words[first..end], writer))
+  if not 0 <= first < end <= words.size { return false }
+  writer = pens.pen(words[first].scale)
+  takes_length(outline, writer, top, length_of(words[first..end], writer))
     and words[end - 1].joint is not :tie
     and every at in first..end - 1 { words[at].joint is not :new_line }
 }
 
 // Whether the block is a way to write these words in the shape, or some of them from the first.
-pub spec fn is_arrangement(outline: Shape, writer: Pen, words: [Word], block: Block) -> Bool {
+pub spec fn is_arrangement(outline: Shape, pens: Pens, words: [Word], block: Block) -> Bool {
   every row, span in block.spans {
-    is_line(outline, writer, words, span.top, span.first, span.end)
-      and if row == 0 { span.first == 0 } else { is_next(writer, block.spans[row - 1], span) }
+    is_line(outline, pens, words, span.top, span.first, span.end)
+      and if row == 0 { span.first == 0 } else { is_next(pens, words, block.spans[row - 1], span) }
   }
 }
 
 // Whether one line carries on from another, with just her gap between them.
-spec fn is_next(writer: Pen, upper: Span, lower: Span) -> Bool {
-  lower.first == upper.end and lower.top == upper.top + writer.pitch()
+spec fn is_next(pens: Pens, words: [Word], upper: Span, lower: Span) -> Bool {
+  lower.first == upper.end and lower.top == upper.top + pitch_at(pens, words, upper.end)
 }
+
+// From the top of the line that ends before this word to the top of the one that starts with it.
+pub spec fn pitch_at(pens: Pens, words: [Word], end: Int) -> Int {
+  claim result >= 1
+
+  pens.pitch(scale_at(words, end - 1), scale_at(words, end))
+}
+
+pub spec fn scale_at(words: [Word], at: Int) -> Scale { words.get(at)?.scale else :ordinary }
 
 // Whether some arrangement takes `count` words, and no other takes more, whatever its height and
 // its breaks. This is what a layout is judged by, so it doesn't depend on how the program searches.
-pub spec fn is_most_that_fit(count: Int, outline: Shape, writer: Pen, words: [Word]) -> Bool {
+pub spec fn is_most_that_fit(count: Int, outline: Shape, pens: Pens, words: [Word]) -> Bool {
   (any block: Block {
-    is_arrangement(outline, writer, words, block) and block.word_count() == count
+    is_arrangement(outline, pens, words, block) and block.word_count() == count
   })
     and every block: Block {
-      if is_arrangement(outline, writer, words, block) { block.word_count() <= count }
+      if is_arrangement(outline, pens, words, block) { block.word_count() <= count }
     }
 }
 
 pub spec fn can_hold(sheet: Sheet, top: Int, first: Int, end: Int) -> Bool {
-  is_line(sheet.shape, sheet.pen, sheet.words, top, first, end)
+  is_line(sheet.shape, sheet.pens, sheet.words, top, first, end)
 }
 
 pub spec fn is_sound(sheet: Sheet, block: Block) -> Bool {
-  is_arrangement(sheet.shape, sheet.pen, sheet.words, block)
+  is_arrangement(sheet.shape, sheet.pens, sheet.words, block)
 }
 
-pub fn Sheet.new(shape: Shape, pen: Pen, words: [Word]) -> Sheet {
-  claim result.shape == shape and result.pen == pen and result.words == words
+// No line mixes the two nibs, since none runs past a new line.
+pub proof fn has_one_scale(sheet: Sheet, top: Int, first: Int, end: Int) {
+  require can_hold(sheet, top, first, end)
+  claim every at in first..end { sheet.words[at].scale == sheet.words[first].scale }
+
+  keeps_scale(sheet.words, first, end)
+}
+
+proof fn keeps_scale(words: [Word], first: Int, end: Int) {
+  require are_paragraphs(words), 0 <= first < end <= words.size
+  require every at in first..end - 1 { words[at].joint is not :new_line }
+  claim every at in first..end { words[at].scale == words[first].scale }
+
+  if first + 1 < end { keeps_scale(words, first, end - 1) }
+}
+
+pub fn Sheet.new(shape: Shape, pens: Pens, words: [Word]) -> Sheet {
+  proved require are_paragraphs(words)
+  claim result.shape == shape and result.pens == pens and result.words == words
 
   var offsets: List<Int> = [0]
   for at, word in words {
-    offsets.push(offsets[at] + word.width + pen.spacing.word_gap.units)
+    offsets.push(offsets[at] + word.width + pens.spacing.word_gap.units)
   }
 
-  Sheet { shape, pen, words, offsets }
+  Sheet { shape, pens, words, offsets }
+}
+
+pub fn Sheet.pen_at(self, word: Size) -> Pen { @pens.pen(@words[word].scale) }
+
+// Returns how far the next line is below the one that ends before this word.
+pub fn Sheet.pitch(self, end: Size) -> Int {
+  require 1 <= end <= @words.size
+  claim result == pitch_at(@pens, @words, end)
+
+  @pens.pitch(@words[end - 1].scale, @words.get(end)?.scale else :ordinary)
 }
 
 pub fn Sheet.length(self, first: Size, end: Size) -> Int {
-  require first <= end <= @words.size
-  claim result == length_of(@words[first..end], @pen)
-  claim if first < end { result >= 0 }
+  require first < end <= @words.size
+  claim result == length_of(@words[first..end], @pen_at(first))
+  claim result >= 0
 
-  @pen.tenths(@offsets[end] - @offsets[first] - @pen.spacing.word_gap.units)
+  @pen_at(first).tenths(@offsets[end] - @offsets[first] - @pens.spacing.word_gap.units)
 }
 
-// Returns the length of this many lines together, before each is rounded up.
+// Returns the length of this many lines of one scale together, before each is rounded up.
 pub fn Sheet.total_length(self, word_count: Size, line_count: Size) -> Int {
-  @pen.tenths(@offsets[word_count] - line_count * @pen.spacing.word_gap.units)
+  @pen_at(0).tenths(@offsets[word_count] - line_count * @pens.spacing.word_gap.units)
 }
 
-pub fn Sheet.has_line_at(self, top: Int) -> Bool {
-  0 <= top <= @shape.height.units - @pen.line_height()
+pub fn Sheet.has_line_at(self, scale: Scale, top: Int) -> Bool {
+  0 <= top <= @shape.height.units - @pens.pen(scale).line_height()
 }
 
 // Returns the longest line that fits at both the top and the bottom of its letters.
-pub fn Sheet.room(self, top: Int) -> Int {
-  require @has_line_at(top)
-  claim has_room(self, top, result)
+pub fn Sheet.room(self, scale: Scale, top: Int) -> Int {
+  require @has_line_at(scale, top)
+  claim has_room(self, scale, top, result)
 
-  @shape.width.units - 2 * max(@shape.inset(top), @shape.inset(top + @pen.line_height()))
-}
-
-// Returns the height that this many lines leave, above and below them together.
-pub fn Sheet.spare_height(self, line_count: Size) -> Int {
-  @shape.height.units - (line_count - 1) * @pen.pitch() - @pen.line_height()
+  @shape.width.units
+    - 2 * max(@shape.inset(top), @shape.inset(top + @pens.pen(scale).line_height()))
 }
 
 pub fn Sheet.can_end_at(self, end: Size) -> Bool {
@@ -143,10 +178,13 @@ pub fn Sheet.can_end_at(self, end: Size) -> Bool {
 pub fn Sheet.reach(self, first: Size, room: Int) -> Size {
   require first <= @words.size
   claim first <= result <= @words.size
-  claim every end in first + 1..=result { 0 <= length_of(@words[first..end], @pen) <= room }
+  claim every end in first + 1..=result {
+    0 <= length_of(@words[first..end], @pen_at(first)) <= room
+  }
+
   claim every at in first..result - 1 { @words[at].joint is not :new_line }
   claim result == @words.size
-    or length_of(@words[first..result + 1], @pen) > room
+    or length_of(@words[first..result + 1], @pen_at(first)) > room
     or (result > first and @words[result - 1].joint is :new_line)
 
   var end = first

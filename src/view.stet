@@ -117,7 +117,7 @@ fn preview_title(editor: App) -> Text {
   size = "{width.without_trailing_zeros()} × {height.without_trailing_zeros()} mm"
   :planned(made) = editor.outcome else return "{size} {shape.outline.name}"
   chosen = if editor.card.chosen_nib is none { "" } else { "chosen " }
-  "{size} {shape.outline.name}, {chosen}{guide.nib_name(made.layout.pen.nib)} nib"
+  "{size} {shape.outline.name}, {chosen}{guide.nib_name(made.layout.pens.nib)} nib"
 }
 
 // Each message has one row, so that the preview keeps its size unless there are more than three.

@@ -5,6 +5,9 @@ import unicode
 // to end at a new line, and never ends at a tie.
 pub type Joint = space | new_line | tie
 
+// Which nib a paragraph is written with: the ordinary one, or its partner.
+pub type Scale = ordinary | large
+
 pub data Token { text: Text, joint: Joint }
 
 // Returns none for a character that's part of a word.

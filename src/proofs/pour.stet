@@ -28,13 +28,17 @@ spec fn last_end(sheet: Sheet, top: Int, first: Int, limit: Int) -> Int {
   if can_hold(sheet, top, first, limit) { limit } else { last_end(sheet, top, first, limit - 1) }
 }
 
+spec fn next_top(sheet: Sheet, top: Int, end: Int) -> Int {
+  top + pitch_at(sheet.pens, sheet.words, end)
+}
+
 // How far the words from `first` get, if each line from `top` is filled in turn.
 spec fn poured(sheet: Sheet, top: Int, first: Int) -> Int {
   decreases sheet.words.size - first
   claim result >= first
 
   end = line_end(sheet, top, first)
-  if end == first { first } else { poured(sheet, top + sheet.pen.pitch(), end) }
+  if end == first { first } else { poured(sheet, next_top(sheet, top, end), end) }
 }
 
 // How far they get if any of those lines may also be put lower.
@@ -48,15 +52,15 @@ spec fn poured_loosely(sheet: Sheet, top: Int, first: Int) -> Int {
   if end == first {
     lower
   } else {
-    max(lower, poured_loosely(sheet, top + sheet.pen.pitch(), end))
+    max(lower, poured_loosely(sheet, next_top(sheet, top, end), end))
   }
 }
 
-proof fn shorter_fits(sheet: Sheet, top: Int, short: Int, long: Int) {
-  require 0 <= short <= long, takes_length(sheet.shape, sheet.pen, top, long)
-  claim takes_length(sheet.shape, sheet.pen, top, short)
+proof fn shorter_fits(sheet: Sheet, scale: Scale, top: Int, short: Int, long: Int) {
+  require 0 <= short <= long, takes_length(sheet.shape, sheet.pens.pen(scale), top, long)
+  claim takes_length(sheet.shape, sheet.pens.pen(scale), top, short)
 
-  prove sheet.has_line_at(top) and long <= sheet.room(top)
+  prove sheet.has_line_at(scale, top) and long <= sheet.room(scale, top)
 }
 
 // A line still fits without its first few words.
@@ -64,35 +68,51 @@ proof fn rest_fits(sheet: Sheet, top: Int, first: Int, later: Int, end: Int) {
   require first <= later < end, can_hold(sheet, top, first, end)
   claim can_hold(sheet, top, later, end)
 
+  has_one_scale(sheet, top, first, end)
   shorter_fits(
     sheet,
+    sheet.words[first].scale,
     top,
-    length_of(sheet.words[later..end], sheet.pen),
-    length_of(sheet.words[first..end], sheet.pen),
+    length_of(sheet.words[later..end], sheet.pen_at(first)),
+    length_of(sheet.words[first..end], sheet.pen_at(first)),
   )
 }
 
-// Starting higher up, or at a later word, gets at least as far.
-proof fn head_start(sheet: Sheet, top: Int, first: Int, higher: Int, later: Int) {
-  require first <= later, higher <= top
-  decreases 2 * sheet.shape.height.units - top - higher
-  claim poured_loosely(sheet, top, first) <= poured_loosely(sheet, higher, later)
+// The gap above a line that starts with this word.
+spec fn gap_above(sheet: Sheet, first: Int) -> Int {
+  claim result >= 0
+
+  (upper, lower) = (scale_at(sheet.words, first - 1), scale_at(sheet.words, first))
+  max(sheet.pens.pen(upper).line_gap(), sheet.pens.pen(lower).line_gap())
+}
+
+// Starting at a later word gets at least as far, if the line before it ends no lower.
+proof fn head_start(sheet: Sheet, top: Int, first: Int, other_top: Int, later: Int) {
+  require first <= later, other_top - gap_above(sheet, later) <= top - gap_above(sheet, first)
+  decreases sheet.shape.height.units - top
+  claim poured_loosely(sheet, top, first) <= poured_loosely(sheet, other_top, later)
 
   if top < sheet.shape.height.units {
-    if higher < top {
-      head_start(sheet, top, first, higher + 1, later)
-    } else {
-      head_start(sheet, top + 1, first, higher, later)
-      end = line_end(sheet, top, first)
-      next = top + sheet.pen.pitch()
-      if later < end {
-        rest_fits(sheet, top, first, later, end)
-        head_start(sheet, next, end, next, line_end(sheet, top, later))
-      } else if first < end {
-        head_start(sheet, next, end, higher, later)
-      }
+    head_start(sheet, top + 1, first, other_top, later)
+    end = line_end(sheet, top, first)
+    if later < end {
+      has_one_scale(sheet, top, first, end)
+      rest_fits(sheet, top, first, later, end)
+      further = line_end(sheet, top, later)
+      head_start(sheet, next_top(sheet, top, end), end, next_top(sheet, top, further), further)
+      higher_start(sheet, other_top, top, later)
+    } else if first < end {
+      head_start(sheet, next_top(sheet, top, end), end, other_top, later)
     }
   }
+}
+
+proof fn higher_start(sheet: Sheet, higher: Int, top: Int, first: Int) {
+  require higher <= top
+  decreases top - higher
+  claim poured_loosely(sheet, top, first) <= poured_loosely(sheet, higher, first)
+
+  if higher < top { higher_start(sheet, higher + 1, top, first) }
 }
 
 // From any line of another arrangement, loose pouring gets at least as far as that does.
@@ -103,8 +123,8 @@ proof fn pouring_keeps_up(sheet: Sheet, block: Block, row: Int) {
 
   span = block.spans[row]
   end = line_end(sheet, span.top, span.first)
-  next = span.top + sheet.pen.pitch()
-  head_start(sheet, next, span.end, next, end)
+  next = next_top(sheet, span.top, span.end)
+  head_start(sheet, next, span.end, next_top(sheet, span.top, end), end)
   if row + 1 < block.spans.size { pouring_keeps_up(sheet, block, row + 1) }
 }
 
@@ -112,12 +132,13 @@ proof fn pouring_keeps_up(sheet: Sheet, block: Block, row: Int) {
 proof fn fits_nearer_widest(sheet: Sheet, top: Int, first: Int, end: Int) {
   require can_hold(sheet, top, first, end)
   claim if top > widest_at(sheet.shape) { can_hold(sheet, top - 1, first, end) }
-  claim if top + sheet.pen.line_height() < widest_at(sheet.shape) {
+  claim if top + sheet.pen_at(first).line_height() < widest_at(sheet.shape) {
     can_hold(sheet, top + 1, first, end)
   }
 
-  length = length_of(sheet.words[first..end], sheet.pen)
-  (start, bottom) = ((sheet.shape.width.units - length) / 2, top + sheet.pen.line_height())
+  length = length_of(sheet.words[first..end], sheet.pen_at(first))
+  (start, bottom) =
+    ((sheet.shape.width.units - length) / 2, top + sheet.pen_at(first).line_height())
   shape.narrows_outward(sheet.shape, start, top)
   shape.narrows_outward(sheet.shape, start + length, top)
   shape.narrows_outward(sheet.shape, start, bottom)
@@ -132,13 +153,14 @@ proof fn no_gain_below_widest(sheet: Sheet, top: Int, first: Int) {
 
   if top < sheet.shape.height.units {
     (end, lower_end) = (line_end(sheet, top, first), line_end(sheet, top + 1, first))
-    next = top + sheet.pen.pitch()
+    next = next_top(sheet, top, end)
     no_gain_below_widest(sheet, top + 1, first)
     if end > first { no_gain_below_widest(sheet, next, end) }
     if lower_end > first {
       fits_nearer_widest(sheet, top + 1, first, lower_end)
-      no_gain_below_widest(sheet, next + 1, lower_end)
-      head_start(sheet, next + 1, lower_end, next, end)
+      lower_next = next_top(sheet, top + 1, lower_end)
+      no_gain_below_widest(sheet, lower_next, lower_end)
+      head_start(sheet, lower_next, lower_end, next, end)
     }
   }
 }
@@ -151,13 +173,15 @@ proof fn space_closes(sheet: Sheet, top: Int, first: Int) {
 
   end = line_end(sheet, top, first)
   if end > first {
-    next = top + sheet.pen.pitch()
+    next = next_top(sheet, top, end)
     if next >= widest_at(sheet.shape) {
       no_gain_below_widest(sheet, next, end)
     } else {
       space_closes(sheet, next, end)
       fits_nearer_widest(sheet, top, first, end)
-      head_start(sheet, next + 1, end, next + 1, line_end(sheet, top + 1, first))
+      has_one_scale(sheet, top, first, end)
+      further = line_end(sheet, top + 1, first)
+      head_start(sheet, next + 1, end, next_top(sheet, top + 1, further), further)
     }
   }
 }

@@ -1,0 +1,20 @@
+// The smaller copy of the shape that a block's lines should form.
+import ./pen { Pens }
+import ./shape { Shape }
+import ./wording { Scale }
+
+// Heights are doubled, which keeps each half of a line or of a gap whole.
+pub type Ideal { shape: Shape, twice_top: Int, twice_height: Int }
+
+// The copy takes in half of the first line's own gap above the block, and of the last line's below.
+pub fn Ideal.new(shape: Shape, pens: Pens, top: Int, height: Int, ends: (Scale, Scale)) -> Ideal {
+  (above, below) = (pens.pen(ends.0).line_gap(), pens.pen(ends.1).line_gap())
+  Ideal { shape, twice_top: 2 * top - above, twice_height: 2 * height + above + below }
+}
+
+// Returns the copy's width at the middle of a line.
+pub fn Ideal.length(self, top: Int, line_height: Int) -> Int {
+  (width, height) = (@shape.width.units, @shape.height.units)
+  y = (2 * top + line_height - @twice_top) * height / @twice_height
+  (width - 2 * @shape.inset(y)) * @twice_height / (2 * height)
+}

@@ -1,0 +1,101 @@
+// The model for a card with large paragraphs. Like the one that it builds on, it calls none of the
+// program's functions.
+import random
+import ./hand { Word }
+import ./model { Case, is_whole_line }
+import ./pen { Pens }
+import ./wording { Scale }
+
+pub data TwoNibs { card: Case, partner: Int }
+
+// A line, and how far its top and bottom are below the top of its block.
+pub data Ruled { scale: Scale, length: Int, top: Int, bottom: Int }
+
+// Makes about half of the card's paragraphs large.
+pub fn TwoNibs.draw(take card: Case, seed: u64) -> TwoNibs {
+  var rng = random.stream(seed, 3), scale = Scale.all[rng.below(2)]
+  for edit word in card.words {
+    word.scale = scale
+    if rng.below(8) == 0 { word.joint = :new_line }
+    if word.joint is :new_line and rng.below(4) > 0 { scale = Scale.all[1 - Int(scale)] }
+  }
+
+  partner = card.nib + if rng.below(8) == 0 { 0 } else { rng.below(card.nib + 1) }
+  TwoNibs { card, partner }
+}
+
+pub fn TwoNibs.pens(self) -> Pens {
+  Pens { ..@card.pens(), partner: pen.NibSize.units(@partner) }
+}
+
+// Returns the card's sizes, for the nib that writes at this scale.
+pub fn TwoNibs.at(self, scale: Scale) -> Case {
+  Case { ..@card, words: [], nib: if scale is :large { @partner } else { @card.nib } }
+}
+
+pub fn TwoNibs.gap(self, upper: Scale, lower: Scale) -> Int {
+  @at(if upper is :large { upper } else { lower }).tenths(@card.line_gap)
+}
+
+// For each scale, the longest line that fits at each top.
+pub fn TwoNibs.rooms(self) -> List<List<Int>> { Scale.all.map(scale => @at(scale).rooms()) }
+
+pub fn TwoNibs.line_below(self, above: Ruled?, words: [Word]) -> Ruled {
+  scale = words[0].scale
+  top = if above is some(line) { line.bottom + @gap(line.scale, scale) } else { 0 }
+  Ruled { scale, length: @at(scale).length(words), top, bottom: top + @at(scale).line_height() }
+}
+
+// Returns the lines, for each way to break these words that respects their joints.
+pub fn TwoNibs.breakings(self, words: [Word]) -> List<List<Ruled>> {
+  if words.is_empty() { return [[]] }
+  var found = List<List<Ruled>>()
+  for first in 0..words.size {
+    if not is_whole_line(words[first..]) { continue }
+    for above in @breakings(words[..first]) {
+      found.push(above + [@line_below(above.last(), words[first..])])
+    }
+  }
+
+  found
+}
+
+pub fn fits(rooms: [List<Int>], lines: [Ruled], top: Int) -> Bool {
+  lines.all(
+    line => rooms[Int(line.scale)].get(top + line.top) is some(room) and line.length <= room
+  )
+}
+
+pub fn TwoNibs.most_words(self) -> Size {
+  rooms = @rooms()
+  for count in reverse 1..=@card.words.size {
+    for lines in @breakings(@card.words[..count]) {
+      for top in 0..=@card.height {
+        if fits(rooms, lines, top) { return count }
+      }
+    }
+  }
+
+  0
+}
+
+// Gives what `most_words` does, on a card that's too large to list its breakings.
+pub fn TwoNibs.most_words_by_table(self) -> Size {
+  (words, rooms) = (@card.words, @rooms())
+
+  // `reached[first][top]` is how far the words from `first` can get, on the lines from `top`.
+  var reached = List.filled_by(words.size + 1, first => List.filled(@card.height + 1, first))
+  for first in reverse 0..words.size {
+    for end in first + 1..=words.size {
+      if not is_whole_line(words[first..end]) { continue }
+      line = @line_below(none, words[first..end])
+      pitch = line.bottom + @gap(line.scale, words.get(end)?.scale else line.scale)
+      for top, room in rooms[Int(line.scale)] {
+        if line.length > room { continue }
+        reached[first][top] = max(reached[first][top], reached[end].get(top + pitch) else end)
+      }
+    }
+  }
+
+  reached[0].max() else 0
+}
