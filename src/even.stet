@@ -3,7 +3,9 @@
 // The words should form a copy of the shape, shrunk to the height that their lines take up. A
 // line's *strain* is the square of how far its length is from that copy's width, and the most even
 // block has the least strain per line.
+import ./full_search
 import ./ideal { Ideal }
+import ./mix { Mix }
 import ./sheet { Block, Sheet, Span, can_hold, has_room, is_sound }
 import ./wording { Scale }
 
@@ -27,13 +29,19 @@ pub fn centered(sheet: Sheet, word_count: Size) -> Block? {
   require word_count <= sheet.words.size
   claim if result is some(block) { is_sound(sheet, block) and block.word_count() == word_count }
 
-  if sheet.words[..word_count].any(word => word.scale != sheet.words[0].scale) { return none }
+  mixed = Mix(sheet, word_count)
+  if mixed.passages.size > 1 {
+    scales = try full_search.most_even(sheet, mixed, height => sheet.centered_top(height))
+    found = best_breaks(sheet, Rules.centered(sheet, scales), word_count)
+    return (found else panic("the search fitted the words to these same lines")).block
+  }
 
   var best: Candidate? = none
   for (bound, line_count) in promising_line_counts(sheet, word_count) {
     if best is some(rival) and rival.strain <= bound * rival.block.spans.size { break }
 
-    candidate = best_breaks(sheet, Rules.centered(sheet, line_count), word_count) else continue
+    rules = Rules.centered(sheet, List.filled(line_count, sheet.words[0].scale))
+    candidate = best_breaks(sheet, rules, word_count) else continue
     if best is some(rival) and not candidate.is_more_even_than(rival) { continue }
     best = candidate
   }
@@ -41,13 +49,23 @@ pub fn centered(sheet: Sheet, word_count: Size) -> Block? {
   best?.block
 }
 
-// Evens out the lines of a block without moving them.
+// Evens out the lines of a block without moving it.
 pub fn in_place(sheet: Sheet, poured: Block) -> Block {
   proved require is_sound(sheet, poured)
   claim is_sound(sheet, result) and result.word_count() == poured.word_count()
 
   first = poured.spans.first() else return poured
-  scales = poured.spans.map(span => sheet.words[span.first].scale)
+  var scales = poured.spans.map(span => sheet.words[span.first].scale)
+  mixed = Mix(sheet, poured.word_count())
+  if mixed.passages.size > 1 {
+    height = height_of(sheet, scales)
+    scales = full_search.most_even(sheet, mixed, other => if other == height {
+      first.top
+    } else {
+      none
+    }) else panic("pouring found one block of this height")
+  }
+
   evened = best_breaks(sheet, Rules(sheet, first.top, scales), poured.word_count())
   (evened else panic("the words were poured into these same lines")).block
 }
@@ -58,9 +76,10 @@ pub fn in_place(sheet: Sheet, poured: Block) -> Block {
 fn promising_line_counts(sheet: Sheet, word_count: Size) -> List<(Int, Size)> {
   var found = List<(Int, Size)>()
   for line_count in 1..=word_count {
-    if spare_height(sheet, line_count) < 0 { break }
+    scales = List.filled(line_count, sheet.words[0].scale)
+    if height_of(sheet, scales) > sheet.shape.height.units { break }
 
-    rules = Rules.centered(sheet, line_count)
+    rules = Rules.centered(sheet, scales)
     if rules.most_taken[line_count] < word_count { continue }
 
     // Rounding each line up adds less than one to its share.
@@ -96,8 +115,7 @@ fn Rules.new(sheet: Sheet, top: Int, scales: [Scale]) -> Rules {
     tops.push(tops[row] + pens.pitch(scales[row], scales[row + 1]))
   }
 
-  height = tops[last] + pens.pen(scales[last]).line_height() - top
-  ideal = Ideal(sheet.shape, pens, top, height, (scales[0], scales[last]))
+  ideal = Ideal(sheet.shape, pens, top, height_of(sheet, scales), (scales[0], scales[last]))
   lines = List.filled_by(scales.size, row => Rule {
     top: tops[row],
     scale: scales[row],
@@ -110,16 +128,14 @@ fn Rules.new(sheet: Sheet, top: Int, scales: [Scale]) -> Rules {
   Rules { lines, most_taken }
 }
 
-fn Rules.centered(sheet: Sheet, line_count: Size) -> Rules {
-  Rules(sheet, spare_height(sheet, line_count) / 2, List.filled(line_count, sheet.words[0].scale))
+fn Rules.centered(sheet: Sheet, scales: [Scale]) -> Rules {
+  Rules(sheet, sheet.centered_top(height_of(sheet, scales)), scales)
 }
 
-// Returns the height that this many lines of one scale leave, above and below them together.
-fn spare_height(sheet: Sheet, line_count: Size) -> Int {
-  writer = sheet.pen_at(0)
-  sheet.shape.height.units
-    - line_count * writer.line_height()
-    - (line_count - 1) * writer.line_gap()
+fn height_of(sheet: Sheet, scales: [Scale]) -> Int {
+  var height = sheet.pens.pen(scales[scales.size - 1]).line_height()
+  for row in 1..scales.size { height += sheet.pens.pitch(scales[row - 1], scales[row]) }
+  height
 }
 
 // Whether each of these steps makes a line that fits, and leads to one of the next line's.

@@ -156,3 +156,43 @@ test "with two nibs on a card of a real size, no word overflows needlessly" (see
   large = TwoNibs.draw(Case.draw_large(seed), seed)
   expect large.card.words.size - lay_out_both(large).overflow.size == large.most_words_by_table()
 }
+
+test "with two nibs, the block is centered if it can be, and as even as can be" (seed: u64) {
+  both = each(TwoNibs.draw(Case.draw(seed), seed), TwoNibs.draw_roomy(seed))
+  laid = lay_out_both(both).lines
+  if laid.is_empty() { return }
+
+  (rooms, top, lines) = (both.rooms(), laid[0].top, ruled(both, laid))
+  unevenness = both.unevenness(lines)
+  for other in both.breakings(laid.flat_map(line => line.words)) {
+    if two_nibs.fits(rooms, other, both.centered_top(other)) {
+      expect top == both.centered_top(lines)
+      expect unevenness <= both.unevenness(other)
+    }
+
+    if other.last()?.bottom == lines.last()?.bottom and two_nibs.fits(rooms, other, top) {
+      expect unevenness <= both.unevenness(other)
+    }
+  }
+}
+
+fn Layout.places(self) -> List<(Int, Int)> { @lines.map(line => (line.top, line.length)) }
+
+test "words that are all large are laid out as ordinary ones would be with the partner" (
+  seed: u64,
+) {
+  var both = TwoNibs.draw(Case.draw_large(seed), seed)
+  for edit word in both.card.words { word.scale = :ordinary }
+  expected = lay_out(both.card.shape(), both.at(:large).pens(), both.card.words)
+  for edit word in both.card.words { word.scale = :large }
+  expect lay_out_both(both).places() == expected.places()
+}
+
+test "a nib that's its own partner is as even as it is with nothing large" (seed: u64) {
+  var both = TwoNibs.draw(Case.draw_large(seed), seed)
+  both.partner = both.card.nib
+  mixed = lay_out_both(both).lines.map(line => line.length)
+  for edit word in both.card.words { word.scale = :ordinary }
+  plain = lay_out_both(both).lines.map(line => line.length)
+  expect mixed == plain or both.card.unevenness(mixed) == both.card.unevenness(plain)
+}

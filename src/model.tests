@@ -204,8 +204,10 @@ pub fn Case.spare_height(self, line_count: Int) -> Int {
 // The width of a shrunken copy of the shape, at the middle of one of its lines.
 fn Case.ideal(self, row: Int, line_count: Int) -> Int {
   y = (2 * row + 1) * @height / (2 * line_count)
-  @longest(start => @has_point(start, y)) * line_count * @pitch() / @height
+  @width_at(y) * line_count * @pitch() / @height
 }
+
+pub fn Case.width_at(self, y: Int) -> Int { @longest(start => @has_point(start, y)) }
 
 // The mean square of how far each line is from that width.
 pub fn Case.unevenness(self, lengths: [Int]) -> F64 {

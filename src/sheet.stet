@@ -167,6 +167,8 @@ pub fn Sheet.room(self, scale: Scale, top: Int) -> Int {
     - 2 * max(@shape.inset(top), @shape.inset(top + @pens.pen(scale).line_height()))
 }
 
+pub fn Sheet.centered_top(self, height: Int) -> Int { (@shape.height.units - height) / 2 }
+
 pub fn Sheet.can_end_at(self, end: Size) -> Bool {
   require 1 <= end <= @words.size
 

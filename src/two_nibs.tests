@@ -24,6 +24,14 @@ pub fn TwoNibs.draw(take card: Case, seed: u64) -> TwoNibs {
   TwoNibs { card, partner }
 }
 
+// Returns a card that usually holds several paragraphs, but whose breakings can still be listed.
+pub fn TwoNibs.draw_roomy(seed: u64) -> TwoNibs {
+  var rng = random.stream(seed, 4), card = Case.draw(seed)
+  card.words = Case.draw_large(seed).words.first_items(11)
+  (card.width, card.height) = (rng.between(40, 200), rng.between(60, 300))
+  TwoNibs.draw(card, seed)
+}
+
 pub fn TwoNibs.pens(self) -> Pens {
   Pens { ..@card.pens(), partner: pen.NibSize.units(@partner) }
 }
@@ -98,4 +106,22 @@ pub fn TwoNibs.most_words_by_table(self) -> Size {
   }
 
   reached[0].max() else 0
+}
+
+pub fn TwoNibs.centered_top(self, lines: [Ruled]) -> Int {
+  (@card.height - lines[lines.size - 1].bottom).floor_div(2)
+}
+
+// The mean square of how far each line is from the width, at its middle, of a copy of the shape
+// that runs from half a gap above the block to half a gap below. Heights are in twentieths here.
+pub fn TwoNibs.unevenness(self, lines: [Ruled]) -> F64 {
+  (first, last) = (lines[0], lines[lines.size - 1])
+  copy_top = -@gap(first.scale, first.scale)
+  copy_height = 2 * last.bottom + @gap(last.scale, last.scale) - copy_top
+  total = lines.sum(line => {
+    y = (line.top + line.bottom - copy_top) * @card.height / copy_height
+    (line.length - @card.width_at(y) * copy_height / (2 * @card.height)).pow(2)
+  })
+
+  F64(total) / F64(lines.size)
 }
