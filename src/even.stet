@@ -8,6 +8,13 @@ import ./ideal { Ideal }
 import ./mix { Mix }
 import ./sheet { Block, Sheet, Span, can_hold, has_room, is_sound }
 import ./wording { Scale }
+import ./quick_search
+
+// With both scales, this many words have to get the most even breaks, within a second.
+const max_words_in_full_search = 100
+
+// A longer wording is tried in about as many blocks as would hold this many words between them.
+const words_to_try = 20_000
 
 type Rule { top: Int, scale: Scale, room: Int, ideal: Int }
 
@@ -30,11 +37,7 @@ pub fn centered(sheet: Sheet, word_count: Size) -> Block? {
   claim if result is some(block) { is_sound(sheet, block) and block.word_count() == word_count }
 
   mixed = Mix(sheet, word_count)
-  if mixed.passages.size > 1 {
-    scales = try full_search.most_even(sheet, mixed, height => sheet.centered_top(height))
-    found = best_breaks(sheet, Rules.centered(sheet, scales), word_count)
-    return (found else panic("the search fitted the words to these same lines")).block
-  }
+  if mixed.passages.size > 1 { return centered_mix(sheet, mixed, word_count) }
 
   var best: Candidate? = none
   for (bound, line_count) in promising_line_counts(sheet, word_count) {
@@ -42,6 +45,28 @@ pub fn centered(sheet: Sheet, word_count: Size) -> Block? {
 
     rules = Rules.centered(sheet, List.filled(line_count, sheet.words[0].scale))
     candidate = best_breaks(sheet, rules, word_count) else continue
+    if best is some(rival) and not candidate.is_more_even_than(rival) { continue }
+    best = candidate
+  }
+
+  best?.block
+}
+
+// A search proposes the scale of each line, and the words are then fitted to those lines as usual.
+fn centered_mix(sheet: Sheet, mixed: Mix, word_count: Size) -> Block? {
+  require word_count <= sheet.words.size
+  claim if result is some(block) { is_sound(sheet, block) and block.word_count() == word_count }
+
+  proposals: List<List<Scale>> = if word_count <= max_words_in_full_search {
+    [try full_search.most_even(sheet, mixed, height => sheet.centered_top(height))]
+  } else {
+    quick_search.centered(sheet, mixed, words_to_try.ceil_div(word_count))
+  }
+
+  var best: Candidate? = none
+  for scales in proposals {
+    candidate = best_breaks(sheet, Rules.centered(sheet, scales), word_count)
+      else panic("the search fitted the words to these same lines")
     if best is some(rival) and not candidate.is_more_even_than(rival) { continue }
     best = candidate
   }
@@ -57,7 +82,7 @@ pub fn in_place(sheet: Sheet, poured: Block) -> Block {
   first = poured.spans.first() else return poured
   var scales = poured.spans.map(span => sheet.words[span.first].scale)
   mixed = Mix(sheet, poured.word_count())
-  if mixed.passages.size > 1 {
+  if mixed.passages.size > 1 and poured.word_count() <= max_words_in_full_search {
     height = height_of(sheet, scales)
     scales = full_search.most_even(sheet, mixed, other => if other == height {
       first.top
@@ -83,7 +108,7 @@ fn promising_line_counts(sheet: Sheet, word_count: Size) -> List<(Int, Size)> {
     if rules.most_taken[line_count] < word_count { continue }
 
     // Rounding each line up adds less than one to its share.
-    total = sheet.total_length(word_count, line_count)
+    total = sheet.total_length(0, word_count, line_count)
     share = max(0, (total - rules.lines.sum(line => line.ideal)).abs() / line_count - 1)
     found.push((share * share, line_count))
   }

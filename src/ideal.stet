@@ -12,9 +12,10 @@ pub fn Ideal.new(shape: Shape, pens: Pens, top: Int, height: Int, ends: (Scale, 
   Ideal { shape, twice_top: 2 * top - above, twice_height: 2 * height + above + below }
 }
 
-// Returns the copy's width at the middle of a line.
+// Returns the copy's width at the middle of a line, which is 0 below its foot.
 pub fn Ideal.length(self, top: Int, line_height: Int) -> Int {
   (width, height) = (@shape.width.units, @shape.height.units)
   y = (2 * top + line_height - @twice_top) * height / @twice_height
+  if y > height { return 0 }
   (width - 2 * @shape.inset(y)) * @twice_height / (2 * height)
 }

@@ -134,9 +134,7 @@ fn ruled(both: TwoNibs, lines: [Line]) -> List<Ruled> {
   found
 }
 
-test "with two nibs, every line keeps the rules" (seed: u64) {
-  both = TwoNibs.draw(each(Case.draw(seed), Case.draw_large(seed)), seed)
-  layout = lay_out_both(both)
+fn check_rules(both: TwoNibs, layout: Layout) {
   expect layout.lines.flat_map(line => line.words) + layout.overflow == both.card.words
   for row, expected in ruled(both, layout.lines) {
     line = layout.lines[row]
@@ -145,6 +143,11 @@ test "with two nibs, every line keeps the rules" (seed: u64) {
     expect both.at(line.scale).has_box(line.top, line.start, line.length)
     expect both.card.width - line.length - 2 * line.start is 0 | 1
   }
+}
+
+test "with two nibs, every line keeps the rules" (seed: u64) {
+  both = TwoNibs.draw(each(Case.draw(seed), Case.draw_large(seed)), seed)
+  check_rules(both, lay_out_both(both))
 }
 
 test "with two nibs, no word overflows that could have been fitted" (seed: u64) {
@@ -195,4 +198,15 @@ test "a nib that's its own partner is as even as it is with nothing large" (seed
   for edit word in both.card.words { word.scale = :ordinary }
   plain = lay_out_both(both).lines.map(line => line.length)
   expect mixed == plain or both.card.unevenness(mixed) == both.card.unevenness(plain)
+}
+
+test "past 100 words, a block with two nibs still keeps the rules, and is centered" (seed: u64) {
+  var card = Case { ..Case.draw_large(seed), width: 8000, height: 8000, nib: 20 }
+  card.words = List.filled_by(120, at => card.words[at % card.words.size])
+  card.words[119].joint = :new_line
+  both = TwoNibs.draw(card, seed)
+  layout = lay_out_both(both)
+  check_rules(both, layout)
+  expect layout.overflow == []
+    and layout.lines[0].top == both.centered_top(ruled(both, layout.lines))
 }

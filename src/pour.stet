@@ -88,7 +88,7 @@ fn pour_from(sheet: Sheet, top: Int) -> Block {
 }
 
 // Returns the end of the longest line that can start with this word, or `first` if there's none.
-fn fill_line(sheet: Sheet, top: Int, first: Size) -> Size {
+pub fn fill_line(sheet: Sheet, top: Int, first: Size) -> Size {
   require first < sheet.words.size
   claim result == line_end(sheet, top, first)
 

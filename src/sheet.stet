@@ -149,9 +149,10 @@ pub fn Sheet.length(self, first: Size, end: Size) -> Int {
   @pen_at(first).tenths(@offsets[end] - @offsets[first] - @pens.spacing.word_gap.units)
 }
 
-// Returns the length of this many lines of one scale together, before each is rounded up.
-pub fn Sheet.total_length(self, word_count: Size, line_count: Size) -> Int {
-  @pen_at(0).tenths(@offsets[word_count] - line_count * @pens.spacing.word_gap.units)
+// Returns the length of some words of one scale on this many lines, before each is rounded up.
+pub fn Sheet.total_length(self, first: Size, end: Size, line_count: Size) -> Int {
+  spaces_saved = line_count * @pens.spacing.word_gap.units
+  @pen_at(first).tenths(@offsets[end] - @offsets[first] - spaces_saved)
 }
 
 pub fn Sheet.has_line_at(self, scale: Scale, top: Int) -> Bool {
