@@ -1,7 +1,7 @@
 // The ruling guide, and the sentences that sum up a plan.
 import unicode
 import ./layout { Layout, Line, text_of }
-import ./pen { Nib, Pen, is_just_enough, length_of }
+import ./pen { NibSize, Pen, is_just_enough, length_of }
 import ./plan { Outcome, Plan }
 import ./shape { Millimeters, has_point }
 
@@ -9,7 +9,7 @@ import ./shape { Millimeters, has_point }
 pub const opening = "Ruling guide for the "
 
 const min_off_center: Millimeters = 1
-const headings: List<Text> = ["Line", "Top", "Waist", "Base", "Bottom", "Start", "Length", "Words"]
+const last_headings: List<Text> = ["Top", "Waist", "Base", "Bottom", "Start", "Length", "Words"]
 
 // The tenths of a millimeter that she reads in a cell.
 spec fn reading(cell: Str) -> Int { Millimeters.read(cell)?.units else -1 }
@@ -20,7 +20,8 @@ fn millimeters(tenths: Int) -> Text {
   Millimeters.units(tenths).text()
 }
 
-pub fn nib_name(nib: Nib) -> Text { "{nib.text().without_trailing_zeros()} mm" }
+pub fn nib_number(nib: NibSize) -> Text { nib.text().without_trailing_zeros() }
+pub fn nib_name(nib: NibSize) -> Text { "{nib_number(nib)} mm" }
 
 pub fn verdict(outcome: Outcome) -> Text {
   match outcome {
@@ -88,12 +89,14 @@ pub fn warnings(made: Plan) -> List<Text> {
 pub fn text(made: Plan) -> Text {
   (card, writer) = (made.layout.shape, made.layout.pens.pen(:ordinary))
   (line_height, x_height) = (millimeters(writer.line_height()), millimeters(writer.x_height()))
-  summary: List<Text> = [
+  var summary: List<Text> = [
     "{opening}{nib_name(writer.nib)} nib",
     "Shape: {card.outline.name}, {card.width} mm wide and {card.height} mm high",
     "Line height: {line_height} mm, with an x-height of {x_height} mm",
-    nib_verdict(made),
   ]
+
+  if made.layout.has_large_paragraph() { summary.push(large_lines(made.layout.pens.pen(:large))) }
+  summary.push(nib_verdict(made))
 
   """
     {(summary + warnings(made)).join("\n")}
@@ -105,18 +108,27 @@ pub fn text(made: Plan) -> Text {
     """
 }
 
+fn large_lines(writer: Pen) -> Text {
+  (line_height, x_height) = (millimeters(writer.line_height()), millimeters(writer.x_height()))
+  "Large lines: {nib_name(writer.nib)} nib, {line_height} mm high, with an x-height of {x_height} mm"
+}
+
 fn line_table(laid: Layout) -> Text {
+  first_headings: List<Text> = if laid.has_large_paragraph() { ["Line", "Nib"] } else { ["Line"] }
+  headings = first_headings + last_headings
   unicode.format_table([headings] + rows(laid), List.filled(headings.size - 1, unicode.Align.right))
 }
 
 // Whether a row's cells, in the order of the headings, are right for this line.
 spec fn is_ruling(cells: [Text], laid: Layout, line: Line) -> Bool {
-  if cells.size != 8 { return false }
-  (top, waist, base) = (reading(cells[1]), reading(cells[2]), reading(cells[3]))
-  (bottom, start, length) = (reading(cells[4]), reading(cells[5]), reading(cells[6]))
+  at = if laid.has_large_paragraph() { 2 } else { 1 }
+  if cells.size != at + 7 { return false }
+  (top, waist, base) = (reading(cells[at]), reading(cells[at + 1]), reading(cells[at + 2]))
+  (bottom, start, length) = (reading(cells[at + 3]), reading(cells[at + 4]), reading(cells[at + 5]))
   nib = if line.scale is :large { laid.pens.partner } else { laid.pens.nib }
   spacing = laid.pens.spacing
 
+  is_named = at == 1 or cells[1] == nib_number(nib)
   is_placed = top == line.top and start == line.start
   has_room_for_letters = is_just_enough(waist - top, spacing.ascender, nib)
     and is_just_enough(base - waist, spacing.x_height, nib)
@@ -126,23 +138,25 @@ spec fn is_ruling(cells: [Text], laid: Layout, line: Line) -> Bool {
     and has_point(laid.shape, start + length, top)
     and has_point(laid.shape, start, bottom)
     and has_point(laid.shape, start + length, bottom)
-  is_placed and has_room_for_letters and is_in_shape
+  is_named and is_placed and has_room_for_letters and is_in_shape
 }
 
 fn rows(laid: Layout) -> List<List<Text>> {
   claim result.size == laid.lines.size
   claim every at, line in laid.lines {
-    is_ruling(result[at], laid, line) and result[at][7] == text_of(line.words)
+    is_ruling(result[at], laid, line) and result[at].last() == text_of(line.words)
   }
 
-  List.filled_by(laid.lines.size, at => row(laid, at))
+  names_nib = laid.has_large_paragraph()
+  List.filled_by(laid.lines.size, at => row(laid, at, names_nib))
 }
 
-fn row(laid: Layout, at: Size) -> List<Text> {
+fn row(laid: Layout, at: Size, names_nib: Bool) -> List<Text> {
   line = laid.lines[at]
   writer = laid.pens.pen(line.scale)
   waist = line.top + writer.ascender()
   base = waist + writer.x_height()
   lengths = [line.top, waist, base, line.top + writer.line_height(), line.start, line.length]
-  ["{at + 1}"] + lengths.map(millimeters) + [text_of(line.words)]
+  nib: List<Text> = if names_nib { [nib_number(writer.nib)] } else { [] }
+  ["{at + 1}"] + nib + lengths.map(millimeters) + [text_of(line.words)]
 }

@@ -2,6 +2,7 @@ import ./design { Design }
 import ./model { Case }
 import ./samples { invitation, tight_diamond, two_letters }
 import ./shape { Shape }
+import ./two_nibs { TwoNibs }
 
 fn guide_for(card: Design) -> Text {
   :planned(made) = plan.make(card) else panic("there's no plan")
@@ -103,4 +104,29 @@ test "a line that's ruled from the printed numbers fits the shape and its words"
   }
 
   expect next_word + laid.overflow.size == card.words.size
+}
+
+test "with a large paragraph, each row names its own nib and is ruled for it" (seed: u64) {
+  both = TwoNibs.draw_roomy(seed)
+  words = both.card.words
+  table = line_table(layout.lay_out(both.card.shape(), both.pens(), words))
+  has_large = words.any(word => word.scale is :large)
+  expect table.words().get(1) == if has_large { "Nib" } else { "Top" }
+  if not has_large { return }
+
+  var next_word = 0
+  for row in table.lines()[1..] {
+    cells = row.words().list()
+    [top, waist, base, bottom, start, length] = cells[2..8].map(
+      cell => cell.replace(".", "").to_int() else -1
+    ) else panic("a row has six lengths")
+    line = words[next_word..next_word + cells.size - 8]
+    next_word += line.size
+
+    card = both.at(line[0].scale)
+    expect NibSize.read(cells[1])?.units == card.nib and cells[8..].join(" ") == text_of(line)
+    expect waist - top == card.tenths(card.ascender) and base - waist == card.tenths(card.x_height)
+    expect bottom - top == card.line_height() and length == card.length(line)
+    expect card.has_box(top, start, length)
+  }
 }

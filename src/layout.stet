@@ -51,6 +51,10 @@ pub spec fn all_words(laid: Layout) -> [Word] {
   laid.lines.flat_map(line => line.words) + laid.overflow
 }
 
+pub fn Layout.has_large_paragraph(self) -> Bool {
+  @lines.any(line => line.scale is :large) or @overflow.any(word => word.scale is :large)
+}
+
 // Returns how many words would overflow, which is much quicker than laying them out.
 pub fn words_over(shape: Shape, pens: Pens, words: [Word]) -> Size {
   proved require are_paragraphs(words)
