@@ -28,6 +28,8 @@ pub fn verdict(outcome: Outcome) -> Text {
     :no_words => "There's no wording yet."
     :unmeasured(letters) => "These letters need a width: {letters.join(" ")}"
     :no_nibs => "There are no nibs to try."
+    :no_partner(lack) =>
+      "The {nib_name(lack.nib)} nib needs a partner of at least {nib_name(lack.needed)}."
     :planned(made) => nib_verdict(made)
   }
 }

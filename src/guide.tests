@@ -1,6 +1,6 @@
 import ./design { Design }
 import ./model { Case }
-import ./samples { invitation, tight_diamond, two_letters }
+import ./samples { even_letters, invitation, large_names, tight_diamond, two_letters }
 import ./shape { Shape }
 import ./two_nibs { TwoNibs }
 
@@ -129,4 +129,101 @@ test "with a large paragraph, each row names its own nib and is ruled for it" (s
     expect bottom - top == card.line_height() and length == card.length(line)
     expect card.has_box(top, start, length)
   }
+}
+
+test "the names are ruled for the partner nib" {
+  expect guide_for(large_names()) == """
+    Ruling guide for the 1 mm nib
+    Shape: oval, 140.0 mm wide and 100.0 mm high
+    Line height: 11.0 mm, with an x-height of 5.0 mm
+    Large lines: 1.5 mm nib, 16.5 mm high, with an x-height of 7.5 mm
+    Your largest nib that works is 1 mm.
+
+    All in mm. Measure Top, Waist, Base and Bottom down from the top of the box
+    around the shape, and Start from its left side.
+
+    Line  Nib   Top  Waist  Base  Bottom  Start  Length  Words
+       1    1  14.0   17.0  22.0    25.0   22.7    94.5  Together with their families
+       2  1.5  26.5   31.0  38.5    43.0   52.7    34.5  Ann Lee
+       3    1  44.5   47.5  52.5    55.5   65.0    10.0  and
+       4  1.5  57.0   61.5  69.0    73.5   44.8    50.3  Tom Okafor
+       5    1  75.0   78.0  83.0    86.0   25.0    90.0  invite you to their wedding
+
+    """
+}
+
+// Returns the cells below one of the table's headings.
+fn column(printed: Str, heading: Str) -> Text {
+  table = printed.split_text("\n\n").last() else panic("there's always a part")
+  cells = table.lines().map(line => line.words().list())
+  at = cells[0].find(heading) else panic("there's no such column")
+  cells[1..].map(row => row[at]).join(" ")
+}
+
+test "a greater ratio takes a larger partner" {
+  var card = large_names()
+  card.hand.spacing.large_times = 1.51
+  expect column(guide_for(card), "Nib") == "0.75 1.5 0.75 1.5 0.75"
+  expect column(guide_for(card), "Top") == "17.9 27.8 45.8 55.7 73.7"
+
+  card.hand.spacing.large_times = 2.01
+  expect column(guide_for(card), "Nib") == "0.75 2 0.75 2 0.75"
+  expect column(guide_for(card), "Top") == "11.4 21.8 45.8 56.2 80.2"
+}
+
+fn two_nib_diamond(wording: Str) -> Design {
+  Design { ..tight_diamond(wording, 5), nibs: [1, 1.5] }
+}
+
+test "a large paragraph breaks into lines like any other" {
+  printed = guide_for(two_nib_diamond("b\n^aaaaa aaaaa\nb"))
+  expect column(printed, "Nib") == "1 1.5 1.5 1"
+  expect column(printed, "Top") == "20.2 32.7 50.7 68.7"
+  expect column(printed, "Length") == "3.0 40.5 40.5 3.0"
+}
+
+test "a large paragraph overflows without its mark" {
+  printed = guide_for(two_nib_diamond("b\n^aaaaa~aaaaa\nb"))
+  expect printed.contains("""
+    Large lines: 1.5 mm nib, 16.5 mm high, with an x-height of 7.5 mm
+    None of your nibs takes all of the words.
+    OVERFLOW of 3 words with the 1 mm nib: aaaaa aaaaa b
+
+    """)
+  expect column(printed, "Top") == "44.5" and column(printed, "Words") == "b"
+}
+
+test "a block of both sizes is moved if it has to be, with a warning" {
+  printed = guide_for(two_nib_diamond("^aaaaaaaaaa\nb"))
+  expect column(printed, "Top") == "40.9 58.9" and column(printed, "Bottom") == "57.4 69.9"
+  expect column(printed, "Length") == "81.8 3.0"
+  expect printed.lines()[5] == "To fit, the words are 5.4 mm below center."
+  expect guide_for(two_nib_diamond("b\n^aaaaaaaaaa")).contains("are 5.4 mm above center.")
+}
+
+test "a wording that's all large is still named for the ordinary nib" {
+  printed = guide_for(even_letters("^Ann"))
+  expect printed.starts_with("Ruling guide for the 1.5 mm nib\n")
+  expect printed.contains("Your largest nib that works is 1.5 mm.")
+  expect printed.ends_with("\n   1  2.5  36.2   43.7  56.2    63.7   57.5    25.0  Ann\n")
+}
+
+test "a nib only needs a partner if a paragraph is large" {
+  card = Design { ..large_names(), nibs: [0.75] }
+  expect verdict(plan.make(card)) == "The 0.75 mm nib needs a partner of at least 1.13 mm."
+
+  printed = guide_for(Design { ..card, wording: card.wording.replace("^", "") })
+  expect printed.contains("Your largest nib that works is 0.75 mm.")
+  expect not printed.contains("Nib") and not printed.contains("Large lines")
+}
+
+test "the partner that's needed may be wider than any nib can be" {
+  var card = Design { ..large_names(), nibs: [100] }
+  card.hand.spacing.large_times = 10
+  expect verdict(plan.make(card)) == "The 100 mm nib needs a partner of at least 1000 mm."
+}
+
+test "a ^ that isn't a mark needs a width" {
+  card = even_letters(each("to ^Ann", "^ Ann", "^^Ann", "to~\n^Ann"))
+  expect verdict(plan.make(card)) == "These letters need a width: ^"
 }

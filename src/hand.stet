@@ -121,7 +121,9 @@ pub fn Hand.borrowed(self, tokens: [Token]) -> List<Text> {
 
 pub spec fn are_same_words(words: [Word], tokens: [Token]) -> Bool {
   words.size == tokens.size and every at, word in words {
-    word.text == tokens[at].text and word.joint == tokens[at].joint
+    word.text == tokens[at].text
+      and word.joint == tokens[at].joint
+      and word.scale == tokens[at].scale
   }
 }
 
@@ -143,7 +145,12 @@ pub fn Hand.measure(self, tokens: [Token]) -> List<Word> {
 
   unmeasured = letters_in(tokens).filter(letter => @width(letter) is none)
   if not unmeasured.is_empty() { fail Unmeasured { letters: unmeasured } }
-  tokens.map(token => Word { text: token.text, joint: token.joint, width: @word_width(token.text) })
+  tokens.map(token => Word {
+    text: token.text,
+    joint: token.joint,
+    scale: token.scale,
+    width: @word_width(token.text),
+  })
 }
 
 fn Hand.word_width(self, text: Str) -> Size {

@@ -98,7 +98,8 @@ pub fn nibs(edit editor: App) {
 fn trial_text(outcome: Outcome, at: Size) -> Text {
   :planned(made) = outcome else return ""
   trial = made.trials[at]
-  if trial.words_over > 0 { return "{trial.words_over.with_noun("word", "words")} over" }
+  over = trial.words_over else return ""
+  if over > 0 { return "{over.with_noun("word", "words")} over" }
   if made.largest == trial.nib { "largest that works" } else { "works" }
 }
 

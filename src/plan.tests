@@ -1,4 +1,4 @@
-import ./samples { invitation, two_letters }
+import ./samples { invitation, large_names, two_letters }
 import ./shape { Outline, Shape }
 
 fn planned(card: Design) -> Plan {
@@ -8,7 +8,7 @@ fn planned(card: Design) -> Plan {
 
 test "the largest nib that works is recommended and used, in whatever order they're listed" {
   plan = planned(Design { ..invitation(), nibs: [1, 2.5, 1.25, 0.5, 2] })
-  expect plan.trials.map(trial => trial.words_over > 0) == [false, true, false, false, true]
+  expect plan.trials.map(trial => trial.words_over != 0) == [false, true, false, false, true]
   expect plan.largest == 1.25 and plan.layout.pens.nib == 1.25 and plan.layout.overflow == []
 }
 
@@ -20,7 +20,7 @@ test "a chosen nib is used even if it overflows" {
 test "if no nib works, the smallest shows the overflow" {
   plan = planned(Design { ..invitation(), nibs: [3, 2, 2.5] })
   expect plan.largest is none and plan.layout.pens.nib == 2
-  expect plan.layout.overflow.size == plan.trials[1].words_over > 0
+  expect plan.trials[1].words_over == plan.layout.overflow.size and plan.layout.overflow.size > 0
 }
 
 test "if the shape is lower than one line, every word overflows" {
@@ -79,4 +79,47 @@ test "the extremes of every size can be planned" {
 
   laid = planned(card).layout
   expect laid.lines.sum(line => line.words.size) + laid.overflow.size == 6
+}
+
+test "a partner is the smallest nib that's wide enough, compared exactly and in any order" {
+  var card = Design { nibs: [2.5, 1, 1.13, 2, 0.75, 1.5, 1.12, 1.5] }
+  expect card.nibs.map(nib => partner.of(card, nib)) == [none, 1.5, 2, none, 1.13, 2.5, 2, 2.5]
+  card.hand.spacing.large_times = 1.51
+  expect partner.of(card, 1) == 2
+  card.hand.spacing.large_times = 1
+  expect card.nibs.all(nib => partner.of(card, nib) == nib)
+}
+
+test "with a large paragraph, each nib is tried with its partner" {
+  plan = planned(large_names())
+  expect plan.trials.map(trial => trial.words_over) == [0, 0, 0, 7, none, none]
+  expect plan.largest == 1 and plan.layout.pens.partner == 1.5
+}
+
+test "the mark needs no width, and isn't listed as a letter" {
+  expect not large_names().alphabet().has("^")
+}
+
+test "with no large paragraph, it doesn't matter how large one would be" {
+  var card = invitation()
+  card.hand.spacing.large_times = each(1, 10)
+  expect planned(card).trials == planned(invitation()).trials
+  expect planned(card).layout.lines == planned(invitation()).layout.lines
+}
+
+test "the extremes of every size can be planned with large paragraphs" {
+  var card = two_letters("no on~no\n^noon o\nn\n^o")
+  card.shape = Shape { outline: each(Outline.all), width: each(1, 5000), height: each(1, 5000) }
+  card.nibs = [each(0.01, 10), 100]
+  card.hand.widths["n"] = each(0.01, 100)
+  card.hand.spacing = hand.Spacing {
+    ascender: 0,
+    x_height: each(0.01, 100),
+    descender: 0,
+    line_gap: each(0, 100),
+    large_times: 10,
+  }
+
+  laid = planned(card).layout
+  expect laid.lines.sum(line => line.words.size) + laid.overflow.size == 7
 }

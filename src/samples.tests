@@ -24,3 +24,17 @@ pub fn tight_diamond(wording: Str, a_width: Extent = 8) -> Design {
     hand: Hand { widths: Map.of_pairs([("a", a_width), ("b", 3)]) },
   }
 }
+
+// The usual card, with every plain letter 3 wide.
+pub fn even_letters(wording: Str) -> Design {
+  letters = "abcdefghijklmnopqrstuvwxyzABCDEFGHIJKLMNOPQRSTUVWXYZ"
+  var card = Design { wording }
+  for letter in letters.chars { card.hand.widths["{letter}"] = 3 }
+  card
+}
+
+pub fn large_names() -> Design {
+  even_letters(
+    "Together with their families\n^Ann~Lee\nand\n^Tom~Okafor\ninvite you to their wedding"
+  )
+}

@@ -8,7 +8,7 @@ pub type Joint = space | new_line | tie
 // Which nib a paragraph is written with: the ordinary one, or its partner.
 pub type Scale = ordinary | large
 
-pub data Token { text: Text, joint: Joint }
+pub data Token { text: Text, joint: Joint, scale: Scale = :ordinary }
 
 // Returns none for a character that's part of a word.
 table joint_of(char: Char) -> Joint? {
@@ -76,7 +76,7 @@ spec fn is_joined(token: Token, chars: [Char], end: Int, number: Int) -> Bool {
 
 // Where several marks stand between two words, the strongest counts. Nothing follows the last word,
 // so its joint is always a new line.
-pub fn split(wording: Str) -> List<Token> {
+pub fn runs_of_ink(wording: Str) -> List<Token> {
   spec typed = visible_chars(wording)
   claim result.size == words_before(typed, typed.size)
   claim every at, token in result { is_spelled(token, typed, typed.size, at + 1) }
@@ -102,5 +102,54 @@ pub fn split(wording: Str) -> List<Token> {
   }
 
   if edit tokens.last() is some(last) { last.joint = :new_line }
+  tokens
+}
+
+spec fn starts_paragraph(runs: [Token], at: Int) -> Bool {
+  not (runs.get(at - 1) is some(before) and before.joint is not :new_line)
+}
+
+spec fn has_large_mark(runs: [Token], at: Int) -> Bool {
+  starts_paragraph(runs, at)
+    and runs.get(at) is some(run)
+    and run.text.size > 1
+    and run.text[0] == '^'
+}
+
+// Whether this word is its run of ink without any mark, at the scale of its paragraph.
+spec fn is_read(tokens: [Token], runs: [Token], at: Int) -> Bool {
+  token = tokens.get(at) else return false
+  run = runs.get(at) else return false
+  token.joint == run.joint
+    and token.text.bytes == run.text.bytes[if has_large_mark(runs, at) { 1 } else { 0 }..]
+    and if starts_paragraph(runs, at) {
+      (token.scale is :large) == has_large_mark(runs, at)
+    } else {
+      token.scale == tokens[at - 1].scale
+    }
+}
+
+// A paragraph is large if its first word begins with ^ and has more after it. That mark is dropped.
+pub fn split(wording: Str) -> List<Token> {
+  spec typed = runs_of_ink(wording)
+  claim result.size == typed.size
+  claim every at in 0..result.size { is_read(result, typed, at) }
+
+  runs = runs_of_ink(wording)
+  var tokens = List<Token>()
+  for done, run in runs {
+    invariant tokens.size == done and every at in 0..done { is_read(tokens, runs, at) }
+
+    token = if tokens.last() is some(before) and before.joint is not :new_line {
+      Token { ..run, scale: before.scale }
+    } else if run.text.strip_prefix("^") is some(rest) and not rest.is_empty() {
+      Token { text: rest, joint: run.joint, scale: :large }
+    } else {
+      Token { ..run, scale: :ordinary }
+    }
+
+    tokens.push(token)
+  }
+
   tokens
 }

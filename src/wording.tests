@@ -40,5 +40,28 @@ test "the words come back once and in order, with their joints" (joints: List<Jo
 test "any text splits into its runs of letters" (wording: Text) {
   visible = wording.char_list().filter(char => not is_invisible(char))
   spaced = unicode.nfc(visible.map(char => "{char}").join("")).replace("~", " ")
-  expect split(wording).map(token => token.text) == unicode.words(spaced).map(word => "{word}")
+  expect runs_of_ink(wording).map(token => token.text)
+    == unicode.words(spaced).map(word => "{word}")
+}
+
+// Writes the large words in capitals.
+fn scales(wording: Str) -> Text {
+  split(wording)
+    .map(token => if token.scale is :large { token.text.upper_ascii() } else { token.text })
+    .join(" ")
+}
+
+test "a mark makes its whole paragraph large, and no more" {
+  expect scales("^ann lee\nand\n  ^tom~okafor\n^x\nat noon") == "ANN LEE and TOM OKAFOR X at noon"
+  expect scales(each(" ^ann", "~^ann", "\u{feff}^ann", "^\u{200b}ann")) == "ANN"
+}
+
+test "a tie joins two paragraphs" {
+  expect scales("^ann~\nlee\nand") == "ANN LEE and"
+  expect scales("to~\n^ann") == "to ^ann"
+}
+
+test "any other ^ is a letter" {
+  expect scales("to ^ann\n^ ann\n^~ann\na^\n^") == "to ^ann ^ ann ^ ann a^ ^"
+  expect scales("^^ann ^lee\n^^") == "^ANN ^LEE ^"
 }
