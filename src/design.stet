@@ -20,6 +20,10 @@ pub Design is Json { is_saved = true }
 
 pub fn Design.used_letters(self) -> List<Text> { hand.letters_in(wording.split(@wording)) }
 
+pub fn Design.has_large_paragraph(self) -> Bool {
+  wording.split(@wording).any(token => token.scale is :large)
+}
+
 // Returns the usual letters, and then any others that she has used or measured.
 pub fn Design.alphabet(self) -> List<Text> {
   var letters = Set.of(usual_letters.char_list().map(char => "{char}"))

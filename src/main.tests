@@ -448,6 +448,55 @@ test "words that are off center are still a success for --print" with scenarios 
   })
 }
 
+test "with large names, --print's exit code follows the nib and its partner" with scenarios {
+  scenarios.run(main, autostart: false, () => {
+    card = samples.large_names()
+    write_file("a.json", design_file.to_json(card))
+    expect run_command("a.json --print").exit_code == 0
+
+    write_file("a.json", design_file.to_json(design.Design { ..card, chosen_nib: 1.5 }))
+    over = run_command("a.json --print")
+    expect over.exit_code == 3
+    expect over.stdout.contains(
+      "OVERFLOW of 7 words with the 1.5 mm nib: Tom Okafor invite you to their wedding\n"
+    )
+  })
+}
+
+test "a nib with no partner gets no guide" with scenarios {
+  scenarios.run(main, autostart: false, () => {
+    write_file("a.json", design_file.to_json(design.Design {
+      ..samples.large_names(),
+      chosen_nib: 2,
+    }))
+
+    expect run_command("a.json --print") == scenarios.CommandResult {
+      exit_code: 1,
+      stderr: "wordshape: The 2 mm nib needs a partner of at least 3 mm.\n",
+    }
+
+    press(open_editor("a.json"), "\x07", "no guide was saved")
+    expect read_file("ruling-guide.txt") is none
+  })
+}
+
+test "an older design keeps the size of large lines that's typed into it" with scenarios {
+  scenarios.run(main, autostart: false, () => {
+    older = json.encode(samples.large_names()).replace(`,"large_times":1.50`, "")
+    expect not older.contains("large_times")
+    write_file("a.json", older)
+    editor = open_editor("a.json")
+    press(editor, "\t\t\t\x1b[F0.99\r", "Large lines, times can't be 0.99.")
+    press(editor, "1.51\r\t", "1 mm with 2 mm     3 words over")
+    press(editor, "\x07", "Saved the ruling guide")
+    expect leave(editor, :ctrl_q) == 0
+
+    printed = run_command("a.json --print").stdout
+    expect printed.starts_with("Ruling guide for the 0.75 mm nib\n")
+    expect read_file("ruling-guide.txt") == printed
+  })
+}
+
 test "a zero-width joiner or non-joiner doesn't change the guide" with scenarios {
   scenarios.run(main, autostart: false, () => {
     var card = design.Design { wording: "Auflage" }

@@ -4,7 +4,10 @@ import extra/tui { Style }
 import ./app { App }
 import ./fields { Field }
 import ./guide
-import ./plan { Outcome }
+import ./partner
+import ./pen { Nib }
+import ./plan { Outcome, Trial }
+import ./design
 
 fn hint(text: Str) { ui.text(text, style: ui.theme().muted) }
 
@@ -21,7 +24,7 @@ pub fn wording(edit editor: App) {
   }))
 
   if typed != editor.card.wording { editor.change((edit card) => card.wording = typed) }
-  hint("Ann~Lee ties words together.\nEnter forces a new line.")
+  hint("Ann~Lee ties words together.\nEnter forces a new line.\n^Ann starts a large paragraph")
 }
 
 pub fn shape(edit editor: App) {
@@ -82,11 +85,12 @@ fn field_text(editor: App, at: Size, field: Field) -> Text {
 }
 
 pub fn nibs(edit editor: App) {
-  listed = editor.card.nibs
+  (listed, has_large) = (editor.card.nibs, editor.card.has_large_paragraph())
   editor.selected = ui.list("nibs", listed.size, editor.selected, at => {
     nib = listed[at]
     mark = if editor.card.chosen_nib == nib { "*" } else { " " }
-    ui.label("{mark}{guide.nib_name(nib).pad_start(8)}  {trial_text(editor.outcome, at)}")
+    pairing = if has_large { partner_text(editor.card, nib) } else { "" }
+    ui.label("{mark}{guide.nib_name(nib).pad_start(8)}{pairing}  {trial_text(editor.outcome, at)}")
   })
 
   if ui.is_pressed(:char(' ')) { editor.choose_nib() }
@@ -95,12 +99,23 @@ pub fn nibs(edit editor: App) {
   hint("Type its width, then Enter.\nSpace choose (*) or let go\nDel remove")
 }
 
+fn partner_text(card: design.Design, nib: Nib) -> Text {
+  other = partner.of(card, nib) else return " has no partner"
+  " with {guide.nib_name(other).pad_end(7)}"
+}
+
 fn trial_text(outcome: Outcome, at: Size) -> Text {
-  :planned(made) = outcome else return ""
-  trial = made.trials[at]
+  match outcome {
+    :planned(made) => how_it_fares(made.trials[at], made.largest)
+    :no_partner(lack) => how_it_fares(lack.trials[at], lack.largest)
+    :no_words | :unmeasured(_) | :no_nibs => ""
+  }
+}
+
+fn how_it_fares(trial: Trial, largest: Nib?) -> Text {
   over = trial.words_over else return ""
   if over > 0 { return "{over.with_noun("word", "words")} over" }
-  if made.largest == trial.nib { "largest that works" } else { "works" }
+  if largest == trial.nib { "largest that works" } else { "works" }
 }
 
 pub fn ruling_guide(outcome: Outcome) {

@@ -12,6 +12,7 @@ const good = Style { color: :green, bold: true }
 const bad = Style { color: :red, bold: true }
 const caution = Style { color: :yellow }
 const page_width = 33
+const page_width_with_partners = 46
 
 pub fn show(edit editor: App) {
   ui.intercept_keys(event => take_key(edit editor, event))
@@ -99,8 +100,10 @@ fn page_titles(current: Page) {
 }
 
 fn beside_preview(edit editor: App, page: fn(edit App)) {
+  shows_partners = editor.page is :nibs and editor.card.has_large_paragraph()
+  width = if shows_partners { page_width_with_partners } else { page_width }
   ui.row(height: :fill, () => {
-    ui.panel(editor.page.title, width: :fixed(page_width), () => page(edit editor))
+    ui.panel(editor.page.title, width: :fixed(width), () => page(edit editor))
     ui.panel(preview_title(editor), width: :fill, () => ui.canvas((edit frame) => {
       if editor.outcome is :planned(made) {
         preview.draw_layout(edit frame, made.layout)

@@ -1,6 +1,6 @@
 import random
 import ./design { Design }
-import ./samples { invitation, two_letters }
+import ./samples { invitation, large_names, two_letters }
 import ./hand
 import ./fields
 import ./shape
@@ -470,6 +470,44 @@ test "Space lays the words out for one nib, and again goes back to the largest t
   expect desk.press(" ").contains("oval, 1.5 mm nib")
 }
 
+test "the Wording page explains the mark, and a paragraph is large as soon as it's typed" {
+  var desk = Desk(two_letters("no"))
+  expect desk.press("").contains("^Ann starts a large paragraph")
+  expect desk.press("\r^").contains("These letters need a width: ^")
+  expect desk.press("on").contains("Your largest nib that works is 1 mm.")
+}
+
+test "with a large paragraph, each nib shows its partner, whichever is chosen" {
+  var desk = Desk(large_names())
+  _ = desk.turn_to(:nibs)
+  screen = desk.press(each("", " ", "\x1b[F ", "-0.6\r"))
+  expect desk.editor.card.nibs.size == 6
+  for row in [
+    " 0.5 mm with 0.75 mm  works",
+    "0.75 mm with 1.5 mm   works",
+    "   1 mm with 1.5 mm   largest that works",
+    " 1.5 mm with 2.5 mm   7 words over",
+    "   2 mm has no partner",
+    " 2.5 mm has no partner",
+  ] {
+    expect screen.contains(row)
+  }
+}
+
+test "with no large paragraph, the Nibs page has no partners" {
+  var desk = Desk(invitation())
+  screen = desk.turn_to(:nibs)
+  expect not screen.contains("mm with") and not screen.contains("partner")
+}
+
+test "a chosen nib with no partner says so on every page, until one is added" {
+  var desk = Desk(Design { ..large_names(), chosen_nib: 2 })
+  expect desk.turn_to(each(Page.all)).contains("The 2 mm nib needs a partner of at least 3 mm.")
+  _ = desk.turn_to(:nibs)
+  screen = desk.press("3\r")
+  expect screen.contains("2 mm with 3 mm") and not screen.contains("needs a partner")
+}
+
 const any_keys: [Str] = [
   "\t",
   "\x1b[Z",
@@ -491,6 +529,7 @@ const any_keys: [Str] = [
   "-",
   " ",
   "~",
+  "^",
   "a",
   "d",
   "n",
@@ -501,7 +540,7 @@ const any_keys: [Str] = [
 test "whatever is pressed, the screen is drawn and its plan is up to date" (seed: u64) {
   var rng = random.new(seed)
   card = Design {
-    ..two_letters("no on"),
+    ..two_letters(each("no on", "no\n^on")),
     shape: shape.Shape { outline: :oval, width: 30, height: 15 },
   }
 
