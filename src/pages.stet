@@ -7,7 +7,7 @@ import ./guide
 import ./partner
 import ./pen { Nib }
 import ./plan { Outcome, Trial }
-import ./design
+import ./design { Design }
 
 fn hint(text: Str) { ui.text(text, style: ui.theme().muted) }
 
@@ -99,7 +99,7 @@ pub fn nibs(edit editor: App) {
   hint("Type its width, then Enter.\nSpace choose (*) or let go\nDel remove")
 }
 
-fn partner_text(card: design.Design, nib: Nib) -> Text {
+fn partner_text(card: Design, nib: Nib) -> Text {
   other = partner.of(card, nib) else return " has no partner"
   " with {guide.nib_name(other).pad_end(7)}"
 }

@@ -6,20 +6,26 @@ import ./layout { Layout, Line, text_of }
 import ./shape { Shape }
 
 const outline_style = Style { color: :cyan }
-const line_style = Style { reverse: true }
 const blank_braille = 0x2800
 const dot_bits = [[0x01, 0x08], [0x02, 0x10], [0x04, 0x20], [0x40, 0x80]]
 
 // Where the shape's box is in the frame, in dots.
 type Viewport { shape: Shape, left: Int, top: Int, width: Int, height: Int }
 
-// Returns the largest centered viewport that keeps the shape's proportions.
-fn Viewport.new(shape: Shape, frame: Frame) -> Viewport {
-  max_width = frame.columns * 2
+// Returns the largest centered viewport that keeps the shape's proportions, and leaves `margin`
+// columns at each side.
+fn Viewport.new(shape: Shape, frame: Frame, margin: Int = 0) -> Viewport {
+  max_width = max(frame.columns - 2 * margin, 0) * 2
   max_height = frame.rows * 4
   width = min(max_width, (max_height * shape.width.units).ceil_div(shape.height.units))
   height = min(max_height, (max_width * shape.height.units).ceil_div(shape.width.units))
-  Viewport { shape, left: (max_width - width) / 2, top: (max_height - height) / 2, width, height }
+  Viewport {
+    shape,
+    left: (frame.columns * 2 - width) / 2,
+    top: (max_height - height) / 2,
+    width,
+    height,
+  }
 }
 
 fn Viewport.dot_x(self, x: Int) -> Int { @left + x * @width / @shape.width.units }
@@ -67,16 +73,12 @@ pub fn draw_outline(edit frame: Frame, shape: Shape) {
 
 // Shows each line's words if every line has a row of its own, and otherwise a stroke for each line.
 pub fn draw_layout(edit frame: Frame, laid: Layout) {
-  view = Viewport(laid.shape, frame)
+  view = Viewport(laid.shape, frame, margin: if laid.has_large_paragraph() { 1 } else { 0 })
   var dots = outline_dots(view)
   middles = laid.lines.map(line => line.top + laid.pens.pen(line.scale).line_height() / 2)
   has_own_rows = are_rows_apart(view, middles)
   if not has_own_rows {
-    for at, line in laid.lines {
-      for x in view.dot_x(line.start)..view.dot_x(line.start + line.length) {
-        dots.set(x, view.dot_y(middles[at]))
-      }
-    }
+    for at, line in laid.lines { draw_stroke(edit dots, view, line, view.dot_y(middles[at])) }
   }
 
   dots.paint(edit frame, outline_style)
@@ -84,6 +86,22 @@ pub fn draw_layout(edit frame: Frame, laid: Layout) {
     for at, line in laid.lines {
       draw_words(edit frame, view, line, view.dot_y(middles[at]) / 4)
     }
+  }
+
+  for at, line in laid.lines {
+    if line.scale is :large { point_at_row(edit frame, view.dot_y(middles[at]) / 4) }
+  }
+}
+
+fn point_at_row(edit frame: Frame, row: Int) {
+  frame.put(0, row, "▸", Style {})
+  frame.put(frame.columns - 1, row, "◂", Style {})
+}
+
+fn draw_stroke(edit dots: Dots, view: Viewport, line: Line, y: Int) {
+  for x in view.dot_x(line.start)..view.dot_x(line.start + line.length) {
+    dots.set(x, y)
+    if line.scale is :large { dots.set(x, y + 1) }
   }
 }
 
@@ -108,7 +126,7 @@ fn draw_words(edit frame: Frame, view: Viewport, line: Line, row: Int) {
   var column = 0
   for letter in unicode.graphemes(padded) {
     is_on_line = 0 <= column - (width - columns) / 2 < columns
-    frame.put(left + column, row, letter, if is_on_line { line_style } else { Style {} })
+    frame.put(left + column, row, letter, Style { reverse: is_on_line, bold: line.scale is :large })
     column += unicode.display_width(letter)
   }
 }

@@ -52,6 +52,25 @@ test "lines that are too close for a row each are drawn as strokes" {
   expect layout_picture(small_diamond(), (8, 3)) == ["  ⡠⢊⠑⢄", " ⢎ ⠤⠄ ⡱", "  ⠑⢌⡠⠊"]
 }
 
+fn large_in_middle() -> Design { Design { ..small_diamond(), wording: "no\n^no~on\non" } }
+
+test "a large line's row is pointed at, and its mark isn't shown" {
+  expect layout_picture(large_in_middle(), (16, 7)) == [
+    "      ⡠⠊⠑⢄",
+    "    ⡠⠊ no ⠑⢄",
+    "  ⡠⠊        ⠑⢄",
+    "▸⢎   no on    ⡱◂",
+    "  ⠑⢄        ⡠⠊",
+    "    ⠑⢄ on ⡠⠊",
+    "      ⠑⢄⡠⠊",
+  ]
+}
+
+test "a large line's stroke is thicker" {
+  expect layout_picture(large_in_middle(), (8, 3)) == ["  ⡠⠪⠑⢄", "▸⢎⣤⣤⣤⡄⡱◂", "  ⠑⢔⡠⠊"]
+}
+
 test "a layout can be drawn in any frame" (columns: u8, rows: u8) {
-  expect layout_picture(samples.invitation(), (columns, rows)).size <= rows
+  expect layout_picture(each(samples.invitation(), samples.large_names()), (columns, rows)).size
+    <= rows
 }
