@@ -14,8 +14,23 @@ pub fn Ideal.new(shape: Shape, pens: Pens, top: Int, height: Int, ends: (Scale, 
 
 // Returns the copy's width at the middle of a line, which is 0 below its foot.
 pub fn Ideal.length(self, top: Int, line_height: Int) -> Int {
+  @width_at(@middle_of(top, line_height))
+}
+
+// Returns the most that that could be, for a line at `top` or any lower. Every shape is widest at
+// its middle or at its foot.
+pub fn Ideal.longest_from(self, top: Int, line_height: Int) -> Int {
+  height = @shape.height.units
+  max(@width_at(max(@middle_of(top, line_height), height / 2)), @width_at(height))
+}
+
+// Returns the height in the full-size shape that matches the middle of a line.
+fn Ideal.middle_of(self, top: Int, line_height: Int) -> Int {
+  (2 * top + line_height - @twice_top) * @shape.height.units / @twice_height
+}
+
+fn Ideal.width_at(self, y: Int) -> Int {
   (width, height) = (@shape.width.units, @shape.height.units)
-  y = (2 * top + line_height - @twice_top) * height / @twice_height
   if y > height { return 0 }
   (width - 2 * @shape.inset(y)) * @twice_height / (2 * height)
 }
