@@ -145,7 +145,7 @@ fn Rules.new(sheet: Sheet, top: Int, scales: [Scale]) -> Rules {
     top: tops[row],
     scale: scales[row],
     room: sheet.room(scales[row], tops[row]),
-    ideal: ideal.length(tops[row], pens.pen(scales[row]).line_height()),
+    ideal: ideal.length(tops[row], sheet.line_height(scales[row])),
   })
 
   var most_taken: List<Size> = [0]
@@ -158,7 +158,7 @@ fn Rules.centered(sheet: Sheet, scales: [Scale]) -> Rules {
 }
 
 fn height_of(sheet: Sheet, scales: [Scale]) -> Int {
-  var height = sheet.pens.pen(scales[scales.size - 1]).line_height()
+  var height = sheet.line_height(scales[scales.size - 1])
   for row in 1..scales.size { height += sheet.pens.pitch(scales[row - 1], scales[row]) }
   height
 }

@@ -146,7 +146,7 @@ fn Search.add_line(
   edit partials: [Partial],
 ) -> Bool {
   room = @sheet.room(passage.scale, top)
-  ideal = goal.ideal.length(top, @sheet.pens.pen(passage.scale).line_height())
+  ideal = goal.ideal.length(top, @sheet.line_height(passage.scale))
   var has_any = false
   for taken in reverse 0..partials.size {
     above = replace(edit partials[taken], Partial {})

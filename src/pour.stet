@@ -2,7 +2,7 @@
 part proofs/pour
 
 import ./pen { length_of }
-import ./shape { widest_at }
+import ./shape
 import ./sheet {
   Block, Sheet, Span, can_hold, has_one_scale, is_most_that_fit, is_sound, pitch_at, scale_at,
   takes_length,
@@ -12,14 +12,15 @@ import ./wording { Scale }
 // Returns the most words that can be fitted, counting from the first.
 //
 // Filling each line in turn can get stuck where the shape widens, at a long word that a later line
-// could have held. But then the same lines also fit lower down, so trying every top misses nothing.
+// could have held. But then the same lines also fit lower down, so trying every top, as far as the
+// widest part, misses nothing.
 pub fn most_words(sheet: Sheet) -> Size {
   claim result <= sheet.words.size
   claim is_most_that_fit(result, sheet.shape, sheet.pens, sheet.words)
 
   var most: Size = 0
   spec var best = Block { spans: [] }
-  for top in 0..sheet.shape.height.units {
+  for top in 0..sheet.shape.widest_at() + 1 {
     invariant is_sound(sheet, best) and best.word_count() == most
 
     // This is all that the proof after the loop needs to know of the search.

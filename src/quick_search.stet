@@ -61,7 +61,7 @@ fn Search.end_at(edit self, bottom: Int, ideal: Ideal, at: Size, top: Int) -> At
     attempt: Attempt = if at + 1 < @passages.size {
       @end_at(bottom, ideal, at + 1, last_top + sheet.pitch(passage.end))
     } else {
-      end = last_top + sheet.pens.pen(passage.scale).line_height()
+      end = last_top + sheet.line_height(passage.scale)
       if end == bottom { :found([]) } else { :missed(Bottoms { highest: end, lowest: end }) }
     }
 
@@ -92,7 +92,7 @@ fn line_counts(
   ideal: Ideal,
   top: Int,
 ) -> List<Size> {
-  (scale, line_height) = (passage.scale, sheet.pens.pen(passage.scale).line_height())
+  (scale, line_height) = (passage.scale, sheet.line_height(passage.scale))
   var found = List<(Int, Size)>(), ideal_total = 0
 
   // The lines so far can end at any break from `earliest` to `latest`.

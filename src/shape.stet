@@ -36,21 +36,23 @@ spec fn in_ellipse(x: Int, y: Int, a: Int, b: Int) -> Bool {
   x * x * (b * b) + y * y * (a * a) <= a * a * (b * b)
 }
 
-// How far down the shape it stops widening. An arch never narrows again.
-pub spec fn widest_at(shape: Shape) -> Int {
-  if shape.outline is :arch { shape.height.units } else { shape.height.units / 2 }
+// Returns how far down the shape it stops widening.
+pub fn Shape.widest_at(self) -> Int {
+  claim 0 <= result <= @height.units
+
+  if @outline is :arch { min(@width.units.ceil_div(2), @height.units) } else { @height.units / 2 }
 }
 
 // From any point of a shape, a step up or down toward its widest part stays inside it.
 pub proof fn narrows_outward(shape: Shape, x: Int, y: Int) {
   require has_point(shape, x, y)
-  claim if y < widest_at(shape) { has_point(shape, x, y + 1) }
-  claim if y > widest_at(shape) { has_point(shape, x, y - 1) }
+  claim if y < shape.widest_at() { has_point(shape, x, y + 1) }
+  claim if y > shape.widest_at() { has_point(shape, x, y - 1) }
 
   w = shape.width.units
   h = shape.height.units
   span = (2 * x - w).abs()
-  nearer = if y < widest_at(shape) { y + 1 } else { y - 1 }
+  nearer = if y < shape.widest_at() { y + 1 } else { y - 1 }
   curve = if shape.outline is :arch { min(w, 2 * h) } else { h }
   nearer_the_middle(span, curve - 2 * nearer, curve - 2 * y, w, curve)
 }
@@ -69,6 +71,19 @@ pub fn Shape.inset(self, y: Int) -> Int {
   }
 
   (@width.units - @chord(y) + 1) / 2
+}
+
+// Returns the greater of the insets at two heights, for the cost of working out one.
+pub fn Shape.greater_inset(self, upper: Int, lower: Int) -> Int {
+  require 0 <= upper <= lower <= @height.units
+  claim 0 <= result <= @width.units
+  claim every x: Int {
+    (has_point(self, x, upper) and has_point(self, x, lower))
+      == (result <= x <= @width.units - result)
+  }
+
+  is_upper_narrower = @outline is :arch or upper + lower <= @height.units
+  @inset(if is_upper_narrower { upper } else { lower })
 }
 
 // Returns the shape's width at height y, rounded down.

@@ -10,8 +10,16 @@ pub type Sheet {
   pub readonly words: List<Word>,
   // Where each word would start, and the last one end, on one endless line.
   offsets: List<Int>,
+  // These are kept for speed. Each word's pitch is that of a line which ends with it.
+  ordinary_height: Int,
+  large_height: Int,
+  pitches: List<Int>,
 }
   claim are_paragraphs(@words)
+  claim @ordinary_height == @pens.pen(:ordinary).line_height()
+  claim @large_height == @pens.pen(:large).line_height()
+  claim @pitches.size == @words.size
+    and every at, pitch in @pitches { pitch == pitch_at(@pens, @words, at + 1) }
   claim @offsets.size == @words.size + 1
   claim every at, offset in @offsets {
     offset == @words[..at].sum(word => word.width + @pens.spacing.word_gap.units)
@@ -128,7 +136,13 @@ pub fn Sheet.new(shape: Shape, pens: Pens, words: [Word]) -> Sheet {
     offsets.push(offsets[at] + word.width + pens.spacing.word_gap.units)
   }
 
-  Sheet { shape, pens, words, offsets }
+  ordinary_height = pens.pen(:ordinary).line_height()
+  large_height = pens.pen(:large).line_height()
+  pitches = List.filled_by(
+    words.size,
+    at => pens.pitch(words[at].scale, words.get(at + 1)?.scale else :ordinary),
+  )
+  Sheet { shape, pens, words, offsets, ordinary_height, large_height, pitches }
 }
 
 pub fn Sheet.pen_at(self, word: Size) -> Pen { @pens.pen(@words[word].scale) }
@@ -138,7 +152,7 @@ pub fn Sheet.pitch(self, end: Size) -> Int {
   require 1 <= end <= @words.size
   claim result == pitch_at(@pens, @words, end)
 
-  @pens.pitch(@words[end - 1].scale, @words.get(end)?.scale else :ordinary)
+  @pitches[end - 1]
 }
 
 pub fn Sheet.length(self, first: Size, end: Size) -> Int {
@@ -155,8 +169,14 @@ pub fn Sheet.total_length(self, first: Size, end: Size, line_count: Size) -> Int
   @pen_at(first).tenths(@offsets[end] - @offsets[first] - spaces_saved)
 }
 
+pub fn Sheet.line_height(self, scale: Scale) -> Int {
+  claim result == @pens.pen(scale).line_height()
+
+  if scale is :large { @large_height } else { @ordinary_height }
+}
+
 pub fn Sheet.has_line_at(self, scale: Scale, top: Int) -> Bool {
-  0 <= top <= @shape.height.units - @pens.pen(scale).line_height()
+  0 <= top <= @shape.height.units - @line_height(scale)
 }
 
 // Returns the longest line that fits at both the top and the bottom of its letters.
@@ -164,8 +184,7 @@ pub fn Sheet.room(self, scale: Scale, top: Int) -> Int {
   require @has_line_at(scale, top)
   claim has_room(self, scale, top, result)
 
-  @shape.width.units
-    - 2 * max(@shape.inset(top), @shape.inset(top + @pens.pen(scale).line_height()))
+  @shape.width.units - 2 * @shape.greater_inset(top, top + @line_height(scale))
 }
 
 pub fn Sheet.centered_top(self, height: Int) -> Int { (@shape.height.units - height) / 2 }

@@ -131,8 +131,8 @@ proof fn pouring_keeps_up(sheet: Sheet, block: Block, row: Int) {
 // A line that's all above or all below the widest part of the shape can move a step toward it.
 proof fn fits_nearer_widest(sheet: Sheet, top: Int, first: Int, end: Int) {
   require can_hold(sheet, top, first, end)
-  claim if top > widest_at(sheet.shape) { can_hold(sheet, top - 1, first, end) }
-  claim if top + sheet.pen_at(first).line_height() < widest_at(sheet.shape) {
+  claim if top > sheet.shape.widest_at() { can_hold(sheet, top - 1, first, end) }
+  claim if top + sheet.pen_at(first).line_height() < sheet.shape.widest_at() {
     can_hold(sheet, top + 1, first, end)
   }
 
@@ -147,7 +147,7 @@ proof fn fits_nearer_widest(sheet: Sheet, top: Int, first: Int, end: Int) {
 
 // Once the shape has stopped widening, extra space is no help.
 proof fn no_gain_below_widest(sheet: Sheet, top: Int, first: Int) {
-  require top >= widest_at(sheet.shape)
+  require top >= sheet.shape.widest_at()
   decreases sheet.shape.height.units - top
   claim poured_loosely(sheet, top, first) == poured(sheet, top, first)
 
@@ -174,7 +174,7 @@ proof fn space_closes(sheet: Sheet, top: Int, first: Int) {
   end = line_end(sheet, top, first)
   if end > first {
     next = next_top(sheet, top, end)
-    if next >= widest_at(sheet.shape) {
+    if next >= sheet.shape.widest_at() {
       no_gain_below_widest(sheet, next, end)
     } else {
       space_closes(sheet, next, end)
@@ -187,13 +187,16 @@ proof fn space_closes(sheet: Sheet, top: Int, first: Int) {
 }
 
 proof fn space_gains_nothing(sheet: Sheet, most: Int, top: Int) {
-  require most >= 0, top >= 0
-  require every tried in 0..sheet.shape.height.units { poured(sheet, tried, 0) <= most }
-  decreases sheet.shape.height.units - top
+  require top >= 0, every tried in 0..=sheet.shape.widest_at() { poured(sheet, tried, 0) <= most }
+  decreases sheet.shape.widest_at() - top
   claim poured_loosely(sheet, top, 0) <= most
 
-  if top < sheet.shape.height.units {
+  widest = sheet.shape.widest_at()
+  if top < widest {
     space_closes(sheet, top, 0)
     space_gains_nothing(sheet, most, top + 1)
+  } else {
+    higher_start(sheet, widest, top, 0)
+    no_gain_below_widest(sheet, widest, 0)
   }
 }
