@@ -161,7 +161,11 @@ test "with two nibs on a card of a real size, no word overflows needlessly" (see
 }
 
 test "with two nibs, the block is centered if it can be, and as even as can be" (seed: u64) {
-  both = each(TwoNibs.draw(Case.draw(seed), seed), TwoNibs.draw_roomy(seed))
+  both = each(
+    TwoNibs.draw(Case.draw(seed), seed),
+    TwoNibs.draw_roomy(seed),
+    TwoNibs.draw_alternating(seed),
+  )
   laid = lay_out_both(both).lines
   if laid.is_empty() { return }
 

@@ -5,7 +5,7 @@ import ./two_nibs { TwoNibs }
 fn sheet_of(both: TwoNibs) -> Sheet { Sheet(both.card.shape(), both.pens(), both.card.words) }
 
 test "it finds a block that fits for just the heights that can be centered" (seed: u64) {
-  both = TwoNibs.draw_roomy(seed)
+  both = each(TwoNibs.draw_roomy(seed), TwoNibs.draw_alternating(seed))
   sheet = sheet_of(both)
   word_count = pour.most_words(sheet)
   if word_count == 0 { return }

@@ -32,6 +32,21 @@ pub fn TwoNibs.draw_roomy(seed: u64) -> TwoNibs {
   TwoNibs.draw(card, seed)
 }
 
+// Returns a tall card whose paragraphs change scale by turns, with many ways to share its lines.
+pub fn TwoNibs.draw_alternating(seed: u64) -> TwoNibs {
+  var rng = random.stream(seed, 5), both = TwoNibs.draw(Case.draw(seed), seed)
+  (per_paragraph, first_scale) = (rng.between(2, 4), rng.below(2))
+  (both.card.width, both.card.height) = (rng.between(40, 300), rng.between(150, 600))
+  both.card.words = List.filled_by(12, at => Word {
+    text: "w{at}",
+    joint: if (at + 1) % per_paragraph == 0 { :new_line } else { :space },
+    scale: Scale.all[(first_scale + at / per_paragraph) % 2],
+    width: 50 + rng.below(if rng.below(6) == 0 { 8000 } else { 1500 }),
+  })
+
+  both
+}
+
 pub fn TwoNibs.pens(self) -> Pens {
   Pens { ..@card.pens(), partner: pen.NibSize.units(@partner) }
 }
