@@ -6,7 +6,7 @@
 import ./full_search
 import ./ideal { Ideal }
 import ./mix { Mix }
-import ./sheet { Block, Sheet, Span, can_hold, has_room, is_sound }
+import ./sheet { Block, Sheet, Span, can_hold, has_one_scale, has_room, is_sound, scale_at }
 import ./wording { Scale }
 import ./quick_search
 
@@ -202,9 +202,18 @@ fn best_breaks(sheet: Sheet, rules: Rules, word_count: Size) -> Candidate? {
   for row in 0..line_count {
     invariant spans.size == row and first == Block { spans }.word_count()
     invariant first < steps[row].size and steps[row][first] is not none
+    invariant is_sound(sheet, Block { spans })
+    invariant if spans.last() is some(last) {
+      last.top == rules.lines[row - 1].top
+        and scale_at(sheet.words, first - 1) == rules.lines[row - 1].scale
+    }
 
     step = steps[row][first] else panic("a step only leads to one that can be finished")
-    spans.push(Span { top: rules.lines[row].top, first, end: step.end })
+    span = Span { top: rules.lines[row].top, first, end: step.end }
+    prove can_hold(sheet, span.top, first, span.end)
+      and scale_at(sheet.words, first) == rules.lines[row].scale
+    proof has_one_scale(sheet, span.top, first, span.end)
+    spans.push(span)
     first = step.end
   }
 

@@ -1,7 +1,8 @@
 // Finds how many of the words a shape can take.
 part proofs/pour
 
-import ./pen { length_of }
+import ./hand { Word }
+import ./pen { Pen, length_of }
 import ./shape
 import ./sheet {
   Block, Sheet, Span, can_hold, has_one_scale, is_most_that_fit, is_sound, pitch_at, scale_at,
@@ -97,7 +98,10 @@ pub fn fill_line(sheet: Sheet, top: Int, first: Size) -> Size {
   if not sheet.has_line_at(scale, top) { return first }
 
   var end = sheet.reach(first, sheet.room(scale, top))
-  prove every later in end + 1..=sheet.words.size { not can_hold(sheet, top, first, later) }
+  prove every later in end + 1..=sheet.words.size { not can_hold(sheet, top, first, later) } by {
+    more_words_are_longer(sheet.words, sheet.pens.pen(scale), first, end + 1, later)
+  }
+
   while end > first and not sheet.can_end_at(end) { end -= 1 }
   end
 }

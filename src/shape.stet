@@ -49,12 +49,25 @@ pub proof fn narrows_outward(shape: Shape, x: Int, y: Int) {
   claim if y < shape.widest_at() { has_point(shape, x, y + 1) }
   claim if y > shape.widest_at() { has_point(shape, x, y - 1) }
 
+  if y < shape.widest_at() { is_no_narrower(shape, x, y, y + 1) }
+  if y > shape.widest_at() and shape.outline is not :arch { is_no_narrower(shape, x, y, y - 1) }
+}
+
+// An arch is at least as wide lower down, and the other shapes are nearer their middles.
+proof fn is_no_narrower(shape: Shape, x: Int, y: Int, other: Int) {
+  require has_point(shape, x, y), 0 <= other <= shape.height.units
+  require if shape.outline is :arch {
+    other >= y
+  } else {
+    (shape.height.units - 2 * other).abs() <= (shape.height.units - 2 * y).abs()
+  }
+
+  claim has_point(shape, x, other)
+
   w = shape.width.units
   h = shape.height.units
-  span = (2 * x - w).abs()
-  nearer = if y < shape.widest_at() { y + 1 } else { y - 1 }
   curve = if shape.outline is :arch { min(w, 2 * h) } else { h }
-  nearer_the_middle(span, curve - 2 * nearer, curve - 2 * y, w, curve)
+  nearer_the_middle((2 * x - w).abs(), curve - 2 * other, curve - 2 * y, w, curve)
 }
 
 proof fn nearer_the_middle(x: Int, near: Int, far: Int, a: Int, b: Int) {
@@ -83,7 +96,14 @@ pub fn Shape.greater_inset(self, upper: Int, lower: Int) -> Int {
   }
 
   is_upper_narrower = @outline is :arch or upper + lower <= @height.units
-  @inset(if is_upper_narrower { upper } else { lower })
+  (narrower, wider) = if is_upper_narrower { (upper, lower) } else { (lower, upper) }
+  prove every x: Int {
+    if has_point(self, x, narrower) { has_point(self, x, wider) }
+  } by {
+    is_no_narrower(self, x, narrower, wider)
+  }
+
+  @inset(narrower)
 }
 
 // Returns the shape's width at height y, rounded down.

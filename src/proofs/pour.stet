@@ -63,6 +63,11 @@ proof fn shorter_fits(sheet: Sheet, scale: Scale, top: Int, short: Int, long: In
   prove sheet.has_line_at(scale, top) and long <= sheet.room(scale, top)
 }
 
+proof fn more_words_are_longer(words: [Word], writer: Pen, first: Int, end: Int, later: Int) {
+  require 0 <= first <= end <= later <= words.size
+  claim length_of(words[first..end], writer) <= length_of(words[first..later], writer)
+}
+
 // A line still fits without its first few words.
 proof fn rest_fits(sheet: Sheet, top: Int, first: Int, later: Int, end: Int) {
   require first <= later < end, can_hold(sheet, top, first, end)
@@ -86,6 +91,16 @@ spec fn gap_above(sheet: Sheet, first: Int) -> Int {
   max(sheet.pens.pen(upper).line_gap(), sheet.pens.pen(lower).line_gap())
 }
 
+// Wherever a line ends, its bottom is in the same place.
+proof fn same_bottom(sheet: Sheet, top: Int, first: Int, end: Int) {
+  require can_hold(sheet, top, first, end)
+  claim next_top(sheet, top, end) - gap_above(sheet, end)
+    == top + sheet.pens.pen(sheet.words[first].scale).line_height()
+
+  has_one_scale(sheet, top, first, end)
+  prove scale_at(sheet.words, end - 1) == sheet.words[first].scale
+}
+
 // Starting at a later word gets at least as far, if the line before it ends no lower.
 proof fn head_start(sheet: Sheet, top: Int, first: Int, other_top: Int, later: Int) {
   require first <= later, other_top - gap_above(sheet, later) <= top - gap_above(sheet, first)
@@ -99,6 +114,8 @@ proof fn head_start(sheet: Sheet, top: Int, first: Int, other_top: Int, later: I
       has_one_scale(sheet, top, first, end)
       rest_fits(sheet, top, first, later, end)
       further = line_end(sheet, top, later)
+      same_bottom(sheet, top, first, end)
+      same_bottom(sheet, top, later, further)
       head_start(sheet, next_top(sheet, top, end), end, next_top(sheet, top, further), further)
       higher_start(sheet, other_top, top, later)
     } else if first < end {
@@ -115,6 +132,20 @@ proof fn higher_start(sheet: Sheet, higher: Int, top: Int, first: Int) {
   if higher < top { higher_start(sheet, higher + 1, top, first) }
 }
 
+// No line leaves the rest better off than the longest one, at its own top or a higher.
+proof fn longest_is_best(sheet: Sheet, top: Int, first: Int, end: Int, higher: Int) {
+  require higher <= top, can_hold(sheet, top, first, end), can_hold(sheet, higher, first, end)
+
+  spec longest = line_end(sheet, higher, first)
+  claim poured_loosely(sheet, next_top(sheet, top, end), end)
+    <= poured_loosely(sheet, next_top(sheet, higher, longest), longest)
+
+  further = line_end(sheet, higher, first)
+  same_bottom(sheet, top, first, end)
+  same_bottom(sheet, higher, first, further)
+  head_start(sheet, next_top(sheet, top, end), end, next_top(sheet, higher, further), further)
+}
+
 // From any line of another arrangement, loose pouring gets at least as far as that does.
 proof fn pouring_keeps_up(sheet: Sheet, block: Block, row: Int) {
   require is_sound(sheet, block), 0 <= row < block.spans.size
@@ -122,9 +153,7 @@ proof fn pouring_keeps_up(sheet: Sheet, block: Block, row: Int) {
   claim block.word_count() <= poured_loosely(sheet, block.spans[row].top, block.spans[row].first)
 
   span = block.spans[row]
-  end = line_end(sheet, span.top, span.first)
-  next = next_top(sheet, span.top, span.end)
-  head_start(sheet, next, span.end, next_top(sheet, span.top, end), end)
+  longest_is_best(sheet, span.top, span.first, span.end, span.top)
   if row + 1 < block.spans.size { pouring_keeps_up(sheet, block, row + 1) }
 }
 
@@ -158,9 +187,8 @@ proof fn no_gain_below_widest(sheet: Sheet, top: Int, first: Int) {
     if end > first { no_gain_below_widest(sheet, next, end) }
     if lower_end > first {
       fits_nearer_widest(sheet, top + 1, first, lower_end)
-      lower_next = next_top(sheet, top + 1, lower_end)
-      no_gain_below_widest(sheet, lower_next, lower_end)
-      head_start(sheet, lower_next, lower_end, next, end)
+      no_gain_below_widest(sheet, next_top(sheet, top + 1, lower_end), lower_end)
+      longest_is_best(sheet, top + 1, first, lower_end, top)
     }
   }
 }
@@ -179,9 +207,7 @@ proof fn space_closes(sheet: Sheet, top: Int, first: Int) {
     } else {
       space_closes(sheet, next, end)
       fits_nearer_widest(sheet, top, first, end)
-      has_one_scale(sheet, top, first, end)
-      further = line_end(sheet, top + 1, first)
-      head_start(sheet, next + 1, end, next_top(sheet, top + 1, further), further)
+      longest_is_best(sheet, top + 1, first, end, top + 1)
     }
   }
 }
