@@ -16,16 +16,21 @@ For a first try, type `Together with their families Ann~Lee and Tom~Okafor invit
 
 These are millimeters from the top left corner of the box around the shape. Top and Bottom are the ascender and descender lines. If the words had to move 1 mm or more up or down to fit, the guide and the screen say how far.
 
+## Large lines
+Begin a paragraph with `^`, as in `^Ann~Lee`, to write it in a second nib. A paragraph runs to the next forced new line. Each nib's *partner* is the smallest of your nibs that's at least "Large lines, times" as wide, and a nib works if it has a partner and the two take every word. The guide then gives each line's nib, and the preview points at the large lines with `▸` and `◂`. If the nib to lay out has no partner, there's no guide, and you're told what size it needs.
+
+Up to 100 words, the breaks are the most even, and with the usual nibs they come within a second. Beyond 100 words, a card with large lines may be less even. It still takes as many words as it can, and is centered whenever it can be.
+
 ## Keys
-Tab and Shift-Tab turn the pages. Ctrl-G saves the guide in ruling-guide.txt, or where `--guide FILE` says, and replaces only an empty file or an older guide. Ctrl-T turns sample widths on or off, and Ctrl-Q quits.
+Tab and Shift-Tab turn the pages. Ctrl-G saves the guide in ruling-guide.txt, or where `--guide FILE` says, and replaces only an empty file or an older guide. Ctrl-T turns sample widths on or off, and Ctrl-Q quits. A design that can't be saved on leaving is printed instead. There's no second file, so if the terminal has closed by then, those changes are lost.
 
 | Page | What you do there |
 |-|-|
-| Wording | Type or paste it. `~` ties two words together, and Enter forces a new line. |
+| Wording | Type or paste it. `~` ties two words together, Enter forces a new line, and `^` at the start of a paragraph makes it large. |
 | Shape | `o`, `a` or `d` chooses the shape. Its width and height are in millimeters. |
 | Letters | Enter each letter's width in nib widths. Enter goes to the next one that the wording needs. A letter's own key goes to it, and adds it if it isn't listed. Or use the arrows, as you must for digits and `.` `+` `-`. Delete forgets a width. |
-| Spacing | The x-height, ascenders, descenders and gaps, in nib widths. They start as italic's. |
-| Nibs | See how each fares. Type a width in millimeters to add one, and Delete removes one. Space lays the words out for that nib, in place of the largest that works. |
+| Spacing | The x-height, ascenders, descenders and gaps, in nib widths. They start as italic's. Last is how many times as wide the nib for large lines has to be. |
+| Nibs | See how each fares, and its partner if a paragraph is large. Type a width in millimeters to add one, and Delete removes one. Space lays the words out for that nib, in place of the largest that works. |
 | Guide | The ruling guide, with any overflow in full. |
 
 To change a number, type it and press Enter, or nudge it with `+` and `-`. A number straight after one of those has a sign, and is refused. A refusal stays on the screen until its field takes a number. Escape drops what you've typed, or else dismisses the refusals. To use the same hand on another card, copy the file.
@@ -33,17 +38,19 @@ To change a number, type it and press Enter, or nudge it with `+` and `-`. A num
 ## What's proved
 From the design to the plan, for any wording, shape, hand and nibs:
 - The words are just the runs of ink in the wording, in order. Two are tied just where there's a tie between them.
+- A paragraph is large just if its first word begins with `^` and has more after it. That mark is dropped, and no other `^` is.
+- A nib's partner is the smallest of yours that's wide enough. Every word of a large paragraph is ruled for the partner, every other word for the ordinary nib, and no line mixes them.
 - A word is as wide as its letters and your gap between each two. A letter that you've measured has your width. Any other has none unless you turn on the sample, and then it's on the list of borrowed letters.
-- There's a layout whenever there are some words, a nib and a width for every letter.
-- Both ends of every line are inside the shape, at the top of its ascenders and the bottom of its descenders, and no two lines overlap.
+- There's a layout whenever there are some words, a nib and a width for every letter, unless a paragraph is large and the nib to lay out has no partner.
+- Both ends of every line are inside the shape, at the top of its own ascenders and the bottom of its descenders, and no two lines overlap. The gap between two is yours, in the larger of their nibs, rounded up to 0.1 mm.
 - Each line's length is its words' widths and the spaces between them, rounded up to 0.1 mm.
 - No line ends at a tie or runs past a forced new line, and lines hold only whole words.
 - The lines, followed by the overflow, are exactly the words, once and in order.
 - No other breaks, at any height, would take more of the words. The same is true of each nib's count of words over.
-- The recommended nib takes all of the words, and no larger one of yours could. If there's none, no nib of yours could. It's the one that's laid out, unless you choose another.
+- The recommended nib takes all of the words, and no larger one of yours could, each with its partner if a paragraph is large. If there's none, no nib of yours could. It's the one that's laid out, unless you choose another.
 
 Of the guide and the files:
-- Read as numbers, the cells of each row put the line's four corners inside the shape, and give it its length. Top, Waist, Base and Bottom are apart by your ascender, x-height and descender, each rounded up to 0.1 mm.
+- Read as numbers, the cells of each row put the line's four corners inside the shape, and give it its length. Top, Waist, Base and Bottom are apart by your ascender, x-height and descender in that line's nib, each rounded up to 0.1 mm.
 - The warnings end with one about the center whenever the lines are 1 mm or more off it, and that distance is rounded down to 0.1 mm.
 - The editor's plan is always that of its current design. Ctrl-G writes no guide but that plan's, and only after finding that its file isn't the design's. It replaces a file only after finding it empty, or beginning as a guide does.
 - `--print` writes no file. It prints the guide for the design that it read, and exits with 0 only if nothing overflows.
@@ -59,9 +66,10 @@ Of the guide and the files:
 - They end at the table's measurements, the list of borrowed letters and the list of warnings. Writing out each line's words is only tested, as is the rest of the guide's text.
 
 ## What's only tested
-- That the breaks are the most even, and the lines centered and evenly spaced. They're compared with every arrangement on small cards, and with a plain search on cards of up to 300 mm and 60 words.
-- The guide's columns, its headings and its sentences, including the wording of each warning. Drawn jobs go through the whole program, from a file and from the keys, and their guides are checked against a model. Sample widths only have examples.
-- The keys, the preview and the rest of the screen. That includes signed numbers, and how long a refusal stays.
+- That the breaks are the most even, and the lines centered. They're compared with every arrangement on small cards, and with a plain search on cards of up to 300 mm and 60 words. With lines of both sizes, they're compared with every arrangement of up to 12 words. The quicker search for long wordings has to center the same heights as those do, and as many as the full search on up to 60 words.
+- How long a layout takes. The slowest of 900 hard cards of 100 words took half a second, and a script allows such cards five.
+- The guide's columns, including Nib, its headings and its sentences, including the wording of each warning. Drawn jobs go through the whole program, from a file and from the keys, and their guides are checked against a model. Sample widths only have examples, as do large paragraphs outside the layout and the table.
+- The keys, the preview and the rest of the screen. That includes the partners on the Nibs page, signed numbers, and how long a refusal stays.
 - That the guide's path is known for the design's when that file is missing, however it's spelled or linked.
 - That a change still counts on leaving after you've undone it, and that leaving without any writes nothing.
 - That the design is saved in time, to the file that it came from, and reads back the same, and that a file which another program has changed is left alone. That includes a failing disk and two editors on one file.
