@@ -210,8 +210,6 @@ fn best_breaks(sheet: Sheet, rules: Rules, word_count: Size) -> Candidate? {
 
     step = steps[row][first] else panic("a step only leads to one that can be finished")
     span = Span { top: rules.lines[row].top, first, end: step.end }
-    prove can_hold(sheet, span.top, first, span.end)
-      and scale_at(sheet.words, first) == rules.lines[row].scale
     proof has_one_scale(sheet, span.top, first, span.end)
     spans.push(span)
     first = step.end

@@ -179,7 +179,6 @@ fn try_nibs(card: Design, words: [Word], take borrowed: List<Text>) -> Outcome {
   })
 
   laid = layout.lay_out(card.shape, pens, words)
-  prove if largest == nib { works(card, nib, words) }
   :planned(Plan { trials, largest, layout: laid, borrowed })
 }
 

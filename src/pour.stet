@@ -85,7 +85,6 @@ fn pour_from(sheet: Sheet, top: Int) -> Block {
     line_top += sheet.pitch(end)
   }
 
-  prove line_end(sheet, line_top, first) == first
   Block { spans }
 }
 

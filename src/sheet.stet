@@ -115,16 +115,6 @@ pub spec fn is_sound(sheet: Sheet, block: Block) -> Bool {
 pub proof fn has_one_scale(sheet: Sheet, top: Int, first: Int, end: Int) {
   require can_hold(sheet, top, first, end)
   claim every at in first..end { sheet.words[at].scale == sheet.words[first].scale }
-
-  keeps_scale(sheet.words, first, end)
-}
-
-proof fn keeps_scale(words: [Word], first: Int, end: Int) {
-  require are_paragraphs(words), 0 <= first < end <= words.size
-  require every at in first..end - 1 { words[at].joint is not :new_line }
-  claim every at in first..end { words[at].scale == words[first].scale }
-
-  if first + 1 < end { keeps_scale(words, first, end - 1) }
 }
 
 pub fn Sheet.new(shape: Shape, pens: Pens, words: [Word]) -> Sheet {

@@ -98,7 +98,6 @@ proof fn same_bottom(sheet: Sheet, top: Int, first: Int, end: Int) {
     == top + sheet.pens.pen(sheet.words[first].scale).line_height()
 
   has_one_scale(sheet, top, first, end)
-  prove scale_at(sheet.words, end - 1) == sheet.words[first].scale
 }
 
 // Starting at a later word gets at least as far, if the line before it ends no lower.
@@ -115,6 +114,8 @@ proof fn head_start(sheet: Sheet, top: Int, first: Int, other_top: Int, later: I
       rest_fits(sheet, top, first, later, end)
       further = line_end(sheet, top, later)
       same_bottom(sheet, top, first, end)
+
+      // The line from the later word is in the same paragraph, and so is just as tall.
       same_bottom(sheet, top, later, further)
       head_start(sheet, next_top(sheet, top, end), end, next_top(sheet, top, further), further)
       higher_start(sheet, other_top, top, later)
@@ -142,6 +143,8 @@ proof fn longest_is_best(sheet: Sheet, top: Int, first: Int, end: Int, higher: I
 
   further = line_end(sheet, higher, first)
   same_bottom(sheet, top, first, end)
+
+  // The longest line may have a wider gap below it, but its bottom is no lower.
   same_bottom(sheet, higher, first, further)
   head_start(sheet, next_top(sheet, top, end), end, next_top(sheet, higher, further), further)
 }
@@ -222,6 +225,7 @@ proof fn space_gains_nothing(sheet: Sheet, most: Int, top: Int) {
     space_closes(sheet, top, 0)
     space_gains_nothing(sheet, most, top + 1)
   } else {
+    // This is why no lower top needs to be tried.
     higher_start(sheet, widest, top, 0)
     no_gain_below_widest(sheet, widest, 0)
   }
