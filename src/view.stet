@@ -99,9 +99,12 @@ fn page_titles(current: Page) {
   )
 }
 
+fn shows_partners(editor: App) -> Bool {
+  editor.page is :nibs and editor.card.has_large_paragraph()
+}
+
 fn beside_preview(edit editor: App, page: fn(edit App)) {
-  shows_partners = editor.page is :nibs and editor.card.has_large_paragraph()
-  width = if shows_partners { page_width_with_partners } else { page_width }
+  width = if shows_partners(editor) { page_width_with_partners } else { page_width }
   ui.row(height: :fill, () => {
     ui.panel(editor.page.title, width: :fixed(width), () => page(edit editor))
     ui.panel(preview_title(editor), width: :fill, () => ui.canvas((edit frame) => {
@@ -119,6 +122,9 @@ fn preview_title(editor: App) -> Text {
   (width, height) = (shape.width.text(), shape.height.text())
   size = "{width.without_trailing_zeros()} × {height.without_trailing_zeros()} mm"
   :planned(made) = editor.outcome else return "{size} {shape.outline.name}"
+
+  // Beside the wider Nibs page, the nib's size would be cut short, and so be misread.
+  if shows_partners(editor) { return "{size} {shape.outline.name}" }
   chosen = if editor.card.chosen_nib is none { "" } else { "chosen " }
   "{size} {shape.outline.name}, {chosen}{guide.nib_name(made.layout.pens.nib)} nib"
 }

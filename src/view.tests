@@ -481,7 +481,7 @@ test "with a large paragraph, each nib shows its partner, whichever is chosen" {
   var desk = Desk(large_names())
   _ = desk.turn_to(:nibs)
   screen = desk.press(each("", " ", "\x1b[F ", "-0.6\r"))
-  expect desk.editor.card.nibs.size == 6
+  expect desk.editor.card.nibs.size == 6 and screen.contains("140 × 100 mm oval ─")
   for row in [
     " 0.5 mm with 0.75 mm  works",
     "0.75 mm with 1.5 mm   works",
