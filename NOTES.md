@@ -1,7 +1,7 @@
 # Notes
 
 ## Open questions
-- **Is the smaller copy of the shape meant to end just at the first Top and the last Bottom?** It has always reached half a gap beyond each, and a card with no large paragraph has to stay as it is. So it does with large lines too, and a card that's all large breaks just as it would unmarked, with the partner.
+- **Should you be told when the outline stops a line short of its hang?** The full move can take a line that nearly fills its row across the outline, which rule 1 forbids. So that line moves only as far as the outline, and may not move at all. Nothing says so, since the warnings have to be the same at every setting.
 
 ## Rules that must always hold
 1. No line crosses the outline, at the top of its own letters or at the bottom, when I rule it from the guide's numbers, and no two lines overlap.
@@ -12,14 +12,19 @@
 6. My measurements and wording aren't lost, and a file that can't be read is never overwritten.
 7. Saving a guide never destroys anything but an older guide, and leaving never silently loses a design that I've changed.
 8. A number that's refused changes nothing, and I'm told until I put it right or dismiss it.
-9. Words that sit 1 mm or more off center never reach the guide without a warning.
+9. Words that sit 1 mm or more above or below center never reach the guide without a warning.
 10. Every word of a large paragraph is ruled for the partner nib, every other word for the ordinary nib, and no line mixes them.
+11. Hanging changes only Starts. The breaks, heights, lengths, overflow, warnings, exit code and which nibs work are the same at every setting.
+12. Hanging moves no line left, or further right than its share allows. At 0, every line is centered.
 
 ## Other rules
 - The outline is the limit of the ink, and a line may touch it. For a margin, enter a smaller shape.
 - An arch is a half circle on straight sides. One that's lower than half its width is half an oval.
 - Every line is given the full height from ascender to descender, whichever letters it has. Capitals and flourishes have to stay within that.
-- Lines are centered from side to side. The gap between two is "Between lines" in the larger of their nibs. Each height, gap and length is rounded up to 0.1 mm before it's fitted.
+- Lines are centered from side to side, and then moved for any punctuation that hangs. The gap between two is "Between lines" in the larger of their nibs. Each height, gap and length is rounded up to 0.1 mm before it's fitted.
+- What hangs is the run of `,` `.` `;` and `:` that ends a line's last word, at any break. If that word has nothing else, nothing hangs, even if it's tied to the one before. A mark with an accent on it is another letter, and doesn't hang.
+- The run's width is each mark's width plus "Between letters" for each, in the line's own nib. "Hang punctuation, %" is the share of that which may hang. It's a whole number from 0 to 100, is nudged by 10, and starts at 0, also in older designs.
+- A line moves right by half of what hangs, rounded down to 0.1 mm with nothing rounded before that, or as far as the outline if that's nearer. Its Length still includes the marks.
 - A paragraph runs from the start of the wording, or a forced new line, to the next. It's large if its first word begins with `^` and has more after it. That mark takes no width and is never shown in a layout. Any other `^` is a letter.
 - A nib's partner is the smallest of your nibs that's at least "Large lines, times" as wide, compared exactly, so at 1 it's the nib itself. That field is from 1 to 10, to two places, is nudged by 0.1, and starts at 1.5, also in older designs.
 - Partners only count if the wording has a large paragraph, even one that overflows. Then the guide has its "Large lines" line and its Nib column, and a nib with no partner doesn't work.
@@ -41,7 +46,7 @@
 - A refusal, even of a nudge past the end of a range, stays on every page until its own field takes a number, typed or nudged. Escape dismisses them all if no number is half typed. They aren't saved.
 - The latest refusal is shown in full, though what you typed is cut if that alone is wider than the screen. The other fields are named in one row, and those that don't fit are counted.
 - The words are laid out again at every change. That takes seconds once there are thousands of them, and can take half a minute or more near 10,000 words in a shape of several meters.
-- The preview is to scale, but its letters aren't. A line's highlight has its true length, and its words may be cut short with an ellipsis. In a small window, lines are drawn as strokes. A large line's row has `▸` and `◂` at the preview's edges, and its words are bold, or its stroke twice as thick.
+- The preview is to scale, but its letters aren't. A line's highlight has its true place and length, and its words may be cut short with an ellipsis. In a small window, lines are drawn as strokes. A large line's row has `▸` and `◂` at the preview's edges, and its words are bold, or its stroke twice as thick.
 - With no file named, the design is kept in card.json. It's saved within a second of a change, on leaving, and before Ctrl-Z suspends the editor. If another program has changed the file, it's left alone. A design that can't be saved on leaving is printed instead.
 - If you've changed the design since opening it, even if you changed it back, every way of leaving checks that the file still holds it, however its JSON is laid out. A missing file is written again. Any other is left alone, and the design is printed, as after a failed save. Ctrl-Z isn't leaving, and a refused number isn't a change.
 - Ctrl-G saves any changes to the design first. It writes only where there's no file, an empty one, or one that begins "Ruling guide for the ", and never at the design's path, by any name or link, even if that file is gone. Otherwise, or if the file can't be read or is a pipe or a device, it says why the guide wasn't saved.
