@@ -75,7 +75,16 @@ pub fn App.page_fields(self) -> List<Field> {
   match @page {
     :shape => [:width, :height]
     :letters => @letters.map(letter => Field.letter(letter))
-    :spacing => [:ascender, :x_height, :descender, :line_gap, :letter_gap, :word_gap, :large_times]
+    :spacing => [
+      :ascender,
+      :x_height,
+      :descender,
+      :line_gap,
+      :letter_gap,
+      :word_gap,
+      :large_times,
+      :hang_percent,
+    ]
     :wording | :nibs | :guide => []
   }
 }

@@ -16,6 +16,16 @@ test "a design from before there were large lines has them at 1.5 times" {
   expect file.saved.hand.spacing.large_times == 1.5 and file.saved.hand.spacing.word_gap == 2
 }
 
+test "a design from before punctuation could hang has none hanging" {
+  io.save("a.json", `{"hand": {"spacing": {"large_times": 2}}}`)
+  expect load("a.json")?.saved.hand.spacing.hang_percent == 0
+}
+
+test "a file whose share isn't a whole number from 0 to 100 isn't a design" {
+  io.save("a.json", `{"hand": {"spacing": {"hang_percent": ` + each("101", "12.5", "-5") + "}}}")
+  expect load("a.json") fails _
+}
+
 test "a failing disk leaves a whole design, and the next save still works" {
   (first, second, third) = (two_letters("no"), invitation(), two_letters("on"))
   var file = DesignFile.blank()

@@ -1,6 +1,6 @@
 // The numbers of a design that can be typed, and the check on each as it comes in.
 import ./design { Design }
-import ./hand { Enlargement, Extent, Gap, NibWidths, Ratio }
+import ./hand { Enlargement, Extent, Gap, NibWidths, Percent, Ratio, Share }
 import ./pen { Nib, NibSize }
 import ./shape { Millimeters, Side }
 
@@ -16,6 +16,7 @@ pub type Field =
   | letter_gap
   | word_gap
   | large_times
+  | hang_percent
   | letter(Text)
   | new_nib
 
@@ -29,6 +30,7 @@ pub table title(field: Field) -> Text {
   :letter_gap     => "Between letters"
   :word_gap       => "Between words"
   :large_times    => "Large lines, times"
+  :hang_percent   => "Hang punctuation, %"
   :letter(letter) => "The width of {letter}"
   :new_nib        => "A nib"
 }
@@ -49,6 +51,7 @@ pub fn value(card: Design, field: Field) -> Text {
     :letter_gap => spacing.letter_gap.text()
     :word_gap => spacing.word_gap.text()
     :large_times => spacing.large_times.text()
+    :hang_percent => spacing.hang_percent.text()
     :letter(letter) => (card.hand.width(letter) else return "").text()
     :new_nib => return ""
   }
@@ -56,10 +59,15 @@ pub fn value(card: Design, field: Field) -> Text {
   written.without_trailing_zeros()
 }
 
+table step(field: Field) -> Number {
+  :width or :height => 1
+  :hang_percent     => 10
+  else              => 0.1
+}
+
 // Returns the value that's some steps up or down, as if it had been typed.
 pub fn nudged(card: Design, field: Field, steps: Int) -> Text? {
-  step: Number = if field is :width | :height { 1 } else { 0.1 }
-  ((try Number.read(value(card, field))) + step * steps).text()
+  ((try Number.read(value(card, field))) + step(field) * steps).text()
 }
 
 // A number that's too precise is refused, since rounding it could make a line seem to fit.
@@ -74,6 +82,7 @@ pub fn set(edit card: Design, field: Field, typed: Str) {
     :letter_gap => card.hand.spacing.letter_gap = read_gap(typed)
     :word_gap => card.hand.spacing.word_gap = read_extent(typed)
     :large_times => card.hand.spacing.large_times = read_enlargement(typed)
+    :hang_percent => card.hand.spacing.hang_percent = read_share(typed)
     :letter(letter) => card.hand.widths[letter] = read_extent(typed)
     :new_nib => card.add_nib(read_nib(typed))
   }
@@ -118,6 +127,15 @@ fn read_enlargement(typed: Str) -> Enlargement {
   }
 
   fail Refused { expected: "from 1 to 10, to 2 decimal places" }
+}
+
+fn read_share(typed: Str) -> Share {
+  if Percent.read(typed) is some(number) and Share.of(number) is some(share) {
+    refuse_sign(typed)
+    return share
+  }
+
+  fail Refused { expected: "from 0 to 100, with no decimal places" }
 }
 
 fn read_nib(typed: Str) -> Nib {

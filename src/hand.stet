@@ -8,6 +8,8 @@ pub type Extent = NibWidths where 0.01 <= it <= 100
 pub type Gap = NibWidths where 0 <= it <= 100
 pub type Ratio = Decimal(2)
 pub type Enlargement = Ratio where 1 <= it <= 10
+pub type Percent = Decimal(0)
+pub type Share = Percent where 0 <= it <= 100
 
 // The defaults are the usual proportions of italic.
 pub data Spacing {
@@ -19,6 +21,8 @@ pub data Spacing {
   word_gap: Extent = 3,
   // The nib for large lines is at least this many times as wide as the ordinary one.
   large_times: Enlargement = 1.5,
+  // How much of the punctuation at the end of a line is left out when that's centered.
+  hang_percent: Share = 0,
 }
 
 pub data Hand {

@@ -486,7 +486,7 @@ test "an older design keeps the size of large lines that's typed into it" with s
     expect not older.contains("large_times")
     write_file("a.json", older)
     editor = open_editor("a.json")
-    press(editor, "\t\t\t\x1b[F0.99\r", "Large lines, times can't be 0.99.")
+    press(editor, "\t\t\t\x1b[F\x1b[A0.99\r", "Large lines, times can't be 0.99.")
     press(editor, "1.51\r\t", "1 mm with 2 mm     3 words over")
     press(editor, "\x07", "Saved the ruling guide")
     expect leave(editor, :ctrl_q) == 0

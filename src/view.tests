@@ -196,7 +196,7 @@ test "a nudge is kept, and the next number has no sign, once another key has com
 test "each spacing has its own field" {
   var desk = Desk(invitation())
   _ = desk.turn_to(:spacing)
-  _ = desk.press("1\r2\r3.5\r0\r.25\r6\r1.75\r")
+  _ = desk.press("1\r2\r3.5\r0\r.25\r6\r1.75\r40\r")
   expect desk.editor.card.hand.spacing == hand.Spacing {
     ascender: 1,
     x_height: 2,
@@ -205,25 +205,42 @@ test "each spacing has its own field" {
     letter_gap: 0.25,
     word_gap: 6,
     large_times: 1.75,
+    hang_percent: 40,
   }
 
   shown = desk.editor.page_fields().map(field => fields.value(desk.editor.card, field))
-  expect shown == ["1", "2", "3.5", "0", "0.25", "6", "1.75"]
-  expect desk.press("\x1b[A0\r").contains("Between words can't be 0.")
+  expect shown == ["1", "2", "3.5", "0", "0.25", "6", "1.75", "40"]
+  expect desk.press("\x1b[A\x1b[A0\r").contains("Between words can't be 0.")
 }
 
 test "large lines are from 1 to 10 times as wide, typed or nudged" {
   var desk = Desk(invitation())
   _ = desk.turn_to(:spacing)
   typed = each("0.99", "10.01", "1.505", "+2")
-  expect messages(desk.press("\x1b[F{typed}\r"))
+  expect messages(desk.press("\x1b[F\x1b[A{typed}\r"))
     .contains("Large lines, times can't be {typed}. Use a number")
   expect desk.editor.card == invitation()
 
   _ = desk.press("+")
   expect desk.editor.card.hand.spacing.large_times == 1.6
-  expect not desk.press("10\r1\r").contains("can't be")
+  expect not desk.press("\r\x1b[A10\r").contains("can't be")
+  expect not desk.press("\x1b[A1\r\x1b[A").contains("can't be")
   expect desk.press("-").contains("can't be 0.9") and desk.editor.card.hand.spacing.large_times == 1
+}
+
+test "the share that hangs is a whole number from 0 to 100, and is nudged by 10" {
+  var desk = Desk(invitation())
+  _ = desk.turn_to(:spacing)
+  typed = each("101", "12.5", "-5", "+5", "50%")
+  expect messages(desk.press("\x1b[F50\r{typed}\r"))
+    .contains("Hang punctuation, % can't be {typed}. Use a number")
+  expect desk.editor.card.hand.spacing.hang_percent == 50
+
+  expect not desk.press("+").contains("can't be")
+  expect desk.editor.card.hand.spacing.hang_percent == 60
+  expect desk.press("\r95\r+").contains("can't be 105")
+  expect desk.press("\r0\r-").contains("can't be -10")
+  expect desk.press("\r90\r+").contains("Hang punctuation, %        100")
 }
 
 test "Enter goes through just the letters that the wording needs" {
@@ -335,8 +352,9 @@ const some_fields: [(Str, Page, Str)] = [
   ("Height", :shape, "\x1b[F"),
   ("The width of n", :letters, "n"),
   ("The width of o", :letters, "o"),
-  ("Between words", :spacing, "\x1b[F\x1b[A"),
-  ("Large lines, times", :spacing, "\x1b[F"),
+  ("Between words", :spacing, "\x1b[F\x1b[A\x1b[A"),
+  ("Large lines, times", :spacing, "\x1b[F\x1b[A"),
+  ("Hang punctuation, %", :spacing, "\x1b[F"),
   ("A nib", :nibs, ""),
 ]
 
@@ -355,13 +373,16 @@ test "the screen names just the fields whose refusals haven't been dealt with" (
     _ = desk.turn_to(page)
     _ = desk.press(keys)
     card = copy desk.editor.card
+    is_share = desk.editor.field() is some(:hang_percent)
+    out_of_range: Str = if is_share { "101" } else { "0" }
+    accepted: Str = if is_share { "45\r" } else { "4.5\r" }
 
     // The last choice of each list has a sign, though the Nibs page has nothing to nudge.
     step = rng.below(8)
     choice = rng.below(if page is :nibs and step > 5 { 2 } else { 3 })
     match step {
       0..=3 => {
-        typed = ["0", "3.125", "+2"][choice]
+        typed = [out_of_range, "3.125", "+2"][choice]
         _ = desk.press("{typed}\r")
         standing.retain(((other, _)) => other != name)
         standing.push((name, typed))
@@ -372,7 +393,7 @@ test "the screen names just the fields whose refusals haven't been dealt with" (
         standing.clear()
       }
       else => {
-        _ = desk.press(["3\r", "4.5\r", "+"][choice])
+        _ = desk.press(["3\r", accepted, "+"][choice])
         standing.retain(((other, _)) => other != name)
       }
     }
