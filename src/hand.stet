@@ -35,8 +35,15 @@ pub data Hand {
 
 pub Hand is Json
 
-// The width is in hundredths of a nib width.
-pub data Word { text: Text, joint: Joint, scale: Scale = :ordinary, width: Size }
+// The widths are in hundredths of a nib width.
+pub data Word {
+  text: Text,
+  joint: Joint,
+  scale: Scale = :ordinary,
+  width: Size,
+  // The part of that width which is punctuation that may hang, if the word ends a line.
+  marks_width: Size = 0,
+}
 
 // Whether each paragraph is all of one scale.
 pub spec fn are_paragraphs(words: [Word]) -> Bool {
@@ -149,19 +156,29 @@ pub fn Hand.measure(self, tokens: [Token]) -> List<Word> {
 
   unmeasured = letters_in(tokens).filter(letter => @width(letter) is none)
   if not unmeasured.is_empty() { fail Unmeasured { letters: unmeasured } }
-  tokens.map(token => Word {
-    text: token.text,
-    joint: token.joint,
-    scale: token.scale,
-    width: @word_width(token.text),
+  tokens.map(token => {
+    letters = letters_of(token.text)
+    Word {
+      text: token.text,
+      joint: token.joint,
+      scale: token.scale,
+      width: @word_width(letters),
+      marks_width: @marks_width(letters),
+    }
   })
 }
 
-fn Hand.word_width(self, text: Str) -> Size {
-  claim result == width_of(letters_of(text), self)
+// Returns what the marks at the end of a word add to its width, or 0 if it has nothing else.
+fn Hand.marks_width(self, letters: [Str]) -> Size {
+  last = letters.find_last_where(letter => letter is not "," | "." | ";" | ":") else return 0
+  marks = letters[last + 1..]
+  if marks.is_empty() { 0 } else { @spacing.letter_gap.units + @word_width(marks) }
+}
+
+fn Hand.word_width(self, letters: [Str]) -> Size {
+  claim result == width_of(letters, self)
 
   var total: Size = 0
-  letters = letters_of(text)
   for at, letter in letters {
     invariant total == width_of(letters[..at], self)
 

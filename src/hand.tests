@@ -34,3 +34,18 @@ test "the sample has every plain letter and digit" {
     if byte.is_letter() or byte.is_digit() { expect sample_width("{Char(byte)}") is not none }
   }
 }
+
+fn marks_widths(text: Str) -> List<Size> {
+  var hand = Hand { ..small_hand(), borrows_sample: true }
+  hand.widths[","] = 1.25
+  hand.measure(wording.split(text)).map(word => word.marks_width)
+}
+
+test "the marks that end a word are measured with a gap for each" {
+  expect marks_widths("a, a. a; a: a... a.a;, a), a.\u{301},")
+    == [175, 150, 150, 150, 450, 325, 175, 175]
+}
+
+test "a word has no marks to hang if it ends in anything else, or has nothing else" {
+  expect marks_widths(each("a", "a!", "a.)", ",a", "a.\u{301}", ",", ".,;:", "^...")) == [0]
+}
