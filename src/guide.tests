@@ -1,6 +1,8 @@
 import ./design { Design }
 import ./model { Case }
-import ./samples { even_letters, invitation, large_names, tight_diamond, two_letters }
+import ./samples {
+  even_letters, invitation, large_names, note, punctuated, tight_diamond, two_letters, wide_comma,
+}
 import ./shape { Shape }
 import ./two_nibs { TwoNibs }
 
@@ -226,4 +228,67 @@ test "the partner that's needed may be wider than any nib can be" {
 test "a ^ that isn't a mark needs a width" {
   card = even_letters(each("to ^Ann", "^ Ann", "^^Ann", "to~\n^Ann"))
   expect verdict(plan.make(card)) == "These letters need a width: ^"
+}
+
+fn starts(card: Design) -> Text { column(guide_for(card), "Start") }
+
+test "a line that ends with a mark moves right by half of the share that hangs" {
+  expect starts(note(0)) == "56.0 55.0 56.0" and starts(note(100)) == "56.7 55.0 56.7"
+  expect starts(note(50)) == "56.3 55.0 56.3"
+  expect starts(note(14)) == "56.1 55.0 56.1" and starts(note(13)) == "56.0 55.0 56.0"
+
+  printed = guide_for(note(each(0, 100)))
+  expect column(printed, "Top") == "32.5 44.5 56.5"
+  expect column(printed, "Length") == "28.0 30.0 28.0"
+}
+
+test "marks hang in their own line's nib" {
+  wording = "Dear\n^Ann,\nwelcome;"
+  printed = guide_for(punctuated(wording))
+  expect column(printed, "Nib") == "1 1.5 1" and column(printed, "Length") == "13.5 17.3 25.5"
+  expect column(printed, "Start") == "63.2 62.4 57.9"
+  expect starts(punctuated(wording, 0)) == "63.2 61.3 57.2"
+}
+
+test "the marks' width isn't rounded before the move is" {
+  // It's 2.25 mm. As 2.3 the first line would move 0.8 mm, and as 2.2 the second would move 0.7.
+  expect starts(punctuated("^Ann,", 71)) == "62.0" and starts(punctuated("^Ann,", 72)) == "62.1"
+}
+
+test "only the run of marks that ends the last word hangs, and not if it's the whole word" {
+  wording = "and~so...\nMr.~Lee\nwait~...\nhello!\nsoon.)\nnote:"
+  expect starts(punctuated(wording, 0)) == "58.0 59.5 59.7 60.7 61.7 62.5"
+  expect starts(punctuated(wording)) == "60.2 59.5 59.7 60.7 61.7 63.2"
+}
+
+test "marks hang at the breaks that the editor chooses, and not within a line" {
+  var card = Design { ..punctuated("Love is patient, love is kind."), chosen_nib: 1.5 }
+  expect starts(card) == "52.7 38.5 52.7"
+  expect guide_for(card).contains(each("  Love is\n", "  patient, love\n", "  is kind.\n"))
+  card.hand.spacing.hang_percent = 0
+  expect starts(card) == "52.7 38.5 51.6"
+
+  // Each of these is 71 mm long, so they can't share a line.
+  expect starts(punctuated("{"a".repeat(20)}, ".repeat(2))) == "35.2 35.2"
+}
+
+test "a wide comma moves its line a long way, and brings no warning" {
+  expect starts(wide_comma("Ann,", 0)) == "44.7"
+  expect column(guide_for(wide_comma("Ann,")), "Length") == "50.5"
+  expect guide_for(wide_comma("Ann,")) == guide_for(wide_comma("Ann,", 0)).replace("44.7", "64.9")
+}
+
+test "a line stops at the outline, however much may hang" {
+  // At the top of this 11.5 mm line, the diamond has just the middle half of its width.
+  var card = punctuated("Ann,")
+  (tenths, centered, hung) = each((232, "5.8", "5.9"), (240, "6.2", "6.5"), (280, "8.2", "8.9"))
+  card.shape = Shape { outline: :diamond, width: Millimeters.units(tenths), height: 22 }
+  expect starts(card) == hung
+  card.hand.spacing.hang_percent = 0
+  expect starts(card) == centered
+}
+
+test "a line that fills its row stays where it is" {
+  shape = Shape { outline: :arch, width: 11.5, height: 100 }
+  expect starts(Design { ..punctuated("Ann,"), shape }) == "0.0"
 }

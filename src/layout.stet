@@ -1,6 +1,7 @@
 // Lays the words out in the shape, and says where each line goes.
 import ./even
 import ./hand { Word, are_paragraphs }
+import ./hang
 import ./pen { Pens, length_of }
 import ./pour
 import ./shape { Shape }
@@ -97,11 +98,12 @@ fn lines_of(sheet: Sheet, block: Block) -> List<Line> {
   for span in block.spans {
     proof has_one_scale(sheet, span.top, span.first, span.end)
     length = sheet.length(span.first, span.end)
+    last = sheet.words[span.end - 1]
     lines.push(Line {
       words: sheet.words[span.first..span.end],
       scale: sheet.words[span.first].scale,
       top: span.top,
-      start: (sheet.shape.width.units - length) / 2,
+      start: hang.start(sheet.shape, sheet.pen_at(span.first), span.top, length, last),
       length,
     })
   }

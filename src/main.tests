@@ -497,6 +497,25 @@ test "an older design keeps the size of large lines that's typed into it" with s
   })
 }
 
+test "an older design hangs nothing until a share is typed into it" with scenarios {
+  scenarios.run(main, autostart: false, () => {
+    older = json.encode(samples.note(0)).replace(`,"hang_percent":0`, "")
+    expect not older.contains("hang_percent")
+    write_file("a.json", older)
+    centered = run_command("a.json --print").stdout
+    expect centered.count("56.0    28.0") == 2
+
+    editor = open_editor("a.json")
+    press(editor, "\t\t\t\x1b[F", "Hang punctuation, %          0")
+    press(editor, "100\r\x07", "Saved the ruling guide")
+    expect leave(editor, :ctrl_q) == 0
+
+    hung = centered.replace("56.0    28.0", "56.7    28.0")
+    expect read_file("ruling-guide.txt") == hung
+    expect run_command("a.json --print") == scenarios.CommandResult { exit_code: 0, stdout: hung }
+  })
+}
+
 test "a zero-width joiner or non-joiner doesn't change the guide" with scenarios {
   scenarios.run(main, autostart: false, () => {
     var card = design.Design { wording: "Auflage" }

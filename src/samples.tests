@@ -1,6 +1,6 @@
 // Designs for tests to start from.
 import ./design { Design }
-import ./hand { Extent, Hand }
+import ./hand { Extent, Hand, Share }
 import ./shape { Shape }
 
 pub fn invitation() -> Design {
@@ -37,4 +37,22 @@ pub fn large_names() -> Design {
   even_letters(
     "Together with their families\n^Ann~Lee\nand\n^Tom~Okafor\ninvite you to their wedding"
   )
+}
+
+// The usual card with the 1 mm nib chosen, where each mark is 1 wide.
+pub fn punctuated(wording: Str, hang_percent: Share = 100) -> Design {
+  var card = Design { ..even_letters(wording), nibs: [1, 1.5], chosen_nib: 1 }
+  for mark in ",.;:!)".chars { card.hand.widths["{mark}"] = 1 }
+  card.hand.spacing.hang_percent = hang_percent
+  card
+}
+
+pub fn note(hang_percent: Share) -> Design {
+  punctuated("Dear~Ann,\nwith~love\nfrom~Tom.", hang_percent)
+}
+
+pub fn wide_comma(wording: Str, hang_percent: Share = 100) -> Design {
+  var card = punctuated(wording, hang_percent)
+  card.hand.widths[","] = 40
+  card
 }

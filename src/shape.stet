@@ -36,6 +36,8 @@ spec fn in_ellipse(x: Int, y: Int, a: Int, b: Int) -> Bool {
   x * x * (b * b) + y * y * (a * a) <= a * a * (b * b)
 }
 
+pub fn Shape.centered_start(self, length: Int) -> Int { (@width.units - length) / 2 }
+
 // Returns how far down the shape it stops widening.
 pub fn Shape.widest_at(self) -> Int {
   claim 0 <= result <= @height.units
