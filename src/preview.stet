@@ -113,15 +113,20 @@ fn are_rows_apart(view: Viewport, middles: [Int]) -> Bool {
   true
 }
 
-// The highlight has the line's true length. The terminal's letters aren't to scale, so they may be
-// shorter or longer than that, and they're cut if they'd reach the outline.
+// The highlight has the line's true place and length. The terminal's letters aren't to scale, so
+// they may be shorter or longer than that, and they're cut if they'd reach the outline.
 fn draw_words(edit frame: Frame, view: Viewport, line: Line, row: Int) {
   inset = max(view.inset(row * 4 - view.top), view.inset(row * 4 + 3 - view.top))
   columns = max(1, (line.length * view.width / view.shape.width.units + 1) / 2)
-  words = unicode.truncate(text_of(line.words), max(columns, (view.width - 2 * inset) / 2 - 2))
+
+  // Rounding these dots up, and then `left` down, gives the nearest column.
+  moved = line.start - view.shape.centered_start(line.length)
+  moved_dots = (moved * view.width).ceil_div(view.shape.width.units)
+  room = (view.width - 2 * (inset + moved_dots)) / 2 - 2
+  words = unicode.truncate(text_of(line.words), max(columns, room))
   padded = unicode.center(words, columns)
   width = unicode.display_width(padded)
-  left = (frame.columns - width) / 2
+  left = (frame.columns - width + moved_dots) / 2
 
   var column = 0
   for letter in unicode.graphemes(padded) {

@@ -1,6 +1,6 @@
 import ./design { Design }
 import ./plan
-import ./samples { two_letters }
+import ./samples { two_letters, wide_comma }
 
 fn picture(shape: Shape, size: (Int, Int)) -> List<Text> {
   var frame = Frame.new(size)
@@ -73,4 +73,49 @@ test "a large line's stroke is thicker" {
 test "a layout can be drawn in any frame" (columns: u8, rows: u8) {
   expect layout_picture(each(samples.invitation(), samples.large_names()), (columns, rows)).size
     <= rows
+}
+
+test "a line that hangs is shown where the guide has it" {
+  // A column is 5 mm, and the line moves 20.2 mm.
+  expect layout_picture(wide_comma("Ann,", 0), (28, 10))[5] == "⡇           Ann,           ⢸"
+  expect layout_picture(wide_comma("Ann,"), (28, 10))[5] == "⡇               Ann,       ⢸"
+}
+
+test "a stroke that hangs moves too" {
+  expect layout_picture(wide_comma("Ann,\nAnn,", 0), (14, 5))[2] == "⡇   ⣉⣉⣉⣉⣉⡁   ⢸"
+  expect layout_picture(wide_comma("Ann,\nAnn,"), (14, 5))[2] == "⡇     ⣉⣉⣉⣉⣉⡁ ⢸"
+}
+
+test "the words of a line that hangs are cut before they reach the outline" {
+  var card = wide_comma("{"i".repeat(20)},")
+  card.hand.widths["i"] = 0.1
+  expect layout_picture(card, (28, 10))[5] == "⡇         iiiiiiiiiiiiiiii…⢸"
+}
+
+// Returns the first column of the frame's one highlight, and the column after its last.
+fn highlight(frame: Frame) -> (Int, Int) {
+  for runs in frame.runs() {
+    at = runs.find_where(run => run.style.reverse) else continue
+    left = runs[..at].sum(run => unicode.display_width(run.text))
+    return (left, left + unicode.display_width(runs[at].text))
+  }
+
+  panic("nothing is highlighted")
+}
+
+test "at any scale, a highlight is as near its line's ends as columns allow" {
+  // The longer wording stops at the side of the arch.
+  var card = wide_comma(each("Ann,", "{"a".repeat(24)},"), each(0, 1, 30, 100))
+  card.shape.outline = :arch
+  card.shape.height = 200
+  :planned(made) = plan.make(card) else panic("there's no plan")
+  columns = each(10..90)
+  var frame = Frame.new((columns, columns))
+  draw_layout(edit frame, made.layout)
+
+  // A column is 1400 in these units. The middle may be off by one, and the length by half.
+  (left, right) = highlight(frame)
+  line = made.layout.lines[0]
+  expect ((left + right) * 1400 - (2 * line.start + line.length) * columns).abs() <= 2 * 1400
+  expect ((right - left) * 1400 - line.length * columns).abs() <= 700
 }
