@@ -1,4 +1,6 @@
+import json
 import ./design { Design }
+import ./jobs { Job }
 import ./model { Case }
 import ./samples {
   even_letters, invitation, large_names, note, punctuated, tight_diamond, two_letters, wide_comma,
@@ -291,4 +293,21 @@ test "a line stops at the outline, however much may hang" {
 test "a line that fills its row stays where it is" {
   shape = Shape { outline: :arch, width: 11.5, height: 100 }
   expect starts(Design { ..punctuated("Ann,"), shape }) == "0.0"
+}
+
+// Returns the guide with its Start column left out.
+fn without_starts(printed: Str) -> Text {
+  [summary, advice, table] = printed.split_text("\n\n").list() else panic("a guide has three parts")
+  var cells = table.lines().map(line => line.words().list())
+  at = cells[0].find("Start") else panic("there's no such column")
+  for edit row in cells { _ = row.remove(at) }
+  "{summary}\n{advice}\n{cells.map(row => row.join(" ")).join("\n")}"
+}
+
+test "apart from its Starts, a guide is the same however much hangs" (seed: u64) {
+  var card = json.decode_saved<Design>(Job.draw(seed).json())
+  card.hand.spacing.hang_percent = 0
+  centered = guide_for(card)
+  card.hand.spacing.hang_percent = each(37, 100)
+  expect without_starts(guide_for(card)) == without_starts(centered)
 }

@@ -6,7 +6,7 @@ import ./model { Case }
 import ./wording { Joint }
 
 // The last letter is two characters, and has no single one.
-const alphabet: [Str] = ["a", "e", "i", "m", "W", "-", ",", "é", "n\u{308}"]
+const alphabet: [Str] = ["a", "e", "i", "m", "W", "-", ",", ".", ";", ":", "é", "n\u{308}"]
 
 table spellings(joint: Joint) -> List<Text> {
   :space    => [" ", "  "]
@@ -26,6 +26,16 @@ pub fn Job.draw(seed: u64) -> Job {
     word.text = letters.map(at => "{alphabet[at]}").join("")
     word.width = letters.sum(at => widths[at]) + letter_gap * (letters.size - 1)
 
+    var run = 0
+    for at in reverse letters {
+      if not ",.;:".contains(alphabet[at]) {
+        word.marks_width = run
+        break
+      }
+
+      run += widths[at] + letter_gap
+    }
+
     marks = spellings(word.joint)
     wording.add(word.text + marks[rng.below(marks.size)])
   }
@@ -33,6 +43,7 @@ pub fn Job.draw(seed: u64) -> Job {
   // The last word has nothing to be tied to.
   if edit card.words.last() is some(last) { last.joint = :new_line }
   nibs = List.filled_by(rng.between(1, 4), _ => rng.between(20, 200))
+  if rng.below(4) > 0 { card.hang_percent = rng.between(1, 100) }
   Job { card, wording, widths, letter_gap, nibs }
 }
 
@@ -61,7 +72,8 @@ pub fn Job.json(self) -> Text {
           "descender": {hundredths(card.descender)},
           "line_gap": {hundredths(card.line_gap)},
           "letter_gap": {hundredths(@letter_gap)},
-          "word_gap": {hundredths(card.word_gap)}
+          "word_gap": {hundredths(card.word_gap)},
+          "hang_percent": {card.hang_percent}
         }
       }
     }
@@ -74,7 +86,7 @@ pub fn Job.keys(self) -> Text {
   shape = "{card.outline.name[..1]}{tenths(card.width)}\r{tenths(card.height)}\r"
 
   // Enter visits the letters that the wording needs, in the order of the Letters page.
-  widths = ["a", "e", "i", "m", "W", ",", "-", "n\u{308}", "é"]
+  widths = ["a", "e", "i", "m", "W", ".", ",", ":", ";", "-", "n\u{308}", "é"]
     .filter(letter => @wording.contains(letter))
     .map(letter => @widths[alphabet.find(letter) else panic("it's one of the alphabet")])
   spacing = [
@@ -84,6 +96,8 @@ pub fn Job.keys(self) -> Text {
     card.line_gap,
     @letter_gap,
     card.word_gap,
+    150,  // No line is large, so this stays as it starts.
+    card.hang_percent * 100,
   ]
   nibs = "\x1b[3~".repeat(6) + entered(@nibs)
   [@wording.replace("\n", "\r"), shape, entered(widths), entered(spacing), nibs].join("\t")
@@ -148,7 +162,7 @@ fn check_table(card: Case, words: [Word], table: Str) {
     expect base - waist == card.tenths(card.x_height)
     expect bottom - base == card.tenths(card.descender)
     expect length == card.length(line)
-    expect card.has_box(top, start, length) and card.width - length - 2 * start is 0 | 1
+    expect card.has_box(top, start, length) and start == card.start(top, line)
     expect next_top is none or next_top == top
     (next_word, next_top) = (next_word + line.size, top + card.pitch())
   }

@@ -1,3 +1,4 @@
+import random
 import ./hand { Hand }
 import ./model { Case }
 import ./pen { Nib }
@@ -181,6 +182,24 @@ test "with two nibs, the block is centered if it can be, and as even as can be" 
       expect unevenness <= both.unevenness(other)
     }
   }
+}
+
+test "hanging changes only the starts, each by its own nib's share or up to the outline" (
+  seed: u64,
+) {
+  var rng = random.stream(seed, 6)
+  var both = TwoNibs.draw(each(Case.draw(seed), Case.draw_large(seed)), seed)
+  for edit word in both.card.words { word.marks_width = rng.below(2) * rng.below(word.width) }
+  centered = lay_out_both(both)
+  check_rules(both, centered)
+
+  both.card.hang_percent = rng.between(1, 100)
+  hung = lay_out_both(both)
+  expect hung.overflow == centered.overflow
+  expect hung.lines == centered.lines.map(line => Line {
+    ..line,
+    start: both.at(line.scale).start(line.top, line.words),
+  })
 }
 
 fn Layout.places(self) -> List<(Int, Int)> { @lines.map(line => (line.top, line.length)) }

@@ -18,6 +18,7 @@ pub data Case {
   descender: Int,
   line_gap: Int,
   word_gap: Int,
+  hang_percent: Int = 0,
   words: List<Word>,
 }
 
@@ -72,6 +73,7 @@ pub fn Case.pens(self) -> Pens {
     descender: hand.NibWidths.units(@descender),
     line_gap: hand.NibWidths.units(@line_gap),
     word_gap: hand.NibWidths.units(@word_gap),
+    hang_percent: hand.Percent.units(@hang_percent),
   }
 
   nib = pen.NibSize.units(@nib)
@@ -110,6 +112,20 @@ fn is_in_oval(x: Int, y: Int, width: Int, height: Int) -> Bool {
 
 pub fn Case.has_box(self, top: Int, start: Int, length: Int) -> Bool {
   [start, start + length].all(x => @has_point(x, top) and @has_point(x, top + @line_height()))
+}
+
+// Centers a line, and then steps it right while its share of the marks and the outline both allow.
+pub fn Case.start(self, top: Int, words: [Word]) -> Int {
+  length = @length(words)
+  centered = (@width - length) / 2
+  hanging_nanometers = words[words.size - 1].marks_width * @nib * @hang_percent
+  var moved = 0
+  while 2 * (moved + 1) * 100_000 <= hanging_nanometers {
+    if not @has_box(top, centered + moved + 1, length) { break }
+    moved += 1
+  }
+
+  centered + moved
 }
 
 // Returns the length of the longest centered span whose start passes a test, or -1.
