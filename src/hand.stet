@@ -144,10 +144,34 @@ pub spec fn width_of(letters: [Str], writer: Hand) -> Int {
   letters.sum(letter => writer.width(letter)?.units else 0) + gaps
 }
 
+spec fn are_marks(letters: [Str]) -> Bool {
+  every letter in letters {
+    letter == "," or letter == "." or letter == ";" or letter == ":"
+  }
+}
+
+// Whether this is the width of the marks after a word's last other letter, with her gap for each.
+pub spec fn is_marks_width(width: Int, letters: [Str], writer: Hand) -> Bool {
+  if are_marks(letters) { return width == 0 }
+  every at in 0..letters.size {
+    if are_marks(letters[at + 1..]) and not are_marks(letters[at..]) {
+      run = letters[at + 1..]
+      gaps = run.size * writer.spacing.letter_gap.units
+      width == run.sum(letter => writer.width(letter)?.units else 0) + gaps
+    }
+  }
+}
+
 pub fn Hand.measure(self, tokens: [Token]) -> List<Word> {
   claim if succeeds { are_same_words(result, tokens) }
   claim if succeeds {
     every word in result { word.width == width_of(letters_of(word.text), self) }
+  }
+
+  claim if succeeds {
+    every word in result {
+      is_marks_width(word.marks_width, letters_of(word.text), self)
+    }
   }
 
   claim succeeds == every token in tokens {
@@ -170,6 +194,8 @@ pub fn Hand.measure(self, tokens: [Token]) -> List<Word> {
 
 // Returns what the marks at the end of a word add to its width, or 0 if it has nothing else.
 fn Hand.marks_width(self, letters: [Str]) -> Size {
+  claim is_marks_width(result, letters, self)
+
   last = letters.find_last_where(letter => letter is not "," | "." | ";" | ":") else return 0
   marks = letters[last + 1..]
   if marks.is_empty() { 0 } else { @spacing.letter_gap.units + @word_width(marks) }

@@ -2,9 +2,35 @@
 import ./hand { Word }
 import ./pen { Pen }
 import ./shape { Shape }
+import ./sheet { is_inside, takes_length }
 
-// Returns where a line that ends with this word starts. It has to fit the shape when it's centered.
-pub fn start(shape: Shape, writer: Pen, top: Int, length: Int, last: Word) -> Int {
+// Whether a move is at most half of her share of this word's marks, with nothing rounded.
+spec fn is_within_share(moved: Int, writer: Pen, last: Word) -> Bool {
+  2 * moved * 100_000 <= last.marks_width * writer.nib.units * writer.spacing.hang_percent.units
+}
+
+// Whether a line is right of center by no more than its share allows, and another tenth of a
+// millimeter would be more than that, or would cross the outline.
+pub spec fn is_hung(
+  shape: Shape,
+  writer: Pen,
+  top: Int,
+  start: Int,
+  length: Int,
+  last: Word,
+) -> Bool {
+  moved = start - (shape.width.units - length) / 2
+  can_go_further =
+    is_within_share(moved + 1, writer, last) and is_inside(shape, writer, top, start + 1, length)
+  moved >= 0 and is_within_share(moved, writer, last) and not can_go_further
+}
+
+// Returns where a line that ends with this word starts.
+pub fn line_start(shape: Shape, writer: Pen, top: Int, length: Int, last: Word) -> Int {
+  proved require length >= 0, takes_length(shape, writer, top, length)
+  claim is_inside(shape, writer, top, result, length)
+  claim is_hung(shape, writer, top, result, length, last)
+
   // Even her share of the marks mustn't take a line across the outline.
   furthest = shape.width.units - shape.greater_inset(top, top + writer.line_height()) - length
   min(shape.centered_start(length) + half_of_share(writer, last), furthest)

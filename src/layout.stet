@@ -34,6 +34,20 @@ pub type Layout {
     @lines[at].top >= @lines[at - 1].top + @pens.pen(@lines[at - 1].scale).line_height()
   }
   claim is_one_block(@lines, @pens)
+  // Every line is centered, and then moved right as far as its marks and the outline allow.
+  claim every line in @lines { is_placed(line, @shape, @pens) }
+
+spec fn is_placed(line: Line, shape: Shape, pens: Pens) -> Bool {
+  line.words.last() is some(last)
+    and hang.is_hung(shape, pens.pen(line.scale), line.top, line.start, line.length, last)
+}
+
+// With nothing to hang, a line's two margins are equal, or the right one has the odd tenth.
+pub proof fn is_centered_otherwise(laid: Layout, line: Line) {
+  require laid.lines.has(line)
+  require laid.pens.spacing.hang_percent == 0 or line.words.last()?.marks_width == 0
+  claim 0 <= laid.shape.width.units - line.length - 2 * line.start <= 1
+}
 
 // Whether the gap between each two lines is hers, in the larger of their nibs.
 spec fn is_one_block(lines: [Line], pens: Pens) -> Bool {
@@ -92,6 +106,7 @@ fn lines_of(sheet: Sheet, block: Block) -> List<Line> {
       and is_inside(sheet.shape, sheet.pens.pen(line.scale), line.top, line.start, line.length)
       and line.length == length_of(line.words, sheet.pens.pen(line.scale))
       and is_whole(line.words)
+      and is_placed(line, sheet.shape, sheet.pens)
   }
 
   var lines = List<Line>()
@@ -103,7 +118,7 @@ fn lines_of(sheet: Sheet, block: Block) -> List<Line> {
       words: sheet.words[span.first..span.end],
       scale: sheet.words[span.first].scale,
       top: span.top,
-      start: hang.start(sheet.shape, sheet.pen_at(span.first), span.top, length, last),
+      start: hang.line_start(sheet.shape, sheet.pen_at(span.first), span.top, length, last),
       length,
     })
   }

@@ -1,6 +1,8 @@
 // Tries each of her nibs, and lays the words out for one of them.
 import ./design { Design }
-import ./hand { Word, are_paragraphs, are_same_words, letters_of, uses_letter, width_of }
+import ./hand {
+  Word, are_paragraphs, are_same_words, is_marks_width, letters_of, uses_letter, width_of,
+}
 import ./layout { Layout, all_words }
 import ./partner
 import ./pen { Nib, NibSize, Pens }
@@ -119,6 +121,13 @@ pub fn make(card: Design) -> Outcome {
   claim if result is :planned(made) {
     every word in all_words(made.layout) {
       word.width == width_of(letters_of(word.text), card.hand)
+    }
+  }
+
+  // What may hang is just the marks that end a word, and nothing if they're the whole word.
+  claim if result is :planned(made) {
+    every word in all_words(made.layout) {
+      is_marks_width(word.marks_width, letters_of(word.text), card.hand)
     }
   }
 
