@@ -18,11 +18,11 @@ test "a design from before there were large lines has them at 1.5 times" {
 
 test "a design from before punctuation could hang has none hanging" {
   io.save("a.json", `{"hand": {"spacing": {"large_times": 2}}}`)
-  expect load("a.json")?.saved.hand.spacing.hang_percent == 0
+  expect load("a.json")?.saved.hand.hang_percent == 0
 }
 
 test "a file whose share isn't a whole number from 0 to 100 isn't a design" {
-  io.save("a.json", `{"hand": {"spacing": {"hang_percent": ` + each("101", "12.5", "-5") + "}}}")
+  io.save("a.json", `{"hand": {"hang_percent": ` + each("101", "12.5", "-5") + "}}")
   expect load("a.json") fails _
 }
 

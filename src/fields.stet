@@ -51,7 +51,7 @@ pub fn value(card: Design, field: Field) -> Text {
     :letter_gap => spacing.letter_gap.text()
     :word_gap => spacing.word_gap.text()
     :large_times => spacing.large_times.text()
-    :hang_percent => spacing.hang_percent.text()
+    :hang_percent => card.hand.hang_percent.text()
     :letter(letter) => (card.hand.width(letter) else return "").text()
     :new_nib => return ""
   }
@@ -82,7 +82,7 @@ pub fn set(edit card: Design, field: Field, typed: Str) {
     :letter_gap => card.hand.spacing.letter_gap = read_gap(typed)
     :word_gap => card.hand.spacing.word_gap = read_extent(typed)
     :large_times => card.hand.spacing.large_times = read_enlargement(typed)
-    :hang_percent => card.hand.spacing.hang_percent = read_share(typed)
+    :hang_percent => card.hand.hang_percent = read_share(typed)
     :letter(letter) => card.hand.widths[letter] = read_extent(typed)
     :new_nib => card.add_nib(read_nib(typed))
   }

@@ -154,6 +154,10 @@ fn rows(laid: Layout) -> List<List<Text>> {
 }
 
 fn row(laid: Layout, at: Size, names_nib: Bool) -> List<Text> {
+  proved require names_nib == laid.has_large_paragraph()
+  claim is_ruling(result, laid, laid.lines[at])
+  claim result.last() == text_of(laid.lines[at].words)
+
   line = laid.lines[at]
   writer = laid.pens.pen(line.scale)
   waist = line.top + writer.ascender()

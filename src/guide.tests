@@ -267,7 +267,7 @@ test "marks hang at the breaks that the editor chooses, and not within a line" {
   var card = Design { ..punctuated("Love is patient, love is kind."), chosen_nib: 1.5 }
   expect starts(card) == "52.7 38.5 52.7"
   expect guide_for(card).contains(each("  Love is\n", "  patient, love\n", "  is kind.\n"))
-  card.hand.spacing.hang_percent = 0
+  card.hand.hang_percent = 0
   expect starts(card) == "52.7 38.5 51.6"
 
   // Each of these is 71 mm long, so they can't share a line.
@@ -286,7 +286,7 @@ test "a line stops at the outline, however much may hang" {
   (tenths, centered, hung) = each((232, "5.8", "5.9"), (240, "6.2", "6.5"), (280, "8.2", "8.9"))
   card.shape = Shape { outline: :diamond, width: Millimeters.units(tenths), height: 22 }
   expect starts(card) == hung
-  card.hand.spacing.hang_percent = 0
+  card.hand.hang_percent = 0
   expect starts(card) == centered
 }
 
@@ -306,8 +306,8 @@ fn without_starts(printed: Str) -> Text {
 
 test "apart from its Starts, a guide is the same however much hangs" (seed: u64) {
   var card = json.decode_saved<Design>(Job.draw(seed).json())
-  card.hand.spacing.hang_percent = 0
+  card.hand.hang_percent = 0
   centered = guide_for(card)
-  card.hand.spacing.hang_percent = each(37, 100)
+  card.hand.hang_percent = each(37, 100)
   expect without_starts(guide_for(card)) == without_starts(centered)
 }

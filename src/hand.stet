@@ -21,12 +21,13 @@ pub data Spacing {
   word_gap: Extent = 3,
   // The nib for large lines is at least this many times as wide as the ordinary one.
   large_times: Enlargement = 1.5,
-  // How much of the punctuation at the end of a line is left out when that's centered.
-  hang_percent: Share = 0,
 }
 
 pub data Hand {
   spacing: Spacing = Spacing {},
+  // How much of the punctuation at the end of a line may hang. It's kept out of `spacing` so that
+  // the search for breaks can't depend on it.
+  hang_percent: Share = 0,
   // Each key is one letter, along with any accents on it.
   widths: Map<Text, Extent> = Map(),
   // Whether a letter that she hasn't measured is given the width of a sample italic's.

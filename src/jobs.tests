@@ -72,9 +72,9 @@ pub fn Job.json(self) -> Text {
           "descender": {hundredths(card.descender)},
           "line_gap": {hundredths(card.line_gap)},
           "letter_gap": {hundredths(@letter_gap)},
-          "word_gap": {hundredths(card.word_gap)},
-          "hang_percent": {card.hang_percent}
-        }
+          "word_gap": {hundredths(card.word_gap)}
+        },
+        "hang_percent": {card.hang_percent}
       }
     }
     """

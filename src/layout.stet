@@ -1,11 +1,11 @@
 // Lays the words out in the shape, and says where each line goes.
 import ./even
-import ./hand { Word, are_paragraphs }
+import ./hand { Share, Word, are_paragraphs }
 import ./hang
 import ./pen { Pens, length_of }
 import ./pour
 import ./shape { Shape }
-import ./sheet { Block, Sheet, has_one_scale, is_inside, is_most_that_fit, is_sound }
+import ./sheet { Block, Sheet, has_one_scale, is_inside, is_most_that_fit, is_sound, takes_length }
 import ./wording { Scale }
 
 // Lengths are tenths of a millimeter, from the top left corner of the shape's box.
@@ -14,6 +14,7 @@ pub data Line { words: List<Word>, scale: Scale, top: Int, start: Int, length: I
 pub type Layout {
   pub readonly shape: Shape,
   pub readonly pens: Pens,
+  pub readonly hang_percent: Share = 0,
   pub readonly lines: List<Line>,
   pub readonly overflow: List<Word>,
 }
@@ -35,17 +36,17 @@ pub type Layout {
   }
   claim is_one_block(@lines, @pens)
   // Every line is centered, and then moved right as far as its marks and the outline allow.
-  claim every line in @lines { is_placed(line, @shape, @pens) }
+  claim every line in @lines { is_placed(line, @shape, @pens, @hang_percent) }
 
-spec fn is_placed(line: Line, shape: Shape, pens: Pens) -> Bool {
+spec fn is_placed(line: Line, shape: Shape, pens: Pens, share: Share) -> Bool {
   line.words.last() is some(last)
-    and hang.is_hung(shape, pens.pen(line.scale), line.top, line.start, line.length, last)
+    and hang.is_hung(shape, pens.pen(line.scale), line.top, line.start, line.length, last, share)
 }
 
 // With nothing to hang, a line's two margins are equal, or the right one has the odd tenth.
 pub proof fn is_centered_otherwise(laid: Layout, line: Line) {
   require laid.lines.has(line)
-  require laid.pens.spacing.hang_percent == 0 or line.words.last()?.marks_width == 0
+  require laid.hang_percent == 0 or line.words.last()?.marks_width == 0
   claim 0 <= laid.shape.width.units - line.length - 2 * line.start <= 1
 }
 
@@ -106,24 +107,49 @@ fn lines_of(sheet: Sheet, block: Block) -> List<Line> {
       and is_inside(sheet.shape, sheet.pens.pen(line.scale), line.top, line.start, line.length)
       and line.length == length_of(line.words, sheet.pens.pen(line.scale))
       and is_whole(line.words)
-      and is_placed(line, sheet.shape, sheet.pens)
+      and is_placed(line, sheet.shape, sheet.pens, 0)
   }
 
   var lines = List<Line>()
   for span in block.spans {
     proof has_one_scale(sheet, span.top, span.first, span.end)
     length = sheet.length(span.first, span.end)
-    last = sheet.words[span.end - 1]
     lines.push(Line {
       words: sheet.words[span.first..span.end],
       scale: sheet.words[span.first].scale,
       top: span.top,
-      start: hang.line_start(sheet.shape, sheet.pen_at(span.first), span.top, length, last),
+      start: sheet.shape.centered_start(length),
       length,
     })
   }
 
   lines
+}
+
+spec fn without_start(line: Line) -> Line { Line { ..line, start: 0 } }
+
+pub spec fn differ_only_in_starts(one: Layout, other: Layout) -> Bool {
+  one.shape == other.shape
+    and one.pens == other.pens
+    and one.overflow == other.overflow
+    and one.lines.map(without_start) == other.lines.map(without_start)
+}
+
+// Returns the same lines, with this share of their last marks hanging.
+pub fn Layout.hung(self, share: Share) -> Layout {
+  claim result.hang_percent == share and differ_only_in_starts(self, result)
+  claim all_words(result) == all_words(self)
+
+  lines = @lines.map(line => hung_line(line, @shape, @pens, share))
+  Layout { ..self, hang_percent: share, lines }
+}
+
+fn hung_line(line: Line, shape: Shape, pens: Pens, share: Share) -> Line {
+  proved require line.length >= 0, takes_length(shape, pens.pen(line.scale), line.top, line.length)
+
+  last = line.words[line.words.size - 1]
+  start = hang.line_start(shape, pens.pen(line.scale), line.top, line.length, last, share)
+  Line { ..line, start }
 }
 
 pub fn text_of(words: [Word]) -> Text { words.map(word => word.text).join(" ") }

@@ -194,7 +194,7 @@ test "hanging changes only the starts, each by its own nib's share or up to the 
   check_rules(both, centered)
 
   both.card.hang_percent = rng.between(1, 100)
-  hung = lay_out_both(both)
+  hung = centered.hung(hand.Percent.units(both.card.hang_percent))
   expect hung.overflow == centered.overflow
   expect hung.lines == centered.lines.map(line => Line {
     ..line,

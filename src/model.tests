@@ -73,7 +73,6 @@ pub fn Case.pens(self) -> Pens {
     descender: hand.NibWidths.units(@descender),
     line_gap: hand.NibWidths.units(@line_gap),
     word_gap: hand.NibWidths.units(@word_gap),
-    hang_percent: hand.Percent.units(@hang_percent),
   }
 
   nib = pen.NibSize.units(@nib)

@@ -1,7 +1,7 @@
 // Tries each of her nibs, and lays the words out for one of them.
 import ./design { Design }
 import ./hand {
-  Word, are_paragraphs, are_same_words, is_marks_width, letters_of, uses_letter, width_of,
+  Hand, Word, are_paragraphs, are_same_words, is_marks_width, letters_of, uses_letter, width_of,
 }
 import ./layout { Layout, all_words }
 import ./partner
@@ -114,6 +114,7 @@ pub fn make(card: Design) -> Outcome {
   claim if result is :planned(made) {
     made.layout.shape == card.shape
       and made.layout.pens.spacing == card.hand.spacing
+      and made.layout.hang_percent == card.hand.hang_percent
       and are_same_words(all_words(made.layout), typed)
   }
 
@@ -165,6 +166,23 @@ pub fn make(card: Design) -> Outcome {
   try_nibs(card, words, card.hand.borrowed(tokens))
 }
 
+// Two designs that differ only in how much hangs have plans that differ only in their starts.
+pub proof fn hanging_changes_only_starts(card: Design, other: Design) {
+  require identical(other, Design {
+    ..card,
+    hand: Hand { ..card.hand, hang_percent: other.hand.hang_percent },
+  })
+
+  claim if make(card) returns first and make(other) returns second {
+    if first is :planned(made) and second is :planned(remade) {
+      Plan { ..remade, layout: made.layout } == made
+        and layout.differ_only_in_starts(made.layout, remade.layout)
+    } else {
+      first == second
+    }
+  }
+}
+
 // Lays the words out for the nib that she chose, or else the largest that works. If none does, it's
 // the smallest, to show how much has to be cut.
 fn try_nibs(card: Design, words: [Word], take borrowed: List<Text>) -> Outcome {
@@ -187,7 +205,7 @@ fn try_nibs(card: Design, words: [Word], take borrowed: List<Text>) -> Outcome {
     needed: partner.least_size(card, nib),
   })
 
-  laid = layout.lay_out(card.shape, pens, words)
+  laid = layout.lay_out(card.shape, pens, words).hung(card.hand.hang_percent)
   :planned(Plan { trials, largest, layout: laid, borrowed })
 }
 

@@ -43,7 +43,7 @@ pub fn large_names() -> Design {
 pub fn punctuated(wording: Str, hang_percent: Share = 100) -> Design {
   var card = Design { ..even_letters(wording), nibs: [1, 1.5], chosen_nib: 1 }
   for mark in ",.;:!)".chars { card.hand.widths["{mark}"] = 1 }
-  card.hand.spacing.hang_percent = hang_percent
+  card.hand.hang_percent = hang_percent
   card
 }
 

@@ -205,9 +205,9 @@ test "each spacing has its own field" {
     letter_gap: 0.25,
     word_gap: 6,
     large_times: 1.75,
-    hang_percent: 40,
   }
 
+  expect desk.editor.card.hand.hang_percent == 40
   shown = desk.editor.page_fields().map(field => fields.value(desk.editor.card, field))
   expect shown == ["1", "2", "3.5", "0", "0.25", "6", "1.75", "40"]
   expect desk.press("\x1b[A\x1b[A0\r").contains("Between words can't be 0.")
@@ -234,10 +234,10 @@ test "the share that hangs is a whole number from 0 to 100, and is nudged by 10"
   typed = each("101", "12.5", "-5", "+5", "50%")
   expect messages(desk.press("\x1b[F50\r{typed}\r"))
     .contains("Hang punctuation, % can't be {typed}. Use a number")
-  expect desk.editor.card.hand.spacing.hang_percent == 50
+  expect desk.editor.card.hand.hang_percent == 50
 
   expect not desk.press("+").contains("can't be")
-  expect desk.editor.card.hand.spacing.hang_percent == 60
+  expect desk.editor.card.hand.hang_percent == 60
   expect desk.press("\r95\r+").contains("can't be 105")
   expect desk.press("\r0\r-").contains("can't be -10")
   expect desk.press("\r90\r+").contains("Hang punctuation, %        100")
