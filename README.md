@@ -21,6 +21,9 @@ Begin a paragraph with `^`, as in `^Ann~Lee`, to write it in a second nib. A par
 
 Up to 100 words, the breaks are the most even, and with the usual nibs they come within a second. Beyond 100 words, a card with large lines may be less even. It still takes as many words as it can, and is centered whenever it can be.
 
+## Hanging punctuation
+A line that ends with `,` `.` `;` or `:` looks pushed to the left. To center it on its letters, set "Hang punctuation, %" on the Spacing page to 100, or to less to move it part of the way. Only the Starts change, and Length still includes the marks. A line never moves across the outline, so one that nearly fills its row moves less, or not at all.
+
 ## Keys
 Tab and Shift-Tab turn the pages. Ctrl-G saves the guide in ruling-guide.txt, or where `--guide FILE` says, and replaces only an empty file or an older guide. Ctrl-T turns sample widths on or off, and Ctrl-Q quits. A design that can't be saved on leaving is printed instead. There's no second file, so if the terminal has closed by then, those changes are lost.
 
@@ -29,7 +32,7 @@ Tab and Shift-Tab turn the pages. Ctrl-G saves the guide in ruling-guide.txt, or
 | Wording | Type or paste it. `~` ties two words together, Enter forces a new line, and `^` at the start of a paragraph makes it large. |
 | Shape | `o`, `a` or `d` chooses the shape. Its width and height are in millimeters. |
 | Letters | Enter each letter's width in nib widths. Enter goes to the next one that the wording needs. A letter's own key goes to it, and adds it if it isn't listed. Or use the arrows, as you must for digits and `.` `+` `-`. Delete forgets a width. |
-| Spacing | The x-height, ascenders, descenders and gaps, in nib widths. They start as italic's. Last is how many times as wide the nib for large lines has to be. |
+| Spacing | The x-height, ascenders, descenders and gaps, in nib widths. They start as italic's. The last two are how many times as wide the nib for large lines has to be, and how much of a line's last punctuation may hang. |
 | Nibs | See how each fares, and its partner if a paragraph is large. Type a width in millimeters to add one, and Delete removes one. Space lays the words out for that nib, in place of the largest that works. |
 | Guide | The ruling guide, with any overflow in full. |
 
@@ -44,6 +47,9 @@ From the design to the plan, for any wording, shape, hand and nibs:
 - There's a layout whenever there are some words, a nib and a width for every letter, unless a paragraph is large and the nib to lay out has no partner.
 - Both ends of every line are inside the shape, at the top of its own ascenders and the bottom of its descenders, and no two lines overlap. The gap between two is yours, in the larger of their nibs, rounded up to 0.1 mm.
 - Each line's length is its words' widths and the spaces between them, rounded up to 0.1 mm.
+- What may hang is the run of `,` `.` `;` and `:` that ends a line's last word, with your gap for each mark, and nothing if that's the whole word.
+- Each line is centered from side to side, and then moved right by half of your share of that run, in its own nib and rounded down to 0.1 mm. It moves less only if the outline stops it, never moves left, and at 0 doesn't move.
+- Two designs that differ only in that share have the same plan apart from the Starts: the same breaks, heights, lengths, overflow, borrowed letters and nibs that work.
 - No line ends at a tie or runs past a forced new line, and lines hold only whole words.
 - The lines, followed by the overflow, are exactly the words, once and in order.
 - No other breaks, at any height, would take more of the words. The same is true of each nib's count of words over.
@@ -66,10 +72,11 @@ Of the guide and the files:
 - They end at the table's measurements, the list of borrowed letters and the list of warnings. Writing out each line's words is only tested, as is the rest of the guide's text.
 
 ## What's only tested
-- That the breaks are the most even, and the lines centered. They're compared with every arrangement on small cards, and with a plain search on cards of up to 300 mm and 60 words. With lines of both sizes, they're compared with every arrangement of up to 12 words. The quicker search for long wordings has to center the same heights as those do, and as many as the full search on up to 60 words.
+- That the breaks are the most even, and the lines centered from top to bottom. They're compared with every arrangement on small cards, and with a plain search on cards of up to 300 mm and 60 words. With lines of both sizes, they're compared with every arrangement of up to 12 words. The quicker search for long wordings has to center the same heights as those do, and as many as the full search on up to 60 words.
 - How long a layout takes. The slowest of 900 hard cards of 100 words took half a second, and a script allows such cards five.
 - The guide's columns, including Nib, its headings and its sentences, including the wording of each warning. Drawn jobs go through the whole program, from a file and from the keys, and their guides are checked against a model. Sample widths only have examples, as do large paragraphs outside the layout and the table.
-- The keys, the preview and the rest of the screen. That includes the partners on the Nibs page, signed numbers, and how long a refusal stays.
+- That the guide's text, with its warnings, is the same apart from the Starts however much hangs.
+- The keys, the preview and the rest of the screen. That includes where a line that hangs is shown, the partners on the Nibs page, signed numbers, and how long a refusal stays.
 - That the guide's path is known for the design's when that file is missing, however it's spelled or linked.
 - That a change still counts on leaving after you've undone it, and that leaving without any writes nothing.
 - That the design is saved in time, to the file that it came from, and reads back the same, and that a file which another program has changed is left alone. That includes a failing disk and two editors on one file.
