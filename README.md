@@ -39,9 +39,9 @@ Tab and Shift-Tab turn the pages. Ctrl-G saves the guide in ruling-guide.txt, or
 To change a number, type it and press Enter, or nudge it with `+` and `-`. A number straight after one of those has a sign, and is refused. A refusal stays on the screen until its field takes a number. Escape drops what you've typed, or else dismisses the refusals. To use the same hand on another card, copy the file.
 
 ## What's proved
-From the design to the plan, for any wording, shape, hand and nibs:
-- The words are just the runs of ink in the wording, in order. Two are tied just where there's a tie between them.
-- A paragraph is large just if its first word begins with `^` and has more after it. That mark is dropped, and no other `^` is.
+Your *design* is all that you enter. Its *plan* is what the program works out: the lines, any overflow and how each nib fares. For any design:
+- The wording is split into words at its spaces, ties and new lines, and nowhere else. Two words are tied if there's a tie between them, and not otherwise.
+- A paragraph is large if its first word begins with `^` and has more after it, and not otherwise. That mark is dropped, and no other `^` is.
 - A nib's partner is the smallest of yours that's wide enough. Every word of a large paragraph is ruled for the partner, every other word for the ordinary nib, and no line mixes them.
 - A word is as wide as its letters and your gap between each two. A letter that you've measured has your width. Any other has none unless you turn on the sample, and then it's on the list of borrowed letters.
 - There's a layout whenever there are some words, a nib and a width for every letter, unless a paragraph is large and the nib to lay out has no partner.
@@ -49,30 +49,32 @@ From the design to the plan, for any wording, shape, hand and nibs:
 - Each line's length is its words' widths and the spaces between them, rounded up to 0.1 mm.
 - What may hang is the run of `,` `.` `;` and `:` that ends a line's last word, with your gap for each mark, and nothing if that's the whole word.
 - Each line is centered from side to side, and then moved right by half of your share of that run, in its own nib and rounded down to 0.1 mm. It moves less only if the outline stops it, never moves left, and at 0 doesn't move.
-- Two designs that differ only in that share have the same plan apart from the Starts: the same breaks, heights, lengths, overflow, borrowed letters and nibs that work.
-- No line ends at a tie or runs past a forced new line, and lines hold only whole words.
+- Changing that share changes only the Starts. The breaks, heights, lengths, overflow, borrowed letters and nibs that work stay the same.
+- Lines hold only whole words, and none ends at a tie. A forced new line ends its line, unless there's a tie beside it. A pasted no-break space counts as a tie.
 - The lines, followed by the overflow, are exactly the words, once and in order.
 - No other breaks, at any height, would take more of the words. The same is true of each nib's count of words over.
 - The recommended nib takes all of the words, and no larger one of yours could, each with its partner if a paragraph is large. If there's none, no nib of yours could. It's the one that's laid out, unless you choose another.
 
 Of the guide and the files:
-- Read as numbers, the cells of each row put the line's four corners inside the shape, and give it its length. Top, Waist, Base and Bottom are apart by your ascender, x-height and descender in that line's nib, each rounded up to 0.1 mm.
-- The warnings end with one about the center whenever the lines are 1 mm or more off it, and that distance is rounded down to 0.1 mm.
+- The numbers in each row of the guide put that line's four corners inside the shape, and give it its length. Top, Waist, Base and Bottom are apart by your ascender, x-height and descender in that line's nib, each rounded up to 0.1 mm.
+- There's a warning whenever the lines are 1 mm or more above or below center. The distance and direction that it gives are only tested.
 - The editor's plan is always that of its current design. Ctrl-G writes no guide but that plan's, and only after finding that its file isn't the design's. It replaces a file only after finding it empty, or beginning as a guide does.
 - `--print` writes no file. It prints the guide for the design that it read, and exits with 0 only if nothing overflows.
 - Nothing is saved until a design has been read or found to be missing, and a file that can't be read counts as neither. A design whose save failed is still counted as unsaved.
-- A design that differs from the one you opened counts as changed. However the screen ends, there's a last check, in which a changed design is found in its file, saved there or printed.
+- A design that differs from the one you opened counts as changed. When the editor closes, even on an error, a changed design is found in its file, saved there or printed. That needs time to finish, and leaves out keys that the editor hasn't yet handled. With thousands of words, closing the terminal or stopping the program with a signal can lose what you've typed.
 
 ### Where the proofs stop
 - They're about calls that finish. That the program doesn't crash or hang is only tested: at the extremes of every size with a few words, and on 10,000 words with the usual nibs.
 - "No other breaks" means centered lines at your line spacing, placed to 0.1 mm, with each height and length rounded up.
-- Which characters are ties, spaces, new lines or invisible is taken as given, as are the sample's widths. So are the Unicode library's joining of accents and its idea of one letter, though it's proved that a word's letters make up all of it.
+- They don't say that the words are as near the center as they could be, even when the guide says that they were moved to fit.
+- They take some things as given: which characters are ties, spaces or new lines, what counts as one letter, and the sample's widths.
+- Before the wording is split, its invisible characters are removed and its accents are joined to their letters. That this loses nothing else is only tested.
 - They begin at the design, so they can't tell whether it has the numbers that you meant to type.
 - They can't see a change that another program makes to a file in the instant before it's replaced.
 - They end at the table's measurements, the list of borrowed letters and the list of warnings. Writing out each line's words is only tested, as is the rest of the guide's text.
 
 ## What's only tested
-- That the breaks are the most even, and the lines centered from top to bottom. They're compared with every arrangement on small cards, and with a plain search on cards of up to 300 mm and 60 words. With lines of both sizes, they're compared with every arrangement of up to 12 words. The quicker search for long wordings has to center the same heights as those do, and as many as the full search on up to 60 words.
+- That the breaks are the most even, and the lines centered from top to bottom, though REVIEWS.md has cards where centering fails. They're compared with every arrangement on small cards, and with a plain search on cards of up to 300 mm and 60 words. With lines of both sizes, they're compared with every arrangement of up to 12 words. The quicker search for long wordings has to center the same heights as those do, and as many as the full search on up to 60 words.
 - How long a layout takes. The slowest of 900 hard cards of 100 words took half a second, and a script allows such cards five.
 - The guide's columns, including Nib, its headings and its sentences, including the wording of each warning. Drawn jobs go through the whole program, from a file and from the keys, and their guides are checked against a model. Sample widths only have examples, as do large paragraphs outside the layout and the table.
 - That the guide's text, with its warnings, is the same apart from the Starts however much hangs.
