@@ -33,3 +33,36 @@ Each of these was tried. They may be deliberate, but could hurt.
 - 300 runs of 200 random keys while the window was resized, with no crash. In 200 runs, keys sent singly and all at once saved the same design.
 - Odd text and numbers: accents, invisible and control characters, stray `^` and `~`, units, signs and exponents. An overflow of 266 words scrolls in full on the Guide page.
 - Design files that were empty, cut short, piped, linked or had a key twice, or were replaced by junk, a pipe or a folder while open. Four signals and a closed terminal, straight after a key on an ordinary card.
+
+## 2027-01-08, second review, at e8e4d7b
+Two more bugs, both in typing a number, and both seen in the built program in tmux. Neither is in a proved rule. The code hasn't changed since the review above, so its two bugs are still open.
+
+### Bugs, worst first
+**1. Where Backspace sends Ctrl-H, correcting a number stores a wrong one, with no message.** Some terminals send that byte (0x08) for Backspace, and the Wording page takes it as Backspace. The usual byte (0x7f) works everywhere.
+- Input: the wording `nun`, with u 3 wide and the rest as usual. On Letters, type `n3.6`, Ctrl-H, `2` and Enter.
+- Right answer: n is 3.2 wide, and the line's Length is 26.0. NOTES.md says that Backspace doesn't store a number.
+- What it did: it saved n as 2 wide. The guide gives a Length of 20.0 and no warning, so the line is ruled 6 mm shorter than her letters need.
+- Likewise on Shape, `160`, Ctrl-H twice, `50` and Enter make the width 50, and not 150. On Nibs, `1.3`, Ctrl-H, `25` and Enter add nibs of 1.3 and 25 mm, and none of 1.25.
+
+**2. A key with no job on the page cuts a number in two, and each half is stored.**
+- Input: on Spacing, in x-height, type `.5`. Press Left twice to put in the missing digit, then `4` and Enter.
+- Right answer: 4.5 if Left moves a cursor, 0.54 if it does nothing, or else a refusal. NOTES.md says that a number is stored by Enter or by a key "that has a job on that page", and Left has none on Shape, Spacing or Nibs.
+- What it did: it saved the x-height as 4, with no message.
+- Likewise `45`, Left, `.` and Enter say that the x-height "can't be ." but leave it at 45, and the recommended nib for README.md's wording drops from 1.5 to 0.5 mm. On Nibs, `1.7`, Ctrl-U, `1.2` and Enter add both nibs, so one that she doesn't own can be recommended. On Shape, Right, Ctrl-W, Delete, Insert and F1 cut a number too.
+
+### For the owner to decide
+Each of these was tried. They may be deliberate, but could hurt.
+- **A `~` that's meant as an ornament vanishes, and joins paragraphs,** with no warning. The paragraphs `Ann and Tom`, `~` and `Dinner at eight` are ruled as "Ann and / Tom Dinner / at eight". If the first is large, all three become large. There's no way to write a `~`.
+- **Two cards in one folder share ruling-guide.txt.** Ctrl-G on the second replaces the first's guide, and a guide doesn't name its design.
+- **The 101st word can make a card with large lines much less even.** README.md allows that, but the guide doesn't say it. In one card of 101 words, the lines were 56 mm from the ideal (root mean square), where 36 was possible.
+- **The screen suggests Ctrl-T when sample widths are already on,** if the sample lacks a letter, as in `with love…`. Pressing it turns them off.
+- **In a window of 10 rows or fewer, the wording is hidden behind its hints,** though typing still changes it and is saved.
+- **A width such as 10.25 can't be read on Letters** in its first column, where it's shown as `10.…`.
+
+### What else was tried, with no new bug found
+- 6,000 random cards of 15 to 140 words, about half ruled in both sizes, against a separate search of every block height, for evenness and centering. Up to 100 words, and at any length in one size, the breaks were the most even, to within 0.3 mm. One card had the earlier review's bug 2, and was put 2.6 mm above center.
+- 5,000 random cards of up to 250 words, with extreme spacing, up to 20 nibs and partners up to 10 times as wide. The corners, the words, the overflow, the warning about the center and the exit code were right in the 4,520 that had a guide. The rest lacked a partner. None took over 2 s.
+- 216 seating charts and texts that change size by turns, of up to 3,000 words. The slowest took 2.4 s.
+- Pasting 30,000 words, and pasting after Ctrl-Z and `fg`. Undoing a paste, and resizing with the cursor in the wording.
+- Two editors on one file, a folder renamed while in use, missing folders, file names that are very long or aren't UTF-8, and numbers in the file that are too precise.
+- Not tried: a file that's read-only, since the review ran as root.
