@@ -144,6 +144,36 @@ test "a page's own key stores the number before it, and does its job" {
   expect desk.editor.card.hand.widths == Map.of_pairs([(",", 1), ("n", 3), ("?", 1.9)])
 }
 
+test "a key with no job doesn't cut a number in two" {
+  var desk = Desk(invitation())
+  _ = desk.turn_to(:shape)
+  _ = desk.press("12" + each("\x1b[C", "\x1b[3~", "\x1b[2~", "\x1bOP", "\x17", "\x0c") + "5\r")
+  expect desk.editor.card.shape.width == 125
+
+  _ = desk.turn_to(:spacing)
+  _ = desk.press("\x1b[B.5\x1b[D\x1b[D4\r")
+  expect desk.editor.card.hand.spacing.x_height == 0.54
+
+  _ = desk.turn_to(:nibs)
+  expect desk.press("1.7\x151.2\r").contains("A nib can't be 1.71.2.")
+  expect desk.editor.card.nibs == invitation().nibs
+}
+
+test "a key with no job doesn't part a number from its sign" {
+  var desk = Desk(invitation())
+  _ = desk.turn_to(:shape)
+  expect desk.press("-\x1b[D5\r").contains("Width can't be -5.")
+  expect desk.editor.card == invitation()
+}
+
+test "an arrow that moves the highlight stores the number first" {
+  var desk = Desk(invitation())
+  _ = desk.turn_to(:shape)
+  expect desk.press("120\x1b[B90\r").contains("120 × 90 mm")
+  _ = desk.press("\tn3.2\x1b[C4\r")
+  expect desk.editor.card.hand.widths == Map.of_pairs([("n", 3.2), ("o", 4)])
+}
+
 test "a hyphen's width doesn't replace that of the letter before it" {
   var desk = Desk(Design { wording: "m-m" })
   _ = desk.turn_to(:letters)
