@@ -600,6 +600,54 @@ test "whatever is pressed, the screen is drawn and its plan is up to date" (seed
   expect desk.editor.outcome == plan.make(desk.editor.card)
 }
 
+// Keys that aren't characters, and that have no job on this page.
+fn idle_keys(page: Page) -> List<Text> {
+  // Insert, F1, F12, Shift-Down, Ctrl-Up, Ctrl-Delete and Alt-5.
+  everywhere = "\x1b[2~ \x1bOP \x1b[24~ \x1b[1;2B \x1b[1;5A \x1b[3;5~ \x1b5"
+  (sideways, delete, alt_enter) = ("\x1b[C \x1b[D", "\x1b[3~", "\x1b\r")
+  here: Text = match page {
+    :wording => "\x1b[5~ \x1b[6~"
+    :shape | :spacing => "{sideways} {delete} {alt_enter}"
+    :letters => "\x1b[1;5C {alt_enter}"
+    :nibs => "{sideways} {alt_enter}"
+    :guide => "{sideways} {delete} \r \x7f"
+  }
+
+  with_ctrl: Str = if page is :wording { "dlorsvx" } else { "abdefjklnoprsuvwxy" }
+  "{everywhere} {here}".split(' ').map(key => "{key}")
+    + with_ctrl.bytes.map(letter => "{Char(letter - 'a' + 1)}")
+}
+
+// Returns one of `any_keys`, or as often a key that begins a number or adds to it.
+fn draw_key(edit rng: random.Rng) -> Text {
+  if rng.below(2) == 0 { return any_keys[rng.below(any_keys.size)] }
+  ["1", "3", ".", "+", "-"][rng.below(5)]
+}
+
+fn small_card() -> Design {
+  Design { ..two_letters("no on"), shape: shape.Shape { outline: :oval, width: 30, height: 15 } }
+}
+
+test "a key with no job on its page changes nothing, wherever it's pressed" (seed: u64) {
+  set_time_limit(120s)
+
+  var rng = random.new(seed), desk = Desk(small_card()), plain = Desk(small_card())
+  page = Page.all[rng.below(Page.all.size)]
+  _ = desk.turn_to(page)
+  _ = plain.turn_to(page)
+  for _ in 0..20 {
+    // Ctrl-W, Ctrl-Y and Ctrl-_ show what the wording's input remembers.
+    is_recall = desk.editor.page is :wording and rng.below(3) == 0
+    key: Text = if is_recall { ["\x17", "\x19", "\x1f"][rng.below(3)] } else { draw_key(edit rng) }
+    expected = plain.press(key)
+    expect desk.press(key) == expected
+
+    idle = idle_keys(desk.editor.page)
+    expect desk.press(idle[rng.below(idle.size)]) == expected
+    expect desk.editor.card == plain.editor.card
+  }
+}
+
 test "showing a wording doesn't change it" (text: Text) {
   var desk = Desk(two_letters(text))
   _ = desk.press("\x1b[D\t\x1b[Z")
