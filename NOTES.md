@@ -1,7 +1,7 @@
 # Notes
 
 ## Open questions
-- **Should you be told when the outline stops a line short of its hang?** The full move can take a line that nearly fills its row across the outline, which rule 1 forbids. So that line moves only as far as the outline, and may not move at all. Nothing says so, since the warnings have to be the same at every setting.
+- **Should a stray character between a sign and its number count as a key with no job?** Rule 13 is taken to be about keys that aren't characters, since a stray character inside a number is part of it. So in Width, `-`, `x`, `5` and Enter nudge it and then store 5, and aren't refused as "-5".
 
 ## Rules that must always hold
 1. No line crosses the outline, at the top of its own letters or at the bottom, when I rule it from the guide's numbers, and no two lines overlap.
@@ -16,6 +16,7 @@
 10. Every word of a large paragraph is ruled for the partner nib, every other word for the ordinary nib, and no line mixes them.
 11. Hanging changes only Starts. The breaks, heights, lengths, overflow, warnings, exit code and which nibs work are the same at every setting.
 12. Hanging moves no line left, or further right than its share allows. At 0, every line is centered.
+13. A key with no job on its page changes nothing, wherever I press it among my other keys.
 
 ## Other rules
 - The outline is the limit of the ink, and a line may touch it. For a margin, enter a smaller shape.
@@ -40,6 +41,7 @@
 - If no nib works and none is chosen, the smallest is laid out, with its overflow.
 - So that the arithmetic is exact, a shape's sides are 1 to 5,000 mm, to one decimal place. Nibs (in mm) and the hand's sizes (in nib widths) go up to 100, to two places. A more precise number is refused, and not rounded.
 - A number that's being typed is stored by Enter, or by any other key that has a job on that page, apart from Escape and Backspace. Any other character is part of it, as a space, a slash and a fraction always are, so "2 1/2" and "14 cm" are refused.
+- A key that isn't a character, and has no job on the page, leaves a half-typed number, a sign and any message as they are. Among the pages with numbers, Left and Right have a job only on Letters, and Delete only on Letters and Nibs. Ctrl-U, Ctrl-W, Insert, the function keys, and an arrow or Enter with Shift, Ctrl or Alt have none. Ctrl-L only redraws.
 - A comma in a number is a decimal point, so "1,500" is 1.5. On the Letters page a number can't begin with one, since that key goes to the comma's own width.
 - On Shape, Letters, Spacing and Nibs, a number that's typed or pasted straight after `+` or `-`, or pasted with one, is a signed number. It's refused whole, and the field goes back to what it was before that last sign as soon as the number begins. On Nibs it adds no nib, and a sign by itself does nothing.
 - A number that's refused changes nothing, and you stay on its field to try again. But a letter's key always goes to its letter.

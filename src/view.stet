@@ -1,6 +1,6 @@
 // What the screen shows, and what each key does.
 import extra/term_ui as ui
-import extra/tui { Event, Run, Style }
+import extra/tui { Event, Key, Mods, Run, Style }
 import ./app { App, Page }
 import ./guide
 import ./pages
@@ -35,6 +35,9 @@ pub fn show(edit editor: App) {
 
 // Handles the keys that come before a page's own. Returns false to pass one on.
 fn take_key(edit editor: App, event: Event) -> Bool {
+  // Ctrl-L is one of these. It's passed on, for `ui.run` to redraw.
+  if event is :key(pressed, mods) and not has_job(editor.page, pressed, mods) { return false }
+
   editor.notice.clear()
   if event is :key(:char(key), :plain) and key is '+' | '-' and editor.takes_sign() {
     editor.press_sign(key)
@@ -44,6 +47,27 @@ fn take_key(edit editor: App, event: Event) -> Bool {
   is_taken = take_other_key(edit editor, event)
   editor.forget_sign()
   is_taken
+}
+
+// A new shortcut needs a place here, or it won't store the number that's being typed. The last rows
+// are the keys of the wording's text input.
+table has_job(page: Page, key: Key, mods: Mods) -> Bool {
+  _        | :char(_)                           | :plain         => true
+  _        | :char('c' | 'g' | 'q' | 't' | 'z') | :ctrl          => true
+  _        | :tab or :escape                    | _              => true
+  _        | :up or :down or :home or :end      | :plain         => true
+  _        | :page_up or :page_down             | :plain         => page is not :wording
+  :guide   | _                                  | _              => false
+  _        | :backspace                         | _              => true
+  _        | :enter                             | :plain         => true
+  _        | :delete                            | :plain         => page is :wording | :letters | :nibs
+  _        | :left or :right                    | :plain         => page is :wording | :letters
+  :wording | :left or :right                    | :ctrl or :alt  => true
+  :wording | :enter                             | :shift or :alt => true
+  :wording | :char(char)                        | :ctrl          => "abefhjknpuwy_".contains("{char}")
+  :wording | :char('b' | 'd' | 'f')             | :alt           => true
+  :wording | :char('_')                         | :ctrl_alt      => true
+  _        | _                                  | _              => false
 }
 
 fn take_other_key(edit editor: App, event: Event) -> Bool {
