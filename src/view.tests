@@ -174,6 +174,21 @@ test "an arrow that moves the highlight stores the number first" {
   expect desk.editor.card.hand.widths == Map.of_pairs([("n", 3.2), ("o", 4)])
 }
 
+test "Ctrl-H corrects a number" {
+  var desk = Desk(Design { ..invitation(), wording: "nun" })
+  _ = desk.turn_to(:letters)
+  _ = desk.press("n3.6\x082\r")
+  expect desk.editor.card.hand.widths == Map.of_pairs([("n", 3.2)])
+  expect desk.turn_to(:guide).contains(" 26.0  nun")
+
+  _ = desk.turn_to(:shape)
+  expect desk.press("160\x08\x0850\r").contains("150 × 100 mm")
+
+  _ = desk.turn_to(:nibs)
+  _ = desk.press("1.3\x0825\r")
+  expect desk.editor.card.nibs == [0.5, 0.75, 1, 1.25, 1.5, 2, 2.5]
+}
+
 test "a hyphen's width doesn't replace that of the letter before it" {
   var desk = Desk(Design { wording: "m-m" })
   _ = desk.turn_to(:letters)
