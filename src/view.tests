@@ -663,6 +663,34 @@ test "a key with no job on its page changes nothing, wherever it's pressed" (see
   }
 }
 
+// The different bytes that terminals send for one key: Backspace, Enter, each arrow, Home and End.
+const spellings: List<List<Text>> = [
+  ["\x7f", "\x08"],
+  ["\r", "\x1bOM"],
+  ["\x1b[A", "\x1bOA"],
+  ["\x1b[B", "\x1bOB"],
+  ["\x1b[C", "\x1bOC"],
+  ["\x1b[D", "\x1bOD"],
+  ["\x1b[H", "\x1bOH", "\x1b[1~", "\x1b[7~"],
+  ["\x1b[F", "\x1bOF", "\x1b[4~", "\x1b[8~"],
+]
+
+test "a key does the same on every page, however the terminal sends it" (seed: u64) {
+  set_time_limit(120s)
+
+  var rng = random.new(seed), desk = Desk(small_card()), usual = Desk(small_card())
+  page = Page.all[rng.below(Page.all.size)]
+  _ = desk.turn_to(page)
+  _ = usual.turn_to(page)
+  for _ in 0..15 {
+    key = draw_key(edit rng)
+    ways = spellings[rng.below(spellings.size)]
+    expect desk.press(key) == usual.press(key)
+    expect desk.press(ways[rng.between(1, ways.size - 1)]) == usual.press(ways[0])
+    expect desk.editor.card == usual.editor.card
+  }
+}
+
 test "showing a wording doesn't change it" (text: Text) {
   var desk = Desk(two_letters(text))
   _ = desk.press("\x1b[D\t\x1b[Z")
