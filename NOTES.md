@@ -42,6 +42,7 @@
 - So that the arithmetic is exact, a shape's sides are 1 to 5,000 mm, to one decimal place. Nibs (in mm) and the hand's sizes (in nib widths) go up to 100, to two places. A more precise number is refused, and not rounded.
 - A number that's being typed is stored by Enter, or by any other key that has a job on that page, apart from Escape and Backspace. Any other character is part of it, as a space, a slash and a fraction always are, so "2 1/2" and "14 cm" are refused.
 - A key that isn't a character, and has no job on the page, leaves a half-typed number, a sign and any message as they are. Among the pages with numbers, Left and Right have a job only on Letters, and Delete only on Letters and Nibs. Ctrl-U, Ctrl-W, Insert, the function keys, and an arrow or Enter with Shift, Ctrl or Alt have none. Ctrl-L only redraws.
+- Ctrl-H is Backspace, on every page.
 - A comma in a number is a decimal point, so "1,500" is 1.5. On the Letters page a number can't begin with one, since that key goes to the comma's own width.
 - On Shape, Letters, Spacing and Nibs, a number that's typed or pasted straight after `+` or `-`, or pasted with one, is a signed number. It's refused whole, and the field goes back to what it was before that last sign as soon as the number begins. On Nibs it adds no nib, and a sign by itself does nothing.
 - A number that's refused changes nothing, and you stay on its field to try again. But a letter's key always goes to its letter.

@@ -15,7 +15,7 @@ const page_width = 33
 const page_width_with_partners = 46
 
 pub fn show(edit editor: App) {
-  ui.intercept_keys(event => take_key(edit editor, event))
+  ui.intercept_keys(event => take_key(edit editor, with_one_backspace(event)))
   page_titles(editor.page)
   match editor.page {
     :wording => beside_preview(edit editor, pages.wording)
@@ -31,6 +31,11 @@ pub fn show(edit editor: App) {
   footer(editor)
   if ui.is_pressed(:char('t'), mods: :ctrl) { editor.toggle_sample() }
   if ui.is_pressed(:char('q'), mods: :ctrl) { ui.quit() }
+}
+
+// Some terminals send Ctrl-H for Backspace.
+fn with_one_backspace(event: Event) -> Event {
+  if event is :key(:char('h'), :ctrl) { :key(:backspace, :plain) } else { event }
 }
 
 // Handles the keys that come before a page's own. Returns false to pass one on.
@@ -64,7 +69,7 @@ table has_job(page: Page, key: Key, mods: Mods) -> Bool {
   _        | :left or :right                    | :plain         => page is :wording | :letters
   :wording | :left or :right                    | :ctrl or :alt  => true
   :wording | :enter                             | :shift or :alt => true
-  :wording | :char(char)                        | :ctrl          => "abefhjknpuwy_".contains("{char}")
+  :wording | :char(char)                        | :ctrl          => "abefjknpuwy_".contains("{char}")
   :wording | :char('b' | 'd' | 'f')             | :alt           => true
   :wording | :char('_')                         | :ctrl_alt      => true
   _        | _                                  | _              => false
