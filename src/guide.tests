@@ -175,6 +175,22 @@ test "a greater ratio takes a larger partner" {
   expect column(guide_for(card), "Top") == "11.4 21.8 45.8 56.2 80.2"
 }
 
+// Returns the words of each line, with a slash between lines.
+fn breaks(card: Design) -> Text {
+  :planned(made) = plan.make(card) else panic("there's no plan")
+  made.layout.lines.map(line => text_of(line.words)).join(" / ")
+}
+
+test "no-break spaces from an email don't join its paragraphs" {
+  wording = "Please join{each("", "\u{a0}")}\n^Ann~Lee\n\u{a0}\nfor tea"
+  card = Design { ..invitation(), wording }
+  printed = guide_for(card)
+  expect breaks(card) == "Please join / Ann Lee / for tea"
+  expect column(printed, "Nib") == "1.5 2.5 1.5"
+  expect column(printed, "Top") == "17.2 36.2 66.2"
+  expect column(printed, "Start") == "46.0 38.7 54.2"
+}
+
 fn two_nib_diamond(wording: Str) -> Design {
   Design { ..tight_diamond(wording, 5), nibs: [1, 1.5] }
 }

@@ -531,6 +531,30 @@ test "a zero-width joiner or non-joiner doesn't change the guide" with scenarios
   })
 }
 
+test "a new line is read alike from a paste and from a file, and saved as it came" with scenarios {
+  (between, is_tied) = each(
+    ("\u{a0}\n", false),
+    ("\n\u{202f}", false),
+    ("\x0b", false),
+    ("\u{85}", false),
+    ("\u{a0}", true),
+    ("~\n", true),
+  )
+  wording = "Dear{between}Ann"
+  scenarios.run(main, autostart: false, () => {
+    press(open_editor("a.json"), "\x14\x1b[200~{wording}\x1b[201~\x07", "Saved the ruling guide")
+    expect saved_wording("a.json") == wording
+
+    printed = run_command("a.json --print").stdout
+    expect read_file("ruling-guide.txt") == printed
+    if is_tied {
+      expect printed.ends_with(" 73.8  Dear Ann\n")
+    } else {
+      expect printed.contains(" 1  21.2 ") and printed.contains(" 2  51.2 ")
+    }
+  })
+}
+
 test "the printed guide is right for the wording and widths in a file" (seed: u64) with scenarios {
   job = Job.draw(seed)
   scenarios.run(main, autostart: false, () => {
