@@ -1,8 +1,8 @@
 // Splits what the calligrapher typed into words.
 import unicode
 
-// What comes after a word, from the weakest mark to the strongest. A line may end at a space, has
-// to end at a new line, and never ends at a tie.
+// What comes after a word. A line may end at a space, has to end at a new line, and never ends at a
+// tie.
 pub type Joint = space | new_line | tie
 
 // Which nib a paragraph is written with: the ordinary one, or its partner.
@@ -10,11 +10,22 @@ pub type Scale = ordinary | large
 
 pub data Token { text: Text, joint: Joint, scale: Scale = :ordinary }
 
+// What can stand between two words, from the weakest to the strongest. A no-break space can't be
+// seen, and pasted text has them around its new lines.
+table Mark       | joint: Joint {
+  space          | :space
+  no_break_space | :tie
+  new_line       | :new_line
+  tilde          | :tie
+}
+
 // Returns none for a character that's part of a word.
-table joint_of(char: Char) -> Joint? {
-  '~' or '\u{a0}' or '\u{2007}' or '\u{202f}' => :tie
-  '\n' or '\r' or '\u{2028}' or '\u{2029}'    => :new_line
-  else                                        => if char.is_space() { :space } else { none }
+table mark_of(char: Char) -> Mark? {
+  '~'                                  => :tilde
+  '\n' or '\r'                         => :new_line
+  '\u{2028}' or '\u{2029}'             => :new_line
+  '\u{a0}' or '\u{2007}' or '\u{202f}' => :no_break_space
+  else                                 => if char.is_space() { :space } else { none }
 }
 
 // These come along in pasted text, and take no ink. A soft hyphen isn't a place to break.
@@ -34,7 +45,7 @@ fn visible_chars(wording: Str) -> List<Char> {
 }
 
 spec fn is_ink(chars: [Char], at: Int) -> Bool {
-  0 <= at < chars.size and joint_of(chars[at]) is none
+  0 <= at < chars.size and mark_of(chars[at]) is none
 }
 
 // How many words begin before `end`. A word is a run of ink with no mark in it.
@@ -56,22 +67,25 @@ spec fn spelling(chars: [Char], end: Int, number: Int) -> [Char] {
 }
 
 // Whether this mark stands between a word and the next, as far as `end`.
-spec fn is_marked(chars: [Char], end: Int, number: Int, mark: Joint) -> Bool {
+spec fn is_marked(chars: [Char], end: Int, number: Int, mark: Mark) -> Bool {
   claim if number > words_before(chars, end) { not result }
 
   if not 0 < end <= chars.size { return false }
   is_marked(chars, end - 1, number, mark)
-    or (joint_of(chars[end - 1]) == mark and words_before(chars, end) == number)
+    or (mark_of(chars[end - 1]) == mark and words_before(chars, end) == number)
 }
 
 spec fn is_spelled(token: Token, chars: [Char], end: Int, number: Int) -> Bool {
   token.text.bytes == spelling(chars, end, number).flat_map(char => "{char}".bytes)
 }
 
+// Nothing but a ~ cancels a new line. Where there's no new line, a no-break space ties too.
 spec fn is_joined(token: Token, chars: [Char], end: Int, number: Int) -> Bool {
-  is_tied = is_marked(chars, end, number, :tie)
-  (token.joint is :tie) == is_tied
-    and (token.joint is :new_line) == (is_marked(chars, end, number, :new_line) and not is_tied)
+  has_tilde = is_marked(chars, end, number, :tilde)
+  has_new_line = is_marked(chars, end, number, :new_line)
+  has_no_break_space = is_marked(chars, end, number, :no_break_space)
+  (token.joint is :new_line) == (has_new_line and not has_tilde)
+    and (token.joint is :tie) == (has_tilde or (has_no_break_space and not has_new_line))
 }
 
 // Where several marks stand between two words, the strongest counts. Nothing follows the last word,
@@ -90,14 +104,14 @@ pub fn runs_of_ink(wording: Str) -> List<Token> {
     invariant every at, token in tokens { is_spelled(token, chars, done, at + 1) }
     invariant every at, token in tokens { is_joined(token, chars, done, at + 1) }
 
-    mark = joint_of(char)
+    mark = mark_of(char)
     if mark is none and not is_in_word { tokens.push(Token { text: "", joint: :space }) }
     is_in_word = mark is none
 
     edit last = tokens.last() else continue
     match mark {
       none => last.text.push_char(char)
-      some(joint) => if Int(joint) > Int(last.joint) { last.joint = joint }
+      some(found) => if Int(found.joint) > Int(last.joint) { last.joint = found.joint }
     }
   }
 

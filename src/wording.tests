@@ -21,6 +21,30 @@ test "a tie holds through the spaces and new lines beside it" {
   expect signs(each("Ann ~ Lee", "Ann~~Lee", "Ann~\nLee", "Ann\n~Lee", "~Ann~Lee~")) == "Ann~Lee/"
 }
 
+fn new_line() -> Str {
+  each("\n", "\r", "\r\n", "\x0b", "\u{85}", "\u{2028}", "\u{2029}")
+}
+
+fn no_break_space() -> Str { each("\u{a0}", "\u{2007}", "\u{202f}") }
+
+fn blank() -> Str {
+  each("", " ", "\t", "\u{a0}", "\u{2007}", "\u{202f}", "\u{feff}", "\u{2060}")
+}
+
+test "nothing that she can't see cancels a new line" {
+  expect signs("Dear{blank()}{new_line()}{blank()}Ann") == "Dear/Ann/"
+}
+
+test "a ~ wins over any new line" {
+  (line_break, space) = (new_line(), blank())
+  expect signs(each("Dear~{space}{line_break}Ann", "Dear{line_break}{space}~Ann")) == "Dear~Ann/"
+}
+
+test "a no-break space ties just the words that have no new line between them" {
+  space = no_break_space()
+  expect signs("to\n{space}Ann{blank()}{space}Lee{space}\nand Tom") == "to/Ann~Lee/and_Tom/"
+}
+
 test "invisible marks and control characters are left out, and don't split a word" {
   expect signs("\u{feff}cere\u{ad}mony \u{200b} at\x1b noon\u{202e}") == "ceremony_at_noon/"
 }
