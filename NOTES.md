@@ -34,7 +34,8 @@
 - How far they're off center is half the difference between the space above the first line's Top and the space below the last line's Bottom, in the shape's box, rounded down to 0.1 mm. From 1.0 mm up, the guide and the screen say so on a line after the other warnings. The exit code is the same.
 - "Most evenly" means that the words form a smaller copy of the shape, as tall as their block, with half of the first line's own gap above it and half of the last line's below. The breaks chosen have the least mean square difference between each line's length and that copy's width at the line's middle. Where more than 100 words are ruled, in both sizes, they may be less even.
 - Words that have to be moved go as near the center as filling each line in turn gets them. Their breaks are then the most even of any with that first Top and last Bottom, again up to 100 words if they're in both sizes.
-- A no-break space ties words as `~` does, and a tie is as wide as a space. A tie wins over a new line beside it. Blank lines count as one new line.
+- A no-break space (U+00A0, U+2007 or U+202F) ties words as `~` does, unless there's a new line between them. Then it's an ordinary space. A `~` wins over a new line beside it, and a tie is as wide as a space.
+- A vertical tab, U+0085, U+2028 and U+2029 are new lines too, and blank lines count as one. Older designs are read the same way, and the saved wording keeps these characters.
 - A hyphen is part of its word, and never a place to break. Soft hyphens, zero-width spaces, joiners and non-joiners, and control characters are ignored.
 - An accented letter has its own width. While any letter of the wording has no width, there's no layout and no guide.
 - The overflow is the end of the wording, from the first word or tied group that can't be fitted.

@@ -40,7 +40,7 @@ To change a number, type it and press Enter, or nudge it with `+` and `-`. A num
 
 ## What's proved
 Your *design* is all that you enter. Its *plan* is what the program works out: the lines, any overflow and how each nib fares. For any design:
-- The wording is split into words at its spaces, ties and new lines, and nowhere else. Two words are tied if there's a tie between them, and not otherwise.
+- The wording is split into words at its spaces, ties and new lines, and nowhere else. Two words are tied if there's a `~` between them, or a no-break space and no new line, and not otherwise.
 - A paragraph is large if its first word begins with `^` and has more after it, and not otherwise. That mark is dropped, and no other `^` is.
 - A nib's partner is the smallest of yours that's wide enough. Every word of a large paragraph is ruled for the partner, every other word for the ordinary nib, and no line mixes them.
 - A word is as wide as its letters and your gap between each two. A letter that you've measured has your width. Any other has none unless you turn on the sample, and then it's on the list of borrowed letters.
@@ -50,7 +50,7 @@ Your *design* is all that you enter. Its *plan* is what the program works out: t
 - What may hang is the run of `,` `.` `;` and `:` that ends a line's last word, with your gap for each mark, and nothing if that's the whole word.
 - Each line is centered from side to side, and then moved right by half of your share of that run, in its own nib and rounded down to 0.1 mm. It moves less only if the outline stops it, never moves left, and at 0 doesn't move.
 - Changing that share changes only the Starts. The breaks, heights, lengths, overflow, borrowed letters and nibs that work stay the same.
-- Lines hold only whole words, and none ends at a tie. A forced new line ends its line, unless there's a tie beside it. A pasted no-break space counts as a tie.
+- Lines hold only whole words, and none ends at a tie. A forced new line ends its line, unless there's a `~` beside it.
 - The lines, followed by the overflow, are exactly the words, once and in order.
 - No other breaks, at any height, would take more of the words. The same is true of each nib's count of words over.
 - The recommended nib takes all of the words, and no larger one of yours could, each with its partner if a paragraph is large. If there's none, no nib of yours could. It's the one that's laid out, unless you choose another.

@@ -11,7 +11,7 @@ const alphabet: [Str] = ["a", "e", "i", "m", "W", "-", ",", ".", ";", ":", "é",
 table spellings(joint: Joint) -> List<Text> {
   :space    => [" ", "  "]
   :tie      => ["~", "\u{a0}", " ~ ", "~\n"]
-  :new_line => ["\n", " \n\n"]
+  :new_line => ["\n", " \n\n", "\u{a0}\n", "\n\u{202f}\n"]
 }
 
 // The sizes are in hundredths. The card's words are what the wording should come to.

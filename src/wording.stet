@@ -19,11 +19,15 @@ table Mark       | joint: Joint {
   tilde          | :tie
 }
 
+fn stronger(one: Mark, other: Mark) -> Mark {
+  if Int(one) > Int(other) { one } else { other }
+}
+
 // Returns none for a character that's part of a word.
 table mark_of(char: Char) -> Mark? {
   '~'                                  => :tilde
-  '\n' or '\r'                         => :new_line
-  '\u{2028}' or '\u{2029}'             => :new_line
+  '\n' or '\r' or '\x0b'               => :new_line
+  '\u{85}' or '\u{2028}' or '\u{2029}' => :new_line
   '\u{a0}' or '\u{2007}' or '\u{202f}' => :no_break_space
   else                                 => if char.is_space() { :space } else { none }
 }
@@ -98,21 +102,22 @@ pub fn runs_of_ink(wording: Str) -> List<Token> {
   claim if result.last() is some(last) { last.joint is :new_line }
 
   chars = visible_chars(wording)
-  var tokens = List<Token>(), is_in_word = false
+  var tokens = List<Token>(), is_in_word = false, strongest = Mark.space
   for done, char in chars {
     invariant tokens.size == words_before(chars, done) and is_in_word == is_ink(chars, done - 1)
     invariant every at, token in tokens { is_spelled(token, chars, done, at + 1) }
     invariant every at, token in tokens { is_joined(token, chars, done, at + 1) }
+    invariant if is_in_word { strongest is :space }
+    invariant (strongest is :tilde) == is_marked(chars, done, tokens.size, :tilde)
+    invariant if tokens.last() is some(last) { last.joint == strongest.joint }
 
     mark = mark_of(char)
     if mark is none and not is_in_word { tokens.push(Token { text: "", joint: :space }) }
     is_in_word = mark is none
+    strongest = if mark is some(found) { stronger(strongest, found) } else { :space }
 
     edit last = tokens.last() else continue
-    match mark {
-      none => last.text.push_char(char)
-      some(found) => if Int(found.joint) > Int(last.joint) { last.joint = found.joint }
-    }
+    if is_in_word { last.text.push_char(char) } else { last.joint = strongest.joint }
   }
 
   if edit tokens.last() is some(last) { last.joint = :new_line }
