@@ -221,6 +221,33 @@ test "a block of both sizes is moved if it has to be, with a warning" {
   expect guide_for(two_nib_diamond("b\n^aaaaaaaaaa")).contains("are 5.4 mm above center.")
 }
 
+test "words that only fit with the spare tenth above them are still centered" {
+  (wording, shape, expected, tops) = each(
+    (
+      invitation().wording,
+      Shape { outline: :oval, width: 84, height: 143 },
+      "Together / with their / families Ann Lee / and Tom Okafor / invite you / to their / wedding",
+      "9.3 27.3 45.3 63.3 81.3 99.3 117.3",
+    ),
+    (
+      "Mr and Mrs Lee invite you to tea",
+      Shape { outline: :diamond, width: 80, height: 108 },
+      "Mr / and Mrs / Lee invite / you to / tea",
+      "9.8 27.8 45.8 63.8 81.8",
+    ),
+    (
+      "Please join\n^Ann~Lee\nat home for tea",
+      Shape { outline: :oval, width: 87, height: 100 },
+      "Please join / Ann Lee / at home for / tea",
+      "8.3 27.3 57.3 75.3",
+    ),
+  )
+  card = Design { ..invitation(), wording, shape }
+  printed = guide_for(card)
+  expect breaks(card) == expected and column(printed, "Top") == tops
+  expect printed.starts_with("Ruling guide for the 1.5 mm nib\n") and not printed.contains("center")
+}
+
 test "a wording that's all large is still named for the ordinary nib" {
   printed = guide_for(even_letters("^Ann"))
   expect printed.starts_with("Ruling guide for the 1.5 mm nib\n")
