@@ -87,18 +87,36 @@ test "the last line isn't left with whatever remains" {
   expect layout.texts() == ["no no no", "no no no"]
 }
 
+test "words are moved only if no breaks can center them, however many there are" (seed: u64) {
+  var both = TwoNibs.draw_tight(seed, each(2, 10, 60), has_large: each(false, true))
+  overflow: List<Word> = each([], [Word { text: "long", joint: :new_line, width: 100_000_000 }])
+  both.card.words.extend(overflow)
+
+  layout = lay_out_both(both)
+  check_rules(both, layout)
+  expect layout.overflow == overflow
+  expect model.centered_tops(both.spare_height(ruled(both, layout.lines))).has(layout.lines[0].top)
+}
+
+// Orders blocks by how well they're centered, and then by how even they are. The least is the best.
+fn rank(top: Int, spare_height: Int, unevenness: F64) -> (Int, F64) {
+  (Int(model.centering(top, spare_height)), unevenness)
+}
+
 test "the lines are centered if they can be, and no other breaks are more even" (seed: u64) {
-  card = Case.draw(seed)
+  card = each(Case.draw(seed), TwoNibs.draw_tight(seed, 4).card)
   lines = lay_out(card.shape(), card.pens(), card.words).lines
   if lines.is_empty() { return }
 
   (rooms, top) = (card.rooms(), lines[0].top)
   unevenness = card.unevenness(lines.map(line => line.length))
+  chosen = rank(top, card.spare_height(lines.size), unevenness)
   for lengths in card.breakings(lines.flat_map(line => line.words)) {
-    centered_top = card.spare_height(lengths.size).floor_div(2)
-    if card.fits(rooms, lengths, centered_top) {
-      expect top == card.spare_height(lines.size) / 2
-      expect unevenness <= card.unevenness(lengths)
+    spare = card.spare_height(lengths.size)
+    for centered_top in model.centered_tops(spare) {
+      if card.fits(rooms, lengths, centered_top) {
+        expect chosen <= rank(centered_top, spare, card.unevenness(lengths))
+      }
     }
 
     if lengths.size == lines.size and card.fits(rooms, lengths, top) {
@@ -108,18 +126,20 @@ test "the lines are centered if they can be, and no other breaks are more even" 
 }
 
 test "on a card of a real size, the lines are as centered and even as they can be" (seed: u64) {
-  card = Case.draw_large(seed)
+  card = each(Case.draw_large(seed), TwoNibs.draw_tight(seed, 15).card)
   lines = lay_out(card.shape(), card.pens(), card.words).lines
   if lines.is_empty() { return }
 
   (rooms, top, words) = (card.rooms(), lines[0].top, lines.flat_map(line => line.words))
   unevenness = card.unevenness(lines.map(line => line.length))
   expect card.least_unevenness(rooms, words, top, lines.size) == unevenness
+  chosen = rank(top, card.spare_height(lines.size), unevenness)
   for line_count in 1..=words.size {
-    centered_top = card.spare_height(line_count).floor_div(2)
-    if card.least_unevenness(rooms, words, centered_top, line_count) is some(least) {
-      expect top == card.spare_height(lines.size) / 2
-      expect unevenness <= least
+    spare = card.spare_height(line_count)
+    for centered_top in model.centered_tops(spare) {
+      if card.least_unevenness(rooms, words, centered_top, line_count) is some(least) {
+        expect chosen <= rank(centered_top, spare, least)
+      }
     }
   }
 }
@@ -166,16 +186,20 @@ test "with two nibs, the block is centered if it can be, and as even as can be" 
     TwoNibs.draw(Case.draw(seed), seed),
     TwoNibs.draw_roomy(seed),
     TwoNibs.draw_alternating(seed),
+    TwoNibs.draw_tight(seed, 5, has_large: true),
   )
   laid = lay_out_both(both).lines
   if laid.is_empty() { return }
 
   (rooms, top, lines) = (both.rooms(), laid[0].top, ruled(both, laid))
   unevenness = both.unevenness(lines)
+  chosen = rank(top, both.spare_height(lines), unevenness)
   for other in both.breakings(laid.flat_map(line => line.words)) {
-    if two_nibs.fits(rooms, other, both.centered_top(other)) {
-      expect top == both.centered_top(lines)
-      expect unevenness <= both.unevenness(other)
+    spare = both.spare_height(other)
+    for centered_top in model.centered_tops(spare) {
+      if two_nibs.fits(rooms, other, centered_top) {
+        expect chosen <= rank(centered_top, spare, both.unevenness(other))
+      }
     }
 
     if other.last()?.bottom == lines.last()?.bottom and two_nibs.fits(rooms, other, top) {

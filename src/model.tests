@@ -216,6 +216,21 @@ pub fn Case.spare_height(self, line_count: Int) -> Int {
   @height - line_count * @line_height() - (line_count - 1) * (@pitch() - @line_height())
 }
 
+// How a block sits in the shape, from best to worst. The first two are both centered.
+pub type Centering = equal_or_spare_below | spare_above | moved
+
+pub fn centering(top: Int, spare_height: Int) -> Centering {
+  match (spare_height - top) - top {
+    0 | 1 => :equal_or_spare_below
+    -1 => :spare_above
+    else => :moved
+  }
+}
+
+pub fn centered_tops(spare_height: Int) -> List<Int> {
+  [spare_height / 2, spare_height / 2 + 1].filter(top => centering(top, spare_height) is not :moved)
+}
+
 // The width of a shrunken copy of the shape, at the middle of one of its lines.
 fn Case.ideal(self, row: Int, line_count: Int) -> Int {
   y = (2 * row + 1) * @height / (2 * line_count)

@@ -47,6 +47,38 @@ pub fn TwoNibs.draw_alternating(seed: u64) -> TwoNibs {
   both
 }
 
+// Returns a card whose words are made to measure for one centered block, so that a tenth matters.
+// They're in pairs that fill a line, or nearly, and the very last word needs a line of its own.
+pub fn TwoNibs.draw_tight(seed: u64, pair_count: Size, has_large: Bool = false) -> TwoNibs {
+  var rng = random.stream(seed, 7), both = TwoNibs.draw(Case.draw(seed), seed)
+  scales = List.filled_by(pair_count, _ => Scale.all[if has_large { rng.below(2) } else { 0 }])
+  short_words = List.filled_by(pair_count, at => Word {
+    text: "short{at}",
+    joint: if scales.get(at + 1) == scales[at] { :space } else { :new_line },
+    scale: scales[at],
+    width: rng.between(1, 500),
+  })
+
+  var lines = List<Ruled>()
+  for word in short_words + short_words.last_items(1) {
+    lines.push(both.line_below(lines.last(), [word]))
+  }
+
+  height = lines[pair_count].bottom
+  above = height / 8 + rng.between(5, 30)
+  both.card.width = rng.between(150, 600)
+  both.card.height = above + height + above + rng.between(-1, 1)
+  both.card.words = []
+  rooms = both.rooms()
+  for at, short in short_words {
+    length = rooms[Int(short.scale)][above + lines[at].top] - rng.below(2) * rng.below(8)
+    width = length * 1000 / both.at(short.scale).nib - both.card.word_gap - short.width
+    both.card.words.extend([Word { ..short, text: "long{at}", joint: :space, width }, short])
+  }
+
+  both
+}
+
 pub fn TwoNibs.pens(self) -> Pens {
   Pens { ..@card.pens(), partner: pen.NibSize.units(@partner) }
 }
@@ -123,9 +155,11 @@ pub fn TwoNibs.most_words_by_table(self) -> Size {
   reached[0].max() else 0
 }
 
-pub fn TwoNibs.centered_top(self, lines: [Ruled]) -> Int {
-  (@card.height - lines[lines.size - 1].bottom).floor_div(2)
+pub fn TwoNibs.spare_height(self, lines: [Ruled]) -> Int {
+  @card.height - lines[lines.size - 1].bottom
 }
+
+pub fn TwoNibs.centered_top(self, lines: [Ruled]) -> Int { @spare_height(lines).floor_div(2) }
 
 // The mean square of how far each line is from the width, at its middle, of a copy of the shape
 // that runs from half a gap above the block to half a gap below. Heights are in twentieths here.
