@@ -17,6 +17,7 @@
 11. Hanging changes only Starts. The breaks, heights, lengths, overflow, warnings, exit code and which nibs work are the same at every setting.
 12. Hanging moves no line left, or further right than its share allows. At 0, every line is centered.
 13. A key with no job on its page changes nothing, wherever I press it among my other keys.
+14. The words are moved off center only if no breaks can center them.
 
 ## Other rules
 - The outline is the limit of the ink, and a line may touch it. For a margin, enter a smaller shape.
@@ -30,7 +31,7 @@
 - A nib's partner is the smallest of your nibs that's at least "Large lines, times" as wide, compared exactly, so at 1 it's the nib itself. That field is from 1 to 10, to two places, is nudged by 0.1, and starts at 1.5, also in older designs.
 - Partners only count if the wording has a large paragraph, even one that overflows. Then the guide has its "Large lines" line and its Nib column, and a nib with no partner doesn't work.
 - If the nib to lay out has no partner, there's no layout and no guide. You're told the size that it needs, rounded up to 0.01 mm, and the Nibs page still shows how each nib fares.
-- The words are centered from top to bottom whenever they can be. If they only fit higher or lower, they're moved, and the nib still counts as working.
+- A block is centered if the spaces above and below it differ by at most 0.1 mm. The most even is chosen from those with equal spaces or the spare tenth below, or if none of them fits, from those with it above. If the words only fit higher or lower, they're moved, and the nib still counts as working.
 - How far they're off center is half the difference between the space above the first line's Top and the space below the last line's Bottom, in the shape's box, rounded down to 0.1 mm. From 1.0 mm up, the guide and the screen say so on a line after the other warnings. The exit code is the same.
 - "Most evenly" means that the words form a smaller copy of the shape, as tall as their block, with half of the first line's own gap above it and half of the last line's below. The breaks chosen have the least mean square difference between each line's length and that copy's width at the line's middle. Where more than 100 words are ruled, in both sizes, they may be less even.
 - Words that have to be moved go as near the center as filling each line in turn gets them. Their breaks are then the most even of any with that first Top and last Bottom, again up to 100 words if they're in both sizes.

@@ -74,7 +74,7 @@ Of the guide and the files:
 - They end at the table's measurements, the list of borrowed letters and the list of warnings. Writing out each line's words is only tested, as is the rest of the guide's text.
 
 ## What's only tested
-- That the breaks are the most even, and the lines centered from top to bottom, though REVIEWS.md has cards where centering fails. They're compared with every arrangement on small cards, and with a plain search on cards of up to 300 mm and 60 words. With lines of both sizes, they're compared with every arrangement of up to 12 words. The quicker search for long wordings has to center the same heights as those do, and as many as the full search on up to 60 words.
+- That the breaks are the most even, and the lines centered from top to bottom whenever any breaks allow it. They're compared with every arrangement on small cards, and with a plain search on cards of up to 300 mm and 60 words. With lines of both sizes, they're compared with every arrangement of up to 12 words. The quicker search for long wordings has to center the same heights as those do, and as many as the full search on up to 60 words. Cards of up to 120 words that are made to just fit one centered block have to be centered too.
 - How long a layout takes. The slowest of 900 hard cards of 100 words took half a second, and a script allows such cards five.
 - The guide's columns, including Nib, its headings and its sentences, including the wording of each warning. Drawn jobs go through the whole program, from a file and from the keys, and their guides are checked against a model. Sample widths only have examples, as do large paragraphs outside the layout and the table.
 - That the guide's text, with its warnings, is the same apart from the Starts however much hangs.

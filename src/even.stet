@@ -6,7 +6,9 @@
 import ./full_search
 import ./ideal { Ideal }
 import ./mix { Mix }
-import ./sheet { Block, Sheet, Span, can_hold, has_one_scale, has_room, is_sound, scale_at }
+import ./sheet {
+  Block, Sheet, Span, SpareTenth, can_hold, has_one_scale, has_room, is_sound, scale_at,
+}
 import ./wording { Scale }
 import ./quick_search
 
@@ -31,19 +33,27 @@ type Candidate { block: Block, strain: Int }
 // it and all of the lines after it.
 type Step { end: Size, strain: Int }
 
-// Returns the most even centered block of the first `word_count` words, if they can be centered.
+// Returns the most even centered block of the first `word_count` words, if they can be centered. It
+// has the spare tenth above it only if no other fits.
 pub fn centered(sheet: Sheet, word_count: Size) -> Block? {
   require word_count <= sheet.words.size
   claim if result is some(block) { is_sound(sheet, block) and block.word_count() == word_count }
 
+  centered_with(sheet, word_count, :below) else centered_with(sheet, word_count, :above)
+}
+
+fn centered_with(sheet: Sheet, word_count: Size, spare: SpareTenth) -> Block? {
+  require word_count <= sheet.words.size
+  claim if result is some(block) { is_sound(sheet, block) and block.word_count() == word_count }
+
   mixed = Mix(sheet, word_count)
-  if mixed.passages.size > 1 { return centered_mix(sheet, mixed, word_count) }
+  if mixed.passages.size > 1 { return centered_mix(sheet, mixed, word_count, spare) }
 
   var best: Candidate? = none
-  for (bound, line_count) in promising_line_counts(sheet, word_count) {
+  for (bound, line_count, top) in promising_line_counts(sheet, word_count, spare) {
     if best is some(rival) and rival.strain <= bound * rival.block.spans.size { break }
 
-    rules = Rules.centered(sheet, List.filled(line_count, sheet.words[0].scale))
+    rules = Rules(sheet, top, List.filled(line_count, sheet.words[0].scale))
     candidate = best_breaks(sheet, rules, word_count) else continue
     if best is some(rival) and not candidate.is_more_even_than(rival) { continue }
     best = candidate
@@ -53,19 +63,21 @@ pub fn centered(sheet: Sheet, word_count: Size) -> Block? {
 }
 
 // A search proposes the scale of each line, and the words are then fitted to those lines as usual.
-fn centered_mix(sheet: Sheet, mixed: Mix, word_count: Size) -> Block? {
+fn centered_mix(sheet: Sheet, mixed: Mix, word_count: Size, spare: SpareTenth) -> Block? {
   require word_count <= sheet.words.size
   claim if result is some(block) { is_sound(sheet, block) and block.word_count() == word_count }
 
   proposals: List<List<Scale>> = if word_count <= max_words_in_full_search {
-    [try full_search.most_even(sheet, mixed, height => sheet.centered_top(height))]
+    [try full_search.most_even(sheet, mixed, height => sheet.centered_top(height, spare))]
   } else {
-    quick_search.centered(sheet, mixed, words_to_try.ceil_div(word_count))
+    quick_search.centered(sheet, mixed, spare, words_to_try.ceil_div(word_count))
   }
 
   var best: Candidate? = none
   for scales in proposals {
-    candidate = best_breaks(sheet, Rules.centered(sheet, scales), word_count)
+    top = sheet.centered_top(height_of(sheet, scales), spare)
+      else panic("the search centered these same lines")
+    candidate = best_breaks(sheet, Rules(sheet, top, scales), word_count)
       else panic("the search fitted the words to these same lines")
     if best is some(rival) and not candidate.is_more_even_than(rival) { continue }
     best = candidate
@@ -95,22 +107,29 @@ pub fn in_place(sheet: Sheet, poured: Block) -> Block {
   (evened else panic("the words were poured into these same lines")).block
 }
 
-// Returns each number of lines that might hold the words, after a bound that its strain per line
-// can't be below, with the lowest bound first. The lines' total length hardly depends on where they
-// break, so the best that they could do is to share its difference from the ideal equally.
-fn promising_line_counts(sheet: Sheet, word_count: Size) -> List<(Int, Size)> {
-  var found = List<(Int, Size)>()
+// Returns each number of lines that might hold the words, and their top, after a bound that their
+// strain per line can't be below, with the lowest bound first. The lines' total length hardly
+// depends on where they break, so the best that they could do is to share its difference from the
+// ideal equally.
+fn promising_line_counts(
+  sheet: Sheet,
+  word_count: Size,
+  spare: SpareTenth,
+) -> List<(Int, Size, Int)> {
+  var found = List<(Int, Size, Int)>()
   for line_count in 1..=word_count {
     scales = List.filled(line_count, sheet.words[0].scale)
-    if height_of(sheet, scales) > sheet.shape.height.units { break }
+    height = height_of(sheet, scales)
+    if height > sheet.shape.height.units { break }
 
-    rules = Rules.centered(sheet, scales)
+    top = sheet.centered_top(height, spare) else continue
+    rules = Rules(sheet, top, scales)
     if rules.most_taken[line_count] < word_count { continue }
 
     // Rounding each line up adds less than one to its share.
     total = sheet.total_length(0, word_count, line_count)
     share = max(0, (total - rules.lines.sum(line => line.ideal)).abs() / line_count - 1)
-    found.push((share * share, line_count))
+    found.push((share * share, line_count, top))
   }
 
   found.sorted()
@@ -151,10 +170,6 @@ fn Rules.new(sheet: Sheet, top: Int, scales: [Scale]) -> Rules {
   var most_taken: List<Size> = [0]
   for row, line in lines { most_taken.push(sheet.reach(most_taken[row], line.room)) }
   Rules { lines, most_taken }
-}
-
-fn Rules.centered(sheet: Sheet, scales: [Scale]) -> Rules {
-  Rules(sheet, sheet.centered_top(height_of(sheet, scales)), scales)
 }
 
 fn height_of(sheet: Sheet, scales: [Scale]) -> Int {

@@ -227,6 +227,7 @@ pub fn centering(top: Int, spare_height: Int) -> Centering {
   }
 }
 
+// Returns the one or two tops at which a block is centered, with the higher first.
 pub fn centered_tops(spare_height: Int) -> List<Int> {
   [spare_height / 2, spare_height / 2 + 1].filter(top => centering(top, spare_height) is not :moved)
 }

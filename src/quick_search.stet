@@ -3,7 +3,7 @@
 import ./ideal { Ideal }
 import ./mix { Mix, Passage }
 import ./pour
-import ./sheet { Sheet }
+import ./sheet { Sheet, SpareTenth }
 import ./wording { Scale }
 
 // Some words that are tied together, or one that isn't tied.
@@ -26,12 +26,12 @@ type Search {
 }
 
 // Returns the scale of each line, for up to `count` blocks of different heights.
-pub fn centered(sheet: Sheet, mixed: Mix, count: Size) -> List<List<Scale>> {
+pub fn centered(sheet: Sheet, mixed: Mix, spare: SpareTenth, count: Size) -> List<List<Scale>> {
   longest_from = mixed.passages.flat_map(passage => longest_groups(sheet, passage))
   var search = Search { sheet, passages: mixed.passages, longest_from }
   var blocks = List<List<Scale>>()
   for height in likeliest_first(sheet, mixed) {
-    top = sheet.centered_top(height)
+    top = sheet.centered_top(height, spare) else continue
     attempt = search.end_at(top + height, mixed.ideal(sheet, top, height), 0, top)
     if attempt is :found(line_counts) { blocks.push(mixed.scales(line_counts.reversed())) }
     if blocks.size == count { break }

@@ -1,25 +1,36 @@
 import ./full_search
 import ./model { Case }
-import ./two_nibs { TwoNibs }
+import ./two_nibs { Ruled, TwoNibs }
 
 fn sheet_of(both: TwoNibs) -> Sheet { Sheet(both.card.shape(), both.pens(), both.card.words) }
 
+fn top_of(both: TwoNibs, lines: [Ruled], spare: SpareTenth) -> Int? {
+  model.centered_tops(both.spare_height(lines)).get(if spare is :above { 1 } else { 0 })
+}
+
 test "it finds a block that fits for just the heights that can be centered" (seed: u64) {
-  both = each(TwoNibs.draw_roomy(seed), TwoNibs.draw_alternating(seed))
+  both = each(
+    TwoNibs.draw_roomy(seed),
+    TwoNibs.draw_alternating(seed),
+    TwoNibs.draw_tight(seed, 5, has_large: true),
+  )
   sheet = sheet_of(both)
   word_count = pour.most_words(sheet)
   if word_count == 0 { return }
 
-  rooms = both.rooms()
-  expected = both.breakings(both.card.words[..word_count])
-    .filter(lines => two_nibs.fits(rooms, lines, both.centered_top(lines)))
-  tops = centered(sheet, Mix(sheet, word_count), 1000).map(scales => {
-    lines = expected.first_where(other => other.map(line => line.scale) == scales)
-      else panic("no breaks fit these lines")
-    both.centered_top(lines)
-  })
+  (rooms, breakings) = (both.rooms(), both.breakings(both.card.words[..word_count]))
+  for spare in SpareTenth.all {
+    expected = breakings.filter(
+      lines => top_of(both, lines, spare) is some(top) and two_nibs.fits(rooms, lines, top)
+    )
+    tops = centered(sheet, Mix(sheet, word_count), spare, 1000).map(scales => {
+      lines = expected.first_where(other => other.map(line => line.scale) == scales)
+        else panic("no breaks fit these lines")
+      top_of(both, lines, spare)
+    })
 
-  expect Set.of(tops) == Set.of(expected.map(lines => both.centered_top(lines)))
+    expect Set.of(tops) == Set.of(expected.map(lines => top_of(both, lines, spare)))
+  }
 }
 
 test "on a card of a real size, it centers as many heights as the full search can" (seed: u64) {
@@ -27,11 +38,12 @@ test "on a card of a real size, it centers as many heights as the full search ca
   mixed = Mix(sheet, pour.most_words(sheet))
   if mixed.passages.is_empty() { return }
 
+  spare = each(SpareTenth.all)
   expected = likeliest_first(sheet, mixed).count(height => {
-    top = sheet.centered_top(height)
+    top = sheet.centered_top(height, spare)
     full_search.most_even(sheet, mixed, other => if other == height { top } else { none })
       is not none
   })
 
-  expect centered(sheet, mixed, 10_000).size == expected
+  expect centered(sheet, mixed, spare, 10_000).size == expected
 }

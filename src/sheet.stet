@@ -177,7 +177,17 @@ pub fn Sheet.room(self, scale: Scale, top: Int) -> Int {
   @shape.width.units - 2 * @shape.greater_inset(top, top + @line_height(scale))
 }
 
-pub fn Sheet.centered_top(self, height: Int) -> Int { (@shape.height.units - height) / 2 }
+// Which side of a centered block has more space, if the two can't be equal.
+pub type SpareTenth = below | above
+
+// Equal spaces count as `:below`, so that no block is tried twice.
+pub fn Sheet.centered_top(self, height: Int, spare: SpareTenth) -> Int? {
+  space = @shape.height.units - height
+  match spare {
+    :below => space / 2
+    :above => if space % 2 == 0 { none } else { space / 2 + 1 }
+  }
+}
 
 pub fn Sheet.can_end_at(self, end: Size) -> Bool {
   require 1 <= end <= @words.size
