@@ -134,6 +134,9 @@ fn edit_design(paths: Paths) -> u8 {
   claim after run_on_screen returned _ { save_on_exit called }
   claim after run_on_screen failed _ { save_on_exit called }
 
+  // A layout can take minutes, so the task that reads her keys and saves them never makes one.
+  claim plan.make never called
+
   file = load(paths.design) else DesignFile.blank()
   var state = State { editor: App(file.saved), file }
   ending = run_on_screen(paths, edit state) catch e {
