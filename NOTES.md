@@ -18,6 +18,7 @@
 12. Hanging moves no line left, or further right than its share allows. At 0, every line is centered.
 13. A key with no job on its page changes nothing, wherever I press it among my other keys.
 14. The words are moved off center only if no breaks can center them.
+15. A slow layout never costs me typing, and I'm never given an earlier design's guide as if it were the current one.
 
 ## Other rules
 - The outline is the limit of the ink, and a line may touch it. For a margin, enter a smaller shape.
@@ -50,7 +51,9 @@
 - A number that's refused changes nothing, and you stay on its field to try again. But a letter's key always goes to its letter.
 - A refusal, even of a nudge past the end of a range, stays on every page until its own field takes a number, typed or nudged. Escape dismisses them all if no number is half typed. They aren't saved.
 - The latest refusal is shown in full, though what you typed is cut if that alone is wider than the screen. The other fields are named in one row, and those that don't fit are counted.
-- The words are laid out again at every change. That takes seconds once there are thousands of them, and can take half a minute or more near 10,000 words in a shape of several meters.
+- The words are laid out again at every change. That takes seconds once there are thousands of them, and can take half a minute or more near 10,000 words in a shape of several meters. No key, save or way of leaving waits for that. Meanwhile the top row says "Still working…", the preview and messages are an earlier design's, and the Guide page has no guide.
+- Each Ctrl-G saves the guide for the design as it was at that key, once that's laid out. Until then the screen says that it isn't saved, and you can go on typing. If you change the design meanwhile, you're told so when the guide is saved.
+- Every way of leaving saves the design, and then waits for any guide that Ctrl-G still owes you, and says on standard error what became of it. Ctrl-C, SIGTERM and closing the terminal don't end that wait, and it doesn't change the exit code. Ctrl-Z only puts it off until the editor is resumed.
 - The preview is to scale, but its letters aren't. A line's highlight has its true place and length, and its words may be cut short with an ellipsis. In a small window, lines are drawn as strokes. A large line's row has `▸` and `◂` at the preview's edges, and its words are bold, or its stroke twice as thick.
 - With no file named, the design is kept in card.json. It's saved within a second of a change, on leaving, and before Ctrl-Z suspends the editor. If another program has changed the file, it's left alone. A design that can't be saved on leaving is printed instead.
 - If you've changed the design since opening it, even if you changed it back, every way of leaving checks that the file still holds it, however its JSON is laid out. A missing file is written again. Any other is left alone, and the design is printed, as after a failed save. Ctrl-Z isn't leaving, and a refused number isn't a change.

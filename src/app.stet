@@ -2,7 +2,7 @@
 import ./design { Design }
 import ./fields { Field }
 import ./hand
-import ./plan { Outcome }
+import ./planner { Answer }
 import ./refusal { Refusal }
 import ./wording
 
@@ -23,8 +23,10 @@ pub type App {
   // Whether she has changed the design since opening it, even if she then changed it back.
   pub readonly has_changed: Bool = false,
   opened: ProofOnly<Design>,
-  // This is kept because the view runs several times for each key.
-  pub readonly outcome: Outcome,
+  // The latest plan, which may be an earlier design's.
+  pub answer: Frozen<Answer>? = none,
+  // The design at each Ctrl-G that's still waiting for its plan. The earliest is first.
+  pub readonly guides_owed: List<Design> = [],
   pub readonly page: Page = :wording,
   // The rows of the Letters page. None is removed or moved while that's open, so that `selected`
   // stays on its letter.
@@ -42,14 +44,36 @@ pub type App {
   // Why the design isn't saved, for as long as that lasts.
   pub save_problem: Text = "",
 }
-  // What she sees and saves as the guide is never the plan of an earlier design.
-  claim @outcome == plan.make(@card)
   // No change goes uncounted.
   claim @has_changed or @card == @opened
   claim if @sign is some(sign) { sign.has_changed or sign.card == @opened }
 
-pub fn App.new(card: Design) -> App {
-  App { card, opened: proof_only(card), outcome: plan.make(card) }
+pub fn App.new(card: Design) -> App { App { card, opened: proof_only(card) } }
+
+pub fn App.is_up_to_date(self) -> Bool { @answer?.card == @card }
+
+// A guide that she has asked for comes before the screen.
+pub fn App.next_to_plan(self) -> read Design { @guides_owed.first() else @card }
+
+pub fn App.ask_for_guide(edit self) {
+  claim @guides_owed == old @guides_owed + [@card]
+
+  @guides_owed.push(@card)
+}
+
+// Whether the plan has come for the first guide that's owed.
+pub fn App.is_guide_due(self) -> Bool {
+  @guides_owed.first() is some(owed) and @answer?.card == owed
+}
+
+// Tells her what became of the first guide that's owed.
+pub fn App.report_guide(edit self, report: Str) {
+  is_current = @guides_owed.remove(0) == @card
+  @notice = if is_current {
+    report
+  } else {
+    "{report}\nYou've changed the design since that Ctrl-G."
+  }
 }
 
 pub fn App.change(edit self, apply: fn(edit Design)) {
@@ -60,7 +84,6 @@ pub fn App.change(edit self, apply: fn(edit Design)) {
 
 fn App.set_card(edit self, take card: Design) {
   if card == @card { return }
-  @outcome = plan.make(card)
   @card = card
   @has_changed = true
 }

@@ -4,14 +4,18 @@
 import cli
 import io
 import screen_io { ScreenIo }
+import sockets
 import system
+import tasks
 import terminal
 import extra/term_ui as ui
 import ./app { App }
+import ./design { Design }
 import ./design_file { DesignFile }
 import ./guide
 import ./guide_file
 import ./plan
+import ./planner { Answer, Board, Planner }
 import ./view
 
 // Fits wording into an oval, an arch or a diamond, and gives a ruling guide for it.
@@ -30,8 +34,9 @@ claim never uses files except [files.read, DesignFile.save, save_guide]
 claim before DesignFile.save(_, _, _) { design_file.load returned _ }
 claim before save_guide(_, _) { design_file.load returned _ }
 
-// How long the program has to finish after a signal such as SIGTERM.
-const time_to_stop = 5s
+// How long the program has to finish after a signal such as SIGTERM. It may still owe her a guide,
+// whose layout has no limit.
+const time_to_stop = forever
 const save_interval = 500ms
 
 type Failure { message: LogLine }
@@ -59,16 +64,24 @@ fn autosave(path: Path, edit state: State) {
 
 // Returns what to tell her.
 fn save_guide(paths: Paths, editor: App) -> Text {
+  proved require editor.is_guide_due()
   claim never uses files except [files.read, guide_file.save]
+
+  // It's the guide for the design as it was at her Ctrl-G.
   claim before guide_file.save(path, text) {
-    path == paths.guide and editor.outcome is :planned(made) and text == guide.text(made)
+    path == paths.guide
+      and editor.answer is some(answer)
+      and editor.guides_owed.first() == answer.card
+      and plan.make(answer.card) is :planned(made)
+      and text == guide.text(made)
   }
 
   claim before guide_file.save(path, _) {
     last guide_file.is_same_place(path, other) returned false and other == paths.design
   }
 
-  :planned(made) = editor.outcome else return "There's nothing to rule yet, so no guide was saved."
+  some(:planned(made)) =
+    editor.answer?.outcome else return "There's nothing to rule yet, so no guide was saved."
   {
     if guide_file.is_same_place(paths.guide, paths.design) {
       return "The guide wasn't saved, since it would replace the design."
@@ -82,17 +95,26 @@ fn save_guide(paths: Paths, editor: App) -> Text {
   "Saved the ruling guide in {paths.guide.display()}"
 }
 
+// Takes the planner's latest answer, saves any guide that was waiting for it, and asks for the
+// next.
+fn catch_up(paths: Paths, edit editor: App) {
+  editor.answer = Planner.latest()
+  while editor.is_guide_due() { editor.report_guide(save_guide(paths, editor)) }
+  Planner.ask(editor.next_to_plan())
+}
+
 // Takes over the terminal, runs the view until it ends, and then puts the terminal back.
 fn run_on_screen(paths: Paths, edit state: State) -> ui.Ending {
   (ending, received) = terminal.full_screen(time_to_stop, screen => with ScreenIo = screen.io() {
     // With the mouse off, the terminal can select and copy the guide.
-    options = ui.Options { uses_mouse: false }
+    options = ui.Options { uses_mouse: false, redraw_on: planner.answered, frame_interval: 0ms }
     ui.run(edit state, options, (edit draft, edit provider) => with ui.View = edit provider {
+      catch_up(paths, edit draft.editor)
       view.show(edit draft.editor)
       if ui.is_pressed(:char('g'), mods: :ctrl) {
         // A new design needs its file first, or the guide couldn't tell that it has the same path.
         save_changes(paths.design, edit draft)
-        draft.editor.notice = save_guide(paths, draft.editor)
+        draft.editor.ask_for_guide()
       }
 
       autosave(paths.design, edit draft)
@@ -126,13 +148,42 @@ fn save_on_exit(path: Path, edit state: State) {
   }
 }
 
+fn finish_guides(paths: Paths, edit editor: App) {
+  claim editor.guides_owed.is_empty()
+
+  if editor.guides_owed.is_empty() { return }
+  io.print_error("Still working on the guide…")
+  catch_up(paths, edit editor)
+  while not editor.guides_owed.is_empty() {
+    planner.wait_for_answer()
+    catch_up(paths, edit editor)
+  }
+
+  io.print_error(editor.notice)
+}
+
+// The design comes first, since it needn't wait. A signal can't cut this short.
+fn close_editor(paths: Paths, edit state: State) {
+  claim save_on_exit called and finish_guides called
+  claim before finish_guides { save_on_exit called }
+
+  sockets.ignore_signals([:term, :int, :hup], () => {
+    save_on_exit(paths.design, edit state) catch e {
+      finish_guides(paths, edit state.editor)
+      fail e
+    }
+
+    finish_guides(paths, edit state.editor)
+  })
+}
+
 fn load(path: Path) -> DesignFile? {
   design_file.load(path) catch e { fail Failure { message: "can't read the design: {e}" } }
 }
 
 fn edit_design(paths: Paths) -> u8 {
-  claim after run_on_screen returned _ { save_on_exit called }
-  claim after run_on_screen failed _ { save_on_exit called }
+  claim after run_on_screen returned _ { save_on_exit called and finish_guides called }
+  claim after run_on_screen failed _ { save_on_exit called and finish_guides called }
 
   // A layout can take minutes, so the task that reads her keys and saves them never makes one.
   claim plan.make never called
@@ -140,14 +191,20 @@ fn edit_design(paths: Paths) -> u8 {
   file = load(paths.design) else DesignFile.blank()
   var state = State { editor: App(file.saved), file }
   ending = run_on_screen(paths, edit state) catch e {
-    save_on_exit(paths.design, edit state)
+    close_editor(paths, edit state)
     fail Failure { message: "can't use the terminal: {e}" }
   }
 
-  save_on_exit(paths.design, edit state)
+  close_editor(paths, edit state)
   match ending {
     :quit => 0
     :interrupted => 130  // as a shell reports Ctrl-C
+  }
+}
+
+fn edit_beside_planner(paths: Paths, work_out: concurrent fn(Design) -> Frozen<Answer>?) -> u8 {
+  with Planner = Board() {
+    tasks.cancel_when(() => edit_design(paths), () => planner.work(work_out))
   }
 }
 
@@ -179,7 +236,10 @@ fn main() -> u8 {
     guide: if options.guide is some(file) { file.path() } else { "ruling-guide.txt" },
   }
 
-  (if options.print { print_guide(paths.design) } else { edit_design(paths) }) catch failure {
+  {
+    if options.print { return print_guide(paths.design) }
+    edit_beside_planner(paths, planner.on_another_thread)
+  } catch failure {
     io.report(1, "wordshape: {failure.message}")
   }
 }

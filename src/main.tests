@@ -1,6 +1,7 @@
 // These tests run the real main on a simulated machine.
 import file_details
 import json
+import random
 import system { FakeDisk }
 import tasks
 import extra/tui
@@ -71,8 +72,9 @@ test "the design is saved however the editor ends, and is there next time" with 
       }
     }
 
-    reopened = screen(open_editor("card.json"))
-    expect reopened.contains("Ann~Lee") and reopened.contains("diamond, 2.5 mm nib")
+    reopened = open_editor("card.json")
+    press(reopened, "", "diamond, 2.5 mm nib")
+    expect screen(reopened).contains("Ann~Lee")
   })
 }
 
@@ -174,8 +176,7 @@ fn befall(mishap: Mishap, original: Str) {
   }
 }
 
-// Returns the exit code.
-fn leave(editor: HostProcess, exit: Exit) -> Int {
+fn ask_to_leave(editor: HostProcess, exit: Exit) {
   match exit {
     :ctrl_q => editor.type_text(quit)
     :ctrl_c => editor.type_text("\x03")
@@ -183,7 +184,11 @@ fn leave(editor: HostProcess, exit: Exit) -> Int {
     :hang_up => editor.signal(:hup)
     :end_of_input => editor.close_input()
   }
+}
 
+// Returns the exit code.
+fn leave(editor: HostProcess, exit: Exit) -> Int {
+  ask_to_leave(editor, exit)
   editor.wait_for_exit(2s) else panic("the editor didn't end")
 }
 
@@ -234,6 +239,118 @@ test "any change counts on leaving, even one that she has undone" with scenarios
     _ = tasks.sleep(1s)
     delete_file("a.json")
     expect leave(editor, :ctrl_q) == 0 and read_file("a.json") == original
+  })
+}
+
+const slow_layout = 20s
+
+// The editor on a.json, where each layout takes that long.
+fn slow_main() -> u8 {
+  edit_beside_planner(Paths { design: "a.json", guide: "guide.txt" }, card => {
+    if tasks.sleep(slow_layout) is :woke { Frozen.of(Answer(card)) } else { none }
+  }) catch _ {
+    1
+  }
+}
+
+fn open_slow_editor() -> HostProcess {
+  write_file("a.json", design_file.to_json(two_letters("no")))
+  open_editor("")
+}
+
+fn guide_for(wording: Str) -> Text? {
+  if plan.make(two_letters(wording)) is :planned(made) { guide.text(made) } else { none }
+}
+
+test "no way of leaving waits for a layout" with scenarios {
+  scenarios.run(slow_main, autostart: false, () => {
+    editor = open_slow_editor()
+    press(editor, " noon", "no noon")
+    _ = leave(editor, each(Exit.all))
+    expect saved_wording("a.json") == "no noon"
+  })
+}
+
+test "the screen catches up one layout after her last key, and works until then" with scenarios {
+  scenarios.run(slow_main, autostart: false, () => {
+    editor = open_slow_editor()
+    press(editor, "o", "noo")
+    press(editor, "n\x1b[Z", "Still working on the guide")
+    _ = tasks.sleep(slow_layout)
+    press(editor, "", "27.0  noon")
+    expect not screen(editor).contains("Still working")
+  })
+}
+
+test "every way of leaving saves the design at once, and waits for her guide" with scenarios {
+  scenarios.run(slow_main, autostart: false, () => {
+    editor = open_slow_editor()
+    press(editor, " on\x07 noon", "no on noon")
+    expect screen(editor).contains("The guide isn't saved yet.")
+    ask_to_leave(editor, each(Exit.all))
+    expect editor.wait_for_exit(1s) is none and saved_wording("a.json") == "no on noon"
+
+    if each(false, true) { editor.signal(each(:term, :int, :hup)) }
+    expect editor.wait_for_exit(slow_layout) is not none
+    expect read_file("guide.txt") == guide_for("no on")
+  })
+}
+
+test "leaving waits for her guide even if the design can't be saved" with scenarios {
+  scenarios.run(slow_main, autostart: false, () => {
+    editor = open_slow_editor()
+    write_file("a.json", "shopping list")
+    editor.type_text(" on\x07{quit}")
+    expect editor.wait_for_exit(slow_layout + 1s) == 1
+    expect read_file("guide.txt") == guide_for("no on")
+  })
+}
+
+test "she's told if a guide that leaving waited for can't be saved" with scenarios {
+  scenarios.run(slow_main, autostart: false, () => {
+    editor = open_slow_editor()
+    write_file("guide.txt", "shopping list")
+    editor.type_text("\x07{quit}")
+    expect editor.wait_for_exit(slow_layout + 1s) == 0
+    expect editor.terminal_output().contains("The guide wasn't saved")
+  })
+}
+
+test "a guide that's for an earlier design says so" with scenarios {
+  scenarios.run(slow_main, autostart: false, () => {
+    editor = open_slow_editor()
+    editor.type_text("\x07 on")
+    _ = tasks.sleep(slow_layout)
+    press(editor, "", "in guide.txt\nYou've changed the design since that Ctrl-G.")
+  })
+}
+
+test "however slow the layout, each key is saved in a second, and the guide is of her last Ctrl-G" (
+  seed: u64,
+) with scenarios {
+  set_time_limit(120s)
+
+  scenarios.run(slow_main, autostart: false, () => {
+    var rng = random.new(seed), wording = "no", expected: Text? = none
+    editor = open_slow_editor()
+    for _ in 0..10 {
+      // With an x, which has no width, there's no guide to save.
+      key = ["n", "o", " ", "x", "\x7f", "\x7f", "\x07", "\x07"][rng.below(8)]
+      editor.type_text(key)
+      match key {
+        "\x7f" => _ = wording.pop()
+        "\x07" => expected = guide_for(wording) else expected
+        else => wording.add(key)
+      }
+
+      pause = [0s, 100ms, 1s, 1s, slow_layout][rng.below(5)]
+      _ = tasks.sleep(pause)
+      if pause >= 1s { expect saved_wording("a.json") == wording }
+    }
+
+    editor.type_text(quit)
+    expect editor.wait_for_exit(slow_layout * 10) == 0
+    expect saved_wording("a.json") == wording and read_file("guide.txt") == expected
   })
 }
 
@@ -378,7 +495,10 @@ test "one editor's guide and another's new design don't destroy each other" with
 
 // Saves a guide as Ctrl-G does. Returns whether she's told that it was saved.
 fn saves_guide(design_path: Path, guide_path: Path) -> Bool {
-  told = save_guide(Paths { design: design_path, guide: guide_path }, App(two_letters("no")))
+  var editor = App(two_letters("no"))
+  editor.answer = Frozen.of(Answer(editor.card))
+  editor.ask_for_guide()
+  told = save_guide(Paths { design: design_path, guide: guide_path }, editor)
   expect told.starts_with("Saved the ruling guide") or told.starts_with("The guide wasn't saved")
   told.starts_with("Saved")
 }

@@ -6,7 +6,7 @@ import ./fields { Field }
 import ./guide
 import ./partner
 import ./pen { Nib }
-import ./plan { Outcome, Trial }
+import ./plan { Trial }
 import ./design { Design }
 
 fn hint(text: Str) { ui.text(text, style: ui.theme().muted) }
@@ -90,7 +90,7 @@ pub fn nibs(edit editor: App) {
     nib = listed[at]
     mark = if editor.card.chosen_nib == nib { "*" } else { " " }
     pairing = if has_large { partner_text(editor.card, nib) } else { "" }
-    ui.label("{mark}{guide.nib_name(nib).pad_start(8)}{pairing}  {trial_text(editor.outcome, at)}")
+    ui.label("{mark}{guide.nib_name(nib).pad_start(8)}{pairing}  {trial_text(editor, nib)}")
   })
 
   if ui.is_pressed(:char(' ')) { editor.choose_nib() }
@@ -104,22 +104,32 @@ fn partner_text(card: Design, nib: Nib) -> Text {
   " with {guide.nib_name(other).pad_end(7)}"
 }
 
-fn trial_text(outcome: Outcome, at: Size) -> Text {
-  match outcome {
-    :planned(made) => how_it_fares(made.trials[at], made.largest)
-    :no_partner(lack) => how_it_fares(lack.trials[at], lack.largest)
+fn trial_text(editor: App, nib: Nib) -> Text {
+  answer = editor.answer else return ""
+  match answer.outcome {
+    :planned(made) => how_it_fares(nib, made.trials, made.largest)
+    :no_partner(lack) => how_it_fares(nib, lack.trials, lack.largest)
     :no_words | :unmeasured(_) | :no_nibs => ""
   }
 }
 
-fn how_it_fares(trial: Trial, largest: Nib?) -> Text {
-  over = trial.words_over else return ""
+// The trials may be from before she added or removed a nib.
+fn how_it_fares(nib: Nib, trials: [Trial], largest: Nib?) -> Text {
+  over = trials.first_where(trial => trial.nib == nib)?.words_over else return ""
   if over > 0 { return "{over.with_noun("word", "words")} over" }
-  if largest == trial.nib { "largest that works" } else { "works" }
+  if largest == nib { "largest that works" } else { "works" }
 }
 
-pub fn ruling_guide(outcome: Outcome) {
-  :planned(made) = outcome else return hint("There's nothing to rule yet.")
+pub fn ruling_guide(editor: App) {
+  // She may rule from this page, or copy it, so it never has an earlier design's guide.
+  claim before guide.text(made) {
+    editor.answer is some(answer)
+      and answer.card == editor.card
+      and answer.outcome == :planned(made)
+  }
+
+  if not editor.is_up_to_date() { return hint("Still working on the guide…") }
+  some(:planned(made)) = editor.answer?.outcome else return hint("There's nothing to rule yet.")
   text = guide.text(made)
   lines = text.lines()
   ui.scroll_list("guide", lines.size, at => ui.text(lines[at]))

@@ -11,22 +11,32 @@ import ./refusal { Refusal }
 const good = Style { color: :green, bold: true }
 const bad = Style { color: :red, bold: true }
 const caution = Style { color: :yellow }
+const status_rows = 3
 const page_width = 33
 const page_width_with_partners = 46
 
 pub fn show(edit editor: App) {
   ui.intercept_keys(event => take_key(edit editor, with_one_backspace(event)))
-  page_titles(editor.page)
+  ui.row(() => {
+    ui.column(width: :fill, () => page_titles(editor.page))
+    if not editor.is_up_to_date() { ui.label("Still working…", style: caution) }
+  })
+
   match editor.page {
     :wording => beside_preview(edit editor, pages.wording)
     :shape => beside_preview(edit editor, pages.shape)
     :letters => beside_preview(edit editor, pages.letters)
     :spacing => beside_preview(edit editor, pages.spacing)
     :nibs => beside_preview(edit editor, pages.nibs)
-    :guide => ui.panel("", height: :fill, () => pages.ruling_guide(editor.outcome))
+    :guide => ui.panel("", height: :fill, () => pages.ruling_guide(editor))
   }
 
-  status(editor.outcome)
+  if editor.answer is some(answer) {
+    status(answer.outcome)
+  } else {
+    ui.column(height: :fixed(status_rows), () => {})
+  }
+
   show_refusals(editor.refusals)
   footer(editor)
   if ui.is_pressed(:char('t'), mods: :ctrl) { editor.toggle_sample() }
@@ -137,7 +147,7 @@ fn beside_preview(edit editor: App, page: fn(edit App)) {
   ui.row(height: :fill, () => {
     ui.panel(editor.page.title, width: :fixed(width), () => page(edit editor))
     ui.panel(preview_title(editor), width: :fill, () => ui.canvas((edit frame) => {
-      if editor.outcome is :planned(made) {
+      if editor.answer?.outcome is some(:planned(made)) {
         preview.draw_layout(edit frame, made.layout)
       } else {
         preview.draw_outline(edit frame, editor.card.shape)
@@ -150,7 +160,7 @@ fn preview_title(editor: App) -> Text {
   shape = editor.card.shape
   (width, height) = (shape.width.text(), shape.height.text())
   size = "{width.without_trailing_zeros()} × {height.without_trailing_zeros()} mm"
-  :planned(made) = editor.outcome else return "{size} {shape.outline.name}"
+  some(:planned(made)) = editor.answer?.outcome else return "{size} {shape.outline.name}"
 
   // Beside the wider Nibs page, the nib's size would be cut short, and so be misread.
   if shows_partners(editor) { return "{size} {shape.outline.name}" }
@@ -162,7 +172,7 @@ fn preview_title(editor: App) -> Text {
 // The guide has them in full.
 fn status(outcome: Outcome) {
   warnings = if outcome is :planned(made) { guide.warnings(made) } else { List<Text>() }
-  ui.column(height: :fixed(max(3, 1 + warnings.size)), () => {
+  ui.column(height: :fixed(max(status_rows, 1 + warnings.size)), () => {
     :planned(made) = outcome else {
       ui.label(guide.verdict(outcome), style: caution)
       if outcome is :unmeasured(_) {
@@ -190,6 +200,10 @@ fn show_refusals(refusals: [Refusal]) {
 
 fn footer(editor: App) {
   if not editor.save_problem.is_empty() { ui.label(editor.save_problem, style: bad) }
+  if not editor.guides_owed.is_empty() {
+    ui.label("The guide isn't saved yet. It's waiting for its layout.", style: caution)
+  }
+
   if editor.notice.is_empty() {
     ui.label(
       "Tab next page   Ctrl-G save guide   Ctrl-T sample widths   Ctrl-Q quit",

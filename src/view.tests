@@ -1,13 +1,14 @@
 import random
 import ./design { Design }
+import ./planner { Answer }
 import ./samples { invitation, large_names, two_letters }
 import ./hand
 import ./fields
 import ./shape
 import ./wording
 
-// The editor on a screen with no terminal.
-type Desk { editor: App, session: ui.Session }
+// The editor on a screen with no terminal. Its plans come at once, or never while it's stalled.
+type Desk { editor: App, session: ui.Session, is_stalled: Bool = false }
 
 fn Desk.new(card: Design, size: (Int, Int) = (80, 24)) -> Desk {
   var desk = Desk { editor: App(card), session: ui.Session.new(size) }
@@ -18,6 +19,13 @@ fn Desk.new(card: Design, size: (Int, Int) = (80, 24)) -> Desk {
 // Returns the text on the screen after these keys.
 fn Desk.press(edit self, keys: Str) -> Text {
   @session.send_keys(keys)
+  screen = @render()
+  if @is_stalled or @editor.is_up_to_date() { return screen }
+  @editor.answer = Frozen.of(Answer(@editor.next_to_plan()))
+  @render()
+}
+
+fn Desk.render(edit self) -> Text {
   edit editor = @editor
   @session.render((edit provider) => with ui.View = edit provider { show(edit editor) }).text()
 }
@@ -612,7 +620,35 @@ test "whatever is pressed, the screen is drawn and its plan is up to date" (seed
 
   var desk = Desk(card, (rng.below(100), rng.below(30)))
   for _ in 0..40 { _ = desk.press(any_keys[rng.below(any_keys.size)]) }
-  expect desk.editor.outcome == plan.make(desk.editor.card)
+  expect desk.editor.answer?.outcome == plan.make(desk.editor.card)
+}
+
+test "however late the plans come, the screen is up to date or says that it's working" (seed: u64) {
+  set_time_limit(120s)
+
+  var rng = random.new(seed), desk = Desk(small_card()), prompt = Desk(small_card())
+  page = Page.all[rng.below(Page.all.size)]
+  _ = desk.turn_to(page)
+  _ = prompt.turn_to(page)
+  for _ in 0..30 {
+    desk.is_stalled = rng.below(5) > 0
+    key = draw_key(edit rng)
+    (screen, expected) = (desk.press(key), prompt.press(key))
+    expect desk.editor.card == prompt.editor.card and not expected.contains("Still working")
+    expect screen == expected
+      or (desk.is_stalled
+        and screen.contains("Still working…")
+        and not screen.contains("Ruling guide"))
+  }
+}
+
+test "a nib never has another's trial while the plan is late" {
+  var desk = Desk(invitation(), (each(40, 80), 24))
+  _ = desk.turn_to(:nibs)
+  desk.is_stalled = true
+  screen = desk.press("0.6\r")
+  expect screen.contains("Still working…") and not screen.contains("0.6 mm  works")
+  expect screen.contains("1.5 mm  largest that works") and screen.contains("2 mm  7 words over")
 }
 
 // Keys that aren't characters, and that have no job on this page.

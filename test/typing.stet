@@ -94,7 +94,7 @@ fn quits_without_the_layout() {
 fn quits_with_the_guide() {
   var editor = Editor()
   editor.press("{sentence}\x07\x11", per_second: 30)
-  editor.check_ending(30s, :exited(0))
+  editor.check_ending(60s, :exited(0))
   if io.read_text("ruling-guide.txt") != exec.output("{program()} --print") {
     panic("the guide isn't for all that she typed")
   }
