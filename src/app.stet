@@ -18,6 +18,9 @@ pub table Page | title: Str | has_nudges: Bool {
 // A + or - that may turn out to begin a number, and what to go back to if it does.
 type Sign { key: Char, card: Design, has_changed: Bool, refusals: List<Refusal> }
 
+// What became of the guide for this design.
+type GuideReport { card: Design, text: Text }
+
 pub type App {
   pub readonly card: Design,
   // Whether she has changed the design since opening it, even if she then changed it back.
@@ -27,6 +30,10 @@ pub type App {
   pub answer: Frozen<Answer>? = none,
   // The design at each Ctrl-G that's still waiting for its plan. The earliest is first.
   pub readonly guides_owed: List<Design> = [],
+  // Whether she has pressed a key since her last Ctrl-G.
+  has_moved_on: Bool = false,
+  // If so, her next key might clear a notice before she saw it, so this stays until it's dismissed.
+  late_report: GuideReport? = none,
   pub readonly page: Page = :wording,
   // The rows of the Letters page. None is removed or moved while that's open, so that `selected`
   // stays on its letter.
@@ -59,6 +66,7 @@ pub fn App.ask_for_guide(edit self) {
   claim @guides_owed == old @guides_owed + [@card]
 
   @guides_owed.push(@card)
+  (@has_moved_on, @late_report) = (false, none)
 }
 
 // Whether the plan has come for the first guide that's owed.
@@ -66,14 +74,22 @@ pub fn App.is_guide_due(self) -> Bool {
   @guides_owed.first() is some(owed) and @answer?.card == owed
 }
 
-// Tells her what became of the first guide that's owed.
-pub fn App.report_guide(edit self, report: Str) {
-  is_current = @guides_owed.remove(0) == @card
-  @notice = if is_current {
-    report
-  } else {
-    "{report}\nYou've changed the design since that Ctrl-G."
-  }
+// The first guide that's owed has been dealt with. She's only told about her last Ctrl-G.
+pub fn App.report_guide(edit self, take text: Text) {
+  card = @guides_owed.remove(0)
+  if not @guides_owed.is_empty() { return }
+  if @has_moved_on { @late_report = GuideReport { card, text } } else { @notice = text }
+}
+
+pub fn App.late_notice(self) -> Text? {
+  report = try @late_report
+  if report.card == @card { return report.text }
+  "{report.text}\nYou've changed the design since that Ctrl-G."
+}
+
+pub fn App.begin_key(edit self) {
+  @notice.clear()
+  @has_moved_on = true
 }
 
 pub fn App.change(edit self, apply: fn(edit Design)) {
@@ -131,7 +147,7 @@ pub fn App.type_char(edit self, char: Char) {
 
 pub fn App.delete_char(edit self) { _ = @entry.pop() }
 pub fn App.cancel_entry(edit self) { @entry.clear() }
-pub fn App.dismiss_refusals(edit self) { @refusals.clear() }
+pub fn App.dismiss_messages(edit self) { (@refusals, @late_report) = ([], none) }
 
 // Stores the number that's being typed, if there is one. Returns false if it's refused.
 pub fn App.finish_entry(edit self) -> Bool {

@@ -159,7 +159,7 @@ fn finish_guides(paths: Paths, edit editor: App) {
     catch_up(paths, edit editor)
   }
 
-  io.print_error(editor.notice)
+  io.print_error(editor.late_notice() else editor.notice)
 }
 
 // The design comes first, since it needn't wait. A signal can't cut this short.

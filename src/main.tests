@@ -325,6 +325,32 @@ test "a guide that's for an earlier design says so" with scenarios {
   })
 }
 
+test "what became of a guide stays on the screen, if she went on while it waited" with scenarios {
+  scenarios.run(slow_main, autostart: false, () => {
+    editor = open_slow_editor()
+    write_file("guide.txt", "shopping list")
+    editor.type_text("\x07\t")
+    _ = tasks.sleep(slow_layout + 1s)
+    press(editor, "d", "mm diamond")
+    expect screen(editor).contains("The guide wasn't saved")
+
+    editor.type_text(each("\x1b", "\x07"))
+    expect becomes_true(1s, () => not screen(editor).contains("The guide wasn't saved"))
+  })
+}
+
+test "she isn't told that a guide is saved while a later one is owed" with scenarios {
+  scenarios.run(slow_main, autostart: false, () => {
+    editor = open_slow_editor()
+    editor.type_text("\x07 on\x07")
+    _ = tasks.sleep(slow_layout + 1s)
+    expect read_file("guide.txt") == guide_for("no") and not screen(editor).contains("Saved")
+
+    _ = tasks.sleep(slow_layout)
+    expect read_file("guide.txt") == guide_for("no on") and screen(editor).contains("Saved")
+  })
+}
+
 test "however slow the layout, each key is saved in a second, and the guide is of her last Ctrl-G" (
   seed: u64,
 ) with scenarios {

@@ -53,7 +53,7 @@ fn take_key(edit editor: App, event: Event) -> Bool {
   // Ctrl-L is one of these. It's passed on, for `ui.run` to redraw.
   if event is :key(pressed, mods) and not has_job(editor.page, pressed, mods) { return false }
 
-  editor.notice.clear()
+  editor.begin_key()
   if event is :key(:char(key), :plain) and key is '+' | '-' and editor.takes_sign() {
     editor.press_sign(key)
     return true
@@ -96,7 +96,7 @@ fn take_other_key(edit editor: App, event: Event) -> Bool {
     }
     :key(:backspace, _) if is_typing => editor.delete_char()
     :key(:escape, _) if is_typing => editor.cancel_entry()
-    :key(:escape, _) => editor.dismiss_refusals()
+    :key(:escape, _) => editor.dismiss_messages()
     // This goes on after a refused number too, or the next width would be stored in its place.
     :key(:char(key), :plain) if editor.page is :letters => {
       _ = editor.finish_entry()
@@ -204,6 +204,7 @@ fn footer(editor: App) {
     ui.label("The guide isn't saved yet. It's waiting for its layout.", style: caution)
   }
 
+  if editor.late_notice() is some(notice) { ui.text(notice, style: caution) }
   if editor.notice.is_empty() {
     ui.label(
       "Tab next page   Ctrl-G save guide   Ctrl-T sample widths   Ctrl-Q quit",
