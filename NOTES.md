@@ -52,6 +52,7 @@
 - A refusal, even of a nudge past the end of a range, stays on every page until its own field takes a number, typed or nudged. Escape dismisses them all if no number is half typed. They aren't saved.
 - The latest refusal is shown in full, though what you typed is cut if that alone is wider than the screen. The other fields are named in one row, and those that don't fit are counted.
 - The words are laid out again at every change. That takes seconds once there are thousands of them, and can take half a minute or more near 10,000 words in a shape of several meters. No key, save or way of leaving waits for that. Meanwhile the top row says "Still working…", the preview and messages are an earlier design's, and the Guide page has no guide.
+- If a layout crashes, the editor says so and has no guide, but still takes and saves your changes.
 - Each Ctrl-G saves the guide for the design as it was at that key, once that's laid out. Until then the screen says that it isn't saved, and you can go on typing. If you do press a key, what became of the guide stays on the screen until Escape or the next Ctrl-G, and says whether you've changed the design since.
 - Every way of leaving saves the design, and then waits for any guide that Ctrl-G still owes you, and says on standard error what became of it. Ctrl-C, SIGTERM and closing the terminal don't end that wait, and it doesn't change the exit code. Ctrl-Z only puts it off until the editor is resumed.
 - The preview is to scale, but its letters aren't. A line's highlight has its true place and length, and its words may be cut short with an ellipsis. In a small window, lines are drawn as strokes. A large line's row has `▸` and `◂` at the preview's edges, and its words are bold, or its stroke twice as thick.

@@ -2,6 +2,7 @@
 import file_details
 import json
 import random
+import sim
 import system { FakeDisk }
 import tasks
 import extra/tui
@@ -377,6 +378,30 @@ test "however slow the layout, each key is saved in a second, and the guide is o
     editor.type_text(quit)
     expect editor.wait_for_exit(slow_layout * 10) == 0
     expect saved_wording("a.json") == wording and read_file("guide.txt") == expected
+  })
+}
+
+fn fragile_main() -> u8 {
+  edit_beside_planner(Paths { design: "a.json", guide: "guide.txt" }, card => {
+    if card.wording == "noo" { panic("a bug in the layout") }
+    planner.on_another_thread(card)
+  }) catch _ {
+    1
+  }
+}
+
+test "a layout that crashes costs no typing, and leaves no earlier plan in its place"
+    with scenarios {
+  sim.allow_panics(1)
+  scenarios.run(fragile_main, autostart: false, () => {
+    write_file("a.json", design_file.to_json(two_letters("no")))
+    editor = open_editor("")
+    press(editor, "", "Your largest nib")
+    press(editor, "o", "The program failed to lay these words out.")
+    press(editor, "\x07", "no guide was saved")
+    press(editor, "n", "Your largest nib")
+    expect leave(editor, :ctrl_q) == 0
+    expect saved_wording("a.json") == "noon" and read_file("guide.txt") is none
   })
 }
 

@@ -109,7 +109,7 @@ fn trial_text(editor: App, nib: Nib) -> Text {
   match answer.outcome {
     :planned(made) => how_it_fares(nib, made.trials, made.largest)
     :no_partner(lack) => how_it_fares(nib, lack.trials, lack.largest)
-    :no_words | :unmeasured(_) | :no_nibs => ""
+    :no_words | :unmeasured(_) | :no_nibs | :crashed => ""
   }
 }
 

@@ -6,7 +6,7 @@ import ./plan { Outcome }
 
 // A plan arrives some time after it's asked for, so it comes with the design that it's for.
 pub type Answer { pub readonly card: Design, pub readonly outcome: Outcome }
-  claim @outcome == plan.make(@card)
+  claim @outcome is :crashed or @outcome == plan.make(@card)
 
 pub fn Answer.new(card: Design) -> Answer {
   claim identical(result.card, card)
@@ -46,11 +46,18 @@ pub fn on_another_thread(card: Design) -> Frozen<Answer>? {
   cores.compute(() => Frozen.of(Answer(card)))
 }
 
+// A layout that panics or runs out of memory mustn't end the editor, which may have keys to save.
+fn contained(card: Design, work_out: concurrent fn(Design) -> Frozen<Answer>?) -> Frozen<Answer>? {
+  tasks.isolated(() => work_out(card)) catch tasks.StopReport(_) {
+    Frozen.of(Answer { card, outcome: :crashed })
+  }
+}
+
 // Answers whichever design was asked for last, until it's canceled.
-pub fn work(work_out: fn(Design) -> Frozen<Answer>?) {
+pub fn work(work_out: concurrent fn(Design) -> Frozen<Answer>?) {
   while asked.wait_for_item(() => Planner.unanswered()) is :ok(card) {
     found = tasks.cancel_when(
-      () => work_out(card),
+      () => contained(card, work_out),
       () => {
         _ = asked.wait_until(forever, () => Planner.unanswered() != card)
       },
