@@ -99,7 +99,11 @@ fn save_guide(paths: Paths, editor: App) -> Text {
 // next.
 fn catch_up(paths: Paths, edit editor: App) {
   editor.answer = Planner.latest()
-  while editor.is_guide_due() { editor.report_guide(save_guide(paths, editor)) }
+  while editor.is_guide_due() {
+    // A signal cancels the view, and would otherwise cancel this save with it.
+    editor.report_guide(as_cleanup(() => save_guide(paths, editor)))
+  }
+
   Planner.ask(editor.next_to_plan())
 }
 

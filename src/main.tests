@@ -297,6 +297,15 @@ test "every way of leaving saves the design at once, and waits for her guide" wi
   })
 }
 
+test "a signal that comes while her guide is being saved doesn't lose it" with scenarios {
+  scenarios.run(slow_main, autostart: false, () => {
+    editor = open_slow_editor()
+    editor.type_text("o\x07")
+    _ = tasks.sleep(slow_layout + 1ms * each(-2..20))
+    expect leave(editor, :terminate) != 0 and read_file("guide.txt") == guide_for("noo")
+  })
+}
+
 test "leaving waits for her guide even if the design can't be saved" with scenarios {
   scenarios.run(slow_main, autostart: false, () => {
     editor = open_slow_editor()

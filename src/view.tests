@@ -642,6 +642,14 @@ test "however late the plans come, the screen is up to date or says that it's wo
   }
 }
 
+test "a guide that comes late can be scrolled" {
+  var desk = Desk(two_letters("no\n".repeat(7)), (80, 16))
+  desk.is_stalled = true
+  _ = desk.press("noon\x1b[Z")
+  desk.is_stalled = false
+  expect not desk.press("").contains("noon") and desk.press("\x1b[F").contains("noon")
+}
+
 test "a nib never has another's trial while the plan is late" {
   var desk = Desk(invitation(), (each(40, 80), 24))
   _ = desk.turn_to(:nibs)
