@@ -24,6 +24,9 @@ Up to 100 words, the breaks are the most even, and with the usual nibs they come
 ## Hanging punctuation
 A line that ends with `,` `.` `;` or `:` looks pushed to the left. To center it on its letters, set "Hang punctuation, %" on the Spacing page to 100, or to less to move it part of the way. Only the Starts change, and Length still includes the marks. A line never moves across the outline, so one that nearly fills its row moves less, or not at all.
 
+## Long wordings
+Thousands of words take seconds to lay out. You can go on typing, and each change is still saved within a second. The top row says "Still working…" until the preview and messages have caught up, and the Guide page has no guide until then. Ctrl-G saves the guide for all that you typed before it, as soon as that's laid out. Leaving waits for that guide, and for no other layout.
+
 ## Keys
 Tab and Shift-Tab turn the pages. Ctrl-G saves the guide in ruling-guide.txt, or where `--guide FILE` says, and replaces only an empty file or an older guide. Ctrl-T turns sample widths on or off, and Ctrl-Q quits. A design that can't be saved on leaving is printed instead. There's no second file, so if the terminal has closed by then, those changes are lost.
 
@@ -36,7 +39,7 @@ Tab and Shift-Tab turn the pages. Ctrl-G saves the guide in ruling-guide.txt, or
 | Nibs | See how each fares, and its partner if a paragraph is large. Type a width in millimeters to add one, and Delete removes one. Space lays the words out for that nib, in place of the largest that works. |
 | Guide | The ruling guide, with any overflow in full. |
 
-To change a number, type it and press Enter, or nudge it with `+` and `-`. A number straight after one of those has a sign, and is refused. A refusal stays on the screen until its field takes a number. Escape drops what you've typed, or else dismisses the refusals. To use the same hand on another card, copy the file.
+To change a number, type it and press Enter, or nudge it with `+` and `-`. A number straight after one of those has a sign, and is refused. A refusal stays on the screen until its field takes a number. Backspace or Ctrl-H corrects what you've typed. Escape drops it, or else dismisses the refusals. A key with no job on the page, such as Left on Spacing, does nothing. To use the same hand on another card, copy the file.
 
 ## What's proved
 Your *design* is all that you enter. Its *plan* is what the program works out: the lines, any overflow and how each nib fares. For any design:
@@ -58,16 +61,17 @@ Your *design* is all that you enter. Its *plan* is what the program works out: t
 Of the guide and the files:
 - The numbers in each row of the guide put that line's four corners inside the shape, and give it its length. Top, Waist, Base and Bottom are apart by your ascender, x-height and descender in that line's nib, each rounded up to 0.1 mm.
 - There's a warning whenever the lines are 1 mm or more above or below center. The distance and direction that it gives are only tested.
-- The editor's plan is always that of its current design. Ctrl-G writes no guide but that plan's, and only after finding that its file isn't the design's. It replaces a file only after finding it empty, or beginning as a guide does.
+- The Guide page shows no guide but the current design's. Ctrl-G notes the design as it is at that key. No guide is written but that of the earliest design that's noted and still waiting, and only after finding that its file isn't the design's. It replaces a file only after finding it empty, or beginning as a guide does.
+- The part of the editor that reads your keys and saves them never works out a plan itself. That it doesn't wait for one either is only tested.
 - `--print` writes no file. It prints the guide for the design that it read, and exits with 0 only if nothing overflows.
 - Nothing is saved until a design has been read or found to be missing, and a file that can't be read counts as neither. A design whose save failed is still counted as unsaved.
-- A design that differs from the one you opened counts as changed. When the editor closes, even on an error, a changed design is found in its file, saved there or printed. That needs time to finish, and leaves out keys that the editor hasn't yet handled. With thousands of words, closing the terminal or stopping the program with a signal can lose what you've typed.
+- A design that differs from the one you opened counts as changed. When the editor closes, even on an error, a changed design is found in its file, saved there or printed. That needs time to finish, and leaves out keys that the editor hasn't yet handled. It comes before the wait for any guide.
 
 ### Where the proofs stop
 - They're about calls that finish. That the program doesn't crash or hang is only tested: at the extremes of every size with a few words, and on 10,000 words with the usual nibs.
 - "No other breaks" means centered lines at your line spacing, placed to 0.1 mm, with each height and length rounded up.
 - They don't say that the words are as near the center as they could be, even when the guide says that they were moved to fit.
-- They take some things as given: which characters are ties, spaces or new lines, what counts as one letter, and the sample's widths.
+- They take some things as given: which characters are ties, spaces, no-break spaces or new lines, what counts as one letter, and the sample's widths.
 - Before the wording is split, its invisible characters are removed and its accents are joined to their letters. That this loses nothing else is only tested.
 - They begin at the design, so they can't tell whether it has the numbers that you meant to type.
 - They can't see a change that another program makes to a file in the instant before it's replaced.
@@ -75,10 +79,11 @@ Of the guide and the files:
 
 ## What's only tested
 - That the breaks are the most even, and the lines centered from top to bottom whenever any breaks allow it. They're compared with every arrangement on small cards, and with a plain search on cards of up to 300 mm and 60 words. With lines of both sizes, they're compared with every arrangement of up to 12 words. The quicker search for long wordings has to center the same heights as those do, and as many as the full search on up to 60 words. Cards of up to 120 words that are made to just fit one centered block have to be centered too.
-- How long a layout takes. The slowest of 900 hard cards of 100 words took half a second, and a script allows such cards five.
+- How long a layout takes. The slowest of 900 hard cards of 100 words took 0.7 seconds, and a script allows such cards five.
 - The guide's columns, including Nib, its headings and its sentences, including the wording of each warning. Drawn jobs go through the whole program, from a file and from the keys, and their guides are checked against a model. Sample widths only have examples, as do large paragraphs outside the layout and the table.
 - That the guide's text, with its warnings, is the same apart from the Starts however much hangs.
-- The keys, the preview and the rest of the screen. That includes where a line that hangs is shown, the partners on the Nibs page, signed numbers, and how long a refusal stays.
+- The keys, the preview and the rest of the screen. That includes where a line that hangs is shown, the partners on the Nibs page, signed numbers, keys with no job, and how long a refusal stays.
+- That with a slow layout each key is saved within a second, the screen says that it's working, and each Ctrl-G gets its guide, however you leave. That's tried with simulated layouts of 20 seconds, and in the built program with 8,600 words.
 - That the guide's path is known for the design's when that file is missing, however it's spelled or linked.
 - That a change still counts on leaving after you've undone it, and that leaving without any writes nothing.
 - That the design is saved in time, to the file that it came from, and reads back the same, and that a file which another program has changed is left alone. That includes a failing disk and two editors on one file.
