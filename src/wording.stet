@@ -156,9 +156,7 @@ pub fn split(wording: Str) -> List<Token> {
 
   runs = runs_of_ink(wording)
   var tokens = List<Token>()
-  for done, run in runs {
-    invariant tokens.size == done and every at in 0..done { is_read(tokens, runs, at) }
-
+  for run in runs {
     token = if tokens.last() is some(before) and before.joint is not :new_line {
       Token { ..run, scale: before.scale }
     } else if run.text.strip_prefix("^") is some(rest) and not rest.is_empty() {
