@@ -65,7 +65,7 @@ Of the guide and the files:
 - The part of the editor that reads your keys and saves them never works out a plan itself. That it doesn't wait for one either is only tested.
 - `--print` writes no file. It prints the guide for the design that it read, and exits with 0 only if nothing overflows.
 - Nothing is saved until a design has been read or found to be missing, and a file that can't be read counts as neither. A design whose save failed is still counted as unsaved.
-- A design that differs from the one you opened counts as changed. When the editor closes, even on an error, a changed design is found in its file, saved there or printed. That needs time to finish, and leaves out keys that the editor hasn't yet handled. It comes before the wait for any guide.
+- A design that differs from the one you opened counts as changed. When the editor closes, even on an error, a changed design is found in its file, saved there or printed. That needs time to finish, and leaves out keys that the editor hasn't yet handled. The design is dealt with before the editor waits for any guide.
 
 ### Where the proofs stop
 - They're about calls that finish. That the program doesn't crash or hang is only tested: at the extremes of every size with a few words, and on 10,000 words with the usual nibs.
