@@ -110,6 +110,10 @@ fn lines_of(sheet: Sheet, block: Block) -> List<Line> {
       and is_placed(line, sheet.shape, sheet.pens, 0)
   }
 
+  claim every row in 1..result.size {
+    result[row].top >= result[row - 1].top + sheet.pens.pen(result[row - 1].scale).line_height()
+  }
+
   var lines = List<Line>()
   for span in block.spans {
     proof has_one_scale(sheet, span.top, span.first, span.end)
