@@ -110,6 +110,7 @@ fn lines_of(sheet: Sheet, block: Block) -> List<Line> {
       and is_placed(line, sheet.shape, sheet.pens, 0)
   }
 
+  claim is_one_block(result, sheet.pens)
   claim every row in 1..result.size {
     result[row].top >= result[row - 1].top + sheet.pens.pen(result[row - 1].scale).line_height()
   }
