@@ -2,6 +2,7 @@
 // Like the model, this calls none of the program's functions.
 import random
 import ./hand { Word }
+import ./keyboard { delete, enter, tab }
 import ./model { Case }
 import ./wording { Joint }
 
@@ -83,7 +84,7 @@ pub fn Job.json(self) -> Text {
 // Returns the keys that enter the whole job into a new design, a page at a time.
 pub fn Job.keys(self) -> Text {
   card = @card
-  shape = "{card.outline.name[..1]}{tenths(card.width)}\r{tenths(card.height)}\r"
+  shape = "{card.outline.name[..1]}{tenths(card.width)}{enter}{tenths(card.height)}{enter}"
 
   // Enter visits the letters that the wording needs, in the order of the Letters page.
   widths = ["a", "e", "i", "m", "W", ".", ",", ":", ";", "-", "n\u{308}", "é"]
@@ -99,11 +100,11 @@ pub fn Job.keys(self) -> Text {
     150,  // No line is large, so this stays as it starts.
     card.hang_percent * 100,
   ]
-  nibs = "\x1b[3~".repeat(6) + entered(@nibs)
-  [@wording.replace("\n", "\r"), shape, entered(widths), entered(spacing), nibs].join("\t")
+  nibs = delete.repeat(6) + entered(@nibs)
+  [@wording.replace("\n", enter), shape, entered(widths), entered(spacing), nibs].join(tab)
 }
 
-fn entered(numbers: [Int]) -> Text { numbers.map(number => hundredths(number) + "\r").join("") }
+fn entered(numbers: [Int]) -> Text { numbers.map(number => hundredths(number) + enter).join("") }
 
 fn text_of(words: [Word]) -> Text { words.map(word => word.text).join(" ") }
 

@@ -10,10 +10,16 @@ import server/scenarios {
   HostProcess, becomes_true, main_host, read_file, start_command, write_file, run_command,
 }
 import ./jobs { Job }
+import ./keyboard {
+  backspace, ctrl, ctrl_c, ctrl_g, ctrl_q, ctrl_t, ctrl_z, end, enter, escape, paste, shift_tab,
+  tab, up,
+}
 import ./samples { two_letters }
 import ./design
 
-const quit = "\x11"
+// From the Wording page of a design that has just been opened.
+const to_hang_percent = "{tab}{tab}{tab}{end}"
+const to_large_times = "{to_hang_percent}{up}"
 
 fn screen(editor: HostProcess) -> Text {
   var pane = tui.Pane.new(80, 24, 0)
@@ -53,14 +59,14 @@ fn saved_wording(path: Str) -> Text? {
 test "the design is saved however the editor ends, and is there next time" with scenarios {
   scenarios.run(main, autostart: false, () => {
     editor = open_editor("")
-    press(editor, "\x14Ann~Lee\td", "diamond")
+    press(editor, "{ctrl_t}Ann~Lee{tab}d", "diamond")
     match each("quit", "interrupt", "terminate", "hang up") {
       "quit" => {
-        editor.type_text(quit)
+        editor.type_text(ctrl_q)
         expect editor.wait_for_exit(1s) == 0
       }
       "interrupt" => {
-        editor.type_text("\x03")
+        editor.type_text(ctrl_c)
         expect editor.wait_for_exit(1s) == 130
       }
       "terminate" => {
@@ -92,7 +98,7 @@ test "changes are saved within a second, so a crash doesn't lose them" with scen
 test "the design is saved before Ctrl-Z suspends the editor" with scenarios {
   scenarios.run(main, autostart: false, () => {
     write_file("a.json", design_file.to_json(two_letters("no")))
-    leave_by(open_editor("a.json"), "\t75\x1a")
+    leave_by(open_editor("a.json"), "{tab}75{ctrl_z}")
     expect run_command("a.json --print").stdout.contains("75.0 mm wide")
   })
 }
@@ -103,7 +109,7 @@ test "no control key gives the terminal back while a change is unsaved" with sce
     original = design_file.to_json(two_letters("no"))
     write_file("a.json", original)
     editor = open_editor("a.json")
-    leave_by(editor, each("\td", "\t\tn4") + "{Char(u8(each(1..=26)))}")
+    leave_by(editor, each("{tab}d", "{tab}{tab}n4") + ctrl(u8('a' + each(0..26))))
     if editor.terminal_output().contains(leaves_screen) { expect read_file("a.json") != original }
   })
 }
@@ -124,7 +130,7 @@ test "a file that's spoiled while the editor is open is left alone" with scenari
     editor = open_editor("a.json")
     write_file("a.json", "shopping list")
     press(editor, "noon", "NOT SAVED")
-    editor.type_text(quit)
+    editor.type_text(ctrl_q)
     expect editor.wait_for_exit(2s) == 1 and read_file("a.json") == "shopping list"
     expect editor.terminal_output().contains("\"wording\": \"noon\"")
   })
@@ -144,7 +150,7 @@ test "a changed design is written again on leaving, if its file has been deleted
   scenarios.run(main, autostart: false, () => {
     editor = edit_and_save()
     delete_file("a.json")
-    editor.type_text(quit)
+    editor.type_text(ctrl_q)
     expect editor.wait_for_exit(2s) == 0 and saved_wording("a.json") == "nox"
   })
 }
@@ -153,7 +159,7 @@ test "a changed design is printed on leaving, if its file has been replaced" wit
   scenarios.run(main, autostart: false, () => {
     editor = edit_and_save()
     write_file("a.json", `{}`)
-    editor.type_text(quit)
+    editor.type_text(ctrl_q)
     expect editor.wait_for_exit(2s) == 1 and read_file("a.json") == `{}`
     expect editor.terminal_output().contains(`"wording": "nox"`)
   })
@@ -179,8 +185,8 @@ fn befall(mishap: Mishap, original: Str) {
 
 fn ask_to_leave(editor: HostProcess, exit: Exit) {
   match exit {
-    :ctrl_q => editor.type_text(quit)
-    :ctrl_c => editor.type_text("\x03")
+    :ctrl_q => editor.type_text(ctrl_q)
+    :ctrl_c => editor.type_text(ctrl_c)
     :terminate => editor.signal(:term)
     :hang_up => editor.signal(:hup)
     :end_of_input => editor.close_input()
@@ -222,7 +228,7 @@ test "leaving writes and prints nothing if the design was never changed" with sc
     editor = open_editor("a.json")
 
     // It's an oval already, and the numbers are refused.
-    editor.type_text(each("", "\to0\r-5\r"))
+    editor.type_text(each("", "{tab}o0{enter}-5{enter}"))
     _ = tasks.sleep(1s)
     befall(each(Mishap.all), original)
     found = read_file("a.json")
@@ -236,7 +242,16 @@ test "any change counts on leaving, even one that she has undone" with scenarios
     original = design_file.to_json(two_letters("no"))
     write_file("a.json", original)
     editor = open_editor("a.json")
-    editor.type_text(each("x\x7f", "\x14\x14", "\tdo", "\t+-", "\tdo-5\r", "\t\t\t\t  "))
+    editor.type_text(
+      each(
+        "x{backspace}",
+        "{ctrl_t}{ctrl_t}",
+        "{tab}do",
+        "{tab}+-",
+        "{tab}do-5{enter}",
+        "{tab}{tab}{tab}{tab}  ",
+      )
+    )
     _ = tasks.sleep(1s)
     delete_file("a.json")
     expect leave(editor, :ctrl_q) == 0 and read_file("a.json") == original
@@ -276,7 +291,7 @@ test "the screen catches up one layout after her last key, and works until then"
   scenarios.run(slow_main, autostart: false, () => {
     editor = open_slow_editor()
     press(editor, "o", "noo")
-    press(editor, "n\x1b[Z", "Still working on the guide")
+    press(editor, "n{shift_tab}", "Still working on the guide")
     _ = tasks.sleep(slow_layout)
     press(editor, "", "27.0  noon")
     expect not screen(editor).contains("Still working")
@@ -286,7 +301,7 @@ test "the screen catches up one layout after her last key, and works until then"
 test "every way of leaving saves the design at once, and waits for her guide" with scenarios {
   scenarios.run(slow_main, autostart: false, () => {
     editor = open_slow_editor()
-    press(editor, " on\x07 noon", "no on noon")
+    press(editor, " on{ctrl_g} noon", "no on noon")
     expect screen(editor).contains("The guide isn't saved yet.")
     ask_to_leave(editor, each(Exit.all))
     expect editor.wait_for_exit(1s) is none and saved_wording("a.json") == "no on noon"
@@ -300,7 +315,7 @@ test "every way of leaving saves the design at once, and waits for her guide" wi
 test "a signal that comes while her guide is being saved doesn't lose it" with scenarios {
   scenarios.run(slow_main, autostart: false, () => {
     editor = open_slow_editor()
-    editor.type_text("o\x07")
+    editor.type_text("o{ctrl_g}")
     _ = tasks.sleep(slow_layout + 1ms * each(-2..20))
     expect leave(editor, :terminate) != 0 and read_file("guide.txt") == guide_for("noo")
   })
@@ -310,7 +325,7 @@ test "leaving waits for her guide even if the design can't be saved" with scenar
   scenarios.run(slow_main, autostart: false, () => {
     editor = open_slow_editor()
     write_file("a.json", "shopping list")
-    editor.type_text(" on\x07{quit}")
+    editor.type_text(" on{ctrl_g}{ctrl_q}")
     expect editor.wait_for_exit(slow_layout + 1s) == 1
     expect read_file("guide.txt") == guide_for("no on")
   })
@@ -320,7 +335,7 @@ test "she's told if a guide that leaving waited for can't be saved" with scenari
   scenarios.run(slow_main, autostart: false, () => {
     editor = open_slow_editor()
     write_file("guide.txt", "shopping list")
-    editor.type_text("\x07{quit}")
+    editor.type_text("{ctrl_g}{ctrl_q}")
     expect editor.wait_for_exit(slow_layout + 1s) == 0
     expect editor.terminal_output().contains("The guide wasn't saved")
   })
@@ -329,7 +344,7 @@ test "she's told if a guide that leaving waited for can't be saved" with scenari
 test "a guide that's for an earlier design says so" with scenarios {
   scenarios.run(slow_main, autostart: false, () => {
     editor = open_slow_editor()
-    editor.type_text("\x07 on")
+    editor.type_text("{ctrl_g} on")
     _ = tasks.sleep(slow_layout)
     press(editor, "", "in guide.txt\nYou've changed the design since that Ctrl-G.")
   })
@@ -339,12 +354,12 @@ test "what became of a guide stays on the screen, if she went on while it waited
   scenarios.run(slow_main, autostart: false, () => {
     editor = open_slow_editor()
     write_file("guide.txt", "shopping list")
-    editor.type_text("\x07\t")
+    editor.type_text("{ctrl_g}{tab}")
     _ = tasks.sleep(slow_layout + 1s)
     press(editor, "d", "mm diamond")
     expect screen(editor).contains("The guide wasn't saved")
 
-    editor.type_text(each("\x1b", "\x07"))
+    editor.type_text(each(escape, ctrl_g))
     expect becomes_true(1s, () => not screen(editor).contains("The guide wasn't saved"))
   })
 }
@@ -352,7 +367,7 @@ test "what became of a guide stays on the screen, if she went on while it waited
 test "she isn't told that a guide is saved while a later one is owed" with scenarios {
   scenarios.run(slow_main, autostart: false, () => {
     editor = open_slow_editor()
-    editor.type_text("\x07 on\x07")
+    editor.type_text("{ctrl_g} on{ctrl_g}")
     _ = tasks.sleep(slow_layout + 1s)
     expect read_file("guide.txt") == guide_for("no") and not screen(editor).contains("Saved")
 
@@ -369,13 +384,15 @@ test "however slow the layout, each key is saved in a second, and the guide is o
   scenarios.run(slow_main, autostart: false, () => {
     var rng = random.new(seed), wording = "no", expected: Text? = none
     editor = open_slow_editor()
+
+    // With an x, which has no width, there's no guide to save.
+    keys: List<Text> = ["n", "o", " ", "x", backspace, backspace, ctrl_g, ctrl_g]
     for _ in 0..10 {
-      // With an x, which has no width, there's no guide to save.
-      key = ["n", "o", " ", "x", "\x7f", "\x7f", "\x07", "\x07"][rng.below(8)]
+      key = keys[rng.below(keys.size)]
       editor.type_text(key)
       match key {
-        "\x7f" => _ = wording.pop()
-        "\x07" => expected = guide_for(wording) else expected
+        keyboard.backspace => _ = wording.pop()
+        keyboard.ctrl_g => expected = guide_for(wording) else expected
         else => wording.add(key)
       }
 
@@ -384,7 +401,7 @@ test "however slow the layout, each key is saved in a second, and the guide is o
       if pause >= 1s { expect saved_wording("a.json") == wording }
     }
 
-    editor.type_text(quit)
+    editor.type_text(ctrl_q)
     expect editor.wait_for_exit(slow_layout * 10) == 0
     expect saved_wording("a.json") == wording and read_file("guide.txt") == expected
   })
@@ -407,7 +424,7 @@ test "a layout that crashes costs no typing, and leaves no earlier plan in its p
     editor = open_editor("")
     press(editor, "", "Your largest nib")
     press(editor, "o", "The program failed to lay these words out.")
-    press(editor, "\x07", "no guide was saved")
+    press(editor, ctrl_g, "no guide was saved")
     press(editor, "n", "Your largest nib")
     expect leave(editor, :ctrl_q) == 0
     expect saved_wording("a.json") == "noon" and read_file("guide.txt") is none
@@ -422,7 +439,7 @@ test "two editors on one file don't overwrite each other" with scenarios {
     editors[1].type_text("second")
     expect becomes_true(3s, () => editors.any(editor => screen(editor).contains("NOT SAVED")))
 
-    for editor in editors { editor.type_text(quit) }
+    for editor in editors { editor.type_text(ctrl_q) }
     (winner, loser) = if saved_wording("a.json") == "no first" { (0, 1) } else { (1, 0) }
     wordings = ["no first", "no second"]
     expect editors[winner].wait_for_exit(2s) == 0 and saved_wording("a.json") == wordings[winner]
@@ -459,7 +476,7 @@ test "Ctrl-G saves the guide that --print prints" with scenarios {
     (arguments, path) = each(("a.json", "ruling-guide.txt"), ("a.json --guide b.txt", "b.txt"))
     earlier: Str? = each(none, "", "Ruling guide for the last card")
     if earlier is some(contents) { write_file(path, contents) }
-    press(open_editor(arguments), "\x07", "Saved the ruling guide in {path}")
+    press(open_editor(arguments), ctrl_g, "Saved the ruling guide in {path}")
     expect read_file(path) == printed.stdout
   })
 }
@@ -470,7 +487,7 @@ test "Ctrl-G says so if the guide can't be saved, and keeps the last one" with s
     write_file("ruling-guide.txt", "Ruling guide for the last card")
     editor = open_editor("a.json")
     main_host().edit_disk((edit disk) => disk.free_bytes = 0)
-    press(editor, "\x07", "The guide wasn't saved")
+    press(editor, ctrl_g, "The guide wasn't saved")
     expect read_file("ruling-guide.txt") == "Ruling guide for the last card"
   })
 }
@@ -480,7 +497,7 @@ test "the reason that a guide wasn't saved isn't cut off by a long path" with sc
     write_file("a.json", design_file.to_json(two_letters("no")))
     press(
       open_editor("a.json --guide {"cards/".repeat(12)}b.txt"),
-      "\x07",
+      ctrl_g,
       "no such file or folder",
     )
   })
@@ -488,18 +505,18 @@ test "the reason that a guide wasn't saved isn't cut off by a long path" with sc
 
 test "Ctrl-G counts a number that's still being typed" with scenarios {
   scenarios.run(main, autostart: false, () => {
-    press(open_editor(""), "\x14no\t75\x07", "Saved the ruling guide")
+    press(open_editor(""), "{ctrl_t}no{tab}75{ctrl_g}", "Saved the ruling guide")
     expect read_file("ruling-guide.txt") is some(text) and text.contains("75.0 mm wide")
   })
 }
 
 test "no guide is saved without widths, or over the design" with scenarios {
   scenarios.run(main, autostart: false, () => {
-    press(open_editor("b.json"), "no\x07", "no guide was saved")
+    press(open_editor("b.json"), "no{ctrl_g}", "no guide was saved")
     expect read_file("ruling-guide.txt") is none
 
     write_file("a.json", design_file.to_json(two_letters("no")))
-    press(open_editor("a.json --guide ./a.json"), "\x07", "it would replace the design")
+    press(open_editor("a.json --guide ./a.json"), ctrl_g, "it would replace the design")
     expect saved_wording("a.json") == "no"
   })
 }
@@ -507,8 +524,8 @@ test "no guide is saved without widths, or over the design" with scenarios {
 test "a guide doesn't take the place of a design that hasn't been saved yet" with scenarios {
   scenarios.run(main, autostart: false, () => {
     editor = open_editor(each("a.json --guide ./a.json", "a.json --guide a.json"))
-    press(editor, "\x14noon\x07", "it would replace the design")
-    editor.type_text(quit)
+    press(editor, "{ctrl_t}noon{ctrl_g}", "it would replace the design")
+    editor.type_text(ctrl_q)
     expect editor.wait_for_exit(1s) == 0 and saved_wording("a.json") == "noon"
   })
 }
@@ -518,7 +535,7 @@ test "Ctrl-G leaves another design, or any other file that isn't a guide, alone"
     contents = each(design_file.to_json(samples.invitation()), "shopping list")
     write_file("a.json", design_file.to_json(two_letters("no")))
     write_file("other.json", contents)
-    press(open_editor("a.json --guide other.json"), "\x07", "The guide wasn't saved")
+    press(open_editor("a.json --guide other.json"), ctrl_g, "The guide wasn't saved")
     expect read_file("other.json") == contents
   })
 }
@@ -528,7 +545,7 @@ test "a guide doesn't take the place of a design that has been deleted" with sce
     write_file("card.json", design_file.to_json(two_letters("no")))
     editor = open_editor("card.json --guide ./card.json")
     delete_file("card.json")
-    press(editor, "\x07", "The guide wasn't saved, since it would replace the design.")
+    press(editor, ctrl_g, "The guide wasn't saved, since it would replace the design.")
     expect read_file("card.json") is none
   })
 }
@@ -539,7 +556,7 @@ test "one editor's guide and another's new design don't destroy each other" with
     (ruler, writer) = (open_editor("a.json --guide b.json"), open_editor("b.json"))
     (is_guide_first, lead) = (each(true, false), each(0ms, 1ms, 100ms, 1s))
     for is_guide in [is_guide_first, not is_guide_first] {
-      if is_guide { ruler.type_text("\x07") } else { writer.type_text("x{quit}") }
+      if is_guide { ruler.type_text(ctrl_g) } else { writer.type_text("x{ctrl_q}") }
       _ = tasks.sleep(lead)
     }
 
@@ -655,7 +672,7 @@ test "a nib with no partner gets no guide" with scenarios {
       stderr: "wordshape: The 2 mm nib needs a partner of at least 3 mm.\n",
     }
 
-    press(open_editor("a.json"), "\x07", "no guide was saved")
+    press(open_editor("a.json"), ctrl_g, "no guide was saved")
     expect read_file("ruling-guide.txt") is none
   })
 }
@@ -666,9 +683,9 @@ test "an older design keeps the size of large lines that's typed into it" with s
     expect not older.contains("large_times")
     write_file("a.json", older)
     editor = open_editor("a.json")
-    press(editor, "\t\t\t\x1b[F\x1b[A0.99\r", "Large lines, times can't be 0.99.")
-    press(editor, "1.51\r\t", "1 mm with 2 mm     3 words over")
-    press(editor, "\x07", "Saved the ruling guide")
+    press(editor, "{to_large_times}0.99{enter}", "Large lines, times can't be 0.99.")
+    press(editor, "1.51{enter}{tab}", "1 mm with 2 mm     3 words over")
+    press(editor, ctrl_g, "Saved the ruling guide")
     expect leave(editor, :ctrl_q) == 0
 
     printed = run_command("a.json --print").stdout
@@ -686,8 +703,8 @@ test "an older design hangs nothing until a share is typed into it" with scenari
     expect centered.count("56.0    28.0") == 2
 
     editor = open_editor("a.json")
-    press(editor, "\t\t\t\x1b[F", "Hang punctuation, %          0")
-    press(editor, "100\r\x07", "Saved the ruling guide")
+    press(editor, to_hang_percent, "Hang punctuation, %          0")
+    press(editor, "100{enter}{ctrl_g}", "Saved the ruling guide")
     expect leave(editor, :ctrl_q) == 0
 
     hung = centered.replace("56.0    28.0", "56.7    28.0")
@@ -722,7 +739,7 @@ test "a new line is read alike from a paste and from a file, and saved as it cam
   )
   wording = "Dear{between}Ann"
   scenarios.run(main, autostart: false, () => {
-    press(open_editor("a.json"), "\x14\x1b[200~{wording}\x1b[201~\x07", "Saved the ruling guide")
+    press(open_editor("a.json"), "{ctrl_t}{paste(wording)}{ctrl_g}", "Saved the ruling guide")
     expect saved_wording("a.json") == wording
 
     printed = run_command("a.json --print").stdout
@@ -748,8 +765,8 @@ test "the saved guide is right for all that was typed, and so is the next day's"
   job = Job.draw(u64(each(0..6)))
   scenarios.run(main, autostart: false, () => {
     editor = open_editor("a.json")
-    press(editor, job.keys() + "\x07", "Saved the ruling guide")
-    editor.type_text(quit)
+    press(editor, job.keys() + ctrl_g, "Saved the ruling guide")
+    editor.type_text(ctrl_q)
     expect editor.wait_for_exit(1s) == 0
 
     saved = read_file("ruling-guide.txt") else panic("no guide was saved")

@@ -1,9 +1,14 @@
 import random
 import ./design { Design }
+import ./keyboard {
+  alt, backspace, ctrl, ctrl_delete, ctrl_right, ctrl_t, ctrl_up, delete, down, end, enter, escape,
+  f1, f12, home, insert, left, page_down, page_up, paste, right, shift_down, shift_tab, spellings,
+  tab, up,
+}
 import ./planner { Answer }
 import ./samples { invitation, large_names, two_letters }
 import ./hand
-import ./fields
+import ./fields { Field }
 import ./shape
 import ./wording
 
@@ -31,14 +36,36 @@ fn Desk.render(edit self) -> Text {
 }
 
 fn Desk.turn_to(edit self, page: Page) -> Text {
-  while @editor.page != page { _ = @press("\t") }
+  while @editor.page != page { _ = @press(tab) }
   @press("")
+}
+
+// Goes to a field by the keys that she would use.
+fn Desk.go_to(edit self, field: Field) {
+  _ = @turn_to(page_of(field))
+  match field {
+    :letter(letter) => _ = @press(letter)
+    :new_nib => {}
+    else => {
+      row = @editor.page_fields().find(field) else panic("it isn't on its page")
+      _ = @press(home + down.repeat(row))
+    }
+  }
+
+  expect @editor.field() == field
+}
+
+table page_of(field: Field) -> Page {
+  :width or :height => :shape
+  :letter(_)        => :letters
+  :new_nib          => :nibs
+  else              => :spacing
 }
 
 test "the words are laid out as they're typed" {
   var desk = Desk(two_letters(""))
   expect desk.press("").contains("There's no wording yet.")
-  expect desk.press("no~on\rnoon").contains("Your largest nib that works is 2 mm.")
+  expect desk.press("no~on{enter}noon").contains("Your largest nib that works is 2 mm.")
   expect desk.editor.card.wording == "no~on\nnoon"
   expect desk.press("").contains("no on")
   expect desk.press(" at").contains("These letters need a width: a t")
@@ -46,8 +73,8 @@ test "the words are laid out as they're typed" {
 
 test "Tab and Shift-Tab go around the pages, and keep the wording" {
   var desk = Desk(invitation())
-  expect desk.press("\x1b[Z").contains("Ruling guide for the 1.5 mm nib")
-  _ = desk.press("\t!")
+  expect desk.press(shift_tab).contains("Ruling guide for the 1.5 mm nib")
+  _ = desk.press("{tab}!")
   expect desk.editor.card.wording == invitation().wording + "!"
 }
 
@@ -69,7 +96,7 @@ test "words that are off center are shown on every page, after the other warning
   sentence = "To fit, the words are 3.8 mm below center."
   expect desk.press("").contains("Your largest nib that works is 1 mm.\n{sentence}\n")
 
-  _ = desk.press("\x14\r{"m".repeat(20)}")
+  _ = desk.press("{ctrl_t}{enter}{"m".repeat(20)}")
   expect desk.turn_to(each(Page.all)).contains("""
     None of your nibs takes all of the words.
     OVERFLOW of 1 word with the 1 mm nib: {"m".repeat(20)}
@@ -82,15 +109,15 @@ test "the shape's size is typed, and the layout follows" {
   var desk = Desk(invitation())
   _ = desk.turn_to(:shape)
   expect desk.press("20").contains("20_")
-  expect desk.press("5\x7f0\r150,5\r").contains("200 × 150.5 mm oval, 2 mm nib")
-  expect desk.press("++\x1b[A-").contains("199 × 152.5 mm")
+  expect desk.press("5{backspace}0{enter}150,5{enter}").contains("200 × 150.5 mm oval, 2 mm nib")
+  expect desk.press("++{up}-").contains("199 × 152.5 mm")
 }
 
 test "a number is stored by leaving its field, and dropped by Escape" {
   var desk = Desk(invitation())
   _ = desk.turn_to(:shape)
-  _ = desk.press("7\x1b")
-  expect desk.press("\x1b[B80\t").contains("140 × 80 mm")
+  _ = desk.press("7{escape}")
+  expect desk.press("{down}80{tab}").contains("140 × 80 mm")
   expect desk.editor.page == :letters
 }
 
@@ -98,16 +125,17 @@ test "a number that's out of range or too precise is refused, and changes nothin
   var desk = Desk(invitation())
   _ = desk.turn_to(:shape)
   typed = each("0", "5000.1", "90.25", "1.2.3", ".", "99999999999999999999999")
-  expect desk.press("{typed}\r").contains("Width can't be {typed}. Use a number from 1 to 5000")
+  expect desk.press("{typed}{enter}")
+    .contains("Width can't be {typed}. Use a number from 1 to 5000")
   expect desk.editor.card == invitation() and desk.editor.selected == 0
-  expect desk.press("\x1b[B").contains("Width can't be {typed}.")
-  expect not desk.press("\x1b").contains("can't be")
+  expect desk.press(down).contains("Width can't be {typed}.")
+  expect not desk.press(escape).contains("can't be")
 }
 
 test "a comma is a decimal point, at the start of a number and in a paste too" {
   var desk = Desk(invitation())
   _ = desk.turn_to(:spacing)
-  _ = desk.press(each(",5", "\x1b[200~0,5\x1b[201~") + "\r")
+  _ = desk.press(each(",5", paste("0,5")) + enter)
   expect desk.editor.card.hand.spacing.ascender == 0.5
 }
 
@@ -122,7 +150,7 @@ test "a fraction, a unit or a second number is refused whole" {
   )
   var desk = Desk(invitation())
   _ = desk.turn_to(page)
-  screen = desk.press("{typed}\r")
+  screen = desk.press("{typed}{enter}")
   expect desk.editor.card == invitation() and screen.contains("can't be {typed}.")
 }
 
@@ -140,7 +168,7 @@ test "what's typed or pasted into a field is read as one number, or refused" (se
 
   var expected = copy desk.editor.card, is_refused = false
   fields.set(edit expected, field, typed.trim().replace(",", ".")) catch _ { is_refused = true }
-  screen = desk.press(each("{typed}\r", "\x1b[200~{typed}\x1b[201~\r"))
+  screen = desk.press(each("{typed}{enter}", "{paste(typed)}{enter}"))
   expect desk.editor.card == expected and screen.contains("can't be") == is_refused
 }
 
@@ -148,59 +176,59 @@ test "a page's own key stores the number before it, and does its job" {
   var desk = Desk(invitation())
   _ = desk.turn_to(:shape)
   expect desk.press("90d80+").contains("81 × 100 mm diamond")
-  _ = desk.press("\t,1 n3 ?2-")
+  _ = desk.press("{tab},1 n3 ?2-")
   expect desk.editor.card.hand.widths == Map.of_pairs([(",", 1), ("n", 3), ("?", 1.9)])
 }
 
 test "a key with no job doesn't cut a number in two" {
   var desk = Desk(invitation())
   _ = desk.turn_to(:shape)
-  _ = desk.press("12" + each("\x1b[C", "\x1b[3~", "\x1b[2~", "\x1bOP", "\x17", "\x0c") + "5\r")
+  _ = desk.press("12" + each(right, delete, insert, f1, ctrl('w'), ctrl('l')) + "5{enter}")
   expect desk.editor.card.shape.width == 125
 
-  _ = desk.turn_to(:spacing)
-  _ = desk.press("\x1b[B.5\x1b[D\x1b[D4\r")
+  desk.go_to(:x_height)
+  _ = desk.press(".5{left}{left}4{enter}")
   expect desk.editor.card.hand.spacing.x_height == 0.54
 
   _ = desk.turn_to(:nibs)
-  expect desk.press("1.7\x151.2\r").contains("A nib can't be 1.71.2.")
+  expect desk.press("1.7{ctrl('u')}1.2{enter}").contains("A nib can't be 1.71.2.")
   expect desk.editor.card.nibs == invitation().nibs
 }
 
 test "a key with no job doesn't part a number from its sign" {
   var desk = Desk(invitation())
   _ = desk.turn_to(:shape)
-  expect desk.press("-\x1b[D5\r").contains("Width can't be -5.")
+  expect desk.press("-{left}5{enter}").contains("Width can't be -5.")
   expect desk.editor.card == invitation()
 }
 
 test "an arrow that moves the highlight stores the number first" {
   var desk = Desk(invitation())
   _ = desk.turn_to(:shape)
-  expect desk.press("120\x1b[B90\r").contains("120 × 90 mm")
-  _ = desk.press("\tn3.2\x1b[C4\r")
+  expect desk.press("120{down}90{enter}").contains("120 × 90 mm")
+  _ = desk.press("{tab}n3.2{right}4{enter}")
   expect desk.editor.card.hand.widths == Map.of_pairs([("n", 3.2), ("o", 4)])
 }
 
 test "Ctrl-H corrects a number" {
   var desk = Desk(Design { ..invitation(), wording: "nun" })
   _ = desk.turn_to(:letters)
-  _ = desk.press("n3.6\x082\r")
+  _ = desk.press("n3.6{ctrl('h')}2{enter}")
   expect desk.editor.card.hand.widths == Map.of_pairs([("n", 3.2)])
   expect desk.turn_to(:guide).contains(" 26.0  nun")
 
   _ = desk.turn_to(:shape)
-  expect desk.press("160\x08\x0850\r").contains("150 × 100 mm")
+  expect desk.press("160{ctrl('h')}{ctrl('h')}50{enter}").contains("150 × 100 mm")
 
   _ = desk.turn_to(:nibs)
-  _ = desk.press("1.3\x0825\r")
+  _ = desk.press("1.3{ctrl('h')}25{enter}")
   expect desk.editor.card.nibs == [0.5, 0.75, 1, 1.25, 1.5, 2, 2.5]
 }
 
 test "a hyphen's width doesn't replace that of the letter before it" {
   var desk = Desk(Design { wording: "m-m" })
   _ = desk.turn_to(:letters)
-  screen = desk.press("m5-1.5\r")
+  screen = desk.press("m5-1.5{enter}")
   expect desk.editor.card.hand.widths == Map.of_pairs([("m", 5)])
   expect screen.contains("The width of m can't be -1.5.")
   expect screen.contains("Arrows reach digits and . + -")
@@ -208,16 +236,29 @@ test "a hyphen's width doesn't replace that of the letter before it" {
 
 test "a signed spacing is refused, and a sign by itself nudges" {
   var desk = Desk(invitation())
-  _ = desk.turn_to(:spacing)
-  screen = desk.press("\x1b[B".repeat(4) + "-0.2\r")
+  desk.go_to(:letter_gap)
+  screen = desk.press("-0.2{enter}")
   expect desk.editor.card == invitation() and screen.contains("Between letters can't be -0.2.")
   expect not desk.press("--").contains("can't be")
   expect desk.editor.card.hand.spacing.letter_gap == 0.3
 }
 
 // These leave a field as it is, typed, nudged, refused or at either end of its range.
-const keys_before_sign: [Str] = ["", "5", "4\r", "+", "--", "7+", "3.125", "0.05", "1", "100", "-2"]
-const numbers_after_sign: [Str] = ["0", "2", "1.5", ".5", "1,5", "3.125", "\x1b[200~2\x1b[201~"]
+const keys_before_sign: List<Text> = [
+  "",
+  "5",
+  "4{enter}",
+  "+",
+  "--",
+  "7+",
+  "3.125",
+  "0.05",
+  "1",
+  "100",
+  "-2",
+]
+
+const numbers_after_sign: List<Text> = ["0", "2", "1.5", ".5", "1,5", "3.125", paste("2")]
 
 test "a signed number leaves the design as if it had never been typed" (seed: u64) {
   set_time_limit(120s)
@@ -226,7 +267,7 @@ test "a signed number leaves the design as if it had never been typed" (seed: u6
   var rng = random.new(seed), card = two_letters("not")
   card.hand.borrows_sample = rng.below(2) == 0
   page = each(Page.shape, :letters, :spacing)
-  to_field: Str = if page is :letters { "n" } else { "\x1b[B" }
+  to_field: Str = if page is :letters { "n" } else { down }
   earlier = to_field.repeat(rng.below(3)) + keys_before_sign[rng.below(keys_before_sign.size)]
   sign = each("+", "-")
   number = numbers_after_sign[rng.below(numbers_after_sign.size)]
@@ -234,22 +275,22 @@ test "a signed number leaves the design as if it had never been typed" (seed: u6
   var desk = Desk(card), unsigned = Desk(card)
   _ = desk.turn_to(page)
   _ = unsigned.turn_to(page)
-  screen = desk.press("{earlier}{sign}{number}\r")
-  _ = unsigned.press("{earlier}\r")
+  screen = desk.press("{earlier}{sign}{number}{enter}")
+  _ = unsigned.press("{earlier}{enter}")
   expect desk.editor.card == unsigned.editor.card and screen.contains("can't be {sign}")
 }
 
 test "a nudge is kept, and the next number has no sign, once another key has come between" {
   var desk = Desk(two_letters("no"))
   _ = desk.turn_to(:letters)
-  _ = desk.press("n-" + each("o", "\x1b[C", "\r") + "2\r")
+  _ = desk.press("n-" + each("o", right, enter) + "2{enter}")
   expect desk.editor.card.hand.widths == Map.of_pairs([("n", 2.9), ("o", 2)])
 }
 
 test "each spacing has its own field" {
   var desk = Desk(invitation())
   _ = desk.turn_to(:spacing)
-  _ = desk.press("1\r2\r3.5\r0\r.25\r6\r1.75\r40\r")
+  _ = desk.press("1{enter}2{enter}3.5{enter}0{enter}.25{enter}6{enter}1.75{enter}40{enter}")
   expect desk.editor.card.hand.spacing == hand.Spacing {
     ascender: 1,
     x_height: 2,
@@ -263,43 +304,45 @@ test "each spacing has its own field" {
   expect desk.editor.card.hand.hang_percent == 40
   shown = desk.editor.page_fields().map(field => fields.value(desk.editor.card, field))
   expect shown == ["1", "2", "3.5", "0", "0.25", "6", "1.75", "40"]
-  expect desk.press("\x1b[A\x1b[A0\r").contains("Between words can't be 0.")
+  desk.go_to(:word_gap)
+  expect desk.press("0{enter}").contains("Between words can't be 0.")
 }
 
 test "large lines are from 1 to 10 times as wide, typed or nudged" {
   var desk = Desk(invitation())
-  _ = desk.turn_to(:spacing)
+  desk.go_to(:large_times)
   typed = each("0.99", "10.01", "1.505", "+2")
-  expect messages(desk.press("\x1b[F\x1b[A{typed}\r"))
+  expect messages(desk.press("{typed}{enter}"))
     .contains("Large lines, times can't be {typed}. Use a number")
   expect desk.editor.card == invitation()
 
   _ = desk.press("+")
   expect desk.editor.card.hand.spacing.large_times == 1.6
-  expect not desk.press("\r\x1b[A10\r").contains("can't be")
-  expect not desk.press("\x1b[A1\r\x1b[A").contains("can't be")
+  expect not desk.press("{enter}{up}10{enter}").contains("can't be")
+  expect not desk.press("{up}1{enter}{up}").contains("can't be")
   expect desk.press("-").contains("can't be 0.9") and desk.editor.card.hand.spacing.large_times == 1
 }
 
 test "the share that hangs is a whole number from 0 to 100, and is nudged by 10" {
   var desk = Desk(invitation())
-  _ = desk.turn_to(:spacing)
+  desk.go_to(:hang_percent)
   typed = each("101", "12.5", "-5", "+5", "50%")
-  expect messages(desk.press("\x1b[F50\r{typed}\r"))
+  expect messages(desk.press("50{enter}{typed}{enter}"))
     .contains("Hang punctuation, % can't be {typed}. Use a number")
   expect desk.editor.card.hand.hang_percent == 50
 
   expect not desk.press("+").contains("can't be")
   expect desk.editor.card.hand.hang_percent == 60
-  expect desk.press("\r95\r+").contains("can't be 105")
-  expect desk.press("\r0\r-").contains("can't be -10")
-  expect desk.press("\r90\r+").contains("Hang punctuation, %        100")
+  expect desk.press("{enter}95{enter}+").contains("can't be 105")
+  expect desk.press("{enter}0{enter}-").contains("can't be -10")
+  expect desk.press("{enter}90{enter}+").contains("Hang punctuation, %        100")
 }
 
 test "Enter goes through just the letters that the wording needs" {
   var desk = Desk(two_letters("Zoë on 4"))
   expect desk.turn_to(:letters).contains("These letters need a width: Z ë 4")
-  expect desk.press("5.5\r3\r2.75\r").contains("Your largest nib that works is 2 mm.")
+  expect desk.press("5.5{enter}3{enter}2.75{enter}")
+    .contains("Your largest nib that works is 2 mm.")
   expect desk.editor.card.hand.widths
     == Map.of_pairs([("n", 3), ("o", 3), ("Z", 5.5), ("4", 3), ("ë", 2.75)])
 }
@@ -307,7 +350,7 @@ test "Enter goes through just the letters that the wording needs" {
 test "a letter's key goes to its width, which can be typed, nudged and forgotten" {
   var desk = Desk(two_letters("no"))
   _ = desk.turn_to(:letters)
-  screen = desk.press("m5i1.5n++o\x1b[3~")
+  screen = desk.press("m5i1.5n++o{delete}")
   expect desk.editor.card.hand.widths == Map.of_pairs([("n", 3.2), ("m", 5), ("i", 1.5)])
   expect screen.contains("m 5") and screen.contains("o?") and screen.contains("need a width: o")
 }
@@ -315,7 +358,7 @@ test "a letter's key goes to its width, which can be typed, nudged and forgotten
 test "a letter that isn't on the page yet gets its own width" {
   var desk = Desk(two_letters("no"))
   _ = desk.turn_to(:letters)
-  screen = desk.press("n4é1.5\r")
+  screen = desk.press("n4é1.5{enter}")
   expect desk.editor.card.hand.widths == Map.of_pairs([("n", 4), ("o", 3), ("é", 1.5)])
   expect screen.contains("é 1.5")
 }
@@ -324,7 +367,7 @@ test "a letter's key goes to it even if the number before it is refused" {
   var desk = Desk(two_letters("no"))
   _ = desk.turn_to(:letters)
   expect desk.press("n2.125o").contains("The width of n can't be 2.125.")
-  _ = desk.press("1\r")
+  _ = desk.press("1{enter}")
   expect desk.editor.card.hand.widths == Map.of_pairs([("n", 3), ("o", 1)])
 }
 
@@ -334,7 +377,7 @@ test "a width that's forgotten can be typed again, even if the wording doesn't u
   card.hand.widths["ü"] = 4
   var desk = Desk(card)
   _ = desk.turn_to(:letters)
-  _ = desk.press("é\x1b[3~1\r")
+  _ = desk.press("é{delete}1{enter}")
   expect desk.editor.card.hand.widths == Map.of_pairs([("n", 3), ("o", 3), ("é", 1), ("ü", 4)])
 }
 
@@ -361,7 +404,7 @@ test "only the letter whose key was pressed last has its width changed" (seed: u
     (key, letter) = letter_keys[rng.below(letter_keys.size)]
     var keys = "{key}"
     if rng.below(3) == 0 {
-      keys.add("\x1b[3~")
+      keys.add(delete)
       expected.retain((other, _) => other != letter)
     }
 
@@ -373,10 +416,10 @@ test "only the letter whose key was pressed last has its width changed" (seed: u
       expected[letter] = width
     }
 
-    _ = desk.press(if rng.below(2) == 0 { keys } else { keys + "\r" })
+    _ = desk.press(if rng.below(2) == 0 { keys } else { keys + enter })
   }
 
-  _ = desk.press("\r")
+  _ = desk.press(enter)
   expect desk.editor.card.hand.widths == expected
 }
 
@@ -385,30 +428,30 @@ test "a refusal stays on every page, until it's put right or dismissed" {
   card.hand.widths["a"] = 2
   var desk = Desk(card)
   _ = desk.turn_to(:letters)
-  expect desk.press("a3.125b3\r").contains("The width of a can't be 3.125.")
+  expect desk.press("a3.125b3{enter}").contains("The width of a can't be 3.125.")
   expect desk.editor.card.hand.widths == Map.of_pairs([("n", 3), ("o", 3), ("a", 2), ("b", 3)])
   for _ in Page.all {
-    expect desk.press("\t").contains("The width of a can't be 3.125.")
+    expect desk.press(tab).contains("The width of a can't be 3.125.")
   }
 
-  both = desk.press("c0\r")
+  both = desk.press("c0{enter}")
   expect both.contains("The width of c can't be 0.") and both.contains("The width of a")
-  one = desk.press("c2\r")
+  one = desk.press("c2{enter}")
   expect one.contains("The width of a can't be 3.125.") and not one.contains("The width of c")
   _ = desk.turn_to(each(Page.all))
-  expect not desk.press("\x1b").contains("The width of")
+  expect not desk.press(escape).contains("The width of")
 }
 
-// Some fields, each with its name in a refusal, its page and the keys that go to it there.
-const some_fields: [(Str, Page, Str)] = [
-  ("Width", :shape, "\x1b[H"),
-  ("Height", :shape, "\x1b[F"),
-  ("The width of n", :letters, "n"),
-  ("The width of o", :letters, "o"),
-  ("Between words", :spacing, "\x1b[F\x1b[A\x1b[A"),
-  ("Large lines, times", :spacing, "\x1b[F\x1b[A"),
-  ("Hang punctuation, %", :spacing, "\x1b[F"),
-  ("A nib", :nibs, ""),
+// Some fields, each with its name in a refusal.
+const some_fields: List<(Text, Field)> = [
+  ("Width", :width),
+  ("Height", :height),
+  ("The width of n", :letter("n")),
+  ("The width of o", :letter("o")),
+  ("Between words", :word_gap),
+  ("Large lines, times", :large_times),
+  ("Hang punctuation, %", :hang_percent),
+  ("A nib", :new_nib),
 ]
 
 // Returns what's below the panels, as one line.
@@ -422,43 +465,42 @@ test "the screen names just the fields whose refusals haven't been dealt with" (
   var rng = random.new(seed), desk = Desk(two_letters(""), (120, 24))
   var standing = List<(Str, Str)>()
   for _ in 0..12 {
-    (name, page, keys) = some_fields[rng.below(some_fields.size)]
-    _ = desk.turn_to(page)
-    _ = desk.press(keys)
+    (name, field) = some_fields[rng.below(some_fields.size)]
+    desk.go_to(field)
     card = copy desk.editor.card
-    is_share = desk.editor.field() is some(:hang_percent)
+    is_share = field is :hang_percent
     out_of_range: Str = if is_share { "101" } else { "0" }
-    accepted: Str = if is_share { "45\r" } else { "4.5\r" }
+    accepted: Text = if is_share { "45{enter}" } else { "4.5{enter}" }
 
     // The last choice of each list has a sign, though the Nibs page has nothing to nudge.
     step = rng.below(8)
-    choice = rng.below(if page is :nibs and step > 5 { 2 } else { 3 })
+    choice = rng.below(if field is :new_nib and step > 5 { 2 } else { 3 })
     match step {
       0..=3 => {
         typed = [out_of_range, "3.125", "+2"][choice]
-        _ = desk.press("{typed}\r")
+        _ = desk.press("{typed}{enter}")
         standing.retain(((other, _)) => other != name)
         standing.push((name, typed))
       }
-      4 => _ = desk.press(["7\x1b", "7\x7f", "+7\x1b"][choice])
+      4 => _ = desk.press(["7{escape}", "7{backspace}", "+7{escape}"][choice])
       5 => {
-        _ = desk.press("\x1b")
+        _ = desk.press(escape)
         standing.clear()
       }
       else => {
-        _ = desk.press(["3\r", accepted, "+"][choice])
+        _ = desk.press(["3{enter}", accepted, "+"][choice])
         standing.retain(((other, _)) => other != name)
       }
     }
 
     if step <= 5 { expect desk.editor.card == card }
     shown = messages(desk.turn_to(Page.all[rng.below(Page.all.size)]))
-    for (field, _, _) in some_fields {
-      expect shown.count(field) == standing.count(((other, _)) => other == field)
+    for (title, _) in some_fields {
+      expect shown.count(title) == standing.count(((other, _)) => other == title)
     }
 
-    if standing.last() is some((field, typed)) {
-      expect shown.contains("{field} can't be {typed}.")
+    if standing.last() is some((title, typed)) {
+      expect shown.contains("{title} can't be {typed}.")
     }
   }
 }
@@ -467,7 +509,7 @@ test "the latest refusal is shown in full, and the others are named or else coun
   var desk = Desk(two_letters("no"), (each(40, 60, 80, 200), 24))
   others = "abcdefghijkl"[..each(0, 1, 2, 4, 5, 12)].char_list()
   _ = desk.turn_to(:letters)
-  shown = messages(desk.press(others.map(letter => "{letter}0").join("") + "z3.125\r"))
+  shown = messages(desk.press(others.map(letter => "{letter}0").join("") + "z3.125{enter}"))
   expect shown.contains("z can't be 3.125. Use a number from 0.01 to 100, to 2 decimal places.")
 
   unnamed = others.count(letter => not shown.contains("The width of {letter}"))
@@ -477,7 +519,7 @@ test "the latest refusal is shown in full, and the others are named or else coun
 test "refusals and other messages don't hide each other, even after a long paste" {
   var desk = Desk(two_letters("not " + "n".repeat(90)))
   _ = desk.turn_to(:shape)
-  shown = messages(desk.press("0\r\x1b[B\x1b[200~{"no\n".repeat(999)}\x1b[201~\r\x14"))
+  shown = messages(desk.press("0{enter}{down}{paste("no\n".repeat(999))}{enter}{ctrl_t}"))
   for part in ["OVERFLOW", "Height can't be no", "1 decimal place.", "Width", "now borrow"] {
     expect shown.contains(part)
   }
@@ -485,8 +527,8 @@ test "refusals and other messages don't hide each other, even after a long paste
 
 test "Ctrl-T borrows sample widths, says so, and doesn't keep them as hers" {
   var desk = Desk(two_letters("not"))
-  expect desk.press("\x14").contains("Sample widths, and not yours, were used for: t")
-  expect desk.press("\x14").contains("These letters need a width: t")
+  expect desk.press(ctrl_t).contains("Sample widths, and not yours, were used for: t")
+  expect desk.press(ctrl_t).contains("These letters need a width: t")
   expect desk.editor.card == two_letters("not")
 }
 
@@ -495,31 +537,31 @@ test "each nib says whether it works, and one can be added or removed" {
   screen = desk.turn_to(:nibs)
   expect screen.contains("1 mm  works") and screen.contains("1.5 mm  largest that works")
   expect screen.contains("2 mm  7 words over")
-  expect desk.press("1.6\r").contains("1.6 mm  largest that works")
-  expect desk.press("0\r").contains("A nib can't be 0.")
-  expect desk.press("\x1b[3~".repeat(8)).contains("There are no nibs to try.")
-  expect desk.press(" 1\r").contains("Your largest nib that works is 1 mm.")
+  expect desk.press("1.6{enter}").contains("1.6 mm  largest that works")
+  expect desk.press("0{enter}").contains("A nib can't be 0.")
+  expect desk.press(delete.repeat(8)).contains("There are no nibs to try.")
+  expect desk.press(" 1{enter}").contains("Your largest nib that works is 1 mm.")
 }
 
 test "a signed nib is refused, and adds no nib" {
   var desk = Desk(invitation())
   _ = desk.turn_to(:nibs)
   typed = each("-0.6", "+0.6", "-.6", "3-4")
-  screen = desk.press(each("{typed}\r", "\x1b[200~{typed}\x1b[201~\r"))
+  screen = desk.press(each("{typed}{enter}", "{paste(typed)}{enter}"))
   expect desk.editor.card == invitation() and screen.contains("A nib can't be {typed}.")
 }
 
 test "on Nibs, a sign by itself does nothing" {
   var desk = Desk(two_letters("no"))
   _ = desk.turn_to(:nibs)
-  expect not desk.press("- +\x1b[B3\r").contains("can't be")
+  expect not desk.press("- +{down}3{enter}").contains("can't be")
   expect desk.editor.card.chosen_nib == 1 and desk.editor.card.nibs == [1, 2, 3]
 }
 
 test "Delete removes the highlighted nib, even while a smaller one is being typed" {
   var desk = Desk(two_letters("no"))
   _ = desk.turn_to(:nibs)
-  _ = desk.press("\x1b[B0.6\x1b[3~")
+  _ = desk.press("{down}0.6{delete}")
   expect desk.editor.card.nibs == [0.6, 1]
 }
 
@@ -530,8 +572,8 @@ test "adding nibs never moves the highlight to another one" (seed: u64) {
   row = rng.below(card.nibs.size)
   var desk = Desk(card)
   _ = desk.turn_to(:nibs)
-  _ = desk.press("\x1b[B".repeat(row))
-  for _ in 0..rng.below(4) { _ = desk.press("{rng.below(3)}.{rng.below(10)}\r") }
+  _ = desk.press(down.repeat(row))
+  for _ in 0..rng.below(4) { _ = desk.press("{rng.below(3)}.{rng.below(10)}{enter}") }
   _ = desk.press(" ")
   expect desk.editor.card.chosen_nib == card.nibs[row]
 }
@@ -539,7 +581,7 @@ test "adding nibs never moves the highlight to another one" (seed: u64) {
 test "Space lays the words out for one nib, and again goes back to the largest that works" {
   var desk = Desk(invitation())
   _ = desk.turn_to(:nibs)
-  screen = desk.press("\x1b[F ")
+  screen = desk.press("{end} ")
   expect screen.contains("chosen 2.5 mm nib") and screen.contains("OVERFLOW")
   expect desk.press(" ").contains("oval, 1.5 mm nib")
 }
@@ -547,14 +589,14 @@ test "Space lays the words out for one nib, and again goes back to the largest t
 test "the Wording page explains the mark, and a paragraph is large as soon as it's typed" {
   var desk = Desk(two_letters("no"))
   expect desk.press("").contains("^Ann starts a large paragraph")
-  expect desk.press("\r^").contains("These letters need a width: ^")
+  expect desk.press("{enter}^").contains("These letters need a width: ^")
   expect desk.press("on").contains("Your largest nib that works is 1 mm.")
 }
 
 test "with a large paragraph, each nib shows its partner, whichever is chosen" {
   var desk = Desk(large_names())
   _ = desk.turn_to(:nibs)
-  screen = desk.press(each("", " ", "\x1b[F ", "-0.6\r"))
+  screen = desk.press(each("", " ", "{end} ", "-0.6{enter}"))
   expect desk.editor.card.nibs.size == 6 and screen.contains("140 × 100 mm oval ─")
   for row in [
     " 0.5 mm with 0.75 mm  works",
@@ -578,22 +620,22 @@ test "a chosen nib with no partner says so on every page, until one is added" {
   var desk = Desk(Design { ..large_names(), chosen_nib: 2 })
   expect desk.turn_to(each(Page.all)).contains("The 2 mm nib needs a partner of at least 3 mm.")
   _ = desk.turn_to(:nibs)
-  screen = desk.press("3\r")
+  screen = desk.press("3{enter}")
   expect screen.contains("2 mm with 3 mm") and not screen.contains("needs a partner")
 }
 
-const any_keys: [Str] = [
-  "\t",
-  "\x1b[Z",
-  "\r",
-  "\x1b[A",
-  "\x1b[B",
-  "\x1b[C",
-  "\x1b[F",
-  "\x1b[3~",
-  "\x7f",
-  "\x1b",
-  "\x14",
+const any_keys: List<Text> = [
+  tab,
+  shift_tab,
+  enter,
+  up,
+  down,
+  right,
+  end,
+  delete,
+  backspace,
+  escape,
+  ctrl_t,
   "0",
   "2",
   "5",
@@ -608,7 +650,7 @@ const any_keys: [Str] = [
   "d",
   "n",
   "é",
-  "\x1b[200~1\n x\x1b[201~",
+  paste("1\n x"),
 ]
 
 test "whatever is pressed, the screen is drawn and its plan is up to date" (seed: u64) {
@@ -645,36 +687,33 @@ test "however late the plans come, the screen is up to date or says that it's wo
 test "a guide that comes late can be scrolled" {
   var desk = Desk(two_letters("no\n".repeat(7)), (80, 16))
   desk.is_stalled = true
-  _ = desk.press("noon\x1b[Z")
+  _ = desk.press("noon{shift_tab}")
   desk.is_stalled = false
-  expect not desk.press("").contains("noon") and desk.press("\x1b[F").contains("noon")
+  expect not desk.press("").contains("noon") and desk.press(end).contains("noon")
 }
 
 test "a nib never has another's trial while the plan is late" {
   var desk = Desk(invitation(), (each(40, 80), 24))
   _ = desk.turn_to(:nibs)
   desk.is_stalled = true
-  screen = desk.press("0.6\r")
+  screen = desk.press("0.6{enter}")
   expect screen.contains("Still working…") and not screen.contains("0.6 mm  works")
   expect screen.contains("1.5 mm  largest that works") and screen.contains("2 mm  7 words over")
 }
 
 // Keys that aren't characters, and that have no job on this page.
 fn idle_keys(page: Page) -> List<Text> {
-  // Insert, F1, F12, Shift-Down, Ctrl-Up, Ctrl-Delete and Alt-5.
-  everywhere = "\x1b[2~ \x1bOP \x1b[24~ \x1b[1;2B \x1b[1;5A \x1b[3;5~ \x1b5"
-  (sideways, delete, alt_enter) = ("\x1b[C \x1b[D", "\x1b[3~", "\x1b\r")
-  here: Text = match page {
-    :wording => "\x1b[5~ \x1b[6~"
-    :shape | :spacing => "{sideways} {delete} {alt_enter}"
-    :letters => "\x1b[1;5C {alt_enter}"
-    :nibs => "{sideways} {alt_enter}"
-    :guide => "{sideways} {delete} \r \x7f"
+  everywhere: List<Text> = [insert, f1, f12, shift_down, ctrl_up, ctrl_delete, alt("5")]
+  here: List<Text> = match page {
+    :wording => [page_up, page_down]
+    :shape | :spacing => [right, left, delete, alt(enter)]
+    :letters => [ctrl_right, alt(enter)]
+    :nibs => [right, left, alt(enter)]
+    :guide => [right, left, delete, enter, backspace]
   }
 
   with_ctrl: Str = if page is :wording { "dlorsvx" } else { "abdefjklnoprsuvwxy" }
-  "{everywhere} {here}".split(' ').map(key => "{key}")
-    + with_ctrl.bytes.map(letter => "{Char(letter - 'a' + 1)}")
+  everywhere + here + with_ctrl.bytes.map(letter => ctrl(letter))
 }
 
 // Returns one of `any_keys`, or as often a key that begins a number or adds to it.
@@ -697,7 +736,12 @@ test "a key with no job on its page changes nothing, wherever it's pressed" (see
   for _ in 0..20 {
     // Ctrl-W, Ctrl-Y and Ctrl-_ show what the wording's input remembers.
     is_recall = desk.editor.page is :wording and rng.below(3) == 0
-    key: Text = if is_recall { ["\x17", "\x19", "\x1f"][rng.below(3)] } else { draw_key(edit rng) }
+    key: Text = if is_recall {
+      [ctrl('w'), ctrl('y'), ctrl('_')][rng.below(3)]
+    } else {
+      draw_key(edit rng)
+    }
+
     expected = plain.press(key)
     expect desk.press(key) == expected
 
@@ -706,18 +750,6 @@ test "a key with no job on its page changes nothing, wherever it's pressed" (see
     expect desk.editor.card == plain.editor.card
   }
 }
-
-// The different bytes that terminals send for one key: Backspace, Enter, each arrow, Home and End.
-const spellings: List<List<Text>> = [
-  ["\x7f", "\x08"],
-  ["\r", "\x1bOM"],
-  ["\x1b[A", "\x1bOA"],
-  ["\x1b[B", "\x1bOB"],
-  ["\x1b[C", "\x1bOC"],
-  ["\x1b[D", "\x1bOD"],
-  ["\x1b[H", "\x1bOH", "\x1b[1~", "\x1b[7~"],
-  ["\x1b[F", "\x1bOF", "\x1b[4~", "\x1b[8~"],
-]
 
 test "a key does the same on every page, however the terminal sends it" (seed: u64) {
   set_time_limit(120s)
@@ -737,7 +769,7 @@ test "a key does the same on every page, however the terminal sends it" (seed: u
 
 test "showing a wording doesn't change it" (text: Text) {
   var desk = Desk(two_letters(text))
-  _ = desk.press("\x1b[D\t\x1b[Z")
+  _ = desk.press("{left}{tab}{shift_tab}")
   expect desk.editor.card.wording == text
 }
 
@@ -764,6 +796,6 @@ test "pasted wording keeps its words, its ties and its new lines" {
   )
   pasted = "no{mark}on"
   var desk = Desk(two_letters(""))
-  _ = desk.press("\x1b[200~{pasted}\x1b[201~")
+  _ = desk.press(paste(pasted))
   expect wording.split(desk.editor.card.wording) == wording.split(pasted)
 }
