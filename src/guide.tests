@@ -3,15 +3,11 @@ import ./design { Design }
 import ./jobs { Job }
 import ./model { Case }
 import ./samples {
-  even_letters, invitation, large_names, note, punctuated, tight_diamond, two_letters, wide_comma,
+  even_letters, guide_for, invitation, large_names, note, plan_for, punctuated, tight_diamond,
+  two_letters, wide_comma,
 }
 import ./shape { Shape }
 import ./two_nibs { TwoNibs }
-
-fn guide_for(card: Design) -> Text {
-  :planned(made) = plan.make(card) else panic("there's no plan")
-  text(made)
-}
 
 test "the guide gives each line's heights, start and length" {
   shape = Shape { outline: :diamond, width: 60, height: 60 }
@@ -177,8 +173,7 @@ test "a greater ratio takes a larger partner" {
 
 // Returns the words of each line, with a slash between lines.
 fn breaks(card: Design) -> Text {
-  :planned(made) = plan.make(card) else panic("there's no plan")
-  made.layout.lines.map(line => text_of(line.words)).join(" / ")
+  plan_for(card).layout.lines.map(line => text_of(line.words)).join(" / ")
 }
 
 test "no-break spaces from an email don't join its paragraphs" {

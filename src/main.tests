@@ -14,8 +14,7 @@ import ./keyboard {
   backspace, ctrl, ctrl_c, ctrl_g, ctrl_q, ctrl_t, ctrl_z, end, enter, escape, paste, shift_tab,
   tab, up,
 }
-import ./samples { two_letters }
-import ./design
+import ./samples { guide_for, two_letters }
 
 // From the Wording page of a design that has just been opened.
 const to_hang_percent = "{tab}{tab}{tab}{end}"
@@ -52,9 +51,11 @@ fn delete_file(path: Str) {
   expect read_file(path) is none
 }
 
-fn saved_wording(path: Str) -> Text? {
-  json.decode_saved<design.Design>(try read_file(path)).wording
-}
+fn write_design(card: Design, path: Str = "a.json") { write_file(path, design_file.to_json(card)) }
+
+fn read_design() -> Text { read_file("a.json") else panic("there's no design yet") }
+
+fn saved_wording(path: Str) -> Text? { json.decode_saved<Design>(try read_file(path)).wording }
 
 test "the design is saved however the editor ends, and is there next time" with scenarios {
   scenarios.run(main, autostart: false, () => {
@@ -97,7 +98,7 @@ test "changes are saved within a second, so a crash doesn't lose them" with scen
 
 test "the design is saved before Ctrl-Z suspends the editor" with scenarios {
   scenarios.run(main, autostart: false, () => {
-    write_file("a.json", design_file.to_json(two_letters("no")))
+    write_design(two_letters("no"))
     leave_by(open_editor("a.json"), "{tab}75{ctrl_z}")
     expect run_command("a.json --print").stdout.contains("75.0 mm wide")
   })
@@ -106,8 +107,8 @@ test "the design is saved before Ctrl-Z suspends the editor" with scenarios {
 test "no control key gives the terminal back while a change is unsaved" with scenarios {
   leaves_screen = "\x1b[?1049l"
   scenarios.run(main, autostart: false, () => {
-    original = design_file.to_json(two_letters("no"))
-    write_file("a.json", original)
+    write_design(two_letters("no"))
+    original = read_design()
     editor = open_editor("a.json")
     leave_by(editor, each("{tab}d", "{tab}{tab}n4") + ctrl(u8('a' + each(0..26))))
     if editor.terminal_output().contains(leaves_screen) { expect read_file("a.json") != original }
@@ -126,7 +127,7 @@ test "a file that isn't a design is left alone" with scenarios {
 
 test "a file that's spoiled while the editor is open is left alone" with scenarios {
   scenarios.run(main, autostart: false, () => {
-    if each(true, false) { write_file("a.json", design_file.to_json(two_letters(""))) }
+    if each(true, false) { write_design(two_letters("")) }
     editor = open_editor("a.json")
     write_file("a.json", "shopping list")
     press(editor, "noon", "NOT SAVED")
@@ -138,7 +139,7 @@ test "a file that's spoiled while the editor is open is left alone" with scenari
 
 // Opens a.json, adds an x to its wording, and waits until that's saved.
 fn edit_and_save() -> HostProcess {
-  write_file("a.json", design_file.to_json(two_letters("no")))
+  write_design(two_letters("no"))
   editor = open_editor("a.json")
   editor.type_text("x")
   _ = tasks.sleep(1s)
@@ -171,10 +172,9 @@ type Exit = ctrl_q | ctrl_c | terminate | hang_up | end_of_input
 type Mishap = untouched | reformatted | deleted | emptied | replaced | reverted | unreadable
 
 fn befall(mishap: Mishap, original: Str) {
-  contents = read_file("a.json") else panic("there's no design yet")
   match mishap {
     :untouched => {}
-    :reformatted => write_file("a.json", contents.replace("\n", ""))
+    :reformatted => write_file("a.json", read_design().replace("\n", ""))
     :deleted => delete_file("a.json")
     :emptied => write_file("a.json", "")
     :replaced => write_file("a.json", `{}`)
@@ -223,8 +223,8 @@ test "a changed design is in its file or printed, whatever befell that and howev
 
 test "leaving writes and prints nothing if the design was never changed" with scenarios {
   scenarios.run(main, autostart: false, () => {
-    original = design_file.to_json(two_letters("no"))
-    write_file("a.json", original)
+    write_design(two_letters("no"))
+    original = read_design()
     editor = open_editor("a.json")
 
     // It's an oval already, and the numbers are refused.
@@ -239,8 +239,8 @@ test "leaving writes and prints nothing if the design was never changed" with sc
 
 test "any change counts on leaving, even one that she has undone" with scenarios {
   scenarios.run(main, autostart: false, () => {
-    original = design_file.to_json(two_letters("no"))
-    write_file("a.json", original)
+    write_design(two_letters("no"))
+    original = read_design()
     editor = open_editor("a.json")
     editor.type_text(
       each(
@@ -270,12 +270,8 @@ fn slow_main() -> u8 {
 }
 
 fn open_slow_editor() -> HostProcess {
-  write_file("a.json", design_file.to_json(two_letters("no")))
+  write_design(two_letters("no"))
   open_editor("")
-}
-
-fn guide_for(wording: Str) -> Text? {
-  if plan.make(two_letters(wording)) is :planned(made) { guide.text(made) } else { none }
 }
 
 test "no way of leaving waits for a layout" with scenarios {
@@ -308,7 +304,7 @@ test "every way of leaving saves the design at once, and waits for her guide" wi
 
     if each(false, true) { editor.signal(each(:term, :int, :hup)) }
     expect editor.wait_for_exit(slow_layout) is not none
-    expect read_file("guide.txt") == guide_for("no on")
+    expect read_file("guide.txt") == guide_for(two_letters("no on"))
   })
 }
 
@@ -317,7 +313,8 @@ test "a signal that comes while her guide is being saved doesn't lose it" with s
     editor = open_slow_editor()
     editor.type_text("o{ctrl_g}")
     _ = tasks.sleep(slow_layout + 1ms * each(-2..20))
-    expect leave(editor, :terminate) != 0 and read_file("guide.txt") == guide_for("noo")
+    expect leave(editor, :terminate) != 0
+      and read_file("guide.txt") == guide_for(two_letters("noo"))
   })
 }
 
@@ -327,7 +324,7 @@ test "leaving waits for her guide even if the design can't be saved" with scenar
     write_file("a.json", "shopping list")
     editor.type_text(" on{ctrl_g}{ctrl_q}")
     expect editor.wait_for_exit(slow_layout + 1s) == 1
-    expect read_file("guide.txt") == guide_for("no on")
+    expect read_file("guide.txt") == guide_for(two_letters("no on"))
   })
 }
 
@@ -369,10 +366,12 @@ test "she isn't told that a guide is saved while a later one is owed" with scena
     editor = open_slow_editor()
     editor.type_text("{ctrl_g} on{ctrl_g}")
     _ = tasks.sleep(slow_layout + 1s)
-    expect read_file("guide.txt") == guide_for("no") and not screen(editor).contains("Saved")
+    expect read_file("guide.txt") == guide_for(two_letters("no"))
+      and not screen(editor).contains("Saved")
 
     _ = tasks.sleep(slow_layout)
-    expect read_file("guide.txt") == guide_for("no on") and screen(editor).contains("Saved")
+    expect read_file("guide.txt") == guide_for(two_letters("no on"))
+      and screen(editor).contains("Saved")
   })
 }
 
@@ -392,7 +391,9 @@ test "however slow the layout, each key is saved in a second, and the guide is o
       editor.type_text(key)
       match key {
         keyboard.backspace => _ = wording.pop()
-        keyboard.ctrl_g => expected = guide_for(wording) else expected
+        keyboard.ctrl_g => if plan.make(two_letters(wording)) is :planned(made) {
+          expected = guide.text(made)
+        }
         else => wording.add(key)
       }
 
@@ -420,7 +421,7 @@ test "a layout that crashes costs no typing, and leaves no earlier plan in its p
     with scenarios {
   sim.allow_panics(1)
   scenarios.run(fragile_main, autostart: false, () => {
-    write_file("a.json", design_file.to_json(two_letters("no")))
+    write_design(two_letters("no"))
     editor = open_editor("")
     press(editor, "", "Your largest nib")
     press(editor, "o", "The program failed to lay these words out.")
@@ -433,7 +434,7 @@ test "a layout that crashes costs no typing, and leaves no earlier plan in its p
 
 test "two editors on one file don't overwrite each other" with scenarios {
   scenarios.run(main, autostart: false, () => {
-    write_file("a.json", design_file.to_json(two_letters("no ")))
+    write_design(two_letters("no "))
     editors = [open_editor("a.json"), open_editor("a.json")]
     editors[0].type_text("first")
     editors[1].type_text("second")
@@ -469,7 +470,7 @@ test "it says so if there's no terminal, and makes no file" with scenarios {
 
 test "Ctrl-G saves the guide that --print prints" with scenarios {
   scenarios.run(main, autostart: false, () => {
-    write_file("a.json", design_file.to_json(samples.invitation()))
+    write_design(samples.invitation())
     printed = run_command("a.json --print")
     expect printed.exit_code == 0 and printed.stdout.contains("  to their wedding\n")
 
@@ -483,7 +484,7 @@ test "Ctrl-G saves the guide that --print prints" with scenarios {
 
 test "Ctrl-G says so if the guide can't be saved, and keeps the last one" with scenarios {
   scenarios.run(main, autostart: false, () => {
-    write_file("a.json", design_file.to_json(two_letters("no")))
+    write_design(two_letters("no"))
     write_file("ruling-guide.txt", "Ruling guide for the last card")
     editor = open_editor("a.json")
     main_host().edit_disk((edit disk) => disk.free_bytes = 0)
@@ -494,7 +495,7 @@ test "Ctrl-G says so if the guide can't be saved, and keeps the last one" with s
 
 test "the reason that a guide wasn't saved isn't cut off by a long path" with scenarios {
   scenarios.run(main, autostart: false, () => {
-    write_file("a.json", design_file.to_json(two_letters("no")))
+    write_design(two_letters("no"))
     press(
       open_editor("a.json --guide {"cards/".repeat(12)}b.txt"),
       ctrl_g,
@@ -515,7 +516,7 @@ test "no guide is saved without widths, or over the design" with scenarios {
     press(open_editor("b.json"), "no{ctrl_g}", "no guide was saved")
     expect read_file("ruling-guide.txt") is none
 
-    write_file("a.json", design_file.to_json(two_letters("no")))
+    write_design(two_letters("no"))
     press(open_editor("a.json --guide ./a.json"), ctrl_g, "it would replace the design")
     expect saved_wording("a.json") == "no"
   })
@@ -533,7 +534,7 @@ test "a guide doesn't take the place of a design that hasn't been saved yet" wit
 test "Ctrl-G leaves another design, or any other file that isn't a guide, alone" with scenarios {
   scenarios.run(main, autostart: false, () => {
     contents = each(design_file.to_json(samples.invitation()), "shopping list")
-    write_file("a.json", design_file.to_json(two_letters("no")))
+    write_design(two_letters("no"))
     write_file("other.json", contents)
     press(open_editor("a.json --guide other.json"), ctrl_g, "The guide wasn't saved")
     expect read_file("other.json") == contents
@@ -542,7 +543,7 @@ test "Ctrl-G leaves another design, or any other file that isn't a guide, alone"
 
 test "a guide doesn't take the place of a design that has been deleted" with scenarios {
   scenarios.run(main, autostart: false, () => {
-    write_file("card.json", design_file.to_json(two_letters("no")))
+    write_design(two_letters("no"), "card.json")
     editor = open_editor("card.json --guide ./card.json")
     delete_file("card.json")
     press(editor, ctrl_g, "The guide wasn't saved, since it would replace the design.")
@@ -552,7 +553,7 @@ test "a guide doesn't take the place of a design that has been deleted" with sce
 
 test "one editor's guide and another's new design don't destroy each other" with scenarios {
   scenarios.run(main, autostart: false, () => {
-    write_file("a.json", design_file.to_json(two_letters("no")))
+    write_design(two_letters("no"))
     (ruler, writer) = (open_editor("a.json --guide b.json"), open_editor("b.json"))
     (is_guide_first, lead) = (each(true, false), each(0ms, 1ms, 100ms, 1s))
     for is_guide in [is_guide_first, not is_guide_first] {
@@ -621,11 +622,11 @@ test "no guide is written at the design's path, by any name and whatever is ther
 
 test "--print isn't a success unless every word has its place" with scenarios {
   scenarios.run(main, autostart: false, () => {
-    write_file("long.json", design_file.to_json(two_letters("no".repeat(40))))
+    write_design(two_letters("no".repeat(40)), "long.json")
     long = run_command("long.json --print")
     expect long.exit_code == 3 and long.stdout.contains("OVERFLOW of 1 word")
 
-    write_file("new.json", design_file.to_json(two_letters("not")))
+    write_design(two_letters("not"), "new.json")
     expect run_command("new.json --print") == scenarios.CommandResult {
       exit_code: 1,
       stderr: "wordshape: These letters need a width: t\n",
@@ -638,7 +639,7 @@ test "--print isn't a success unless every word has its place" with scenarios {
 
 test "words that are off center are still a success for --print" with scenarios {
   scenarios.run(main, autostart: false, () => {
-    write_file("a.json", design_file.to_json(samples.tight_diamond("aaaaaaaaaa\nb")))
+    write_design(samples.tight_diamond("aaaaaaaaaa\nb"))
     printed = run_command("a.json --print")
     expect printed.exit_code == 0
     expect printed.stdout.lines()[4] == "To fit, the words are 3.8 mm below center."
@@ -648,10 +649,10 @@ test "words that are off center are still a success for --print" with scenarios 
 test "with large names, --print's exit code follows the nib and its partner" with scenarios {
   scenarios.run(main, autostart: false, () => {
     card = samples.large_names()
-    write_file("a.json", design_file.to_json(card))
+    write_design(card)
     expect run_command("a.json --print").exit_code == 0
 
-    write_file("a.json", design_file.to_json(design.Design { ..card, chosen_nib: 1.5 }))
+    write_design(Design { ..card, chosen_nib: 1.5 })
     over = run_command("a.json --print")
     expect over.exit_code == 3
     expect over.stdout.contains(
@@ -662,11 +663,7 @@ test "with large names, --print's exit code follows the nib and its partner" wit
 
 test "a nib with no partner gets no guide" with scenarios {
   scenarios.run(main, autostart: false, () => {
-    write_file("a.json", design_file.to_json(design.Design {
-      ..samples.large_names(),
-      chosen_nib: 2,
-    }))
-
+    write_design(Design { ..samples.large_names(), chosen_nib: 2 })
     expect run_command("a.json --print") == scenarios.CommandResult {
       exit_code: 1,
       stderr: "wordshape: The 2 mm nib needs a partner of at least 3 mm.\n",
@@ -715,11 +712,11 @@ test "an older design hangs nothing until a share is typed into it" with scenari
 
 test "a zero-width joiner or non-joiner doesn't change the guide" with scenarios {
   scenarios.run(main, autostart: false, () => {
-    var card = design.Design { wording: "Auflage" }
+    var card = Design { wording: "Auflage" }
     for letter in "Auflage".chars { card.hand.widths["{letter}"] = 3 }
-    write_file("plain.json", design_file.to_json(card))
+    write_design(card, "plain.json")
     card.wording = each("Auf\u{200c}lage", "Auf\u{200d}lage")
-    write_file("pasted.json", design_file.to_json(card))
+    write_design(card, "pasted.json")
 
     printed = run_command("pasted.json --print")
     expect printed == run_command("plain.json --print")

@@ -1,31 +1,26 @@
-import ./samples { invitation, large_names, two_letters }
+import ./samples { invitation, large_names, plan_for, two_letters }
 import ./shape { Outline, Shape }
 
-fn planned(card: Design) -> Plan {
-  :planned(plan) = make(card) else panic("there's no plan")
-  plan
-}
-
 test "the largest nib that works is recommended and used, in whatever order they're listed" {
-  plan = planned(Design { ..invitation(), nibs: [1, 2.5, 1.25, 0.5, 2] })
+  plan = plan_for(Design { ..invitation(), nibs: [1, 2.5, 1.25, 0.5, 2] })
   expect plan.trials.map(trial => trial.words_over != 0) == [false, true, false, false, true]
   expect plan.largest == 1.25 and plan.layout.pens.nib == 1.25 and plan.layout.overflow == []
 }
 
 test "a chosen nib is used even if it overflows" {
-  plan = planned(Design { ..invitation(), chosen_nib: 2.5 })
+  plan = plan_for(Design { ..invitation(), chosen_nib: 2.5 })
   expect plan.largest == 1.5 and plan.layout.pens.nib == 2.5 and plan.layout.overflow != []
 }
 
 test "if no nib works, the smallest shows the overflow" {
-  plan = planned(Design { ..invitation(), nibs: [3, 2, 2.5] })
+  plan = plan_for(Design { ..invitation(), nibs: [3, 2, 2.5] })
   expect plan.largest is none and plan.layout.pens.nib == 2
   expect plan.trials[1].words_over == plan.layout.overflow.size and plan.layout.overflow.size > 0
 }
 
 test "if the shape is lower than one line, every word overflows" {
   shape = Shape { outline: each(Outline.all), width: 500, height: 10 }
-  plan = planned(Design { ..two_letters("no no"), shape })
+  plan = plan_for(Design { ..two_letters("no no"), shape })
   expect plan.layout.lines == [] and plan.layout.overflow.size == 2
 }
 
@@ -51,7 +46,7 @@ test "a zero-width mark changes nothing, wherever it is in the wording" {
   var chars = card.wording.char_list()
   chars.insert(each(0..=chars.size), mark)
   expect make(Design { ..card, wording: chars.map(char => "{char}").join("") })
-    == :planned(planned(card))
+    == :planned(plan_for(card))
 }
 
 test "nibs stay in order, and removing the chosen one goes back to the largest that works" {
@@ -61,7 +56,7 @@ test "nibs stay in order, and removing the chosen one goes back to the largest t
   expect card.nibs == [1, 1.5, 2]
 
   card.remove_nib(1)
-  expect card.nibs == [1.5, 2] and planned(card).layout.pens.nib == 2
+  expect card.nibs == [1.5, 2] and plan_for(card).layout.pens.nib == 2
 }
 
 test "the extremes of every size can be planned" {
@@ -77,7 +72,7 @@ test "the extremes of every size can be planned" {
     line_gap: each(0, 100),
   }
 
-  laid = planned(card).layout
+  laid = plan_for(card).layout
   expect laid.lines.sum(line => line.words.size) + laid.overflow.size == 6
 }
 
@@ -91,7 +86,7 @@ test "a partner is the smallest nib that's wide enough, compared exactly and in 
 }
 
 test "with a large paragraph, each nib is tried with its partner" {
-  plan = planned(large_names())
+  plan = plan_for(large_names())
   expect plan.trials.map(trial => trial.words_over) == [0, 0, 0, 7, none, none]
   expect plan.largest == 1 and plan.layout.pens.partner == 1.5
 }
@@ -103,8 +98,8 @@ test "the mark needs no width, and isn't listed as a letter" {
 test "with no large paragraph, it doesn't matter how large one would be" {
   var card = invitation()
   card.hand.spacing.large_times = each(1, 10)
-  expect planned(card).trials == planned(invitation()).trials
-  expect planned(card).layout.lines == planned(invitation()).layout.lines
+  expect plan_for(card).trials == plan_for(invitation()).trials
+  expect plan_for(card).layout.lines == plan_for(invitation()).layout.lines
 }
 
 test "the extremes of every size can be planned with large paragraphs" {
@@ -120,6 +115,6 @@ test "the extremes of every size can be planned with large paragraphs" {
     large_times: 10,
   }
 
-  laid = planned(card).layout
+  laid = plan_for(card).layout
   expect laid.lines.sum(line => line.words.size) + laid.overflow.size == 7
 }

@@ -1,6 +1,5 @@
 import ./design { Design }
-import ./plan
-import ./samples { two_letters, wide_comma }
+import ./samples { plan_for, two_letters, wide_comma }
 
 fn picture(shape: Shape, size: (Int, Int)) -> List<Text> {
   var frame = Frame.new(size)
@@ -23,9 +22,8 @@ test "any shape can be drawn in any frame" (shape: Shape, columns: u8, rows: u8)
 }
 
 fn layout_picture(card: Design, size: (Int, Int)) -> List<Text> {
-  :planned(made) = plan.make(card) else panic("there's no plan")
   var frame = Frame.new(size)
-  draw_layout(edit frame, made.layout)
+  draw_layout(edit frame, plan_for(card).layout)
   frame.text().lines().map(line => "{line}")
 }
 
@@ -108,14 +106,14 @@ test "at any scale, a highlight is as near its line's ends as columns allow" {
   var card = wide_comma(each("Ann,", "{"a".repeat(24)},"), each(0, 1, 30, 100))
   card.shape.outline = :arch
   card.shape.height = 200
-  :planned(made) = plan.make(card) else panic("there's no plan")
+  laid = plan_for(card).layout
   columns = each(10..90)
   var frame = Frame.new((columns, columns))
-  draw_layout(edit frame, made.layout)
+  draw_layout(edit frame, laid)
 
   // A column is 1400 in these units. The middle may be off by one, and the length by half.
   (left, right) = highlight(frame)
-  line = made.layout.lines[0]
+  line = laid.lines[0]
   expect ((left + right) * 1400 - (2 * line.start + line.length) * columns).abs() <= 2 * 1400
   expect ((right - left) * 1400 - line.length * columns).abs() <= 700
 }

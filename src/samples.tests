@@ -1,7 +1,16 @@
-// Designs for tests to start from.
+// Designs for tests to start from, and what the program makes of one.
 import ./design { Design }
 import ./hand { Extent, Hand, Share }
+import ./guide
+import ./plan { Plan }
 import ./shape { Shape }
+
+pub fn plan_for(card: Design) -> Plan {
+  :planned(made) = plan.make(card) else panic("there's no plan")
+  made
+}
+
+pub fn guide_for(card: Design) -> Text { guide.text(plan_for(card)) }
 
 pub fn invitation() -> Design {
   Design {
@@ -13,6 +22,11 @@ pub fn invitation() -> Design {
 // With the 1 mm nib, each "no" is 6.5 mm long, and each line is 11 mm high.
 pub fn two_letters(wording: Str) -> Design {
   Design { wording, nibs: [1, 2], hand: Hand { widths: Map.of_pairs([("n", 3), ("o", 3)]) } }
+}
+
+// This is quick to lay out, for tests that do so at every key.
+pub fn small_card(wording: Str = "no on") -> Design {
+  Design { ..two_letters(wording), shape: Shape { outline: :oval, width: 30, height: 15 } }
 }
 
 // A line of ten a's is too long to share the middle of this diamond with another.

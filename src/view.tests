@@ -6,10 +6,9 @@ import ./keyboard {
   tab, up,
 }
 import ./planner { Answer }
-import ./samples { invitation, large_names, two_letters }
+import ./samples { invitation, large_names, small_card, two_letters }
 import ./hand
 import ./fields { Field }
-import ./shape
 import ./wording
 
 // The editor on a screen with no terminal. Its plans come at once, or never while it's stalled.
@@ -655,11 +654,7 @@ const any_keys: List<Text> = [
 
 test "whatever is pressed, the screen is drawn and its plan is up to date" (seed: u64) {
   var rng = random.new(seed)
-  card = Design {
-    ..two_letters(each("no on", "no\n^on")),
-    shape: shape.Shape { outline: :oval, width: 30, height: 15 },
-  }
-
+  card = small_card(each("no on", "no\n^on"))
   var desk = Desk(card, (rng.below(100), rng.below(30)))
   for _ in 0..40 { _ = desk.press(any_keys[rng.below(any_keys.size)]) }
   expect desk.editor.answer?.outcome == plan.make(desk.editor.card)
@@ -720,10 +715,6 @@ fn idle_keys(page: Page) -> List<Text> {
 fn draw_key(edit rng: random.Rng) -> Text {
   if rng.below(2) == 0 { return any_keys[rng.below(any_keys.size)] }
   ["1", "3", ".", "+", "-"][rng.below(5)]
-}
-
-fn small_card() -> Design {
-  Design { ..two_letters("no on"), shape: shape.Shape { outline: :oval, width: 30, height: 15 } }
 }
 
 test "a key with no job on its page changes nothing, wherever it's pressed" (seed: u64) {
