@@ -1,0 +1,54 @@
+// The Wording page.
+import ./desk { Desk }
+import ./keyboard { enter, left, paste, shift_tab, tab }
+import ./samples { two_letters }
+import ./wording
+
+test "the words are laid out as they're typed" {
+  var desk = Desk(two_letters(""))
+  expect desk.press("").contains("There's no wording yet.")
+  expect desk.press("no~on{enter}noon").contains("Your largest nib that works is 2 mm.")
+  expect desk.editor.card.wording == "no~on\nnoon"
+  expect desk.press("").contains("no on")
+  expect desk.press(" at").contains("These letters need a width: a t")
+}
+
+test "the Wording page explains the mark, and a paragraph is large as soon as it's typed" {
+  var desk = Desk(two_letters("no"))
+  expect desk.press("").contains("^Ann starts a large paragraph")
+  expect desk.press("{enter}^").contains("These letters need a width: ^")
+  expect desk.press("on").contains("Your largest nib that works is 1 mm.")
+}
+
+test "showing a wording doesn't change it" (text: Text) {
+  var desk = Desk(two_letters(text))
+  _ = desk.press("{left}{tab}{shift_tab}")
+  expect desk.editor.card.wording == text
+}
+
+test "pasted wording keeps its words, its ties and its new lines" {
+  mark = each(
+    " ",
+    "\t",
+    "\n",
+    "\r",
+    "\r\n",
+    "\x0b",
+    "\x0c",
+    "\u{85}",
+    "\u{2028}",
+    "\u{2029}",
+    "\u{2009}",
+    "~",
+    "\u{a0}",
+    "\u{2007}",
+    "\u{202f}",
+    "\u{ad}",
+    "\u{200b}",
+    "\u{200d}",
+  )
+  pasted = "no{mark}on"
+  var desk = Desk(two_letters(""))
+  _ = desk.press(paste(pasted))
+  expect wording.split(desk.editor.card.wording) == wording.split(pasted)
+}
