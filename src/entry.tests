@@ -124,3 +124,21 @@ test "a nudge is kept, and the next number has no sign, once another key has com
   _ = desk.press("n-" + each("o", right, enter) + "2{enter}")
   expect desk.editor.card.hand.widths == Map.of_pairs([("n", 2.9), ("o", 2)])
 }
+
+test "a character between a sign and a number parts them" {
+  var desk = Desk(invitation())
+  desk.go_to(:width)
+  expect not desk.press("-x5{enter}").contains("can't be")
+  expect desk.editor.card.shape.width == 5
+}
+
+test "a comma never marks thousands" {
+  var desk = Desk(invitation())
+  desk.go_to(:new_nib)
+  expect not desk.press("1,500{enter}").contains("can't be") and desk.editor.card == invitation()
+  expect desk.press("1,255{enter}").contains("A nib can't be 1.255.")
+  expect desk.editor.card == invitation()
+
+  _ = desk.press("1,250{enter}")
+  expect desk.editor.card.nibs == [0.5, 0.75, 1, 1.25, 1.5, 2, 2.5]
+}

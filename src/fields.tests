@@ -64,3 +64,23 @@ test "the share that hangs is a whole number from 0 to 100, and is nudged by 10"
   expect desk.press("{enter}0{enter}-").contains("can't be -10")
   expect desk.press("{enter}90{enter}+").contains("Hang punctuation, %        100")
 }
+
+test "a refusal gives the field's range, or else says that a sign isn't allowed" {
+  (field, typed, expected) = each(
+    (Field.width, "-5", "from 1 to 5000, to 1 decimal place."),
+    (Field.width, "+0", "from 1 to 5000, to 1 decimal place."),
+    (Field.ascender, "100.01", "from 0 to 100, to 2 decimal places."),
+    (Field.x_height, "0", "from 0.01 to 100, to 2 decimal places."),
+    (Field.new_nib, "-0.6", "from 0.01 to 100, to 2 decimal places."),
+    (Field.large_times, "10.01", "from 1 to 10, to 2 decimal places."),
+    (Field.hang_percent, "101", "from 0 to 100, with no decimal places."),
+    (Field.width, "+5", "with no sign."),
+    (Field.ascender, "-0", "with no sign."),
+    (Field.new_nib, "+0.6", "with no sign."),
+  )
+  var desk = Desk(invitation())
+  desk.go_to(field)
+  shown = messages(desk.press(typed + enter))
+  expect shown.contains("can't be {typed}. Use a number {expected}")
+  expect desk.editor.card == invitation()
+}

@@ -3,7 +3,7 @@ import system { FakeDisk }
 import tasks
 import server/scenarios { main_host, read_file, run_command, write_file }
 import ./keyboard { ctrl_g, ctrl_q, ctrl_t, tab }
-import ./machine { delete_file, open_editor, press, saved_wording, write_design }
+import ./machine { delete_file, open_editor, press, saved_wording, screen, write_design }
 import ./main { run_program, saves_guide }
 import ./samples { invitation, two_letters }
 
@@ -147,4 +147,18 @@ test "no guide is written at the design's path, by any name and whatever is ther
   expect not saves_guide(design_path, name_of_design())
   expect Fs.files.get("a.json")?.utf8() == contents
   expect saves_guide(design_path, "a.json.txt") and saves_guide(design_path, "sub/a.json")
+}
+
+test "Ctrl-G leaves a folder alone, and doesn't hold up leaving" with scenarios {
+  run_program(() => {
+    write_design(invitation())
+    write_file("ruling-guide.txt/note.txt", "shopping list")
+    editor = open_editor("a.json")
+    press(editor, ctrl_g, "The guide wasn't saved")
+    expect screen(editor).contains("a folder")
+
+    editor.type_text(ctrl_q)
+    expect editor.wait_for_exit(100ms) == 0
+    expect read_file("ruling-guide.txt/note.txt") == "shopping list"
+  })
 }

@@ -21,6 +21,7 @@ pub const f12 = "\x1b[24~"
 pub const shift_down = "\x1b[1;2B"
 pub const ctrl_up = "\x1b[1;5A"
 pub const ctrl_right = "\x1b[1;5C"
+pub const ctrl_left = "\x1b[1;5D"
 pub const ctrl_delete = "\x1b[3;5~"
 
 pub const ctrl_c = ctrl('c')

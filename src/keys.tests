@@ -1,12 +1,16 @@
 // Which keys have a job, and how they treat a number that's half typed.
 import random
+import server/scenarios { read_file }
 import ./app { Page }
 import ./design { Design }
 import ./desk { Desk, draw_key }
 import ./keyboard {
-  alt, backspace, ctrl, ctrl_delete, ctrl_right, ctrl_up, delete, down, enter, f1, f12, insert,
-  left, page_down, page_up, right, shift_down, shift_tab, spellings, tab,
+  alt, backspace, ctrl, ctrl_c, ctrl_delete, ctrl_g, ctrl_q, ctrl_right, ctrl_t, ctrl_up, delete,
+  down, end, enter, f1, f12, home, insert, left, page_down, page_up, right, shift_down, shift_tab,
+  spellings, tab,
 }
+import ./machine { open_editor, press, read_design, screen, write_design }
+import ./main { run_program }
 import ./samples { invitation, small_card }
 
 test "Tab and Shift-Tab go around the pages, and keep the wording" {
@@ -131,4 +135,29 @@ test "a key does the same on every page, however the terminal sends it" (seed: u
     expect desk.press(ways[rng.between(1, ways.size - 1)]) == usual.press(ways[0])
     expect desk.editor.card == usual.editor.card
   }
+}
+
+test "a key does nothing more if the number that it stores is refused" with scenarios {
+  keys: List<Text> = [tab, "d", ctrl_t, ctrl_g, ctrl_q, ctrl_c]
+  run_program(() => {
+    write_design(invitation())
+    original = read_design()
+    editor = open_editor("a.json")
+    press(editor, "{tab}0{each(keys)}", "Width can't be 0.")
+    expect editor.wait_for_exit(1s) is none and screen(editor).contains("In millimeters")
+    expect read_design() == original and read_file("ruling-guide.txt") is none
+  })
+}
+
+test "Ctrl-T stores the number before it, and does its job" {
+  var desk = Desk(invitation())
+  desk.go_to(:width)
+  _ = desk.press("120{ctrl_t}")
+  expect desk.editor.card.shape.width == 120 and not desk.editor.card.hand.borrows_sample
+}
+
+test "Home and End store the number before them" {
+  var desk = Desk(invitation())
+  _ = desk.turn_to(:shape)
+  expect desk.press("120{end}90{home}+").contains("121 × 90 mm")
 }

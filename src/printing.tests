@@ -5,7 +5,8 @@ import ./jobs { Job }
 import ./keyboard { ctrl_g }
 import ./machine { open_editor, press, write_design }
 import ./main { run_program }
-import ./samples { large_names, tight_diamond, two_letters }
+import ./samples { guide_for, invitation, large_names, tight_diamond, two_letters }
+import ./shape { Shape }
 
 test "--print isn't a success unless every word has its place" with scenarios {
   run_program(() => {
@@ -80,5 +81,47 @@ test "the printed guide is right for the wording and widths in a file" (seed: u6
     write_file("a.json", job.json())
     printed = run_command("a.json --print")
     expect printed.exit_code == if job.check_guide(printed.stdout) { 0 } else { 3 }
+  })
+}
+
+test "with no file named, --print prints the guide for card.json" with scenarios {
+  run_program(() => {
+    write_design(invitation(), "card.json")
+    expect run_command("--print") == CommandResult { exit_code: 0, stdout: guide_for(invitation()) }
+  })
+}
+
+test "--print fails if there are no words or no nibs" with scenarios {
+  (card, message) = each(
+    (Design { ..invitation(), wording: "" }, "There's no wording yet."),
+    (Design { ..invitation(), wording: " ~ " }, "There's no wording yet."),
+    (Design { ..invitation(), nibs: [] }, "There are no nibs to try."),
+  )
+  run_program(() => {
+    write_design(card, "card.json")
+    expect run_command("--print")
+      == CommandResult { exit_code: 1, stderr: "wordshape: {message}\n" }
+  })
+}
+
+test "an arch has large lines and hanging punctuation together" with scenarios {
+  var card = invitation()
+  card.wording = "Please join us for dinner,\n^Ann~Lee,\nat seven in the evening."
+  card.shape = Shape { outline: :arch, width: 100, height: 120 }
+  card.hand.hang_percent = 100
+  run_program(() => {
+    write_design(card, "card.json")
+    printed = run_command("--print")
+    expect printed.exit_code == 0
+    expect printed.stdout.contains("Your largest nib that works is 1.5 mm.")
+    expect printed.stdout.ends_with("""
+      Line  Nib   Top  Waist   Base  Bottom  Start  Length  Words
+         1  1.5   9.2   13.7   21.2    25.7   26.0    48.0  Please join
+         2  1.5  27.2   31.7   39.2    43.7   20.7    60.8  us for dinner,
+         3  2.5  46.2   53.7   66.2    73.7   18.6    66.3  Ann Lee,
+         4  1.5  76.2   80.7   88.2    92.7   25.6    48.8  at seven in
+         5  1.5  94.2   98.7  106.2   110.7   24.8    52.5  the evening.
+
+      """)
   })
 }

@@ -1,7 +1,7 @@
 // The Wording page.
 import ./desk { Desk }
-import ./keyboard { enter, left, paste, shift_tab, tab }
-import ./samples { two_letters }
+import ./keyboard { alt, ctrl, ctrl_left, delete, enter, home, left, paste, shift_tab, tab }
+import ./samples { invitation, two_letters }
 import ./wording
 
 test "the words are laid out as they're typed" {
@@ -51,4 +51,30 @@ test "pasted wording keeps its words, its ties and its new lines" {
   var desk = Desk(two_letters(""))
   _ = desk.press(paste(pasted))
   expect wording.split(desk.editor.card.wording) == wording.split(pasted)
+}
+
+test "the wording is edited with the usual keys, starting from its end" {
+  var desk = Desk(invitation())
+  middle = "with their families Ann~Lee and Tom~Okafor invite you to their"
+  _ = desk.press("{ctrl('a')}Dear {ctrl('e')}{ctrl('w')}party")
+  expect desk.editor.card.wording == "Dear Together {middle} party"
+
+  _ = desk.press("{alt("b")}{ctrl('k')}feast")
+  expect desk.editor.card.wording == "Dear Together {middle} feast"
+
+  _ = desk.press("{ctrl_left}{alt("d")}ball")
+  expect desk.editor.card.wording == "Dear Together {middle} ball"
+}
+
+test "Home and Delete correct the first letter" {
+  var desk = Desk(invitation())
+  _ = desk.press("{home}{delete}t")
+  expect desk.editor.card.wording == invitation().wording.replace("Together", "together")
+}
+
+test "Ctrl-_ brings back the line that Ctrl-U erased" {
+  var desk = Desk(invitation())
+  expect desk.press(ctrl('u')).contains("There's no wording yet.")
+  _ = desk.press(ctrl('_'))
+  expect desk.editor.card == invitation()
 }
