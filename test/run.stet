@@ -7,6 +7,9 @@ import settings
 import tasks
 import extra/tui
 
+const tab = "\t"
+const ctrl_q = "\x11"
+
 // Plays the program's output on `screen`, which is a terminal emulator, until that shows `text`.
 fn wait_for(terminal: net.Conn, edit screen: tui.Pane, text: Str) {
   while not screen.frame(0).text().contains(text) {
@@ -30,9 +33,9 @@ fn main() {
   terminal = Exec.stream(child, :input) else panic("it has no terminal")
   var screen = tui.Pane.new(80, 24, 0)
   wait_for(terminal, edit screen, "mm oval")
-  terminal.add("\td".bytes)
+  terminal.add("{tab}d".bytes)
   wait_for(terminal, edit screen, "mm diamond")
-  terminal.add("\x11".bytes)
+  terminal.add(ctrl_q.bytes)
 
   // Read to the end, since it can't end while the terminal's buffer is full.
   while tasks.limit_waits(10s, () => terminal.next()) is not none {}

@@ -3,6 +3,7 @@
 # checks that the guide has every word. Each should take under a second for 100 words, and a few
 # seconds for 10,000. The limits allow for a busy machine and the build that `stet test` makes.
 set -e
+. "$(dirname "$0")/cards.sh"
 
 # Takes the number of words, how many are in a paragraph, the last word, the width and the seconds.
 check() {
@@ -11,16 +12,9 @@ check() {
     printf "%s%s%s", (NR - 1) % (2 * n) == n ? "^" : "", $1, NR % n ? " " : "\\n"
   }')
   for outline in oval arch diamond; do
-    cat > card.json <<JSON
-{
-  "wording": "$wording",
-  "shape": {"outline": "$outline", "width": $4, "height": 5000},
-  "hand": {"borrows_sample": true}
-}
-JSON
+    write_tall_card "$wording" $outline $4
     timeout $5 "$PROGRAM" card.json --print > guide.txt
-    ruled=$(awk 'is_table { for (i = 9; i <= NF; i++) printf "%s ", $i } /^Line  / { is_table = 1 }' guide.txt)
-    [ "$ruled" = "$(printf '%s ' $words)" ]
+    check_ruled "$words"
   done
 }
 

@@ -6,6 +6,8 @@ import net
 import tasks
 import extra/tui
 
+const ctrl_g = "\x07"
+const ctrl_q = "\x11"
 const sentence = " Zachary and family send their love and best wishes to you both"
 
 type Editor { child: exec.Child, screen: tui.Pane }
@@ -87,13 +89,13 @@ fn saves_as_she_types() {
 
 fn quits_without_the_layout() {
   var editor = Editor()
-  editor.press("{sentence}\x11", per_second: 30)
+  editor.press("{sentence}{ctrl_q}", per_second: 30)
   editor.check_ending(3s, :exited(0))
 }
 
 fn quits_with_the_guide() {
   var editor = Editor()
-  editor.press("{sentence}\x07\x11", per_second: 30)
+  editor.press("{sentence}{ctrl_g}{ctrl_q}", per_second: 30)
   editor.check_ending(60s, :exited(0))
   if io.read_text("ruling-guide.txt") != exec.output("{program()} --print") {
     panic("the guide isn't for all that she typed")

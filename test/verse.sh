@@ -2,12 +2,8 @@
 # Lays out 700 forced lines of 14 words in the largest oval, within a minute. That takes about
 # 9 seconds in the build that `stet test` makes.
 set -e
-wording=$(seq 9800 | awk '{ printf "%s%s", $1, NR % 14 ? " " : "\\n" }')
-cat > verse.json <<JSON
-{
-  "wording": "$wording",
-  "shape": {"outline": "oval", "width": 5000, "height": 5000},
-  "hand": {"borrows_sample": true}
-}
-JSON
-timeout 60 "$PROGRAM" verse.json --print > guide.txt
+. "$(dirname "$0")/cards.sh"
+
+write_tall_card "$(numbers_in_paragraphs 9800 14)" oval 5000
+timeout 60 "$PROGRAM" card.json --print > guide.txt
+check_ruled "$(seq 9800)"
