@@ -1,11 +1,12 @@
 // The editor keeps up with her keys while the words are laid out.
 import random
 import server/scenarios { read_file }
+import ./desk { Desk, any_keys }
 import ./guide
-import ./keyboard { backspace, ctrl_g, ctrl_q, shift_tab }
-import ./machine { Exit, leave, press, saved_wording, screen }
-import ./main { open_slow_editor, run_with_slow_layout, slow_layout }
-import ./samples { two_letters }
+import ./keyboard { backspace, ctrl_g, ctrl_q, escape, shift_tab }
+import ./machine { Exit, leave, open_editor, press, saved_wording, screen, write_design }
+import ./main { open_slow_editor, run_program, run_with_slow_layout, slow_layout }
+import ./samples { small_card, two_letters }
 
 test "no way of leaving waits for a layout" with scenarios {
   run_with_slow_layout(() => {
@@ -57,5 +58,27 @@ test "however slow the layout, each key is saved in a second, and the guide is o
     editor.type_text(ctrl_q)
     expect editor.wait_for_exit(slow_layout * 10) == 0
     expect saved_wording("a.json") == wording and read_file("guide.txt") == expected
+  })
+}
+
+test "whatever is pressed, the planner brings the screen up to date" (seed: u64) with scenarios {
+  set_time_limit(120s)
+
+  card = small_card(each("no on", "no\n^on"))
+  run_program(() => {
+    write_design(card)
+    var rng = random.new(seed), prompt = Desk(card)
+    editor = open_editor("a.json")
+    for _ in 0..40 {
+      key = any_keys[rng.below(any_keys.size)]
+      editor.type_text(key)
+      _ = prompt.press(key)
+
+      // Without a pause, Escape and the next key would be read as Alt with that key.
+      if key == escape { _ = tasks.sleep(1s) }
+    }
+
+    _ = tasks.sleep(1s)
+    expect screen(editor) == prompt.press("")
   })
 }

@@ -31,12 +31,14 @@ test "Ctrl-T borrows sample widths, says so, and doesn't keep them as hers" {
   expect desk.editor.card == two_letters("not")
 }
 
-test "whatever is pressed, the screen is drawn and its plan is up to date" (seed: u64) {
+test "whatever is pressed, the screen is drawn at any size" (seed: u64) {
   var rng = random.new(seed)
   card = small_card(each("no on", "no\n^on"))
-  var desk = Desk(card, (rng.below(100), rng.below(30)))
-  for _ in 0..40 { _ = desk.press(any_keys[rng.below(any_keys.size)]) }
-  expect desk.editor.answer?.outcome == plan.make(desk.editor.card)
+  (columns, rows) = (rng.below(100), rng.below(30))
+  var desk = Desk(card, (columns, rows))
+  for _ in 0..40 {
+    expect desk.press(any_keys[rng.below(any_keys.size)]).lines().size <= rows
+  }
 }
 
 test "however late the plans come, the screen is up to date or says that it's working" (seed: u64) {
