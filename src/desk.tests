@@ -7,6 +7,7 @@ import ./fields { Field }
 import ./keyboard {
   backspace, ctrl_t, delete, down, end, enter, escape, home, paste, right, shift_tab, tab, up,
 }
+import ./keys
 import ./planner { Answer }
 import ./view
 
@@ -20,8 +21,8 @@ pub fn Desk.new(card: Design, size: (Int, Int) = (80, 24)) -> Desk {
 }
 
 // Returns the text on the screen after these keys.
-pub fn Desk.press(edit self, keys: Str) -> Text {
-  @session.send_keys(keys)
+pub fn Desk.press(edit self, typed: Str) -> Text {
+  @session.send_keys(typed)
   screen = @render()
   if @is_stalled or @editor.is_up_to_date() { return screen }
   @editor.answer = Frozen.of(Answer(@editor.next_to_plan()))
@@ -30,7 +31,12 @@ pub fn Desk.press(edit self, keys: Str) -> Text {
 
 fn Desk.render(edit self) -> Text {
   edit editor = @editor
-  @session.render((edit provider) => with ui.View = edit provider { view.show(edit editor) }).text()
+  @session
+    .render((edit provider) => with ui.View = edit provider {
+      _ = keys.listen(edit editor)
+      view.show(edit editor)
+    })
+    .text()
 }
 
 pub fn Desk.turn_to(edit self, page: Page) -> Text {

@@ -14,6 +14,7 @@ import ./design { Design }
 import ./design_file { DesignFile }
 import ./guide
 import ./guide_file
+import ./keys
 import ./plan
 import ./planner { Answer, Board, Planner }
 import ./view
@@ -54,12 +55,20 @@ fn autosave(path: Path, edit state: State) {
   if state.file.needs_saving(state.editor.card) and ui.every("save", save_interval) {
     save_changes(path, edit state)
   }
+}
 
-  // No timer runs while the editor is suspended. The key is passed on, for `ui.run` to do that.
-  ui.intercept_keys(event => {
-    if event is :key(:char('z'), :ctrl) { save_changes(path, edit state) }
-    false
-  })
+// Does the part of a key's job that reaches beyond the editor.
+fn follow_up(path: Path, edit state: State, wanted: keys.FollowUp) {
+  match wanted {
+    :save_guide => {
+      // A new design needs its file first, or the guide couldn't tell that it has the same path.
+      save_changes(path, edit state)
+      state.editor.ask_for_guide()
+    }
+    :suspend => save_changes(path, edit state)  // No timer runs while the editor is suspended.
+    :quit => ui.quit()
+    :nothing | :pass_on => {}
+  }
 }
 
 // Returns what to tell her.
@@ -114,13 +123,9 @@ fn run_on_screen(paths: Paths, edit state: State) -> ui.Ending {
     options = ui.Options { uses_mouse: false, redraw_on: planner.answered, frame_interval: 0ms }
     ui.run(edit state, options, (edit draft, edit provider) => with ui.View = edit provider {
       catch_up(paths, edit draft.editor)
+      wanted = keys.listen(edit draft.editor)
+      follow_up(paths.design, edit draft, wanted)
       view.show(edit draft.editor)
-      if ui.is_pressed(:char('g'), mods: :ctrl) {
-        // A new design needs its file first, or the guide couldn't tell that it has the same path.
-        save_changes(paths.design, edit draft)
-        draft.editor.ask_for_guide()
-      }
-
       autosave(paths.design, edit draft)
     })
   })

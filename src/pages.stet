@@ -1,4 +1,4 @@
-// The pages of the editor, each with its own keys.
+// The pages of the editor. Their widgets get the keys that keys.stet passes on.
 import extra/term_ui as ui
 import extra/tui { Style }
 import ./app { App }
@@ -30,9 +30,6 @@ pub fn wording(edit editor: App) {
 pub fn shape(edit editor: App) {
   field_list(edit editor, "In millimeters")
   hint("o oval   a arch   d diamond")
-  if ui.is_pressed(:char('o')) { editor.change((edit card) => card.shape.outline = :oval) }
-  if ui.is_pressed(:char('a')) { editor.change((edit card) => card.shape.outline = :arch) }
-  if ui.is_pressed(:char('d')) { editor.change((edit card) => card.shape.outline = :diamond) }
 }
 
 pub fn letters(edit editor: App) {
@@ -51,8 +48,6 @@ pub fn letters(edit editor: App) {
     ui.label("{letter}{if is_needed { "?" } else { " " }}{width}", style: style)
   })
 
-  if ui.is_pressed(:enter) { editor.next_field() }
-  if ui.is_pressed(:delete) { editor.forget_width() }
   hint("""
     ? marks what the wording needs
     Press a letter to go to it.
@@ -75,7 +70,6 @@ fn field_list(edit editor: App, unit: Str) {
     })
   })
 
-  if ui.is_pressed(:enter) { editor.next_field() }
   hint("↑↓ choose   +/- adjust\nType a number, then Enter.")
 }
 
@@ -93,8 +87,6 @@ pub fn nibs(edit editor: App) {
     ui.label("{mark}{guide.nib_name(nib).pad_start(8)}{pairing}  {trial_text(editor, nib)}")
   })
 
-  if ui.is_pressed(:char(' ')) { editor.choose_nib() }
-  if ui.is_pressed(:delete) { editor.remove_nib() }
   ui.label("Add a nib: {editor.entry}_ mm")
   hint("Type its width, then Enter.\nSpace choose (*) or let go\nDel remove")
 }
