@@ -30,7 +30,6 @@ pub fn verdict(outcome: Outcome) -> Text {
     :no_nibs => "There are no nibs to try."
     :no_partner(lack) =>
       "The {nib_name(lack.nib)} nib needs a partner of at least {nib_name(lack.needed)}."
-    :crashed => "The program failed to lay these words out."
     :planned(made) => nib_verdict(made)
   }
 }

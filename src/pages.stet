@@ -97,11 +97,11 @@ fn partner_text(card: Design, nib: Nib) -> Text {
 }
 
 fn trial_text(editor: App, nib: Nib) -> Text {
-  answer = editor.answer else return ""
-  match answer.outcome {
+  outcome = editor.answer?.outcome else return ""
+  match outcome {
     :planned(made) => how_it_fares(nib, made.trials, made.largest)
     :no_partner(lack) => how_it_fares(nib, lack.trials, lack.largest)
-    :no_words | :unmeasured(_) | :no_nibs | :crashed => ""
+    :no_words | :unmeasured(_) | :no_nibs => ""
   }
 }
 
@@ -117,7 +117,7 @@ pub fn ruling_guide(editor: App) {
   claim before guide.text(made) {
     editor.answer is some(answer)
       and answer.card == editor.card
-      and answer.outcome == :planned(made)
+      and answer.outcome == some(:planned(made))
   }
 
   if not editor.is_up_to_date() { return hint("Still working on the guide…") }

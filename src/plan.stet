@@ -30,7 +30,6 @@ pub type Outcome =
   | no_nibs
   | no_partner(NoPartner)
   | planned(Plan)
-  | crashed  // The editor has this if `make` didn't return.
 
 // Partners play no part unless some of the words are large.
 fn pens_for(card: Design, nib: Nib, has_large: Bool) -> Pens? {

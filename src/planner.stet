@@ -5,8 +5,12 @@ import ./design { Design }
 import ./plan { Outcome }
 
 // A plan arrives some time after it's asked for, so it comes with the design that it's for.
-pub type Answer { pub readonly card: Design, pub readonly outcome: Outcome }
-  claim @outcome is :crashed or @outcome == plan.make(@card)
+pub type Answer {
+  pub readonly card: Design,
+  // This is none if the layout crashed.
+  pub readonly outcome: Outcome?,
+}
+  claim @outcome is none or @outcome == plan.make(@card)
 
 pub fn Answer.new(card: Design) -> Answer {
   claim identical(result.card, card)
@@ -49,7 +53,7 @@ pub fn on_another_thread(card: Design) -> Frozen<Answer>? {
 // A layout that panics or runs out of memory mustn't end the editor, which may have keys to save.
 fn contained(card: Design, work_out: concurrent fn(Design) -> Frozen<Answer>?) -> Frozen<Answer>? {
   tasks.isolated(() => work_out(card)) catch tasks.StopReport(_) {
-    Frozen.of(Answer { card, outcome: :crashed })
+    Frozen.of(Answer { card, outcome: none })
   }
 }
 

@@ -30,10 +30,12 @@ pub fn show(edit editor: App) {
     :guide => ui.panel("", height: :fill, () => pages.ruling_guide(editor))
   }
 
-  if editor.answer is some(answer) {
-    status(answer.outcome)
+  if editor.answer?.outcome is some(outcome) {
+    status(outcome)
   } else {
-    ui.column(height: :fixed(status_rows), () => {})
+    ui.column(height: :fixed(status_rows), () => if editor.answer is not none {
+      ui.label("The program failed to lay these words out.", style: caution)
+    })
   }
 
   show_refusals(editor.refusals)
