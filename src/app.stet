@@ -1,6 +1,7 @@
 // The state of the editor, and what the user can do to it.
 import ./design { Design }
 import ./fields { Field }
+import ./guide_queue { GuideQueue }
 import ./hand
 import ./planner { Answer }
 import ./refusal { Refusal }
@@ -18,9 +19,6 @@ pub table Page | title: Str | has_nudges: Bool {
 // A + or - that may turn out to begin a number, and what to go back to if it does.
 type Sign { key: Char, card: Design, has_changed: Bool, refusals: List<Refusal> }
 
-// What became of the guide for this design.
-type GuideReport { card: Design, text: Text }
-
 pub type App {
   pub readonly card: Design,
   // Whether she has changed the design since opening it, even if she then changed it back.
@@ -28,12 +26,7 @@ pub type App {
   opened: ProofOnly<Design>,
   // The latest plan, which may be an earlier design's.
   pub answer: Frozen<Answer>? = none,
-  // The design at each Ctrl-G that's still waiting for its plan. The earliest is first.
-  pub readonly guides_owed: List<Design> = [],
-  // Whether she has pressed a key since her last Ctrl-G.
-  has_moved_on: Bool = false,
-  // If so, her next key might clear a notice before she saw it, so this stays until it's dismissed.
-  late_report: GuideReport? = none,
+  pub guides: GuideQueue = GuideQueue(),
   pub readonly page: Page = :wording,
   // The rows of the Letters page. None is removed or moved while that's open, so that `selected`
   // stays on its letter.
@@ -59,37 +52,9 @@ pub fn App.new(card: Design) -> App { App { card, opened: proof_only(card) } }
 
 pub fn App.is_up_to_date(self) -> Bool { @answer?.card == @card }
 
-// A guide that she has asked for comes before the screen.
-pub fn App.next_to_plan(self) -> read Design { @guides_owed.first() else @card }
-
-pub fn App.ask_for_guide(edit self) {
-  claim @guides_owed == old @guides_owed + [@card]
-
-  @guides_owed.push(@card)
-  (@has_moved_on, @late_report) = (false, none)
-}
-
-// Whether the plan has come for the first guide that's owed.
-pub fn App.is_guide_due(self) -> Bool {
-  @guides_owed.first() is some(owed) and @answer?.card == owed
-}
-
-// The first guide that's owed has been dealt with. She's only told about her last Ctrl-G.
-pub fn App.report_guide(edit self, take text: Text) {
-  card = @guides_owed.remove(0)
-  if not @guides_owed.is_empty() { return }
-  if @has_moved_on { @late_report = GuideReport { card, text } } else { @notice = text }
-}
-
-pub fn App.late_notice(self) -> Text? {
-  report = try @late_report
-  if report.card == @card { return report.text }
-  "{report.text}\nYou've changed the design since that Ctrl-G."
-}
-
 pub fn App.begin_key(edit self) {
   @notice.clear()
-  @has_moved_on = true
+  @guides.note_key()
 }
 
 pub fn App.change(edit self, apply: fn(edit Design)) {
@@ -147,7 +112,11 @@ pub fn App.type_char(edit self, char: Char) {
 
 pub fn App.delete_char(edit self) { _ = @entry.pop() }
 pub fn App.cancel_entry(edit self) { @entry.clear() }
-pub fn App.dismiss_messages(edit self) { (@refusals, @late_report) = ([], none) }
+
+pub fn App.dismiss_messages(edit self) {
+  @refusals = []
+  @guides.dismiss_report()
+}
 
 // Stores the number that's being typed, if there is one. Returns false if it's refused.
 pub fn App.finish_entry(edit self) -> Bool {

@@ -25,7 +25,7 @@ pub fn Desk.press(edit self, typed: Str) -> Text {
   @session.send_keys(typed)
   screen = @render()
   if @is_stalled or @editor.is_up_to_date() { return screen }
-  @editor.answer = Frozen.of(Answer(@editor.next_to_plan()))
+  @editor.answer = Frozen.of(Answer(@editor.card))
   @render()
 }
 

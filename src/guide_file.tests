@@ -2,9 +2,11 @@
 import system { FakeDisk }
 import tasks
 import server/scenarios { main_host, read_file, run_command, write_file }
+import ./guide_queue { GuideQueue, Paths }
 import ./keyboard { ctrl_g, ctrl_q, ctrl_t, tab }
 import ./machine { delete_file, open_editor, press, saved_wording, screen, write_design }
-import ./main { run_program, saves_guide }
+import ./main { run_program }
+import ./planner { Answer }
 import ./samples { invitation, two_letters }
 
 test "Ctrl-G saves the guide that --print prints" with scenarios {
@@ -108,6 +110,16 @@ test "one editor's guide and another's new design don't destroy each other" with
       expect writer.exit_code() == 1 and writer.terminal_output().contains(`"wording": "x"`)
     }
   })
+}
+
+// Saves a guide as Ctrl-G does. Returns whether she's told that it was saved.
+fn saves_guide(design_path: Path, guide_path: Path) -> Bool {
+  var guides = GuideQueue(), card = two_letters("no")
+  guides.ask(card)
+  guides.save_due(Paths { design: design_path, guide: guide_path }, Answer(card))
+  told = guides.report?.message(card) else panic("she wasn't told anything")
+  expect told.starts_with("Saved the ruling guide") or told.starts_with("The guide wasn't saved")
+  told.starts_with("Saved")
 }
 
 test "a guide replaces a file just if that's empty or begins as a guide does" (rest: List<u8>)

@@ -13,7 +13,7 @@ import ./app { App }
 import ./design { Design }
 import ./design_file { DesignFile }
 import ./guide
-import ./guide_file
+import ./guide_queue { GuideQueue, Paths }
 import ./keys
 import ./plan
 import ./planner { Answer, Board, Planner }
@@ -31,9 +31,9 @@ data Options {
 Options is cli.Cli { file as "FILE", guide as "--guide FILE" }
 
 // No file is written but the design and the guide, and neither unless the design could be read.
-claim never uses files except [files.read, DesignFile.save, save_guide]
+claim never uses files except [files.read, DesignFile.save, GuideQueue.save_first]
 claim before DesignFile.save(_, _, _) { design_file.load returned _ }
-claim before save_guide(_, _) { design_file.load returned _ }
+claim before GuideQueue.save_first(_, _, _) { design_file.load returned _ }
 
 // How long the program has to finish after a signal such as SIGTERM. It may still owe her a guide,
 // whose layout has no limit.
@@ -41,7 +41,6 @@ const time_to_stop = forever
 const save_interval = 500ms
 
 type Failure { message: LogLine }
-type Paths { design: Path, guide: Path }
 type State { editor: App, file: DesignFile }
 
 // She can go on working after a failure, and the save is tried again.
@@ -59,11 +58,17 @@ fn autosave(path: Path, edit state: State) {
 
 // Does the part of a key's job that reaches beyond the editor.
 fn follow_up(path: Path, edit state: State, wanted: keys.FollowUp) {
+  // Ctrl-G notes the design as it is at that key.
+  spec editor = old state.editor
+  claim if wanted is :save_guide {
+    state.editor.guides.owed == editor.guides.owed + [editor.card]
+  }
+
   match wanted {
     :save_guide => {
       // A new design needs its file first, or the guide couldn't tell that it has the same path.
       save_changes(path, edit state)
-      state.editor.ask_for_guide()
+      state.editor.guides.ask(state.editor.card)
     }
     :suspend => save_changes(path, edit state)  // No timer runs while the editor is suspended.
     :quit => ui.quit()
@@ -71,49 +76,12 @@ fn follow_up(path: Path, edit state: State, wanted: keys.FollowUp) {
   }
 }
 
-// Returns what to tell her.
-fn save_guide(paths: Paths, editor: App) -> Text {
-  proved require editor.is_guide_due()
-  claim never uses files except [files.read, guide_file.save]
-
-  // It's the guide for the design as it was at her Ctrl-G.
-  claim before guide_file.save(path, text) {
-    path == paths.guide
-      and editor.answer is some(answer)
-      and editor.guides_owed.first() == answer.card
-      and plan.make(answer.card) is :planned(made)
-      and text == guide.text(made)
-  }
-
-  claim before guide_file.save(path, _) {
-    last guide_file.is_same_place(path, other) returned false and other == paths.design
-  }
-
-  some(:planned(made)) =
-    editor.answer?.outcome else return "There's nothing to rule yet, so no guide was saved."
-  {
-    if guide_file.is_same_place(paths.guide, paths.design) {
-      return "The guide wasn't saved, since it would replace the design."
-    }
-
-    guide_file.save(paths.guide, guide.text(made))
-  } catch e {
-    return "The guide wasn't saved: {e}"
-  }
-
-  "Saved the ruling guide in {paths.guide.display()}"
-}
-
 // Takes the planner's latest answer, saves any guide that was waiting for it, and asks for the
-// next.
+// next. A guide that she has asked for comes before the screen.
 fn catch_up(paths: Paths, edit editor: App) {
   editor.answer = Planner.latest()
-  while editor.is_guide_due() {
-    // A signal cancels the view, and would otherwise cancel this save with it.
-    editor.report_guide(as_cleanup(() => save_guide(paths, editor)))
-  }
-
-  Planner.ask(editor.next_to_plan())
+  if editor.answer is some(answer) { editor.guides.save_due(paths, answer) }
+  Planner.ask(editor.guides.owed.first() else editor.card)
 }
 
 // Takes over the terminal, runs the view until it ends, and then puts the terminal back.
@@ -157,32 +125,18 @@ fn save_on_exit(path: Path, edit state: State) {
   }
 }
 
-fn finish_guides(paths: Paths, edit editor: App) {
-  claim editor.guides_owed.is_empty()
-
-  if editor.guides_owed.is_empty() { return }
-  io.print_error("Still working on the guide…")
-  catch_up(paths, edit editor)
-  while not editor.guides_owed.is_empty() {
-    planner.wait_for_answer()
-    catch_up(paths, edit editor)
-  }
-
-  io.print_error(editor.late_notice() else editor.notice)
-}
-
 // The design comes first, since it needn't wait. A signal can't cut this short.
 fn close_editor(paths: Paths, edit state: State) {
-  claim save_on_exit called and finish_guides called
-  claim before finish_guides { save_on_exit called }
+  claim save_on_exit called and GuideQueue.finish called
+  claim before GuideQueue.finish { save_on_exit called }
 
   sockets.ignore_signals([:term, :int, :hup], () => {
     save_on_exit(paths.design, edit state) catch e {
-      finish_guides(paths, edit state.editor)
+      state.editor.guides.finish(paths, state.editor.card)
       fail e
     }
 
-    finish_guides(paths, edit state.editor)
+    state.editor.guides.finish(paths, state.editor.card)
   })
 }
 
@@ -191,8 +145,8 @@ fn load(path: Path) -> DesignFile? {
 }
 
 fn edit_design(paths: Paths) -> u8 {
-  claim after run_on_screen returned _ { save_on_exit called and finish_guides called }
-  claim after run_on_screen failed _ { save_on_exit called and finish_guides called }
+  claim after run_on_screen returned _ { save_on_exit called and GuideQueue.finish called }
+  claim after run_on_screen failed _ { save_on_exit called and GuideQueue.finish called }
 
   // A layout can take minutes, so the task that reads her keys and saves them never makes one.
   claim plan.make never called

@@ -27,16 +27,6 @@ pub fn open_slow_editor() -> HostProcess {
   open_editor("")
 }
 
-// Saves a guide as Ctrl-G does. Returns whether she's told that it was saved.
-pub fn saves_guide(design_path: Path, guide_path: Path) -> Bool {
-  var editor = App(two_letters("no"))
-  editor.answer = Frozen.of(Answer(editor.card))
-  editor.ask_for_guide()
-  told = save_guide(Paths { design: design_path, guide: guide_path }, editor)
-  expect told.starts_with("Saved the ruling guide") or told.starts_with("The guide wasn't saved")
-  told.starts_with("Saved")
-}
-
 fn fragile_main() -> u8 {
   edit_beside_planner(Paths { design: "a.json", guide: "guide.txt" }, card => {
     if card.wording == "noo" { panic("a bug in the layout") }

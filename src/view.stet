@@ -114,17 +114,22 @@ fn show_refusals(refusals: [Refusal]) {
 
 fn footer(editor: App) {
   if not editor.save_problem.is_empty() { ui.label(editor.save_problem, style: bad) }
-  if not editor.guides_owed.is_empty() {
+  if not editor.guides.owed.is_empty() {
     ui.label("The guide isn't saved yet. It's waiting for its layout.", style: caution)
   }
 
-  if editor.late_notice() is some(notice) { ui.text(notice, style: caution) }
-  if editor.notice.is_empty() {
+  var notice = editor.notice
+  if editor.guides.report is some(report) {
+    message = report.message(editor.card)
+    if report.is_late { ui.text(message, style: caution) } else { notice = message }
+  }
+
+  if notice.is_empty() {
     ui.label(
       "Tab next page   Ctrl-G save guide   Ctrl-T sample widths   Ctrl-Q quit",
       style: ui.theme().muted,
     )
   } else {
-    ui.text(editor.notice, style: Style { bold: true })
+    ui.text(notice, style: Style { bold: true })
   }
 }
