@@ -1,10 +1,12 @@
 // The state of the editor, and what the user can do to it.
 import ./design { Design }
+import ./draft { Draft }
+import ./entry { Entry, can_go_back }
 import ./fields { Field }
 import ./guide_queue { GuideQueue }
 import ./hand
+import ./pen { Nib }
 import ./planner { Answer }
-import ./refusal { Refusal }
 import ./wording
 
 pub table Page | title: Str | has_nudges: Bool {
@@ -16,41 +18,33 @@ pub table Page | title: Str | has_nudges: Bool {
   guide        | "Guide"    | false
 }
 
-// A + or - that may turn out to begin a number, and what to go back to if it does.
-type Sign { key: Char, card: Design, has_changed: Bool, refusals: List<Refusal> }
-
 pub type App {
-  pub readonly card: Design,
-  // Whether she has changed the design since opening it, even if she then changed it back.
-  pub readonly has_changed: Bool = false,
+  pub readonly draft: Draft,
   opened: ProofOnly<Design>,
+  pub readonly entry: Entry = Entry(),
+  pub guides: GuideQueue = GuideQueue(),
   // The latest plan, which may be an earlier design's.
   pub answer: Frozen<Answer>? = none,
-  pub guides: GuideQueue = GuideQueue(),
   pub readonly page: Page = :wording,
   // The rows of the Letters page. None is removed or moved while that's open, so that `selected`
   // stays on its letter.
   pub readonly letters: List<Text> = [],
   // A row of the current page.
   pub selected: Size = 0,
-  // A number that's being typed into the selected field.
-  pub readonly entry: Text = "",
-  // The last key, if that was a + or -.
-  sign: Sign? = none,
-  // Each field's refusal, until it takes a number or she dismisses them. The latest is last.
-  pub readonly refusals: List<Refusal> = [],
   // A message that lasts until the next key.
-  pub notice: Text = "",
+  pub readonly notice: Text = "",
   // Why the design isn't saved, for as long as that lasts.
   pub save_problem: Text = "",
 }
   // No change goes uncounted.
-  claim @has_changed or @card == @opened
-  claim if @sign is some(sign) { sign.has_changed or sign.card == @opened }
+  claim @draft.has_changed or @draft.card == @opened
+  claim can_go_back(@entry, @opened)
 
-pub fn App.new(card: Design) -> App { App { card, opened: proof_only(card) } }
+pub fn App.new(card: Design) -> App { App { draft: Draft(card), opened: proof_only(card) } }
 
-pub fn App.is_up_to_date(self) -> Bool { @answer?.card == @card }
+pub fn App.card(self) -> read Design { @draft.card }
+
+pub fn App.is_up_to_date(self) -> Bool { @answer?.card == @card() }
 
 pub fn App.begin_key(edit self) {
   @notice.clear()
@@ -58,20 +52,14 @@ pub fn App.begin_key(edit self) {
 }
 
 pub fn App.change(edit self, apply: fn(edit Design)) {
-  var changed = copy @card
+  var changed = copy @draft.card
   apply(edit changed)
-  @set_card(changed)
-}
-
-fn App.set_card(edit self, take card: Design) {
-  if card == @card { return }
-  @card = card
-  @has_changed = true
+  @draft.set_card(changed)
 }
 
 pub fn App.turn_page(edit self, step: Int) {
   @page = Page.all[(Int(@page) + step).floor_mod(Page.all.size)]
-  if @page is :letters { @letters = @card.alphabet() }
+  if @page is :letters { @letters = @card().alphabet() }
   @selected = @next_unmeasured(0) else 0
 }
 
@@ -98,30 +86,31 @@ pub fn App.field(self) -> Field? {
   if @page is :nibs { :new_nib } else { @page_fields().get(@selected) }
 }
 
-pub fn App.type_char(edit self, char: Char) {
-  // A + or - just before a number is its sign, so that nudge is taken back.
-  if @sign.take() is some(sign) {
-    @set_card(sign.card)
-    @has_changed = sign.has_changed
-    @refusals = sign.refusals
-    @entry.push_char(sign.key)
-  }
+fn App.typing_field(self) -> Field { @field() else panic("numbers are only typed into a field") }
 
-  @entry.push_char(if char == ',' { '.' } else { char })
-}
-
-pub fn App.delete_char(edit self) { _ = @entry.pop() }
-pub fn App.cancel_entry(edit self) { @entry.clear() }
+pub fn App.type_char(edit self, char: Char) { @entry.type_char(edit @draft, char) }
+pub fn App.press_sign(edit self, key: Char) { @entry.press_sign(edit @draft, @typing_field(), key) }
+pub fn App.forget_sign(edit self) { @entry.forget_sign() }
+pub fn App.erase(edit self) { @entry.erase() }
+pub fn App.drop_number(edit self) { @entry.drop_number() }
 
 pub fn App.dismiss_messages(edit self) {
-  @refusals = []
+  @entry.dismiss_refusals()
   @guides.dismiss_report()
 }
 
 // Stores the number that's being typed, if there is one. Returns false if it's refused.
 pub fn App.finish_entry(edit self) -> Bool {
-  typed = replace(edit @entry, "")
-  typed.is_empty() or @set_field(typed.trim())
+  if not @entry.is_typing() { return true }
+  highlighted: Nib? = if @page is :nibs { @card().nibs.get(@selected) } else { none }
+  if not @entry.finish(edit @draft, @typing_field()) { return false }
+
+  // A new nib may move the highlighted one to another row.
+  if highlighted is some(nib) {
+    @selected = @card().nibs.find(nib) else panic("adding a nib removes none")
+  }
+
+  true
 }
 
 // The letters that the wording still needs come first, so that she can type one width after
@@ -132,10 +121,10 @@ pub fn App.next_field(edit self) {
 
 // Finds a letter of the wording that she hasn't measured, starting at `from` and going around.
 fn App.next_unmeasured(self, from: Size) -> Size? {
-  (listed, used) = (@page_fields(), Set.of(@card.used_letters()))
+  (listed, used) = (@page_fields(), Set.of(@card().used_letters()))
   for step in 0..listed.size {
     at = (from + step) % listed.size
-    if listed[at] is :letter(letter) and used.has(letter) and not @card.hand.widths.has(letter) {
+    if listed[at] is :letter(letter) and used.has(letter) and not @card().hand.widths.has(letter) {
       return at
     }
   }
@@ -156,72 +145,21 @@ pub fn App.forget_width(edit self) {
 }
 
 pub fn App.remove_nib(edit self) {
-  nib = @card.nibs.get(@selected) else return
+  nib = @card().nibs.get(@selected) else return
   @change((edit card) => card.remove_nib(nib))
 }
 
 // Choosing the same nib again goes back to the largest that works.
 pub fn App.choose_nib(edit self) {
-  nib = @card.nibs.get(@selected) else return
+  nib = @card().nibs.get(@selected) else return
   @change((edit card) => card.chosen_nib = if card.chosen_nib == nib { none } else { nib })
 }
 
 pub fn App.toggle_sample(edit self) {
   @change((edit card) => card.hand.borrows_sample = not card.hand.borrows_sample)
-  @notice = if @card.hand.borrows_sample {
+  @notice = if @card().hand.borrows_sample {
     "Letters that you haven't measured now borrow their widths from a sample italic."
   } else {
     "Only your own widths are used now."
   }
-}
-
-// Whether a + or - could be the sign of the next number. Nibs has nothing to nudge, so there it's
-// just part of any number that has begun.
-pub fn App.takes_sign(self) -> Bool { @page.has_nudges or (@page is :nibs and @entry.is_empty()) }
-
-// Stores the number that's being typed, and nudges the field unless that's refused.
-pub fn App.press_sign(edit self, key: Char) {
-  is_accepted = @finish_entry()
-  @sign = Sign { key, card: @card, has_changed: @has_changed, refusals: @refusals }
-  if is_accepted {
-    @nudge(if key == '+' { 1 } else { -1 })
-  }
-}
-
-pub fn App.forget_sign(edit self) { @sign = none }
-
-fn App.nudge(edit self, steps: Int) {
-  field = @field() else return
-  if fields.nudged(@card, field, steps) is some(number) { _ = @set_field(number) }
-}
-
-fn App.set_field(edit self, typed: Str) -> Bool {
-  // A number that's refused changes nothing, and becomes the latest refusal.
-  claim if not result {
-    identical(@card, old @card)
-      and @refusals.last() is some(latest)
-      and (old self).field() == latest.field
-      and latest.typed == typed
-  }
-
-  // No other field's refusal goes.
-  claim every earlier in old @refusals {
-    (old self).field() == earlier.field or @refusals.has(earlier)
-  }
-
-  field = @field() else panic("numbers are only typed into a field")
-  @refusals.retain(earlier => earlier.field != field)
-  var changed = @card
-  fields.set(edit changed, field, typed) catch refused {
-    @refusals.push(Refusal { field, typed, expected: refused.expected })
-    return false
-  }
-
-  // A new nib may move the highlighted one to another row.
-  if field is :new_nib and @card.nibs.get(@selected) is some(nib) {
-    @selected = changed.nibs.find(nib) else panic("adding a nib removes none")
-  }
-
-  @set_card(changed)
-  true
 }

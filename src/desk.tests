@@ -20,12 +20,14 @@ pub fn Desk.new(card: Design, size: (Int, Int) = (80, 24)) -> Desk {
   desk
 }
 
+pub fn Desk.card(self) -> read Design { @editor.card() }
+
 // Returns the text on the screen after these keys.
 pub fn Desk.press(edit self, typed: Str) -> Text {
   @session.send_keys(typed)
   screen = @render()
   if @is_stalled or @editor.is_up_to_date() { return screen }
-  @editor.answer = Frozen.of(Answer(@editor.card))
+  @editor.answer = Frozen.of(Answer(@card()))
   @render()
 }
 

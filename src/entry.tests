@@ -27,7 +27,7 @@ test "a comma is a decimal point, at the start of a number and in a paste too" {
   var desk = Desk(invitation())
   _ = desk.turn_to(:spacing)
   _ = desk.press(each(",5", paste("0,5")) + enter)
-  expect desk.editor.card.hand.spacing.ascender == 0.5
+  expect desk.card().hand.spacing.ascender == 0.5
 }
 
 test "a fraction, a unit or a second number is refused whole" {
@@ -42,7 +42,7 @@ test "a fraction, a unit or a second number is refused whole" {
   var desk = Desk(invitation())
   _ = desk.turn_to(page)
   screen = desk.press("{typed}{enter}")
-  expect desk.editor.card == invitation() and screen.contains("can't be {typed}.")
+  expect desk.card() == invitation() and screen.contains("can't be {typed}.")
 }
 
 const number_parts: [Str] = ["0", "1", "2", "5", ".", ",", " ", "/", "½", "x", "mm", "'"]
@@ -57,17 +57,17 @@ test "what's typed or pasted into a field is read as one number, or refused" (se
   var typed = "{number_parts[rng.below(first_count)]}"
   for _ in 0..rng.below(4) { typed.add(number_parts[rng.below(count)]) }
 
-  var expected = copy desk.editor.card, is_refused = false
+  var expected = copy desk.card(), is_refused = false
   fields.set(edit expected, field, typed.trim().replace(",", ".")) catch _ { is_refused = true }
   screen = desk.press(each("{typed}{enter}", "{paste(typed)}{enter}"))
-  expect desk.editor.card == expected and screen.contains("can't be") == is_refused
+  expect desk.card() == expected and screen.contains("can't be") == is_refused
 }
 
 test "a hyphen's width doesn't replace that of the letter before it" {
   var desk = Desk(Design { wording: "m-m" })
   _ = desk.turn_to(:letters)
   screen = desk.press("m5-1.5{enter}")
-  expect desk.editor.card.hand.widths == Map.of_pairs([("m", 5)])
+  expect desk.card().hand.widths == Map.of_pairs([("m", 5)])
   expect screen.contains("The width of m can't be -1.5.")
   expect screen.contains("Arrows reach digits and . + -")
 }
@@ -76,9 +76,9 @@ test "a signed spacing is refused, and a sign by itself nudges" {
   var desk = Desk(invitation())
   desk.go_to(:letter_gap)
   screen = desk.press("-0.2{enter}")
-  expect desk.editor.card == invitation() and screen.contains("Between letters can't be -0.2.")
+  expect desk.card() == invitation() and screen.contains("Between letters can't be -0.2.")
   expect not desk.press("--").contains("can't be")
-  expect desk.editor.card.hand.spacing.letter_gap == 0.3
+  expect desk.card().hand.spacing.letter_gap == 0.3
 }
 
 // These leave a field as it is, typed, nudged, refused or at either end of its range.
@@ -115,30 +115,30 @@ test "a signed number leaves the design as if it had never been typed" (seed: u6
   _ = unsigned.turn_to(page)
   screen = desk.press("{earlier}{sign}{number}{enter}")
   _ = unsigned.press("{earlier}{enter}")
-  expect desk.editor.card == unsigned.editor.card and screen.contains("can't be {sign}")
+  expect desk.card() == unsigned.card() and screen.contains("can't be {sign}")
 }
 
 test "a nudge is kept, and the next number has no sign, once another key has come between" {
   var desk = Desk(two_letters("no"))
   _ = desk.turn_to(:letters)
   _ = desk.press("n-" + each("o", right, enter) + "2{enter}")
-  expect desk.editor.card.hand.widths == Map.of_pairs([("n", 2.9), ("o", 2)])
+  expect desk.card().hand.widths == Map.of_pairs([("n", 2.9), ("o", 2)])
 }
 
 test "a character between a sign and a number parts them" {
   var desk = Desk(invitation())
   desk.go_to(:width)
   expect not desk.press("-x5{enter}").contains("can't be")
-  expect desk.editor.card.shape.width == 5
+  expect desk.card().shape.width == 5
 }
 
 test "a comma never marks thousands" {
   var desk = Desk(invitation())
   desk.go_to(:new_nib)
-  expect not desk.press("1,500{enter}").contains("can't be") and desk.editor.card == invitation()
+  expect not desk.press("1,500{enter}").contains("can't be") and desk.card() == invitation()
   expect desk.press("1,255{enter}").contains("A nib can't be 1.255.")
-  expect desk.editor.card == invitation()
+  expect desk.card() == invitation()
 
   _ = desk.press("1,250{enter}")
-  expect desk.editor.card.nibs == [0.5, 0.75, 1, 1.25, 1.5, 2, 2.5]
+  expect desk.card().nibs == [0.5, 0.75, 1, 1.25, 1.5, 2, 2.5]
 }

@@ -83,14 +83,20 @@ table is_in_number(page: Page, is_typing: Bool, char: Char) -> Bool {
   _        | true  | _                                    => command_of(page, :char(char), :plain) is none
 }
 
+// Whether a + or - could be the sign of the next number. Nibs has nothing to nudge, so there it's
+// just part of any number that has begun.
+fn takes_sign(page: Page, is_typing: Bool) -> Bool {
+  page.has_nudges or (page is :nibs and not is_typing)
+}
+
 type Job = sign(Char) | add_to_number(Text) | erase | drop_number | dismiss | run(Command)
 
 // Returns none for a key with no job.
 fn job_of(editor: App, event: Event) -> Job? {
-  (page, is_typing) = (editor.page, not editor.entry.is_empty())
+  (page, is_typing) = (editor.page, editor.entry.is_typing())
   has_field = editor.field() is not none
   match event {
-    :key(:char(char), :plain) if char is '+' | '-' and editor.takes_sign() => :sign(char)
+    :key(:char(char), :plain) if char is '+' | '-' and takes_sign(page, is_typing) => :sign(char)
     :key(:char(char), :plain) if has_field and is_in_number(page, is_typing, char) =>
       :add_to_number("{char}")
     :paste(pasted) if has_field => :add_to_number(pasted.trim())
@@ -127,8 +133,8 @@ fn take_event(edit editor: App, event: Event) -> FollowUp {
   match job {
     :sign(char) => editor.press_sign(char)
     :add_to_number(text) => for char in text.chars { editor.type_char(char) }
-    :erase => editor.delete_char()
-    :drop_number => editor.cancel_entry()
+    :erase => editor.erase()
+    :drop_number => editor.drop_number()
     :dismiss => editor.dismiss_messages()
     :run(command) => follow_up = store_and_run(edit editor, command)
   }

@@ -17,7 +17,7 @@ test "Tab and Shift-Tab go around the pages, and keep the wording" {
   var desk = Desk(invitation())
   expect desk.press(shift_tab).contains("Ruling guide for the 1.5 mm nib")
   _ = desk.press("{tab}!")
-  expect desk.editor.card.wording == invitation().wording + "!"
+  expect desk.card().wording == invitation().wording + "!"
 }
 
 test "a key chooses the shape" {
@@ -33,7 +33,7 @@ test "a page's own key stores the number before it, and does its job" {
   _ = desk.turn_to(:shape)
   expect desk.press("90d80+").contains("81 × 100 mm diamond")
   _ = desk.press("{tab},1 n3 ?2-")
-  expect desk.editor.card.hand.widths == Map.of_pairs([(",", 1), ("n", 3), ("?", 1.9)])
+  expect desk.card().hand.widths == Map.of_pairs([(",", 1), ("n", 3), ("?", 1.9)])
 }
 
 test "an arrow that moves the highlight stores the number first" {
@@ -41,29 +41,29 @@ test "an arrow that moves the highlight stores the number first" {
   _ = desk.turn_to(:shape)
   expect desk.press("120{down}90{enter}").contains("120 × 90 mm")
   _ = desk.press("{tab}n3.2{right}4{enter}")
-  expect desk.editor.card.hand.widths == Map.of_pairs([("n", 3.2), ("o", 4)])
+  expect desk.card().hand.widths == Map.of_pairs([("n", 3.2), ("o", 4)])
 }
 
 test "a key with no job doesn't cut a number in two" {
   var desk = Desk(invitation())
   _ = desk.turn_to(:shape)
   _ = desk.press("12" + each(right, delete, insert, f1, ctrl('w'), ctrl('l')) + "5{enter}")
-  expect desk.editor.card.shape.width == 125
+  expect desk.card().shape.width == 125
 
   desk.go_to(:x_height)
   _ = desk.press(".5{left}{left}4{enter}")
-  expect desk.editor.card.hand.spacing.x_height == 0.54
+  expect desk.card().hand.spacing.x_height == 0.54
 
   _ = desk.turn_to(:nibs)
   expect desk.press("1.7{ctrl('u')}1.2{enter}").contains("A nib can't be 1.71.2.")
-  expect desk.editor.card.nibs == invitation().nibs
+  expect desk.card().nibs == invitation().nibs
 }
 
 test "a key with no job doesn't part a number from its sign" {
   var desk = Desk(invitation())
   _ = desk.turn_to(:shape)
   expect desk.press("-{left}5{enter}").contains("Width can't be -5.")
-  expect desk.editor.card == invitation()
+  expect desk.card() == invitation()
 }
 
 // Keys that aren't characters, and that have no job on this page.
@@ -102,7 +102,7 @@ test "a key with no job on its page changes nothing, wherever it's pressed" (see
 
     idle = idle_keys(desk.editor.page)
     expect desk.press(idle[rng.below(idle.size)]) == expected
-    expect desk.editor.card == plain.editor.card
+    expect desk.card() == plain.card()
   }
 }
 
@@ -110,7 +110,7 @@ test "Ctrl-H corrects a number" {
   var desk = Desk(Design { ..invitation(), wording: "nun" })
   _ = desk.turn_to(:letters)
   _ = desk.press("n3.6{ctrl('h')}2{enter}")
-  expect desk.editor.card.hand.widths == Map.of_pairs([("n", 3.2)])
+  expect desk.card().hand.widths == Map.of_pairs([("n", 3.2)])
   expect desk.turn_to(:guide).contains(" 26.0  nun")
 
   _ = desk.turn_to(:shape)
@@ -118,7 +118,7 @@ test "Ctrl-H corrects a number" {
 
   _ = desk.turn_to(:nibs)
   _ = desk.press("1.3{ctrl('h')}25{enter}")
-  expect desk.editor.card.nibs == [0.5, 0.75, 1, 1.25, 1.5, 2, 2.5]
+  expect desk.card().nibs == [0.5, 0.75, 1, 1.25, 1.5, 2, 2.5]
 }
 
 test "a key does the same on every page, however the terminal sends it" (seed: u64) {
@@ -133,7 +133,7 @@ test "a key does the same on every page, however the terminal sends it" (seed: u
     ways = spellings[rng.below(spellings.size)]
     expect desk.press(key) == usual.press(key)
     expect desk.press(ways[rng.between(1, ways.size - 1)]) == usual.press(ways[0])
-    expect desk.editor.card == usual.editor.card
+    expect desk.card() == usual.card()
   }
 }
 
@@ -153,7 +153,7 @@ test "Ctrl-T stores the number before it, and does its job" {
   var desk = Desk(invitation())
   desk.go_to(:width)
   _ = desk.press("120{ctrl_t}")
-  expect desk.editor.card.shape.width == 120 and not desk.editor.card.hand.borrows_sample
+  expect desk.card().shape.width == 120 and not desk.card().hand.borrows_sample
 }
 
 test "Home and End store the number before them" {

@@ -10,7 +10,7 @@ test "Enter goes through just the letters that the wording needs" {
   expect desk.turn_to(:letters).contains("These letters need a width: Z ë 4")
   expect desk.press("5.5{enter}3{enter}2.75{enter}")
     .contains("Your largest nib that works is 2 mm.")
-  expect desk.editor.card.hand.widths
+  expect desk.card().hand.widths
     == Map.of_pairs([("n", 3), ("o", 3), ("Z", 5.5), ("4", 3), ("ë", 2.75)])
 }
 
@@ -18,7 +18,7 @@ test "a letter's key goes to its width, which can be typed, nudged and forgotten
   var desk = Desk(two_letters("no"))
   _ = desk.turn_to(:letters)
   screen = desk.press("m5i1.5n++o{delete}")
-  expect desk.editor.card.hand.widths == Map.of_pairs([("n", 3.2), ("m", 5), ("i", 1.5)])
+  expect desk.card().hand.widths == Map.of_pairs([("n", 3.2), ("m", 5), ("i", 1.5)])
   expect screen.contains("m 5") and screen.contains("o?") and screen.contains("need a width: o")
 }
 
@@ -26,7 +26,7 @@ test "a letter that isn't on the page yet gets its own width" {
   var desk = Desk(two_letters("no"))
   _ = desk.turn_to(:letters)
   screen = desk.press("n4é1.5{enter}")
-  expect desk.editor.card.hand.widths == Map.of_pairs([("n", 4), ("o", 3), ("é", 1.5)])
+  expect desk.card().hand.widths == Map.of_pairs([("n", 4), ("o", 3), ("é", 1.5)])
   expect screen.contains("é 1.5")
 }
 
@@ -35,7 +35,7 @@ test "a letter's key goes to it even if the number before it is refused" {
   _ = desk.turn_to(:letters)
   expect desk.press("n2.125o").contains("The width of n can't be 2.125.")
   _ = desk.press("1{enter}")
-  expect desk.editor.card.hand.widths == Map.of_pairs([("n", 3), ("o", 1)])
+  expect desk.card().hand.widths == Map.of_pairs([("n", 3), ("o", 1)])
 }
 
 test "a width that's forgotten can be typed again, even if the wording doesn't use its letter" {
@@ -45,7 +45,7 @@ test "a width that's forgotten can be typed again, even if the wording doesn't u
   var desk = Desk(card)
   _ = desk.turn_to(:letters)
   _ = desk.press("é{delete}1{enter}")
-  expect desk.editor.card.hand.widths == Map.of_pairs([("n", 3), ("o", 3), ("é", 1), ("ü", 4)])
+  expect desk.card().hand.widths == Map.of_pairs([("n", 3), ("o", 3), ("é", 1), ("ü", 4)])
 }
 
 // Each key, and the letter that it makes in a wording. The Greek key is another code for its
@@ -65,7 +65,7 @@ const letter_keys: [(Str, Str)] = [
 
 test "only the letter whose key was pressed last has its width changed" (seed: u64) {
   var rng = random.new(seed), desk = Desk(two_letters("no ë"))
-  var expected = copy desk.editor.card.hand.widths
+  var expected = copy desk.card().hand.widths
   _ = desk.turn_to(:letters)
   for _ in 0..12 {
     (key, letter) = letter_keys[rng.below(letter_keys.size)]
@@ -87,5 +87,5 @@ test "only the letter whose key was pressed last has its width changed" (seed: u
   }
 
   _ = desk.press(enter)
-  expect desk.editor.card.hand.widths == expected
+  expect desk.card().hand.widths == expected
 }

@@ -45,13 +45,15 @@ type State { editor: App, file: DesignFile }
 
 // She can go on working after a failure, and the save is tried again.
 fn save_changes(path: Path, edit state: State) {
-  if not state.file.needs_saving(state.editor.card) { return }
+  if not state.file.needs_saving(state.editor.card()) { return }
   state.editor.save_problem.clear()
-  state.file.save(path, state.editor.card) catch e { state.editor.save_problem = "NOT SAVED: {e}" }
+  state.file.save(path, state.editor.card()) catch e {
+    state.editor.save_problem = "NOT SAVED: {e}"
+  }
 }
 
 fn autosave(path: Path, edit state: State) {
-  if state.file.needs_saving(state.editor.card) and ui.every("save", save_interval) {
+  if state.file.needs_saving(state.editor.card()) and ui.every("save", save_interval) {
     save_changes(path, edit state)
   }
 }
@@ -61,14 +63,14 @@ fn follow_up(path: Path, edit state: State, wanted: keys.FollowUp) {
   // Ctrl-G notes the design as it is at that key.
   spec editor = old state.editor
   claim if wanted is :save_guide {
-    state.editor.guides.owed == editor.guides.owed + [editor.card]
+    state.editor.guides.owed == editor.guides.owed + [editor.draft.card]
   }
 
   match wanted {
     :save_guide => {
       // A new design needs its file first, or the guide couldn't tell that it has the same path.
       save_changes(path, edit state)
-      state.editor.guides.ask(state.editor.card)
+      state.editor.guides.ask(state.editor.card())
     }
     :suspend => save_changes(path, edit state)  // No timer runs while the editor is suspended.
     :quit => ui.quit()
@@ -81,7 +83,7 @@ fn follow_up(path: Path, edit state: State, wanted: keys.FollowUp) {
 fn catch_up(paths: Paths, edit editor: App) {
   editor.answer = Planner.latest()
   if editor.answer is some(answer) { editor.guides.save_due(paths, answer) }
-  Planner.ask(editor.guides.owed.first() else editor.card)
+  Planner.ask(editor.guides.owed.first() else editor.card())
 }
 
 // Takes over the terminal, runs the view until it ends, and then puts the terminal back.
@@ -106,18 +108,18 @@ fn run_on_screen(paths: Paths, edit state: State) -> ui.Ending {
 fn save_on_exit(path: Path, edit state: State) {
   // A design that she has changed is found in its file, or else saved there, or else printed.
   spec editor = old state.editor
-  claim if editor.has_changed and succeeds {
-    (any design_file.holds(from, held) returned true { from == path and held == editor.card })
-      or any DesignFile.save(_, to, saved) returned _ { to == path and saved == editor.card }
+  claim if editor.draft.has_changed and succeeds {
+    (any design_file.holds(from, held) returned true { from == path and held == editor.draft.card })
+      or any DesignFile.save(_, to, saved) returned _ { to == path and saved == editor.draft.card }
   }
 
   claim if fails {
-    Console.print(design_file.to_json(editor.card).trim_end()) called
+    Console.print(design_file.to_json(editor.draft.card).trim_end()) called
   }
 
-  card = state.editor.card
+  card = state.editor.card()
   is_at_risk = state.file.needs_saving(card)
-    or (state.editor.has_changed and not design_file.holds(path, card))
+    or (state.editor.draft.has_changed and not design_file.holds(path, card))
   if not is_at_risk { return }
   state.file.save(path, card) catch e {
     Console.print(design_file.to_json(card).trim_end())
@@ -132,11 +134,11 @@ fn close_editor(paths: Paths, edit state: State) {
 
   sockets.ignore_signals([:term, :int, :hup], () => {
     save_on_exit(paths.design, edit state) catch e {
-      state.editor.guides.finish(paths, state.editor.card)
+      state.editor.guides.finish(paths, state.editor.card())
       fail e
     }
 
-    state.editor.guides.finish(paths, state.editor.card)
+    state.editor.guides.finish(paths, state.editor.card())
   })
 }
 

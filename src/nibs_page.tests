@@ -22,21 +22,21 @@ test "a signed nib is refused, and adds no nib" {
   _ = desk.turn_to(:nibs)
   typed = each("-0.6", "+0.6", "-.6", "3-4")
   screen = desk.press(each("{typed}{enter}", "{paste(typed)}{enter}"))
-  expect desk.editor.card == invitation() and screen.contains("A nib can't be {typed}.")
+  expect desk.card() == invitation() and screen.contains("A nib can't be {typed}.")
 }
 
 test "on Nibs, a sign by itself does nothing" {
   var desk = Desk(two_letters("no"))
   _ = desk.turn_to(:nibs)
   expect not desk.press("- +{down}3{enter}").contains("can't be")
-  expect desk.editor.card.chosen_nib == 1 and desk.editor.card.nibs == [1, 2, 3]
+  expect desk.card().chosen_nib == 1 and desk.card().nibs == [1, 2, 3]
 }
 
 test "Delete removes the highlighted nib, even while a smaller one is being typed" {
   var desk = Desk(two_letters("no"))
   _ = desk.turn_to(:nibs)
   _ = desk.press("{down}0.6{delete}")
-  expect desk.editor.card.nibs == [0.6, 1]
+  expect desk.card().nibs == [0.6, 1]
 }
 
 test "adding nibs never moves the highlight to another one" (seed: u64) {
@@ -49,7 +49,7 @@ test "adding nibs never moves the highlight to another one" (seed: u64) {
   _ = desk.press(down.repeat(row))
   for _ in 0..rng.below(4) { _ = desk.press("{rng.below(3)}.{rng.below(10)}{enter}") }
   _ = desk.press(" ")
-  expect desk.editor.card.chosen_nib == card.nibs[row]
+  expect desk.card().chosen_nib == card.nibs[row]
 }
 
 test "Space lays the words out for one nib, and again goes back to the largest that works" {
@@ -64,7 +64,7 @@ test "with a large paragraph, each nib shows its partner, whichever is chosen" {
   var desk = Desk(large_names())
   _ = desk.turn_to(:nibs)
   screen = desk.press(each("", " ", "{end} ", "-0.6{enter}"))
-  expect desk.editor.card.nibs.size == 6 and screen.contains("140 × 100 mm oval ─")
+  expect desk.card().nibs.size == 6 and screen.contains("140 × 100 mm oval ─")
   for row in [
     " 0.5 mm with 0.75 mm  works",
     "0.75 mm with 1.5 mm   works",

@@ -12,7 +12,7 @@ import ./design { Design }
 fn hint(text: Str) { ui.text(text, style: ui.theme().muted) }
 
 pub fn wording(edit editor: App) {
-  var typed = editor.card.wording
+  var typed = editor.card().wording
   ui.column(height: :fill, () => ui.with_size((_, rows) => {
     _ = ui.text_input(
       "wording",
@@ -23,7 +23,7 @@ pub fn wording(edit editor: App) {
     )
   }))
 
-  if typed != editor.card.wording { editor.change((edit card) => card.wording = typed) }
+  if typed != editor.card().wording { editor.change((edit card) => card.wording = typed) }
   hint("Ann~Lee ties words together.\nEnter forces a new line.\n^Ann starts a large paragraph")
 }
 
@@ -34,10 +34,10 @@ pub fn shape(edit editor: App) {
 
 pub fn letters(edit editor: App) {
   hint("Widths, in nib widths")
-  (alphabet, used) = (editor.letters, Set.of(editor.card.used_letters()))
+  (alphabet, used) = (editor.letters, Set.of(editor.card().used_letters()))
   editor.selected = ui.grid("letters", alphabet.size, editor.selected, 4, at => {
     letter = alphabet[at]
-    is_measured = editor.card.hand.widths.has(letter)
+    is_measured = editor.card().hand.widths.has(letter)
     is_needed = used.has(letter) and not is_measured
     width = field_text(editor, at, :letter(letter))
     style = Style {
@@ -74,20 +74,20 @@ fn field_list(edit editor: App, unit: Str) {
 }
 
 fn field_text(editor: App, at: Size, field: Field) -> Text {
-  is_typing = at == editor.selected and not editor.entry.is_empty()
-  if is_typing { "{editor.entry}_" } else { fields.value(editor.card, field) }
+  is_typing = at == editor.selected and editor.entry.is_typing()
+  if is_typing { "{editor.entry.typed}_" } else { fields.value(editor.card(), field) }
 }
 
 pub fn nibs(edit editor: App) {
-  (listed, has_large) = (editor.card.nibs, editor.card.has_large_paragraph())
+  (listed, has_large) = (editor.card().nibs, editor.card().has_large_paragraph())
   editor.selected = ui.list("nibs", listed.size, editor.selected, at => {
     nib = listed[at]
-    mark = if editor.card.chosen_nib == nib { "*" } else { " " }
-    pairing = if has_large { partner_text(editor.card, nib) } else { "" }
+    mark = if editor.card().chosen_nib == nib { "*" } else { " " }
+    pairing = if has_large { partner_text(editor.card(), nib) } else { "" }
     ui.label("{mark}{guide.nib_name(nib).pad_start(8)}{pairing}  {trial_text(editor, nib)}")
   })
 
-  ui.label("Add a nib: {editor.entry}_ mm")
+  ui.label("Add a nib: {editor.entry.typed}_ mm")
   hint("Type its width, then Enter.\nSpace choose (*) or let go\nDel remove")
 }
 
@@ -116,7 +116,7 @@ pub fn ruling_guide(editor: App) {
   // She may rule from this page, or copy it, so it never has an earlier design's guide.
   claim before guide.text(made) {
     editor.answer is some(answer)
-      and answer.card == editor.card
+      and answer.card == editor.draft.card
       and answer.outcome == some(:planned(made))
   }
 

@@ -12,7 +12,7 @@ test "a refusal stays on every page, until it's put right or dismissed" {
   var desk = Desk(card)
   _ = desk.turn_to(:letters)
   expect desk.press("a3.125b3{enter}").contains("The width of a can't be 3.125.")
-  expect desk.editor.card.hand.widths == Map.of_pairs([("n", 3), ("o", 3), ("a", 2), ("b", 3)])
+  expect desk.card().hand.widths == Map.of_pairs([("n", 3), ("o", 3), ("a", 2), ("b", 3)])
   for _ in Page.all {
     expect desk.press(tab).contains("The width of a can't be 3.125.")
   }
@@ -45,7 +45,7 @@ test "the screen names just the fields whose refusals haven't been dealt with" (
   for _ in 0..12 {
     (name, field) = some_fields[rng.below(some_fields.size)]
     desk.go_to(field)
-    card = copy desk.editor.card
+    card = copy desk.card()
     is_share = field is :hang_percent
     out_of_range: Str = if is_share { "101" } else { "0" }
     accepted: Text = if is_share { "45{enter}" } else { "4.5{enter}" }
@@ -71,7 +71,7 @@ test "the screen names just the fields whose refusals haven't been dealt with" (
       }
     }
 
-    if step <= 5 { expect desk.editor.card == card }
+    if step <= 5 { expect desk.card() == card }
     shown = messages(desk.turn_to(Page.all[rng.below(Page.all.size)]))
     for (title, _) in some_fields {
       expect shown.count(title) == standing.count(((other, _)) => other == title)

@@ -38,7 +38,7 @@ pub fn show(edit editor: App) {
     })
   }
 
-  show_refusals(editor.refusals)
+  show_refusals(editor.entry.refusals)
   footer(editor)
 }
 
@@ -53,7 +53,7 @@ fn page_titles(current: Page) {
 }
 
 fn shows_partners(editor: App) -> Bool {
-  editor.page is :nibs and editor.card.has_large_paragraph()
+  editor.page is :nibs and editor.card().has_large_paragraph()
 }
 
 fn beside_preview(edit editor: App, page: fn(edit App)) {
@@ -64,21 +64,21 @@ fn beside_preview(edit editor: App, page: fn(edit App)) {
       if editor.answer?.outcome is some(:planned(made)) {
         preview.draw_layout(edit frame, made.layout)
       } else {
-        preview.draw_outline(edit frame, editor.card.shape)
+        preview.draw_outline(edit frame, editor.card().shape)
       }
     }))
   })
 }
 
 fn preview_title(editor: App) -> Text {
-  shape = editor.card.shape
+  shape = editor.card().shape
   (width, height) = (shape.width.text(), shape.height.text())
   size = "{width.without_trailing_zeros()} × {height.without_trailing_zeros()} mm"
   some(:planned(made)) = editor.answer?.outcome else return "{size} {shape.outline.name}"
 
   // Beside the wider Nibs page, the nib's size would be cut short, and so be misread.
   if shows_partners(editor) { return "{size} {shape.outline.name}" }
-  chosen = if editor.card.chosen_nib is none { "" } else { "chosen " }
+  chosen = if editor.card().chosen_nib is none { "" } else { "chosen " }
   "{size} {shape.outline.name}, {chosen}{guide.nib_name(made.layout.pens.nib)} nib"
 }
 
@@ -120,7 +120,7 @@ fn footer(editor: App) {
 
   var notice = editor.notice
   if editor.guides.report is some(report) {
-    message = report.message(editor.card)
+    message = report.message(editor.card())
     if report.is_late { ui.text(message, style: caution) } else { notice = message }
   }
 

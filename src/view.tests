@@ -28,7 +28,7 @@ test "Ctrl-T borrows sample widths, says so, and doesn't keep them as hers" {
   var desk = Desk(two_letters("not"))
   expect desk.press(ctrl_t).contains("Sample widths, and not yours, were used for: t")
   expect desk.press(ctrl_t).contains("These letters need a width: t")
-  expect desk.editor.card == two_letters("not")
+  expect desk.card() == two_letters("not")
 }
 
 test "whatever is pressed, the screen is drawn at any size" (seed: u64) {
@@ -52,7 +52,7 @@ test "however late the plans come, the screen is up to date or says that it's wo
     desk.is_stalled = rng.below(5) > 0
     key = draw_key(edit rng)
     (screen, expected) = (desk.press(key), prompt.press(key))
-    expect desk.editor.card == prompt.editor.card and not expected.contains("Still working")
+    expect desk.card() == prompt.card() and not expected.contains("Still working")
     expect screen == expected
       or (desk.is_stalled
         and screen.contains("Still working…")

@@ -8,7 +8,7 @@ test "the words are laid out as they're typed" {
   var desk = Desk(two_letters(""))
   expect desk.press("").contains("There's no wording yet.")
   expect desk.press("no~on{enter}noon").contains("Your largest nib that works is 2 mm.")
-  expect desk.editor.card.wording == "no~on\nnoon"
+  expect desk.card().wording == "no~on\nnoon"
   expect desk.press("").contains("no on")
   expect desk.press(" at").contains("These letters need a width: a t")
 }
@@ -23,7 +23,7 @@ test "the Wording page explains the mark, and a paragraph is large as soon as it
 test "showing a wording doesn't change it" (text: Text) {
   var desk = Desk(two_letters(text))
   _ = desk.press("{left}{tab}{shift_tab}")
-  expect desk.editor.card.wording == text
+  expect desk.card().wording == text
 }
 
 test "pasted wording keeps its words, its ties and its new lines" {
@@ -50,31 +50,31 @@ test "pasted wording keeps its words, its ties and its new lines" {
   pasted = "no{mark}on"
   var desk = Desk(two_letters(""))
   _ = desk.press(paste(pasted))
-  expect wording.split(desk.editor.card.wording) == wording.split(pasted)
+  expect wording.split(desk.card().wording) == wording.split(pasted)
 }
 
 test "the wording is edited with the usual keys, starting from its end" {
   var desk = Desk(invitation())
   middle = "with their families Ann~Lee and Tom~Okafor invite you to their"
   _ = desk.press("{ctrl('a')}Dear {ctrl('e')}{ctrl('w')}party")
-  expect desk.editor.card.wording == "Dear Together {middle} party"
+  expect desk.card().wording == "Dear Together {middle} party"
 
   _ = desk.press("{alt("b")}{ctrl('k')}feast")
-  expect desk.editor.card.wording == "Dear Together {middle} feast"
+  expect desk.card().wording == "Dear Together {middle} feast"
 
   _ = desk.press("{ctrl_left}{alt("d")}ball")
-  expect desk.editor.card.wording == "Dear Together {middle} ball"
+  expect desk.card().wording == "Dear Together {middle} ball"
 }
 
 test "Home and Delete correct the first letter" {
   var desk = Desk(invitation())
   _ = desk.press("{home}{delete}t")
-  expect desk.editor.card.wording == invitation().wording.replace("Together", "together")
+  expect desk.card().wording == invitation().wording.replace("Together", "together")
 }
 
 test "Ctrl-_ brings back the line that Ctrl-U erased" {
   var desk = Desk(invitation())
   expect desk.press(ctrl('u')).contains("There's no wording yet.")
   _ = desk.press(ctrl('_'))
-  expect desk.editor.card == invitation()
+  expect desk.card() == invitation()
 }
