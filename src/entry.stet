@@ -68,8 +68,7 @@ fn Entry.store(edit self, edit draft: Draft, field: Field, typed: Str) -> Bool {
   claim every earlier in old @refusals { earlier.field == field or @refusals.has(earlier) }
 
   @refusals.retain(earlier => earlier.field != field)
-  var changed = draft.card
-  fields.set(edit changed, field, typed) catch refused {
+  changed = fields.with_number(draft.card, field, typed) catch refused {
     @refusals.push(Refusal { field, typed, expected: refused.expected })
     return false
   }

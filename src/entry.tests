@@ -58,7 +58,12 @@ test "what's typed or pasted into a field is read as one number, or refused" (se
   for _ in 0..rng.below(4) { typed.add(number_parts[rng.below(count)]) }
 
   var expected = copy desk.card(), is_refused = false
-  fields.set(edit expected, field, typed.trim().replace(",", ".")) catch _ { is_refused = true }
+  {
+    expected = fields.with_number(expected, field, typed.trim().replace(",", "."))
+  } catch _ {
+    is_refused = true
+  }
+
   screen = desk.press(each("{typed}{enter}", "{paste(typed)}{enter}"))
   expect desk.card() == expected and screen.contains("can't be") == is_refused
 }

@@ -70,79 +70,43 @@ pub fn nudged(card: Design, field: Field, steps: Int) -> Text? {
   ((try Number.read(value(card, field))) + step(field) * steps).text()
 }
 
-// A number that's too precise is refused, since rounding it could make a line seem to fit.
-pub fn set(edit card: Design, field: Field, typed: Str) {
-  match field {
-    :width => card.shape.width = read_side(typed)
-    :height => card.shape.height = read_side(typed)
-    :ascender => card.hand.spacing.ascender = read_gap(typed)
-    :x_height => card.hand.spacing.x_height = read_extent(typed)
-    :descender => card.hand.spacing.descender = read_gap(typed)
-    :line_gap => card.hand.spacing.line_gap = read_gap(typed)
-    :letter_gap => card.hand.spacing.letter_gap = read_gap(typed)
-    :word_gap => card.hand.spacing.word_gap = read_extent(typed)
-    :large_times => card.hand.spacing.large_times = read_enlargement(typed)
-    :hang_percent => card.hand.hang_percent = read_share(typed)
-    :letter(letter) => card.hand.widths[letter] = read_extent(typed)
-    :new_nib => card.add_nib(read_nib(typed))
-  }
+// Says in words what each field's type allows.
+table range(field: Field) -> Str {
+  :width or :height                                   => "from 1 to 5000, to 1 decimal place"
+  :ascender or :descender or :line_gap or :letter_gap => "from 0 to 100, to 2 decimal places"
+  :x_height or :word_gap or :letter(_) or :new_nib    => "from 0.01 to 100, to 2 decimal places"
+  :large_times                                        => "from 1 to 10, to 2 decimal places"
+  :hang_percent                                       => "from 0 to 100, with no decimal places"
 }
 
-// Since + and - nudge, "+2" could mean 2 or 2 more.
-fn refuse_sign(typed: Str) {
+// Returns the design with this number in its field.
+pub fn with_number(card: Design, field: Field, typed: Str) -> Design {
+  changed = with_number_in_range(card, field, typed) else fail Refused { expected: range(field) }
+
+  // Since + and - nudge, "+2" could mean 2 or 2 more. This comes second so that the range's message
+  // wins, since "-5" is more likely meant as a negative number.
   if typed.get(0) is some('+' | '-') { fail Refused { expected: "with no sign" } }
+  changed
 }
 
-fn read_side(typed: Str) -> Side {
-  if Millimeters.read(typed) is some(number) and Side.of(number) is some(side) {
-    refuse_sign(typed)
-    return side
+// A number that's too precise gives none, since rounding it could make a line seem to fit.
+fn with_number_in_range(take card: Design, field: Field, typed: Str) -> Design? {
+  (millimeters, nib_widths) = (Millimeters.read(typed), NibWidths.read(typed))
+  edit spacing = card.hand.spacing
+  match field {
+    :width => card.shape.width = try Side.of(try millimeters)
+    :height => card.shape.height = try Side.of(try millimeters)
+    :ascender => spacing.ascender = try Gap.of(try nib_widths)
+    :x_height => spacing.x_height = try Extent.of(try nib_widths)
+    :descender => spacing.descender = try Gap.of(try nib_widths)
+    :line_gap => spacing.line_gap = try Gap.of(try nib_widths)
+    :letter_gap => spacing.letter_gap = try Gap.of(try nib_widths)
+    :word_gap => spacing.word_gap = try Extent.of(try nib_widths)
+    :large_times => spacing.large_times = try Enlargement.of(try Ratio.read(typed))
+    :hang_percent => card.hand.hang_percent = try Share.of(try Percent.read(typed))
+    :letter(letter) => card.hand.widths[letter] = try Extent.of(try nib_widths)
+    :new_nib => card.add_nib(try Nib.of(try NibSize.read(typed)))
   }
 
-  fail Refused { expected: "from 1 to 5000, to 1 decimal place" }
-}
-
-fn read_extent(typed: Str) -> Extent {
-  if NibWidths.read(typed) is some(number) and Extent.of(number) is some(extent) {
-    refuse_sign(typed)
-    return extent
-  }
-
-  fail Refused { expected: "from 0.01 to 100, to 2 decimal places" }
-}
-
-fn read_gap(typed: Str) -> Gap {
-  if NibWidths.read(typed) is some(number) and Gap.of(number) is some(gap) {
-    refuse_sign(typed)
-    return gap
-  }
-
-  fail Refused { expected: "from 0 to 100, to 2 decimal places" }
-}
-
-fn read_enlargement(typed: Str) -> Enlargement {
-  if Ratio.read(typed) is some(number) and Enlargement.of(number) is some(times) {
-    refuse_sign(typed)
-    return times
-  }
-
-  fail Refused { expected: "from 1 to 10, to 2 decimal places" }
-}
-
-fn read_share(typed: Str) -> Share {
-  if Percent.read(typed) is some(number) and Share.of(number) is some(share) {
-    refuse_sign(typed)
-    return share
-  }
-
-  fail Refused { expected: "from 0 to 100, with no decimal places" }
-}
-
-fn read_nib(typed: Str) -> Nib {
-  if NibSize.read(typed) is some(number) and Nib.of(number) is some(nib) {
-    refuse_sign(typed)
-    return nib
-  }
-
-  fail Refused { expected: "from 0.01 to 100, to 2 decimal places" }
+  card
 }
