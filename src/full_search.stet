@@ -1,13 +1,12 @@
 // Finds the most even way for passages of both scales to share a block's lines, by trying them all.
 // The work grows as about the sixth power of the number of words, at worst.
 import ./ideal { Ideal }
-import ./mix { Mix, Passage, Tally }
+import ./mix { Mix, Passage, Proposal, Tally }
 import ./sheet { Sheet }
-import ./wording { Scale }
 
 const impossible = Int.max_value()
 
-type Sharing { line_counts: List<Size>, strain: Int }
+type Sharing { top: Int, line_counts: List<Size>, strain: Int }
 
 // The best way to write some passages that leaves a certain tally of lines for the rest.
 // `line_count` is that of the last of them.
@@ -28,10 +27,10 @@ type Ending { end: Size, length: Int }
 // `endings` has those of a line that starts at each word, shortest first.
 type Search { sheet: read Sheet, endings: List<List<Ending>> }
 
-// Returns the scale of each line of the most even block, if any fits. `top_for` says where a block
-// of each height has to go, or none to rule that height out.
-pub fn most_even(sheet: Sheet, mixed: Mix, top_for: fn(Int) -> Int?) -> List<Scale>? {
-  word_count = mixed.passages[mixed.passages.size - 1].end
+// Returns the most even block, if any fits. `top_for` says where a block of each height has to go,
+// or none to rule that height out.
+pub fn most_even(sheet: Sheet, mixed: Mix, top_for: fn(Int) -> Int?) -> Proposal? {
+  word_count = mixed.word_count()
   search = Search { sheet, endings: List.filled_by(word_count, first => endings(sheet, first)) }
   var best: Sharing? = none
   for lines in likeliest_first(sheet, mixed) {
@@ -44,7 +43,7 @@ pub fn most_even(sheet: Sheet, mixed: Mix, top_for: fn(Int) -> Int?) -> List<Sca
     best = search.best_sharing(mixed, top, lines, max_strain) else continue
   }
 
-  mixed.scales((try best).line_counts)
+  best.map(found => Proposal { top: found.top, line_counts: found.line_counts })
 }
 
 // The sooner that a good block is found, the sooner each of the others can be given up.
@@ -84,7 +83,7 @@ fn Search.best_sharing(self, mixed: Mix, top: Int, lines: Tally, max_strain: Int
     left = left.plus(passage.scale, way.line_count)
   }
 
-  Sharing { line_counts: line_counts.reversed(), strain }
+  Sharing { top, line_counts: line_counts.reversed(), strain }
 }
 
 // A word that's longer than any line should be brings some strain wherever it goes. Setting that

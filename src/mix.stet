@@ -30,6 +30,14 @@ pub data Passage {
   most_after: Tally,
 }
 
+// A block that a search has found, with the number of lines for each passage.
+pub data Proposal {
+  top: Int,
+  line_counts: List<Size>,
+  // Its strain per line can't be below this. A search gives its lowest bounds first.
+  least_strain: Int = 0,
+}
+
 pub type Mix {
   pub readonly passages: List<Passage>,
   fewest: Tally,
@@ -62,6 +70,8 @@ pub fn Mix.new(sheet: Sheet, word_count: Size) -> Mix {
     .sum(passage => sheet.pitch(passage.end) - sheet.pens.pitch(passage.scale, passage.scale))
   Mix { passages: passages.reversed(), fewest, most, extra_gaps }
 }
+
+pub fn Mix.word_count(self) -> Size { @passages.last()?.end else 0 }
 
 // Returns the height of a block with these lines, which is the same however the passages share
 // them.

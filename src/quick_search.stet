@@ -1,10 +1,9 @@
 // Finds some centered blocks for a wording of both scales that's too long for the full search. It
 // misses none of the heights that can be centered, but only guesses at the most even.
 import ./ideal { Ideal }
-import ./mix { Mix, Passage }
+import ./mix { Mix, Passage, Proposal }
 import ./pour
 import ./sheet { Sheet, SpareTenth }
-import ./wording { Scale }
 
 // Some words that are tied together, or one that isn't tied.
 type Group { end: Size, length: Int }
@@ -25,15 +24,18 @@ type Search {
   misses: Map<(Size, Int), Miss> = Map(),
 }
 
-// Returns the scale of each line, for up to `count` blocks of different heights.
-pub fn centered(sheet: Sheet, mixed: Mix, spare: SpareTenth, count: Size) -> List<List<Scale>> {
+// Returns up to `count` blocks of different heights.
+pub fn centered(sheet: Sheet, mixed: Mix, spare: SpareTenth, count: Size) -> List<Proposal> {
   longest_from = mixed.passages.flat_map(passage => longest_groups(sheet, passage))
   var search = Search { sheet, passages: mixed.passages, longest_from }
-  var blocks = List<List<Scale>>()
+  var blocks = List<Proposal>()
   for height in likeliest_first(sheet, mixed) {
     top = sheet.centered_top(height, spare) else continue
     attempt = search.end_at(top + height, mixed.ideal(sheet, top, height), 0, top)
-    if attempt is :found(line_counts) { blocks.push(mixed.scales(line_counts.reversed())) }
+    if attempt is :found(line_counts) {
+      blocks.push(Proposal { top, line_counts: line_counts.reversed() })
+    }
+
     if blocks.size == count { break }
   }
 

@@ -19,13 +19,16 @@ test "it finds a block that fits for just the heights that can be centered" (see
   if word_count == 0 { return }
 
   (rooms, breakings) = (both.rooms(), both.breakings(both.card.words[..word_count]))
+  mixed = Mix(sheet, word_count)
   for spare in SpareTenth.all {
     expected = breakings.filter(
       lines => top_of(both, lines, spare) is some(top) and two_nibs.fits(rooms, lines, top)
     )
-    tops = centered(sheet, Mix(sheet, word_count), spare, 1000).map(scales => {
+    tops = centered(sheet, mixed, spare, 1000).map(proposal => {
+      scales = mixed.scales(proposal.line_counts)
       lines = expected.first_where(other => other.map(line => line.scale) == scales)
         else panic("no breaks fit these lines")
+      expect top_of(both, lines, spare) == proposal.top
       top_of(both, lines, spare)
     })
 
