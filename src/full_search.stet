@@ -33,7 +33,9 @@ pub fn most_even(sheet: Sheet, mixed: Mix, top_for: fn(Int) -> Int?) -> Proposal
   word_count = mixed.word_count()
   search = Search { sheet, endings: List.filled_by(word_count, first => endings(sheet, first)) }
   var best: Sharing? = none
-  for lines in likeliest_first(sheet, mixed) {
+
+  // The sooner that a good block is found, the sooner each of the others can be given up.
+  for lines in mixed.tallies(sheet) {
     top = top_for(mixed.height(sheet, lines)) else continue
     max_strain = match best {
       none => impossible - 1
@@ -44,15 +46,6 @@ pub fn most_even(sheet: Sheet, mixed: Mix, top_for: fn(Int) -> Int?) -> Proposal
   }
 
   best.map(found => Proposal { top: found.top, line_counts: found.line_counts })
-}
-
-// The sooner that a good block is found, the sooner each of the others can be given up.
-fn likeliest_first(sheet: Sheet, mixed: Mix) -> List<Tally> {
-  var tallies = List<Tally>()
-  mixed.each_tally(sheet, lines => tallies.push(lines))
-  likely = mixed.likely_height(sheet)
-  tallies.sort_by_int(lines => (mixed.height(sheet, lines) - likely).abs())
-  tallies
 }
 
 fn endings(sheet: Sheet, first: Size) -> List<Ending> {

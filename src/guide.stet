@@ -51,8 +51,7 @@ fn below_center(laid: Layout) -> Int {
 
   first = laid.lines.first() else return 0
   last = laid.lines[laid.lines.size - 1]
-  space_below = laid.shape.height.units - last.top - laid.pens.pen(last.scale).line_height()
-  (first.top - space_below) / 2
+  laid.shape.lean(first.top, last.top + laid.pens.pen(last.scale).line_height()) / 2
 }
 
 fn off_center_warning(below: Int) -> Text {

@@ -80,8 +80,33 @@ pub fn Mix.height(self, sheet: Sheet, lines: Tally) -> Int {
   pitches + @extra_gaps - sheet.pens.pen(@ends().1).line_gap()
 }
 
+// Returns the tallies that a block might have, with the likeliest to be the most even first.
+pub fn Mix.tallies(self, sheet: Sheet) -> List<Tally> {
+  var tallies = List<Tally>()
+  @each_tally(sheet, lines => tallies.push(lines))
+  @likeliest_first(sheet, tallies, lines => @height(sheet, lines))
+}
+
+// Returns their different heights, in the same order. A long wording has too many tallies to list.
+pub fn Mix.heights(self, sheet: Sheet) -> List<Int> {
+  var heights = Set<Int>()
+  @each_tally(sheet, lines => { heights.add(@height(sheet, lines)) })
+  @likeliest_first(sheet, heights.keys(), height => height)
+}
+
+fn Mix.likeliest_first<T: Plain>(
+  self,
+  sheet: Sheet,
+  take blocks: List<T>,
+  height_of: fn(T) -> Int,
+) -> List<T> {
+  likely = @likely_height(sheet)
+  blocks.sort_by_int(block => (height_of(block) - likely).abs())
+  blocks
+}
+
 // Visits each tally of lines that the words might take, and that isn't taller than the shape.
-pub fn Mix.each_tally(self, sheet: Sheet, visit: fn(Tally)) {
+fn Mix.each_tally(self, sheet: Sheet, visit: fn(Tally)) {
   for ordinary in @fewest.ordinary..=@most.ordinary {
     for large in @fewest.large..=@most.large {
       lines = Tally { ordinary, large }
@@ -93,7 +118,7 @@ pub fn Mix.each_tally(self, sheet: Sheet, visit: fn(Tally)) {
 
 // Estimates the most even block's height, as that of the copy of the shape that the words would
 // just cover.
-pub fn Mix.likely_height(self, sheet: Sheet) -> Int {
+fn Mix.likely_height(self, sheet: Sheet) -> Int {
   (width, height) = (sheet.shape.width.units, sheet.shape.height.units)
   mean_width = List.filled_by(height, y => max(1, width - 2 * sheet.shape.inset(y))).sum() / height
   area = @passages.sum(

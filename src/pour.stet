@@ -63,7 +63,7 @@ pub fn nearest_center(sheet: Sheet, word_count: Size) -> Block {
 fn off_center(sheet: Sheet, block: Block) -> Int {
   first = block.spans.first() else return 0
   last = block.spans[block.spans.size - 1]
-  (first.top + last.top + sheet.pen_at(last.first).line_height() - sheet.shape.height.units).abs()
+  sheet.shape.lean(first.top, last.top + sheet.pen_at(last.first).line_height()).abs()
 }
 
 // Fills one line after another, until one can take nothing.

@@ -29,7 +29,7 @@ pub fn centered(sheet: Sheet, mixed: Mix, spare: SpareTenth, count: Size) -> Lis
   longest_from = mixed.passages.flat_map(passage => longest_groups(sheet, passage))
   var search = Search { sheet, passages: mixed.passages, longest_from }
   var blocks = List<Proposal>()
-  for height in likeliest_first(sheet, mixed) {
+  for height in mixed.heights(sheet) {
     top = sheet.centered_top(height, spare) else continue
     attempt = search.end_at(top + height, mixed.ideal(sheet, top, height), 0, top)
     if attempt is :found(line_counts) {
@@ -40,13 +40,6 @@ pub fn centered(sheet: Sheet, mixed: Mix, spare: SpareTenth, count: Size) -> Lis
   }
 
   blocks
-}
-
-fn likeliest_first(sheet: Sheet, mixed: Mix) -> List<Int> {
-  var heights = Set<Int>()
-  mixed.each_tally(sheet, lines => { heights.add(mixed.height(sheet, lines)) })
-  likely = mixed.likely_height(sheet)
-  heights.keys().sorted_by(height => (height - likely).abs())
 }
 
 // Looks for line counts with which the passages from number `at`, starting at `top`, end at

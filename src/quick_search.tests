@@ -42,7 +42,7 @@ test "on a card of a real size, it centers as many heights as the full search ca
   if mixed.passages.is_empty() { return }
 
   spare = each(SpareTenth.all)
-  expected = likeliest_first(sheet, mixed).count(height => {
+  expected = mixed.heights(sheet).count(height => {
     top = sheet.centered_top(height, spare)
     full_search.most_even(sheet, mixed, other => if other == height { top } else { none })
       is not none

@@ -38,6 +38,10 @@ spec fn in_ellipse(x: Int, y: Int, a: Int, b: Int) -> Bool {
 
 pub fn Shape.centered_start(self, length: Int) -> Int { (@width.units - length) / 2 }
 
+// Returns how much more space there is above a block than below it, which is twice as far as it is
+// below center.
+pub fn Shape.lean(self, top: Int, bottom: Int) -> Int { top - (@height.units - bottom) }
+
 // Returns how far down the shape it stops widening.
 pub fn Shape.widest_at(self) -> Int {
   claim 0 <= result <= @height.units
