@@ -197,7 +197,7 @@ test "a large paragraph breaks into lines like any other" {
   expect column(printed, "Length") == "3.0 40.5 40.5 3.0"
 }
 
-test "a large paragraph overflows without its mark" {
+test "a large paragraph overflows without its ^" {
   printed = guide_for(two_nib_diamond("b\n^aaaaa~aaaaa\nb"))
   expect printed.contains("""
     Large lines: 1.5 mm nib, 16.5 mm high, with an x-height of 7.5 mm
@@ -265,14 +265,14 @@ test "the partner that's needed may be wider than any nib can be" {
   expect verdict(plan.make(card)) == "The 100 mm nib needs a partner of at least 1000 mm."
 }
 
-test "a ^ that isn't a mark needs a width" {
+test "a ^ that doesn't make a paragraph large needs a width" {
   card = even_letters(each("to ^Ann", "^ Ann", "^^Ann", "to~\n^Ann"))
   expect verdict(plan.make(card)) == "These letters need a width: ^"
 }
 
 fn starts(card: Design) -> Text { column(guide_for(card), "Start") }
 
-test "a line that ends with a mark moves right by half of the share that hangs" {
+test "a line that ends with punctuation moves right by half of the share that hangs" {
   expect starts(note(0)) == "56.0 55.0 56.0" and starts(note(100)) == "56.7 55.0 56.7"
   expect starts(note(50)) == "56.3 55.0 56.3"
   expect starts(note(14)) == "56.1 55.0 56.1" and starts(note(13)) == "56.0 55.0 56.0"
@@ -282,7 +282,7 @@ test "a line that ends with a mark moves right by half of the share that hangs" 
   expect column(printed, "Length") == "28.0 30.0 28.0"
 }
 
-test "marks hang in their own line's nib" {
+test "punctuation hangs in its own line's nib" {
   wording = "Dear\n^Ann,\nwelcome;"
   printed = guide_for(punctuated(wording))
   expect column(printed, "Nib") == "1 1.5 1" and column(printed, "Length") == "13.5 17.3 25.5"
@@ -290,18 +290,18 @@ test "marks hang in their own line's nib" {
   expect starts(punctuated(wording, 0)) == "63.2 61.3 57.2"
 }
 
-test "the marks' width isn't rounded before the move is" {
+test "the punctuation's width isn't rounded before the move is" {
   // It's 2.25 mm. As 2.3 the first line would move 0.8 mm, and as 2.2 the second would move 0.7.
   expect starts(punctuated("^Ann,", 71)) == "62.0" and starts(punctuated("^Ann,", 72)) == "62.1"
 }
 
-test "only the run of marks that ends the last word hangs, and not if it's the whole word" {
+test "only the run of punctuation that ends the last word hangs, and not if it's the whole word" {
   wording = "and~so...\nMr.~Lee\nwait~...\nhello!\nsoon.)\nnote:"
   expect starts(punctuated(wording, 0)) == "58.0 59.5 59.7 60.7 61.7 62.5"
   expect starts(punctuated(wording)) == "60.2 59.5 59.7 60.7 61.7 63.2"
 }
 
-test "marks hang at the breaks that the editor chooses, and not within a line" {
+test "punctuation hangs at the breaks that the editor chooses, and not within a line" {
   var card = Design { ..punctuated("Love is patient, love is kind."), chosen_nib: 1.5 }
   expect starts(card) == "52.7 38.5 52.7"
   expect guide_for(card).contains(each("  Love is\n", "  patient, love\n", "  is kind.\n"))

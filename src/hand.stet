@@ -43,7 +43,7 @@ pub data Word {
   scale: Scale = :ordinary,
   width: Size,
   // The part of that width which is punctuation that may hang, if the word ends a line.
-  marks_width: Size = 0,
+  punctuation_width: Size = 0,
 }
 
 // Whether each paragraph is all of one scale.
@@ -145,17 +145,17 @@ pub spec fn width_of(letters: [Str], writer: Hand) -> Int {
   letters.sum(letter => writer.width(letter)?.units else 0) + gaps
 }
 
-spec fn are_marks(letters: [Str]) -> Bool {
+spec fn is_punctuation(letters: [Str]) -> Bool {
   every letter in letters {
     letter == "," or letter == "." or letter == ";" or letter == ":"
   }
 }
 
-// Whether this is the width of the marks after a word's last other letter, with her gap for each.
-pub spec fn is_marks_width(width: Int, letters: [Str], writer: Hand) -> Bool {
-  if are_marks(letters) { return width == 0 }
+// Whether this is the width of the punctuation that ends a word, with her gap before each piece.
+pub spec fn is_punctuation_width(width: Int, letters: [Str], writer: Hand) -> Bool {
+  if is_punctuation(letters) { return width == 0 }
   every at in 0..letters.size {
-    if are_marks(letters[at + 1..]) and not are_marks(letters[at..]) {
+    if is_punctuation(letters[at + 1..]) and not is_punctuation(letters[at..]) {
       run = letters[at + 1..]
       gaps = run.size * writer.spacing.letter_gap.units
       width == run.sum(letter => writer.width(letter)?.units else 0) + gaps
@@ -171,7 +171,7 @@ pub fn Hand.measure(self, tokens: [Token]) -> List<Word> {
 
   claim if succeeds {
     every word in result {
-      is_marks_width(word.marks_width, letters_of(word.text), self)
+      is_punctuation_width(word.punctuation_width, letters_of(word.text), self)
     }
   }
 
@@ -188,18 +188,18 @@ pub fn Hand.measure(self, tokens: [Token]) -> List<Word> {
       joint: token.joint,
       scale: token.scale,
       width: @word_width(letters),
-      marks_width: @marks_width(letters),
+      punctuation_width: @punctuation_width(letters),
     }
   })
 }
 
-// Returns what the marks at the end of a word add to its width, or 0 if it has nothing else.
-fn Hand.marks_width(self, letters: [Str]) -> Size {
-  claim is_marks_width(result, letters, self)
+// Returns what the punctuation at the end of a word adds to its width, or 0 if it has nothing else.
+fn Hand.punctuation_width(self, letters: [Str]) -> Size {
+  claim is_punctuation_width(result, letters, self)
 
   last = letters.find_last_where(letter => letter is not "," | "." | ";" | ":") else return 0
-  marks = letters[last + 1..]
-  if marks.is_empty() { 0 } else { @spacing.letter_gap.units + @word_width(marks) }
+  run = letters[last + 1..]
+  if run.is_empty() { 0 } else { @spacing.letter_gap.units + @word_width(run) }
 }
 
 fn Hand.word_width(self, letters: [Str]) -> Size {

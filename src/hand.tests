@@ -35,17 +35,17 @@ test "the sample has every plain letter and digit" {
   }
 }
 
-fn marks_widths(text: Str) -> List<Size> {
+fn punctuation_widths(text: Str) -> List<Size> {
   var hand = Hand { ..small_hand(), borrows_sample: true }
   hand.widths[","] = 1.25
-  hand.measure(wording.split(text)).map(word => word.marks_width)
+  hand.measure(wording.split(text)).map(word => word.punctuation_width)
 }
 
-test "the marks that end a word are measured with a gap for each" {
-  expect marks_widths("a, a. a; a: a... a.a;, a), a.\u{301},")
+test "the punctuation that ends a word is measured with a gap for each piece" {
+  expect punctuation_widths("a, a. a; a: a... a.a;, a), a.\u{301},")
     == [175, 150, 150, 150, 450, 325, 175, 175]
 }
 
-test "a word has no marks to hang if it ends in anything else, or has nothing else" {
-  expect marks_widths(each("a", "a!", "a.)", ",a", "a.\u{301}", ",", ".,;:", "^...")) == [0]
+test "a word has no punctuation to hang if it ends in anything else, or has nothing else" {
+  expect punctuation_widths(each("a", "a!", "a.)", ",a", "a.\u{301}", ",", ".,;:", "^...")) == [0]
 }

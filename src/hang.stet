@@ -4,9 +4,9 @@ import ./pen { Pen }
 import ./shape { Shape }
 import ./sheet { is_inside, takes_length }
 
-// Whether a move is at most half of her share of this word's marks, with nothing rounded.
+// Whether a move is at most half of her share of this word's punctuation, with nothing rounded.
 spec fn is_within_share(moved: Int, writer: Pen, last: Word, share: Share) -> Bool {
-  2 * moved * 100_000 <= last.marks_width * writer.nib.units * share.units
+  2 * moved * 100_000 <= last.punctuation_width * writer.nib.units * share.units
 }
 
 // Whether a line that would fit centered is right of there by no more than its share allows, and
@@ -43,7 +43,7 @@ pub fn line_start(
   claim is_inside(shape, writer, top, result, length)
   claim is_hung(shape, writer, top, result, length, last, share)
 
-  // Even her share of the marks mustn't take a line across the outline.
+  // Even her share of the punctuation mustn't take a line across the outline.
   furthest = shape.width.units - shape.greater_inset(top, top + writer.line_height()) - length
   min(shape.centered_start(length) + half_of_share(writer, last, share), furthest)
 }
@@ -51,5 +51,5 @@ pub fn line_start(
 // This rounds down, and only once. Its factors are hundredths of a nib width, hundredths of a
 // millimeter and percent.
 fn half_of_share(writer: Pen, last: Word, share: Share) -> Int {
-  last.marks_width * writer.nib.units * share.units / (2 * 1000 * 100)
+  last.punctuation_width * writer.nib.units * share.units / (2 * 1000 * 100)
 }

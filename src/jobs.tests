@@ -30,15 +30,15 @@ pub fn Job.draw(seed: u64) -> Job {
     var run = 0
     for at in reverse letters {
       if not ",.;:".contains(alphabet[at]) {
-        word.marks_width = run
+        word.punctuation_width = run
         break
       }
 
       run += widths[at] + letter_gap
     }
 
-    marks = spellings(word.joint)
-    wording.add(word.text + marks[rng.below(marks.size)])
+    separators = spellings(word.joint)
+    wording.add(word.text + separators[rng.below(separators.size)])
   }
 
   // The last word has nothing to be tied to.

@@ -35,7 +35,7 @@ pub type Layout {
     @lines[at].top >= @lines[at - 1].top + @pens.pen(@lines[at - 1].scale).line_height()
   }
   claim is_one_block(@lines, @pens)
-  // Every line is centered, and then moved right as far as its marks and the outline allow.
+  // Every line is centered, and then moved right as far as its punctuation and the outline allow.
   claim every line in @lines { is_placed(line, @shape, @pens, @hang_percent) }
 
 spec fn is_placed(line: Line, shape: Shape, pens: Pens, share: Share) -> Bool {
@@ -46,7 +46,7 @@ spec fn is_placed(line: Line, shape: Shape, pens: Pens, share: Share) -> Bool {
 // With nothing to hang, a line's two margins are equal, or the right one has the odd tenth.
 pub proof fn is_centered_otherwise(laid: Layout, line: Line) {
   require laid.lines.has(line)
-  require laid.hang_percent == 0 or line.words.last()?.marks_width == 0
+  require laid.hang_percent == 0 or line.words.last()?.punctuation_width == 0
   claim 0 <= laid.shape.width.units - line.length - 2 * line.start <= 1
 }
 
@@ -140,7 +140,7 @@ pub spec fn differ_only_in_starts(one: Layout, other: Layout) -> Bool {
     and one.lines.map(without_start) == other.lines.map(without_start)
 }
 
-// Returns the same lines, with this share of their last marks hanging.
+// Returns the same lines, with this share of their last punctuation hanging.
 pub fn Layout.hung(self, share: Share) -> Layout {
   claim result.hang_percent == share and differ_only_in_starts(self, result)
   claim all_words(result) == all_words(self)

@@ -213,7 +213,10 @@ test "hanging changes only the starts, each by its own nib's share or up to the 
 ) {
   var rng = random.stream(seed, 6)
   var both = TwoNibs.draw(each(Case.draw(seed), Case.draw_large(seed)), seed)
-  for edit word in both.card.words { word.marks_width = rng.below(2) * rng.below(word.width) }
+  for edit word in both.card.words {
+    word.punctuation_width = rng.below(2) * rng.below(word.width)
+  }
+
   centered = lay_out_both(both)
   check_rules(both, centered)
 

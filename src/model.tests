@@ -113,11 +113,11 @@ pub fn Case.has_box(self, top: Int, start: Int, length: Int) -> Bool {
   [start, start + length].all(x => @has_point(x, top) and @has_point(x, top + @line_height()))
 }
 
-// Centers a line, and then steps it right while its share of the marks and the outline both allow.
+// Centers a line, and then steps it right while its share of the punctuation and the outline allow.
 pub fn Case.start(self, top: Int, words: [Word]) -> Int {
   length = @length(words)
   centered = (@width - length) / 2
-  hanging_nanometers = words[words.size - 1].marks_width * @nib * @hang_percent
+  hanging_nanometers = words[words.size - 1].punctuation_width * @nib * @hang_percent
   var moved = 0
   while 2 * (moved + 1) * 100_000 <= hanging_nanometers {
     if not @has_box(top, centered + moved + 1, length) { break }

@@ -82,9 +82,9 @@ pub fn nibs(edit editor: App) {
   (listed, has_large) = (editor.card().nibs, editor.card().has_large_paragraph())
   editor.selected = ui.list("nibs", listed.size, editor.selected, at => {
     nib = listed[at]
-    mark = if editor.card().chosen_nib == nib { "*" } else { " " }
+    star = if editor.card().chosen_nib == nib { "*" } else { " " }
     pairing = if has_large { partner_text(editor.card(), nib) } else { "" }
-    ui.label("{mark}{guide.nib_name(nib).pad_start(8)}{pairing}  {trial_text(editor, nib)}")
+    ui.label("{star}{guide.nib_name(nib).pad_start(8)}{pairing}  {trial_text(editor, nib)}")
   })
 
   ui.label("Add a nib: {editor.entry.typed}_ mm")

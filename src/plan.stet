@@ -1,7 +1,8 @@
 // Tries each of her nibs, and lays the words out for one of them.
 import ./design { Design }
 import ./hand {
-  Hand, Word, are_paragraphs, are_same_words, is_marks_width, letters_of, uses_letter, width_of,
+  Hand, Word, are_paragraphs, are_same_words, is_punctuation_width, letters_of, uses_letter,
+  width_of,
 }
 import ./layout { Layout, all_words }
 import ./partner
@@ -125,10 +126,10 @@ pub fn make(card: Design) -> Outcome {
     }
   }
 
-  // What may hang is just the marks that end a word, and nothing if they're the whole word.
+  // What may hang is just the punctuation that ends a word, and nothing if that's the whole word.
   claim if result is :planned(made) {
     every word in all_words(made.layout) {
-      is_marks_width(word.marks_width, letters_of(word.text), card.hand)
+      is_punctuation_width(word.punctuation_width, letters_of(word.text), card.hand)
     }
   }
 

@@ -30,10 +30,10 @@ test "it says what's missing when there's nothing to lay out" {
   expect make(Design { ..two_letters("no"), nibs: [] }) == :no_nibs
 }
 
-test "a zero-width mark changes nothing, wherever it is in the wording" {
+test "a zero-width character changes nothing, wherever it is in the wording" {
   var card = two_letters("no~o\u{308}n n\non")
   card.hand.widths["ö"] = 4
-  mark = each(
+  invisible = each(
     '\u{200c}',
     '\u{200d}',
     '\u{200b}',
@@ -44,7 +44,7 @@ test "a zero-width mark changes nothing, wherever it is in the wording" {
     '\u{ad}',
   )
   var chars = card.wording.char_list()
-  chars.insert(each(0..=chars.size), mark)
+  chars.insert(each(0..=chars.size), invisible)
   expect make(Design { ..card, wording: chars.map(char => "{char}").join("") })
     == :planned(plan_for(card))
 }
@@ -91,7 +91,7 @@ test "with a large paragraph, each nib is tried with its partner" {
   expect plan.largest == 1 and plan.layout.pens.partner == 1.5
 }
 
-test "the mark needs no width, and isn't listed as a letter" {
+test "a large paragraph's ^ needs no width, and isn't listed as a letter" {
   expect not large_names().alphabet().has("^")
 }
 

@@ -52,7 +52,7 @@ test "lines that are too close for a row each are drawn as strokes" {
 
 fn large_in_middle() -> Design { Design { ..small_diamond(), wording: "no\n^no~on\non" } }
 
-test "a large line's row is pointed at, and its mark isn't shown" {
+test "a large line's row is pointed at, and its ^ isn't shown" {
   expect layout_picture(large_in_middle(), (16, 7)) == [
     "      ⡠⠊⠑⢄",
     "    ⡠⠊ no ⠑⢄",

@@ -53,10 +53,10 @@ pub fn large_names() -> Design {
   )
 }
 
-// The usual card with the 1 mm nib chosen, where each mark is 1 wide.
+// The usual card with the 1 mm nib chosen, where each piece of punctuation is 1 wide.
 pub fn punctuated(wording: Str, hang_percent: Share = 100) -> Design {
   var card = Design { ..even_letters(wording), nibs: [1, 1.5], chosen_nib: 1 }
-  for mark in ",.;:!)".chars { card.hand.widths["{mark}"] = 1 }
+  for char in ",.;:!)".chars { card.hand.widths["{char}"] = 1 }
   card.hand.hang_percent = hang_percent
   card
 }

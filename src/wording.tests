@@ -45,7 +45,7 @@ test "a no-break space ties just the words that have no new line between them" {
   expect signs("to\n{space}Ann{blank()}{space}Lee{space}\nand Tom") == "to/Ann~Lee/and_Tom/"
 }
 
-test "invisible marks and control characters are left out, and don't split a word" {
+test "invisible and control characters are left out, and don't split a word" {
   expect signs("\u{feff}cere\u{ad}mony \u{200b} at\x1b noon\u{202e}") == "ceremony_at_noon/"
 }
 
@@ -75,7 +75,7 @@ fn scales(wording: Str) -> Text {
     .join(" ")
 }
 
-test "a mark makes its whole paragraph large, and no more" {
+test "a leading ^ makes its whole paragraph large, and no more" {
   expect scales("^ann lee\nand\n  ^tom~okafor\n^x\nat noon") == "ANN LEE and TOM OKAFOR X at noon"
   expect scales(each(" ^ann", "~^ann", "\u{feff}^ann", "^\u{200b}ann")) == "ANN"
 }

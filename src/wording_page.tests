@@ -13,7 +13,7 @@ test "the words are laid out as they're typed" {
   expect desk.press(" at").contains("These letters need a width: a t")
 }
 
-test "the Wording page explains the mark, and a paragraph is large as soon as it's typed" {
+test "the Wording page explains ^, and a paragraph is large as soon as it's typed" {
   var desk = Desk(two_letters("no"))
   expect desk.press("").contains("^Ann starts a large paragraph")
   expect desk.press("{enter}^").contains("These letters need a width: ^")
@@ -27,7 +27,7 @@ test "showing a wording doesn't change it" (text: Text) {
 }
 
 test "pasted wording keeps its words, its ties and its new lines" {
-  mark = each(
+  between = each(
     " ",
     "\t",
     "\n",
@@ -47,7 +47,7 @@ test "pasted wording keeps its words, its ties and its new lines" {
     "\u{200b}",
     "\u{200d}",
   )
-  pasted = "no{mark}on"
+  pasted = "no{between}on"
   var desk = Desk(two_letters(""))
   _ = desk.press(paste(pasted))
   expect wording.split(desk.card().wording) == wording.split(pasted)
