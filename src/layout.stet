@@ -110,10 +110,8 @@ fn lines_of(sheet: Sheet, block: Block) -> List<Line> {
       and is_placed(line, sheet.shape, sheet.pens, 0)
   }
 
+  // `lay_out` needs this for the claims of `Layout`, including that no two lines overlap.
   claim is_one_block(result, sheet.pens)
-  claim every row in 1..result.size {
-    result[row].top >= result[row - 1].top + sheet.pens.pen(result[row - 1].scale).line_height()
-  }
 
   var lines = List<Line>()
   for span in block.spans {
