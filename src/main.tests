@@ -136,3 +136,32 @@ test "the saved guide is right for all that was typed, and so is the next day's"
     expect run_command("a.json --print").stdout == saved
   })
 }
+
+test "README.md's example runs as shown" with scenarios {
+  run_program(() => {
+    editor = open_editor("card.json")
+    press(editor, "Come to tea at noon to meet Ann~Lee{tab}100{enter}70{enter}{tab}", "a?")
+    for width in "3 2.5 5 3 3 2.5 5 4.5 4".words() { editor.type_text("{width}{enter}") }
+    press(editor, "{tab}{tab}", "1.5 mm  largest that works")
+    press(editor, "{tab}{ctrl_g}", "Saved the ruling guide in ruling-guide.txt")
+    expect leave(editor, :ctrl_q) == 0
+
+    printed = run_command("card.json --print").stdout
+    expect read_file("ruling-guide.txt") == printed
+    expect printed == """
+      Ruling guide for the 1.5 mm nib
+      Shape: oval, 100.0 mm wide and 70.0 mm high
+      Line height: 16.5 mm, with an x-height of 7.5 mm
+      Your largest nib that works is 1.5 mm.
+
+      All in mm. Measure Top, Waist, Base and Bottom down from the top of the box
+      around the shape, and Start from its left side.
+
+      Line   Top  Waist  Base  Bottom  Start  Length  Words
+         1   8.7   13.2  20.7    25.2   21.8    56.3  Come to tea
+         2  26.7   31.2  38.7    43.2   13.6    72.8  at noon to meet
+         3  44.7   49.2  56.7    61.2   31.2    37.5  Ann Lee
+
+      """
+  })
+}
