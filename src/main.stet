@@ -91,12 +91,12 @@ fn run_on_screen(paths: Paths, edit state: State) -> ui.Ending {
   (ending, received) = terminal.full_screen(time_to_stop, screen => with ScreenIo = screen.io() {
     // With the mouse off, the terminal can select and copy the guide.
     options = ui.Options { uses_mouse: false, redraw_on: planner.answered, frame_interval: 0ms }
-    ui.run(edit state, options, (edit draft, edit provider) => with ui.View = edit provider {
-      catch_up(paths, edit draft.editor)
-      wanted = keys.listen(edit draft.editor)
-      follow_up(paths.design, edit draft, wanted)
-      view.show(edit draft.editor)
-      autosave(paths.design, edit draft)
+    ui.run(edit state, options, (edit current, edit provider) => with ui.View = edit provider {
+      catch_up(paths, edit current.editor)
+      wanted = keys.listen(edit current.editor)
+      follow_up(paths.design, edit current, wanted)
+      view.show(edit current.editor)
+      autosave(paths.design, edit current)
     })
   })
 
