@@ -101,6 +101,10 @@ pub fn App.dismiss_messages(edit self) {
 
 // Stores the number that's being typed, if there is one. Returns false if it's refused.
 pub fn App.finish_entry(edit self) -> Bool {
+  claim if not result {
+    identical(@draft, old @draft) and @entry.refusals.last()?.field == (old self).field()
+  }
+
   if not @entry.is_typing() { return true }
   highlighted: Nib? = if @page is :nibs { @card().nibs.get(@selected) } else { none }
   if not @entry.finish(edit @draft, @typing_field()) { return false }
